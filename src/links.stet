@@ -1,0 +1,102 @@
+// The one-way links among numbered sites. Everything else is derived from these.
+
+pub type Site = u32
+pub data Link { from: Site, to: Site }
+
+// What one commit does. The removals come first.
+pub data Change { removed: List<Link> = [], added: List<Link> = [] }
+
+pub fn Change.size(self) -> Int { @removed.size + @added.size }
+
+// Each link is kept at both of its ends, because a repair searches backward for other support.
+pub type Links {
+  pub readonly outgoing: List<Set<Site>> = [],
+  pub readonly incoming: List<Set<Site>> = [],
+}
+  claim @incoming.size == @outgoing.size
+  claim every from: Site, to: Site {
+    (from < @outgoing.size and @outgoing[from].has(to))
+      == (to < @incoming.size and @incoming[to].has(from))
+  }
+
+pub fn Links.new() -> Links { Links {} }
+
+pub fn Links.site_count(self) -> Size { @outgoing.size }
+
+pub fn Links.has(self, from: Site, to: Site) -> Bool {
+  from < @outgoing.size and @outgoing[from].has(to)
+}
+
+pub fn Links.list(self) -> List<Link> {
+  var all = List<Link>()
+  for from, targets in @outgoing {
+    for to in targets { all.push(Link { from: Site(from), to }) }
+  }
+
+  all
+}
+
+// Adds a site that has no links, and returns its number.
+pub fn Links.add_site(edit self) -> Site {
+  claim result == old @site_count() and @site_count() == old @site_count() + 1
+  claim every from: Site, to: Site { @has(from, to) == (old self).has(from, to) }
+
+  site = Site(@outgoing.size)
+  @outgoing.push(Set())
+  @incoming.push(Set())
+  site
+}
+
+// The change has to name only sites that exist.
+pub fn Links.apply(edit self, change: Change) {
+  claim @site_count() == old @site_count()
+  claim is_applied(old self, change, self)
+
+  spec before = self
+  for at, link in change.removed {
+    invariant @site_count() == before.site_count()
+    invariant every from: Site, to: Site {
+      @has(from, to) == (before.has(from, to) and not change.removed[..at].has(Link { from, to }))
+    }
+
+    @remove(link)
+  }
+
+  spec between = self
+  for at, link in change.added {
+    invariant @site_count() == before.site_count()
+    invariant every from: Site, to: Site {
+      @has(from, to) == (between.has(from, to) or change.added[..at].has(Link { from, to }))
+    }
+
+    @add(link)
+  }
+}
+
+pub spec fn is_applied(before: Links, change: Change, after: Links) -> Bool {
+  every from: Site, to: Site {
+    after.has(from, to)
+      == (change.added.has(Link { from, to })
+        or (before.has(from, to) and not change.removed.has(Link { from, to })))
+  }
+}
+
+fn Links.add(edit self, link: Link) {
+  claim @site_count() == old @site_count()
+  claim every from: Site, to: Site {
+    @has(from, to) == ((old self).has(from, to) or link == Link { from, to })
+  }
+
+  @outgoing[link.from].add(link.to)
+  @incoming[link.to].add(link.from)
+}
+
+fn Links.remove(edit self, link: Link) {
+  claim @site_count() == old @site_count()
+  claim every from: Site, to: Site {
+    @has(from, to) == ((old self).has(from, to) and link != Link { from, to })
+  }
+
+  @outgoing[link.from].swap_remove(link.to)
+  @incoming[link.to].swap_remove(link.from)
+}
