@@ -100,3 +100,15 @@ fn Links.remove(edit self, link: Link) {
   @outgoing[link.from].swap_remove(link.to)
   @incoming[link.to].swap_remove(link.from)
 }
+
+// This defines reachability for all of the claims. A route of one site leads to that site.
+pub spec fn is_route(links: Links, route: [Site], from: Site, to: Site) -> Bool {
+  route.size > 0
+    and route[0] == from
+    and route[route.size - 1] == to
+    and every i in 1..route.size { links.has(route[i - 1], route[i]) }
+}
+
+pub spec fn can_reach(links: Links, from: Site, to: Site) -> Bool {
+  any route: [Site] { is_route(links, route, from, to) }
+}

@@ -1,0 +1,130 @@
+// The sites that one source reaches, each with the last link of a route to it.
+part proofs/tree
+
+import ./links { Links, Site, can_reach, is_route }
+
+// `via` is the site before this one on its route, and `hops` is the length of that route. Since
+// hops fall by one at each step back, the supports can't form a loop.
+pub data Support { via: Site, hops: u32 }
+
+// The source is in `supports` too, with no hops.
+pub data Tree { source: Site, supports: Map<Site, Support> }
+
+pub fn Tree.has(self, site: Site) -> Bool { @supports.has(site) }
+
+pub fn Tree.pair_count(self) -> Int { @supports.size - 1 }
+
+// The other sites that the source reaches.
+pub fn Tree.targets(self) -> List<Site> {
+  claim every site: Site { result.has(site) == (@has(site) and site != @source) }
+
+  @supports.keys().filter(site => site != @source)
+}
+
+pub spec fn is_rooted(tree: Tree) -> Bool {
+  tree.supports.get(tree.source) == Support { via: tree.source, hops: 0 }
+}
+
+// Every site hangs from one that's nearer to the source, by a link that exists.
+pub spec fn is_supported(tree: Tree, links: Links) -> Bool {
+  is_rooted(tree) and every site, support in tree.supports {
+    site == tree.source
+      or (links.has(support.via, site)
+        and tree.has(support.via)
+        and support.hops == tree.supports[support.via].hops + 1)
+  }
+}
+
+// No link leads out of the tree.
+pub spec fn is_closed(tree: Tree, links: Links) -> Bool {
+  every from: Site, to: Site {
+    if tree.has(from) and links.has(from, to) { tree.has(to) }
+  }
+}
+
+// Such a tree has just the sites that its source can reach, as `has_what_is_reachable` proves.
+pub spec fn is_exact(tree: Tree, links: Links) -> Bool {
+  is_supported(tree, links) and is_closed(tree, links)
+}
+
+// Makes a fresh traversal, breadth first.
+pub fn Tree.build(links: Links, source: Site) -> Tree {
+  claim result.source == source and is_exact(result, links)
+
+  var tree = Tree { source, supports: Map() }, found: List<Site> = [source]
+  tree.supports[source] = Support { via: source, hops: 0 }
+  tree.spread(links, edit found)
+  tree
+}
+
+// Follows the links out of the sites in `found`, and adds each new site to the tree and to `found`.
+fn Tree.spread(edit self, links: Links, edit found: List<Site>) {
+  proved require is_supported(self, links)
+  proved require every site in found { @has(site) }
+  proved require every from: Site, to: Site {
+    if @has(from) and links.has(from, to) { @has(to) or found.has(from) }
+  }
+
+  claim @source == old @source and is_exact(self, links)
+  claim is_extended(old self, old found, self, found)
+
+  var next: Size = 0
+  while next < found.size {
+    invariant @source == old @source and is_supported(self, links)
+    invariant is_extended(old self, old found, self, found)
+    invariant next <= found.size
+    invariant every from: Site, to: Site {
+      if @has(from) and links.has(from, to) { @has(to) or found[next..].has(from) }
+    }
+
+    @follow_links(links, found[next], edit found)
+    next += 1
+  }
+}
+
+fn Tree.follow_links(edit self, links: Links, from: Site, edit found: List<Site>) {
+  proved require is_supported(self, links) and @has(from)
+  claim @source == old @source and is_supported(self, links)
+  claim is_extended(old self, old found, self, found)
+  claim every to: Site {
+    if links.has(from, to) { @has(to) }
+  }
+
+  targets = links.outgoing[from]
+  for to in targets {
+    invariant @source == old @source and is_supported(self, links)
+    invariant is_extended(old self, old found, self, found)
+    invariant every done: Site {
+      if links.has(from, done) and not _rest.has(done) { @has(done) }
+    }
+
+    if not @has(to) {
+      @attach(to, from)
+      found.push(to)
+    }
+  }
+}
+
+fn Tree.attach(edit self, site: Site, via: Site) {
+  @supports[site] = Support { via, hops: @supports[via].hops + 1 }
+}
+
+// Returns the stored route from the source to the target, with both of its ends.
+pub fn Tree.route(self, target: Site, links: ProofOnly<Links>) -> List<Site>? {
+  proved require is_exact(self, links)
+  claim (result is not none) == can_reach(links, @source, target)
+  claim if result is some(route) { is_route(links, route, @source, target) }
+
+  proof has_what_is_reachable(self, links, target)
+  hops = Int((try @supports.get(target)).hops)
+  var route = List.filled(hops + 1, target)
+  for at in reverse 0..hops {
+    invariant route.size == hops + 1 and route[hops] == target
+    invariant @has(route[at]) and @supports[route[at]].hops == at
+    invariant every i in at + 1..route.size { links.has(route[i - 1], route[i]) }
+
+    route[at] = @supports[route[at + 1]].via
+  }
+
+  route
+}
