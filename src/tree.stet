@@ -12,6 +12,11 @@ pub data Tree { source: Site, supports: Map<Site, Support> }
 
 pub fn Tree.has(self, site: Site) -> Bool { @supports.has(site) }
 
+// Whether the stored route to `to` ends with this link.
+pub fn Tree.depends_on(self, from: Site, to: Site) -> Bool {
+  to != @source and @supports.get(to) is some(support) and support.via == from
+}
+
 pub fn Tree.pair_count(self) -> Int { @supports.size - 1 }
 
 // The other sites that the source reaches.
@@ -58,7 +63,7 @@ pub fn Tree.build(links: Links, source: Site) -> Tree {
 }
 
 // Follows the links out of the sites in `found`, and adds each new site to the tree and to `found`.
-fn Tree.spread(edit self, links: Links, edit found: List<Site>) {
+pub fn Tree.spread(edit self, links: Links, edit found: List<Site>) {
   proved require is_supported(self, links)
   proved require every site in found { @has(site) }
   proved require every from: Site, to: Site {
@@ -98,15 +103,19 @@ fn Tree.follow_links(edit self, links: Links, from: Site, edit found: List<Site>
       if links.has(from, done) and not _rest.has(done) { @has(done) }
     }
 
-    if not @has(to) {
-      @attach(to, from)
-      found.push(to)
-    }
+    @attach(links, from, to, edit found)
   }
 }
 
-fn Tree.attach(edit self, site: Site, via: Site) {
-  @supports[site] = Support { via, hops: @supports[via].hops + 1 }
+// Adds `to` to the tree and to `found`, with this link as its support, unless it's in the tree.
+pub inline fn Tree.attach(edit self, links: Links, from: Site, to: Site, edit found: List<Site>) {
+  proved require is_supported(self, links) and @has(from) and links.has(from, to)
+  claim @source == old @source and is_supported(self, links)
+  claim is_extended(old self, old found, self, found) and @has(to)
+
+  if @has(to) { return }
+  @supports[to] = Support { via: from, hops: @supports[from].hops + 1 }
+  found.push(to)
 }
 
 // Returns the stored route from the source to the target, with both of its ends.

@@ -1,7 +1,7 @@
 part of tree
 
 // The tree has only grown, and the sites that it gained are the ones that were added to `found`.
-spec fn is_extended(before: Tree, found_before: [Site], after: Tree, found: [Site]) -> Bool {
+pub spec fn is_extended(before: Tree, found_before: [Site], after: Tree, found: [Site]) -> Bool {
   found.size >= found_before.size
     and found[..found_before.size] == found_before
     and (every site: Site {

@@ -1,0 +1,41 @@
+import ./samples { as_links, network }
+
+// Returns what a change does to the pairs of site 0, in a network of eight sites.
+fn outcome_of(
+  start: [(Site, Site)],
+  removed: [(Site, Site)],
+  added: [(Site, Site)] = [],
+) -> Outcome {
+  before = network(8, start)
+  change = Change { removed: as_links(removed), added: as_links(added) }
+  var links = copy before, tree = Tree.build(before, 0)
+  links.apply(change)
+  outcome = update(edit tree, links, change, proof_only(before))
+  Outcome { ..outcome, gained: outcome.gained.sorted(), lost: outcome.lost.sorted() }
+}
+
+// These keep a test's own links to a small part of the tree.
+const branches: List<(Site, Site)> = [(0, 4), (0, 5), (0, 6), (0, 7)]
+
+test "a loop that's cut off doesn't keep itself reachable" {
+  start = branches + [(0, 1), (1, 2), (2, 3), (3, 1)]
+  expect outcome_of(start, [(0, 1)]) == Outcome { lost: [1, 2, 3], doubted: 3 }
+}
+
+test "pairs that survive by another route are doubted, and not lost" {
+  start = branches + [(0, 1), (1, 2), (2, 3), (3, 1), (4, 5), (5, 2)]
+  expect outcome_of(start + [(0, 2)], [(0, 2)]) == Outcome { doubted: 2 }
+}
+
+test "a pair that's moved to a new link in the same change is neither lost nor gained" {
+  expect outcome_of(branches + [(0, 1), (1, 2)], [(0, 1)], [(4, 3), (3, 1)])
+    == Outcome { gained: [3], doubted: 2 }
+}
+
+test "a new link from a site that's lost gains nothing" {
+  expect outcome_of(branches + [(0, 1)], [(0, 1)], [(1, 2)]) == Outcome { lost: [1], doubted: 1 }
+}
+
+test "removing a link that supports no pair puts nothing in doubt" {
+  expect outcome_of(branches + [(4, 5), (4, 0), (0, 0)], [(4, 5), (4, 0), (0, 0)]) == Outcome {}
+}
