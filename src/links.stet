@@ -8,6 +8,21 @@ pub data Change { removed: List<Link> = [], added: List<Link> = [] }
 
 pub fn Change.size(self) -> Int { @removed.size + @added.size }
 
+// The sites that the changed links start from. A source that reaches none of them is unaffected.
+pub fn Change.origins(self) -> Set<Site> {
+  claim has_origins(result, self)
+
+  var origins = Set<Site>()
+  for link in @removed { origins.add(link.from) }
+  for link in @added { origins.add(link.from) }
+  origins
+}
+
+pub spec fn has_origins(origins: Set<Site>, change: Change) -> Bool {
+  (every link in change.removed { origins.has(link.from) })
+    and every link in change.added { origins.has(link.from) }
+}
+
 // Each link is kept at both of its ends, because a repair searches backward for other support.
 pub type Links {
   pub readonly outgoing: List<Set<Site>> = [],

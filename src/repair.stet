@@ -1,11 +1,16 @@
 // Brings one source's tree up to date after a change, by deleting doubtful pairs and deriving the
-// survivors again.
-import ./links { Change, Link, Links, Site, is_applied }
+// survivors again, or by rebuilding the tree if too much of it is affected.
+import ./links { Change, Link, Links, Site, has_origins, is_applied }
 import ./tree { Tree, is_exact, is_extended, is_supported }
 
 // What a change did to one source's pairs. `doubted` counts the pairs that were deleted to be
-// derived again.
-pub data Outcome { gained: List<Site> = [], lost: List<Site> = [], doubted: Size = 0 }
+// derived again, which a rebuild doesn't do.
+pub data Outcome {
+  gained: List<Site> = [],
+  lost: List<Site> = [],
+  doubted: Size = 0,
+  was_rebuilt: Bool = false,
+}
 
 pub spec fn is_difference(outcome: Outcome, before: Tree, after: Tree) -> Bool {
   every site: Site {
@@ -14,13 +19,69 @@ pub spec fn is_difference(outcome: Outcome, before: Tree, after: Tree) -> Bool {
   }
 }
 
-// `links` already has the change, and `before` is what it was without it.
-pub fn update(edit tree: Tree, links: Links, change: Change, before: ProofOnly<Links>) -> Outcome {
+// `links` already has the change, and `before` is what it was without it. `origins` is
+// `change.origins()`, which is worked out once for all of the trees.
+pub fn update(
+  edit tree: Tree,
+  links: Links,
+  change: Change,
+  origins: Set<Site>,
+  before: ProofOnly<Links>,
+) -> Outcome {
   proved require is_exact(tree, before) and is_applied(before, change, links)
+  proved require has_origins(origins, change)
   claim tree.source == old tree.source and is_exact(tree, links)
   claim is_difference(result, old tree, tree)
 
-  doubtful = mark_doubtful(tree, links, change.removed, before)
+  // Going through a large change for each of many small trees would take quadratic time.
+  if change.size() > tree.pair_count() {
+    is_touched = tree.supports.any((site, _) => origins.has(site))
+    return if is_touched { rebuild(edit tree, links) } else { Outcome {} }
+  }
+
+  // A doubtful pair is marked, deleted and derived, which costs at least twice what building it
+  // does.
+  limit = tree.pair_count() / 2
+  doubtful =
+    mark_doubtful(tree, links, change.removed, limit, before) else return rebuild(edit tree, links)
+
+  rederive(edit tree, links, change, doubtful, before)
+}
+
+fn rebuild(edit tree: Tree, links: Links) -> Outcome {
+  claim tree.source == old tree.source and is_exact(tree, links)
+  claim is_difference(result, old tree, tree)
+
+  fresh = Tree.build(links, tree.source)
+  gained = fresh.supports.keys().filter(site => not tree.has(site))
+  lost = tree.supports.keys().filter(site => not fresh.has(site))
+  tree = fresh
+  Outcome { gained, lost, was_rebuilt: true }
+}
+
+// The sites that aren't doubtful hang from each other by links that still exist.
+spec fn is_all_doubt(doubtful: Set<Site>, tree: Tree, links: Links) -> Bool {
+  not doubtful.has(tree.source)
+    and (every site in doubtful { tree.has(site) })
+    and every site, support in tree.supports {
+      site == tree.source
+        or doubtful.has(site)
+        or (links.has(support.via, site) and not doubtful.has(support.via))
+    }
+}
+
+fn rederive(
+  edit tree: Tree,
+  links: Links,
+  change: Change,
+  doubtful: Set<Site>,
+  before: ProofOnly<Links>,
+) -> Outcome {
+  proved require is_exact(tree, before) and is_applied(before, change, links)
+  proved require is_all_doubt(doubtful, tree, links)
+  claim tree.source == old tree.source and is_exact(tree, links)
+  claim is_difference(result, old tree, tree)
+
   delete(edit tree, doubtful)
 
   // The doubtful pairs are all gone before any comes back, so that none can support another.
@@ -36,19 +97,20 @@ pub fn update(edit tree: Tree, links: Links, change: Change, before: ProofOnly<L
   }
 }
 
-// Returns the sites whose stored route used a removed link.
-fn mark_doubtful(tree: Tree, links: Links, removed: [Link], before: ProofOnly<Links>) -> Set<Site> {
+// Returns the sites whose stored route used a removed link, or none if there are over `limit`.
+fn mark_doubtful(
+  tree: Tree,
+  links: Links,
+  removed: [Link],
+  limit: Int,
+  before: ProofOnly<Links>,
+) -> Set<Site>? {
   proved require is_supported(tree, before)
   proved require every from: Site, to: Site {
     if before.has(from, to) { links.has(from, to) or removed.has(Link { from, to }) }
   }
 
-  claim not result.has(tree.source) and every site in result { tree.has(site) }
-  claim every site, support in tree.supports {
-    site == tree.source
-      or result.has(site)
-      or (links.has(support.via, site) and not result.has(support.via))
-  }
+  claim if result is some(marked) { is_all_doubt(marked, tree, links) }
 
   var doubtful = Set<Site>(), pending = List<Site>()
   for at, link in removed {
@@ -70,6 +132,7 @@ fn mark_doubtful(tree: Tree, links: Links, removed: [Link], before: ProofOnly<Li
           and (not doubtful.has(support.via) or pending.has(support.via)))
     }
 
+    if doubtful.size > limit { return none }
     mark_dependents(tree, links, from, edit doubtful, edit pending)
   }
 

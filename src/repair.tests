@@ -10,7 +10,7 @@ fn outcome_of(
   change = Change { removed: as_links(removed), added: as_links(added) }
   var links = copy before, tree = Tree.build(before, 0)
   links.apply(change)
-  outcome = update(edit tree, links, change, proof_only(before))
+  outcome = update(edit tree, links, change, change.origins(), proof_only(before))
   Outcome { ..outcome, gained: outcome.gained.sorted(), lost: outcome.lost.sorted() }
 }
 
@@ -38,4 +38,15 @@ test "a new link from a site that's lost gains nothing" {
 
 test "removing a link that supports no pair puts nothing in doubt" {
   expect outcome_of(branches + [(4, 5), (4, 0), (0, 0)], [(4, 5), (4, 0), (0, 0)]) == Outcome {}
+}
+
+test "a tree is rebuilt once over half of its pairs are in doubt" {
+  start: List<(Site, Site)> = [(0, 1), (1, 2), (0, 3), (0, 4), (4, 2)]
+  expect outcome_of(start, [(0, 1)]) == Outcome { lost: [1], doubted: 2 }
+  expect outcome_of(start + [(1, 5)], [(0, 1)]) == Outcome { lost: [1, 5], was_rebuilt: true }
+}
+
+test "a change that's larger than a tree rebuilds it only if it touches it" {
+  expect outcome_of([(0, 1)], [], [(1, 2), (2, 3)]) == Outcome { gained: [2, 3], was_rebuilt: true }
+  expect outcome_of([(0, 1)], [], [(2, 1), (2, 3)]) == Outcome {}
 }
