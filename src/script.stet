@@ -1,0 +1,41 @@
+// The language that `run` reads, which has a statement on each line.
+import ./sites { Name }
+
+pub type Question = route(Name, Name) | from(Name) | to(Name) | pairs | links | status
+pub type Statement = add(Name, Name) | remove(Name, Name) | commit | rollback | ask(Question)
+
+pub table SyntaxError | message: Str {
+  not_utf8            | "the line isn't UTF-8"
+  bad_name            | "a site's name has to be one word, with no control characters"
+  not_a_statement     | "expected add A B, remove A B, commit, rollback, route A B, from A, to B, pairs, links or status"
+}
+
+// Returns none for a blank line or a comment.
+pub fn parse(line: [u8]) -> Statement? {
+  text = line.utf8() else fail SyntaxError.not_utf8
+  if text.is_blank() or text.trim_start().starts_with("#") { return none }
+
+  match text.words().list() {
+    ["add", from, to] => :add(name(from), name(to))
+    ["remove", from, to] => :remove(name(from), name(to))
+    ["commit"] => :commit
+    ["rollback"] => :rollback
+    ["route", from, to] => :ask(:route(name(from), name(to)))
+    ["from", site] => :ask(:from(name(site)))
+    ["to", site] => :ask(:to(name(site)))
+    ["pairs"] => :ask(:pairs)
+    ["links"] => :ask(:links)
+    ["status"] => :ask(:status)
+    else => fail SyntaxError.not_a_statement
+  }
+}
+
+fn name(word: Str) -> Name { Name.of(word) else fail SyntaxError.bad_name }
+
+expect parse("  add a\tb ") == :add("a", "b")
+expect parse("route add #1") == :ask(:route("add", "#1"))
+expect parse(" # add a b") is none and parse("") is none
+expect parse("add a") fails :not_a_statement
+expect parse("commit now") fails :not_a_statement
+expect parse("from a\u{7}") fails :bad_name
+expect parse([0xff]) fails :not_utf8

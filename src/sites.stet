@@ -1,0 +1,40 @@
+// The sites' names. The engine works with numbers, which are given out in order and never reused.
+import ./links { Site }
+
+pub type Name = Text where is_name(it), "has to be one word, with no control characters"
+
+// Names are printed as they are, between spaces.
+fn is_name(text: Str) -> Bool {
+  not text.is_empty() and text.chars.all(c => not c.is_space() and not c.is_unsafe_to_print())
+}
+
+pub data UnknownSite { name: Name }
+
+UnknownSite is Shown {
+  fn text(self) -> Text { "there's no site named {@name}" }
+}
+
+pub type Sites { names: Set<Name> = Set() }
+
+pub fn Sites.new() -> Sites { Sites {} }
+
+pub fn Sites.count(self) -> Size { @names.size }
+
+pub fn Sites.name(self, site: Site) -> Str { @names.key_at(site) }
+
+pub fn Sites.find(self, name: Name) -> Site? { Site(try @names.position(name)) }
+
+pub fn Sites.number(self, name: Name) -> Site { @find(name) else fail UnknownSite { name } }
+
+pub fn Sites.add(edit self, name: Name) {
+  require not @names.has(name)
+
+  @names.add(name)
+}
+
+pub fn Sites.in_order(self, sites: [Site]) -> List<Site> { sites.sorted_by(site => @name(site)) }
+
+test "a name is one printable word" {
+  for text in ["hub-1", "Zürich", "#7", "add"] { expect Name.of(text) is not none }
+  for text in ["", "a b", "a\tb", "a\n", "a\u{a0}b", "\u{1b}[2J"] { expect Name.of(text) is none }
+}
