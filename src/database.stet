@@ -1,4 +1,5 @@
 // The whole state in memory, and the commits that change it.
+import bytes { Bytes }
 import ./links { Change, Link, Site }
 import ./repair { Outcome }
 import ./sites { Name, Sites }
@@ -8,6 +9,17 @@ pub data Database { sites: Sites = Sites(), view: View = View(), commit_number: 
 
 // Its change has only links that really come or go. The new sites take the next numbers.
 pub data Commit { number: Size, new_sites: List<Name>, change: Change }
+
+pub Commit is Bytes { is_saved = true }
+
+// Checks a commit that was read from a file.
+pub fn Commit.can_follow(self, commit_number: Size, sites: Sites) -> Bool {
+  site_count = sites.count() + @new_sites.size
+  @number - 1 == commit_number
+    and Set.of(@new_sites).size == @new_sites.size
+    and @new_sites.all(name => sites.find(name) is none)
+    and (@change.removed + @change.added).all(link => max(link.from, link.to) < site_count)
+}
 
 // The edits that haven't been committed. For each link that they name, the last edit decides
 // whether it's wanted.

@@ -2,26 +2,65 @@
 import cli
 import io
 import system
+import ./script { Question, Statement }
+import ./sealed
 import ./session { Session }
+import ./sites { Name }
+import ./store
 
-// Keeps track of which sites can reach which, over one-way links.
+// Keeps track of which sites can reach which, over one-way links. DB is the database's folder.
 data Options { command: Command }
 
 type Command =
-  | run(script: cli.File?)  // carry out a script, or standard input
+  | init(db: cli.File)                          // make an empty database
+  | add(db: cli.File, from: Name, to: Name)     // commit a new link
+  | remove(db: cli.File, from: Name, to: Name)  // commit a link's removal
+  | run(db: cli.File, script: cli.File?)        // carry out a script, or standard input
+  | route(db: cli.File, from: Name, to: Name)   // print a pair's supporting route
+  | from(db: cli.File, site: Name)              // list the sites that this one reaches
+  | to(db: cli.File, site: Name)                // list the sites that reach this one
+  | pairs(db: cli.File)                         // list every reachable pair
+  | links(db: cli.File)                         // list every link
+  | status(db: cli.File)                        // count the commits, sites, links and pairs
 
 Options is cli.Cli { command as "COMMAND" }
 
+const no_route: u8 = 1
 const bad_input: u8 = 2
 const io_failed: u8 = 3
+const damaged: u8 = 4
 
-fn perform(command: Command) {
+fn perform(command: Command) -> u8 {
   match command {
-    :run(script) => {
-      var current = Session()
-      current.run(io.reader_or_stdin(script?.path()))
-    }
+    :init(db) => store.create(db.path())
+    :add(db, from, to) => commit_one(db.path(), :add(from, to))
+    :remove(db, from, to) => commit_one(db.path(), :remove(from, to))
+    :run(db, file) => run_file(db.path(), file?.path())
+    :route(db, from, to) => return ask(db.path(), :route(from, to))
+    :from(db, site) => return ask(db.path(), :from(site))
+    :to(db, site) => return ask(db.path(), :to(site))
+    :pairs(db) => return ask(db.path(), :pairs)
+    :links(db) => return ask(db.path(), :links)
+    :status(db) => return ask(db.path(), :status)
   }
+
+  0
+}
+
+fn commit_one(folder: Path, statement: Statement) {
+  var current = Session.open(folder)
+  current.execute(statement)
+  current.execute(:commit)
+}
+
+fn run_file(folder: Path, file: Path?) {
+  input = io.reader_or_stdin(file) catch e { fail session.BadScript { message: "{e}" } }
+  var current = Session.open(folder)
+  current.run(input)
+}
+
+fn ask(folder: Path, question: Question) -> u8 {
+  if session.answer(store.read(folder), question) { 0 } else { no_route }
 }
 
 fn report(exit_code: u8, message: Str) -> u8 {
@@ -31,11 +70,15 @@ fn report(exit_code: u8, message: Str) -> u8 {
 fn main() -> u8 {
   options = cli.read<Options>("reach") catch e { return cli.report(e) }
   perform(options.command) catch failure {
-    return match failure {
+    match failure {
       session.BadScript(e) => report(bad_input, e.message)
+      sites.UnknownSite(e) => report(bad_input, "{e}")
+      store.NoDatabase(_) =>
+        report(bad_input, "there's no database in that folder; `reach init` makes one")
+      session.CommitInDoubt(e) =>
+        report(io_failed, "the commit may not have been saved, so send it again: {e.cause}")
       io.Error(e) => report(io_failed, "{e}")
+      sealed.Damaged(e) => report(damaged, "the database is damaged: its {e.file} {e.problem}")
     }
   }
-
-  0
 }

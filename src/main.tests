@@ -1,10 +1,18 @@
 // These tests run the real main on a simulated machine.
 import server/scenarios { CommandResult, run_command }
 
-fn with_tool(scene: fn()) { scenarios.run(main, autostart: false, scene) }
+// Runs the scene on a machine that has an empty database in `db`.
+fn with_tool(scene: fn()) {
+  scenarios.run(main, autostart: false, () => {
+    expect run_command("init db") == CommandResult {}
+    scene()
+  })
+}
 
 // Here a semicolon stands for the end of a line.
-fn run_script(script: Str) -> CommandResult { run_command("run", input: script.replace(";", "\n")) }
+fn run_script(script: Str) -> CommandResult {
+  run_command("run db", input: script.replace(";", "\n"))
+}
 
 fn printed(lines: [Str]) -> CommandResult {
   CommandResult { stdout: lines.map(line => "{line}\n").join("") }
@@ -65,5 +73,36 @@ test "a mistake stops a script" with scenarios {
     expect run_script("add a; commit").stderr.starts_with("reach: line 1: expected add A B")
     expect run_script("add a b")
       == refused(2, "the script ended without a commit, so its last edits were dropped")
+  })
+}
+
+test "each command sees the commits of earlier ones" with scenarios {
+  with_tool(() => {
+    expect run_script("add a b; add b c; commit; add c d").exit_code == 2
+    expect run_command("add db a c")
+      == printed(["commit 2: links +1 -0, pairs +0 -0, pairs doubted 0, sources rebuilt 0"])
+    expect run_command("remove db b c").stdout.lines()[0] == "lost b c"
+    expect run_command("init db") == CommandResult {}
+
+    expect run_command("route db a c") == printed(["a -> c"])
+    expect run_command("route db b c") == CommandResult { exit_code: 1, stdout: "no route\n" }
+    expect run_command("from db a") == printed(["b", "c"])
+    expect run_command("to db c") == printed(["a"])
+    expect run_command("pairs db") == printed(["a b", "a c"])
+    expect run_command("links db") == printed(["a b", "a c"])
+    expect run_command("status db") == printed(["commit 3: sites 3, links 2, pairs 2"])
+  })
+}
+
+test "a wrong folder, site or script is refused" with scenarios {
+  with_tool(() => {
+    no_database = refused(2, "there's no database in that folder; `reach init` makes one")
+    for command in ["pairs bd", "add bd a b", "pairs .", "add . a b"] {
+      expect run_command(command) == no_database
+    }
+
+    expect run_command("from db a") == refused(2, "there's no site named a")
+    expect run_command("add db 'a b' c").exit_code == 2
+    expect run_command("run db script") == refused(2, `"script": no such file or folder`)
   })
 }

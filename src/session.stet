@@ -4,10 +4,17 @@ import ./database { Database, Draft }
 import ./output
 import ./script { Question, Statement }
 import ./sites { Name }
+import ./store { Writer }
 
-pub type Session { database: Database = Database {}, draft: Draft = Draft {} }
+pub type Session { writer: Writer, database: Database, draft: Draft = Draft {} }
 
-pub fn Session.new() -> Session { Session {} }
+pub fn Session.open(folder: Path) -> Session {
+  (writer, database) = store.open_to_write(folder)
+  Session { writer, database }
+}
+
+// A disk that fails in the middle of a save may have kept it.
+pub data CommitInDoubt { cause: io.Error }
 
 // The script itself is at fault.
 pub data BadScript { message: Text }
@@ -39,7 +46,7 @@ pub fn Session.execute(edit self, statement: Statement) {
     :remove(from, to) => @remove(from, to)
     :commit => @commit()
     :rollback => @draft = Draft {}
-    :ask(question) => answer(@database, question)
+    :ask(question) => _ = answer(@database, question)
   }
 }
 
@@ -52,21 +59,33 @@ fn Session.remove(edit self, from: Name, to: Name) {
 }
 
 fn Session.commit(edit self) {
+  claim before output.commit(_, reported, _) { Writer.save(commit: reported) returned _ }
+
   draft = replace(edit @draft, Draft {})
   commit = @database.plan(draft) else return output.line("nothing to commit")
+
+  // It's applied first, so that a commit that's too large for memory never gets into the log.
   outcomes = @database.apply(commit)
+  @writer.save(commit) catch cause { fail CommitInDoubt { cause } }
   output.commit(@database.sites, commit, outcomes)
 }
 
-pub fn answer(database: Database, question: Question) {
+// Returns false if the answer is that there's no route.
+pub fn answer(database: Database, question: Question) -> Bool {
   names = database.sites
   view = database.view
   match question {
-    :route(from, to) => output.route(names, view.route(names.number(from), names.number(to)))
+    :route(from, to) => {
+      found = view.route(names.number(from), names.number(to))
+      output.route(names, found)
+      return found is not none
+    }
     :from(name) => output.site_list(names, view.targets(names.number(name)))
     :to(name) => output.site_list(names, view.sources(names.number(name)))
     :pairs => output.pairs(names, "", from => view.targets(from))
     :links => output.pairs(names, "", from => view.links.outgoing[from].keys())
     :status => output.status(database)
   }
+
+  true
 }

@@ -1,0 +1,72 @@
+// A database's folder: creating it, recovering the state from it, and taking turns at it.
+//
+// A writer holds the file `lock` for as long as it runs. It locks the folder itself only while it
+// saves a commit, so readers, who share that lock, don't wait for a long script to end.
+import io
+import ./database { Commit, Database }
+import ./log { Head }
+import ./sealed { Damaged }
+
+pub data NoDatabase {}
+
+// Leaves a database that's already there as it is.
+pub fn create(folder: Path) {
+  io.make_folders(folder)
+  _turn = io.lock("{folder}/")
+  _ = read_head(folder) catch NoDatabase(_) { return log.save_head(folder, Head {}) }
+  io.sync(folder)
+}
+
+fn read_head(folder: Path) -> Head {
+  if log.read_head(folder) is some(head) { return head }
+  if io.exists("{folder}/log") { fail Damaged { file: "head", problem: "is missing" } }
+  fail NoDatabase {}
+}
+
+// What the files held at one moment.
+type Saved { head: Head, commits: List<Commit> }
+
+fn read_saved(folder: Path) -> Saved {
+  _turn = io.lock("{folder}/", shared: true) catch io.Error { reason: :missing, .. } {
+    fail NoDatabase {}
+  }
+
+  head = read_head(folder)
+  Saved { head, commits: log.read_commits(folder, head) }
+}
+
+fn Saved.recover(self) -> Database {
+  var database = Database {}
+  for commit in @commits {
+    if not commit.can_follow(database.commit_number, database.sites) {
+      fail log.damaged("has a commit that doesn't follow from the one before")
+    }
+
+    _ = database.apply(commit)
+  }
+
+  if database.commit_number != @head.commit_number { fail log.damaged("lacks some commits") }
+  database
+}
+
+pub fn read(folder: Path) -> Database { read_saved(folder).recover() }
+
+pub type Writer { folder: Path, head: Head, lock: io.Lock }
+
+// Waits until no other writer is running.
+pub fn open_to_write(folder: Path) -> (Writer, Database) {
+  _ = read_head(folder)  // A folder that has no database shouldn't get a lock file.
+  lock = io.lock("{folder}/lock")
+
+  // The last writer may have been killed between a rename and its sync.
+  io.sync(folder)
+  saved = read_saved(folder)
+  (Writer { folder, head: saved.head, lock }, saved.recover())
+}
+
+pub fn Writer.save(edit self, commit: Commit) {
+  claim if succeeds { log.append returned _ }
+
+  _turn = io.lock("{@folder}/")
+  @head = log.append(@folder, @head, commit)
+}
