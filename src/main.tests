@@ -1,5 +1,8 @@
 // These tests run the real main on a simulated machine.
-import server/scenarios { CommandResult, run_command }
+import server/scenarios {
+  CommandResult, becomes_true, check_all_or_nothing, check_concurrent, read_file_bytes, run_command,
+  start_command, write_file,
+}
 
 // Runs the scene on a machine that has an empty database in `db`.
 fn with_tool(scene: fn()) {
@@ -104,5 +107,85 @@ test "a wrong folder, site or script is refused" with scenarios {
     expect run_command("from db a") == refused(2, "there's no site named a")
     expect run_command("add db 'a b' c").exit_code == 2
     expect run_command("run db script") == refused(2, `"script": no such file or folder`)
+  })
+}
+
+const state: List<Text> = ["status db", "links db", "pairs db"]
+
+// Makes a loop of b, c and d, which a leads into.
+fn with_loop(scene: fn()) {
+  with_tool(() => {
+    expect run_script("add a b; add b c; commit; add c d; add d b; commit").exit_code == 0
+    scene()
+  })
+}
+
+test "whatever fails, a commit happens completely or not at all" with scenarios {
+  with_loop(
+    () => check_all_or_nothing("run db", input: "remove a b\nadd d e\ncommit\n", reads: state)
+  )
+}
+
+test "whatever fails, a database is made completely or not at all" with scenarios {
+  scenarios.run(main, autostart: false, () => check_all_or_nothing("init db", reads: state))
+}
+
+table Concurrent | arguments: Str {
+  cut            | "remove db a b"
+  bypass         | "add db a c"
+  list           | "pairs db"
+}
+
+test "two commands at once act as if one ran after the other" (
+  first: Concurrent,
+  second: Concurrent,
+) with scenarios {
+  with_loop(() => check_concurrent(first.arguments, second.arguments, reads: state))
+}
+
+test "a running script lets readers in, and makes writers wait" with scenarios {
+  with_tool(() => {
+    script = start_command("run db")
+    script.type_text("add a b\ncommit\nadd b c\n")
+    expect becomes_true(1s, () => script.stdout().contains("commit 1:"))
+    expect run_command("pairs db") == printed(["a b"])
+
+    writer = start_command("add db b d")
+    expect writer.wait_for_exit(2s) is none
+    script.signal(:kill)
+    expect writer.wait_for_exit(2s) == 0
+    expect run_command("pairs db") == printed(["a b", "a d", "b d"])
+  })
+}
+
+fn file_bytes(path: Str) -> List<u8> { read_file_bytes(path) else panic("the file is missing") }
+
+fn is_refused_as_damaged(command: Str) -> Bool {
+  ran = run_command(command)
+  ran.exit_code == 4
+    and ran.stdout == ""
+    and ran.stderr.starts_with("reach: the database is damaged")
+}
+
+test "a file with any byte changed, or cut short anywhere, is refused" with scenarios {
+  with_loop(() => {
+    path = each("db/head", "db/log")
+    whole = file_bytes(path)
+    for at in 0..whole.size {
+      var changed = copy whole
+      changed[at] ^= 1
+      write_file(path, changed)
+      expect is_refused_as_damaged("pairs db")
+      write_file(path, whole[..at])
+      expect is_refused_as_damaged("add db x y")
+    }
+  })
+}
+
+test "what a crash left past the head is ignored, and then overwritten" with scenarios {
+  with_loop(() => {
+    write_file("db/log", concat([file_bytes("db/log"), "part of a commit"]))
+    expect run_command("remove db a b").exit_code == 0
+    expect run_command("status db") == printed(["commit 3: sites 4, links 3, pairs 6"])
   })
 }
