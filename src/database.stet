@@ -16,9 +16,8 @@ pub Commit is Bytes { is_saved = true }
 pub fn Commit.can_follow(self, commit_number: Size, sites: Sites) -> Bool {
   site_count = sites.count() + @new_sites.size
   @number - 1 == commit_number
-    and Set.of(@new_sites).size == @new_sites.size
-    and @new_sites.all(name => sites.find(name) is none)
-    and (@change.removed + @change.added).all(link => max(link.from, link.to) < site_count)
+    and sites.can_add(@new_sites)
+    and (@change.removed + @change.added).all(link => link.is_within(site_count))
 }
 
 // The edits that haven't been committed. For each link that they name, the last edit decides

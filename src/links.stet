@@ -3,6 +3,8 @@
 pub type Site = u32
 pub data Link { from: Site, to: Site }
 
+pub fn Link.is_within(self, site_count: Int) -> Bool { max(@from, @to) < site_count }
+
 // What one commit does. The removals come first.
 pub data Change { removed: List<Link> = [], added: List<Link> = [] }
 

@@ -12,6 +12,8 @@ pub data Head { commit_number: Size = 0, log_size: Size = 0, log_checksum: u32 =
 
 pub Head is Bytes { is_saved = true }
 
+pub fn Head.with_empty_log(self) -> Head { Head { commit_number: @commit_number } }
+
 // Returns none if there's no such file.
 pub fn read_head(folder: Path) -> Head? {
   block = io.read("{folder}/head") catch io.Error { reason: :missing, .. } { return none }

@@ -22,6 +22,7 @@ type Command =
   | pairs(db: cli.File)                         // list every reachable pair
   | links(db: cli.File)                         // list every link
   | status(db: cli.File)                        // count the commits, sites, links and pairs
+  | checkpoint(db: cli.File)                    // save a snapshot of the pairs now
 
 Options is cli.Cli { command as "COMMAND" }
 
@@ -42,6 +43,10 @@ fn perform(command: Command) -> u8 {
     :pairs(db) => return ask(db.path(), :pairs)
     :links(db) => return ask(db.path(), :links)
     :status(db) => return ask(db.path(), :status)
+    :checkpoint(db) => {
+      var current = Session.open(db.path())
+      current.checkpoint()
+    }
   }
 
   0

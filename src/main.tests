@@ -1,7 +1,7 @@
 // These tests run the real main on a simulated machine.
 import server/scenarios {
-  CommandResult, becomes_true, check_all_or_nothing, check_concurrent, read_file_bytes, run_command,
-  start_command, write_file,
+  CommandResult, becomes_true, check_all_or_nothing, check_concurrent, main_host, read_file_bytes,
+  run_command, start_command, write_file,
 }
 
 // Runs the scene on a machine that has an empty database in `db`.
@@ -112,10 +112,12 @@ test "a wrong folder, site or script is refused" with scenarios {
 
 const state: List<Text> = ["status db", "links db", "pairs db"]
 
-// Makes a loop of b, c and d, which a leads into.
+// Makes a loop of b, c and d, which a leads into. Part is in the snapshot, and part in the log.
 fn with_loop(scene: fn()) {
   with_tool(() => {
-    expect run_script("add a b; add b c; commit; add c d; add d b; commit").exit_code == 0
+    expect run_script("add a b; add b c; commit").exit_code == 0
+    expect run_command("checkpoint db") == CommandResult {}
+    expect run_script("add c d; add d b; commit").exit_code == 0
     scene()
   })
 }
@@ -126,6 +128,17 @@ test "whatever fails, a commit happens completely or not at all" with scenarios 
   )
 }
 
+test "whatever fails, a checkpoint changes no answer" with scenarios {
+  with_loop(() => check_all_or_nothing("checkpoint db", reads: state))
+}
+
+test "whatever fails, the commit that starts the log again is all or nothing" with scenarios {
+  with_loop(() => {
+    expect run_command("checkpoint db") == CommandResult {}
+    check_all_or_nothing("remove db a b", reads: state)
+  })
+}
+
 test "whatever fails, a database is made completely or not at all" with scenarios {
   scenarios.run(main, autostart: false, () => check_all_or_nothing("init db", reads: state))
 }
@@ -134,6 +147,7 @@ table Concurrent | arguments: Str {
   cut            | "remove db a b"
   bypass         | "add db a c"
   list           | "pairs db"
+  save           | "checkpoint db"
 }
 
 test "two commands at once act as if one ran after the other" (
@@ -169,7 +183,7 @@ fn is_refused_as_damaged(command: Str) -> Bool {
 
 test "a file with any byte changed, or cut short anywhere, is refused" with scenarios {
   with_loop(() => {
-    path = each("db/head", "db/log")
+    path = each("db/head", "db/log", "db/snapshot")
     whole = file_bytes(path)
     for at in 0..whole.size {
       var changed = copy whole
@@ -187,5 +201,24 @@ test "what a crash left past the head is ignored, and then overwritten" with sce
     write_file("db/log", concat([file_bytes("db/log"), "part of a commit"]))
     expect run_command("remove db a b").exit_code == 0
     expect run_command("status db") == printed(["commit 3: sites 4, links 3, pairs 6"])
+  })
+}
+
+test "a missing file is refused, and init doesn't hide it" with scenarios {
+  with_loop(() => {
+    path = each("db/head", "db/log", "db/snapshot")
+    expect main_host().edit_disk(disk => disk.files.swap_remove(path)) is not none
+    _ = run_command("init db")
+    expect is_refused_as_damaged("pairs db")
+  })
+}
+
+test "an older snapshot is refused" with scenarios {
+  with_loop(() => {
+    older = file_bytes("db/snapshot")
+    expect run_command("checkpoint db") == CommandResult {}
+    expect run_command("remove db a b").exit_code == 0
+    write_file("db/snapshot", older)
+    expect is_refused_as_damaged("pairs db")
   })
 }

@@ -70,6 +70,8 @@ fn Session.commit(edit self) {
   output.commit(@database.sites, commit, outcomes)
 }
 
+pub fn Session.checkpoint(edit self) { @writer.checkpoint(@database) }
+
 // Returns false if the answer is that there's no route.
 pub fn answer(database: Database, question: Question) -> Bool {
   names = database.sites

@@ -20,11 +20,18 @@ pub fn Sites.new() -> Sites { Sites {} }
 
 pub fn Sites.count(self) -> Size { @names.size }
 
+pub fn Sites.list(self) -> List<Name> { @names.keys() }
+
 pub fn Sites.name(self, site: Site) -> Str { @names.key_at(site) }
 
 pub fn Sites.find(self, name: Name) -> Site? { Site(try @names.position(name)) }
 
 pub fn Sites.number(self, name: Name) -> Site { @find(name) else fail UnknownSite { name } }
+
+// Whether the names are all new, and all different.
+pub fn Sites.can_add(self, names: [Name]) -> Bool {
+  Set.of(names).size == names.size and not names.any(name => @names.has(name))
+}
 
 pub fn Sites.add(edit self, name: Name) {
   require not @names.has(name)

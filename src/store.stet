@@ -6,6 +6,7 @@ import io
 import ./database { Commit, Database }
 import ./log { Head }
 import ./sealed { Damaged }
+import ./snapshot { Snapshot }
 
 pub data NoDatabase {}
 
@@ -19,12 +20,15 @@ pub fn create(folder: Path) {
 
 fn read_head(folder: Path) -> Head {
   if log.read_head(folder) is some(head) { return head }
-  if io.exists("{folder}/log") { fail Damaged { file: "head", problem: "is missing" } }
+  if io.exists("{folder}/log") or io.exists("{folder}/snapshot") {
+    fail Damaged { file: "head", problem: "is missing" }
+  }
+
   fail NoDatabase {}
 }
 
-// What the files held at one moment.
-type Saved { head: Head, commits: List<Commit> }
+// What the files held at one moment. `commits` are those after the snapshot.
+type Saved { head: Head, base: Snapshot?, commits: List<Commit> }
 
 fn read_saved(folder: Path) -> Saved {
   _turn = io.lock("{folder}/", shared: true) catch io.Error { reason: :missing, .. } {
@@ -32,11 +36,24 @@ fn read_saved(folder: Path) -> Saved {
   }
 
   head = read_head(folder)
-  Saved { head, commits: log.read_commits(folder, head) }
+  base = snapshot.open(folder)
+  base_number = base?.commit_number() else 0
+
+  // The log is spent, and the next commit starts it again.
+  if base_number == head.commit_number {
+    return Saved { head: head.with_empty_log(), base, commits: [] }
+  }
+
+  commits = log.read_commits(folder, head).filter(commit => commit.number > base_number)
+  if base_number + commits.size != head.commit_number {
+    fail Damaged { file: "snapshot", problem: "is missing, or doesn't belong with its log" }
+  }
+
+  Saved { head, base, commits }
 }
 
 fn Saved.recover(self) -> Database {
-  var database = Database {}
+  var database = if @base is some(base) { base.load() } else { Database {} }
   for commit in @commits {
     if not commit.can_follow(database.commit_number, database.sites) {
       fail log.damaged("has a commit that doesn't follow from the one before")
@@ -45,7 +62,6 @@ fn Saved.recover(self) -> Database {
     _ = database.apply(commit)
   }
 
-  if database.commit_number != @head.commit_number { fail log.damaged("lacks some commits") }
   database
 }
 
@@ -69,4 +85,13 @@ pub fn Writer.save(edit self, commit: Commit) {
 
   _turn = io.lock("{@folder}/")
   @head = log.append(@folder, @head, commit)
+}
+
+// Saves every pair, so that recovery needn't replay the commits so far. Readers aren't locked out,
+// since the log suits both the old snapshot and the new one until the next commit.
+pub fn Writer.checkpoint(edit self, database: Database) {
+  require database.commit_number == @head.commit_number
+
+  snapshot.save(@folder, database)
+  @head = @head.with_empty_log()
 }

@@ -52,6 +52,23 @@ pub spec fn is_exact(tree: Tree, links: Links) -> Bool {
   is_supported(tree, links) and is_closed(tree, links)
 }
 
+// Checks a tree that was read from a file.
+pub fn Tree.matches(self, links: Links) -> Bool {
+  claim if result { is_exact(self, links) }
+  claim if is_exact(self, links) and @source < links.site_count() { result }
+
+  @supports.get(@source) == Support { via: @source, hops: 0 }
+    and @supports.all((site, support) => @is_sound_at(links, site, support))
+}
+
+fn Tree.is_sound_at(self, links: Links, site: Site, support: Support) -> Bool {
+  if site >= links.site_count() or not links.outgoing[site].all(to => @has(to)) { return false }
+  site == @source
+    or (links.has(support.via, site)
+      and @supports.get(support.via) is some(previous)
+      and support.hops == Int(previous.hops) + 1)
+}
+
 // Makes a fresh traversal, breadth first.
 pub fn Tree.build(links: Links, source: Site) -> Tree {
   claim result.source == source and is_exact(result, links)

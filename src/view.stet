@@ -15,6 +15,20 @@ pub fn View.new(take links: Links = Links()) -> View {
   View { links, trees }
 }
 
+// Takes back stored pairs, unless they differ from what the links give.
+pub fn View.restore(take links: Links, take trees: List<Tree>) -> View? {
+  claim if result is some(view) {
+    identical(view.links, old links) and identical(view.trees, old trees)
+  }
+
+  if trees.size != links.site_count() { return none }
+  for source, tree in trees {
+    if tree.source != source or not tree.matches(links) { return none }
+  }
+
+  View { links, trees }
+}
+
 pub fn View.pair_count(self) -> Int { @trees.sum(tree => tree.pair_count()) }
 
 pub fn View.add_site(edit self) {
