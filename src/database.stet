@@ -5,7 +5,12 @@ import ./repair { Outcome }
 import ./sites { Name, Sites }
 import ./view { View }
 
-pub data Database { sites: Sites = Sites(), view: View = View(), commit_number: Size = 0 }
+pub data Database {
+  sites: Sites = Sites(),
+  view: View = View(),
+  commit_number: Size = 0,
+  replay_work: Size = 0,  // Roughly how many pairs the commits since the snapshot have visited.
+}
 
 // Its change has only links that really come or go. The new sites take the next numbers.
 pub data Commit { number: Size, new_sites: List<Name>, change: Change }
@@ -62,5 +67,25 @@ pub fn Database.apply(edit self, commit: Commit) -> List<Outcome> {
     @view.add_site()
   }
 
-  @view.apply(commit.change)
+  outcomes = @view.apply(commit.change)
+  for source, outcome in outcomes {
+    size = @view.trees[source].supports.size
+    visited = if outcome.was_rebuilt {
+      size
+    } else {
+      min(size, commit.change.size()) + outcome.doubted
+    }
+
+    @replay_work += visited + outcome.gained.size + outcome.lost.size
+  }
+
+  outcomes
+}
+
+// Replaying less than this takes less time than a snapshot's syncs do.
+const negligible_work = 10_000
+
+// Whether replaying the log has come to cost more than loading a new snapshot would.
+pub fn Database.needs_checkpoint(self) -> Bool {
+  @replay_work > negligible_work + @sites.count() + @view.pair_count()
 }

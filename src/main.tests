@@ -222,3 +222,26 @@ test "an older snapshot is refused" with scenarios {
     expect is_refused_as_damaged("pairs db")
   })
 }
+
+// A ring of 120 sites has 14,280 pairs.
+fn ring_script() -> Text {
+  List.filled_by(120, i => "add s{i} s{(i + 1) % 120};").join("") + "commit"
+}
+
+test "a commit that would be slow to replay is followed by a snapshot" with scenarios {
+  with_tool(() => {
+    expect run_script(ring_script() + "; add s0 s2; commit").exit_code == 0
+    expect read_file_bytes("db/snapshot") is not none
+    expect file_bytes("db/log").size < 100
+    expect run_command("status db") == printed(["commit 2: sites 120, links 121, pairs 14280"])
+  })
+}
+
+test "commits stand if there's no room for a snapshot" with scenarios {
+  with_tool(() => {
+    main_host().edit_disk(disk => { disk.free_bytes = 20_000 })
+    ran = run_script(ring_script() + "; add s0 s2; commit")
+    expect ran.exit_code == 0 and ran.stderr.starts_with("reach: warning: couldn't save a snapshot")
+    expect run_command("status db") == printed(["commit 2: sites 120, links 121, pairs 14280"])
+  })
+}

@@ -68,9 +68,19 @@ fn Session.commit(edit self) {
   outcomes = @database.apply(commit)
   @writer.save(commit) catch cause { fail CommitInDoubt { cause } }
   output.commit(@database.sites, commit, outcomes)
+
+  // The commit is safe in the log, so it stands even if there's no room for a snapshot.
+  if @database.needs_checkpoint() {
+    @checkpoint() catch e {
+      io.print_error("reach: warning: couldn't save a snapshot: {e}")
+    }
+  }
 }
 
-pub fn Session.checkpoint(edit self) { @writer.checkpoint(@database) }
+pub fn Session.checkpoint(edit self) {
+  @writer.checkpoint(@database)
+  @database.replay_work = 0
+}
 
 // Returns false if the answer is that there's no route.
 pub fn answer(database: Database, question: Question) -> Bool {
