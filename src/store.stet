@@ -67,12 +67,15 @@ fn Saved.recover(self) -> Database {
 
 pub fn read(folder: Path) -> Database { read_saved(folder).recover() }
 
-pub type Writer { folder: Path, head: Head, lock: io.Lock }
+pub type Writer { folder: Path, head: Head, lock: io.File }
 
 // Waits until no other writer is running.
 pub fn open_to_write(folder: Path) -> (Writer, Database) {
   _ = read_head(folder)  // A folder that has no database shouldn't get a lock file.
-  lock = io.lock("{folder}/lock")
+
+  // `io.lock` would make a file that the rest of the team can't open.
+  lock = io.open_to_write("{folder}/lock", durable: false)
+  lock.lock()
 
   // The last writer may have been killed between a rename and its sync.
   io.sync(folder)
