@@ -62,10 +62,8 @@ pub fn Database.apply(edit self, commit: Commit) -> List<Outcome> {
   require commit.number == @commit_number + 1
 
   @commit_number = commit.number
-  for name in commit.new_sites {
-    @sites.add(name)
-    @view.add_site()
-  }
+  @sites.add_all(commit.new_sites)
+  for _ in commit.new_sites { @view.add_site() }
 
   outcomes = @view.apply(commit.change)
   for source, outcome in outcomes {

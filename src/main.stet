@@ -2,6 +2,7 @@
 import cli
 import io
 import system
+import ./questions
 import ./script { Question, Statement }
 import ./sealed
 import ./session { Session }
@@ -65,7 +66,7 @@ fn run_file(folder: Path, file: Path?) {
 }
 
 fn ask(folder: Path, question: Question) -> u8 {
-  if session.answer(store.read(folder), question) { 0 } else { no_route }
+  if questions.answer_from_files(folder, question) { 0 } else { no_route }
 }
 
 fn report(exit_code: u8, message: Str) -> u8 {

@@ -245,3 +245,66 @@ test "commits stand if there's no room for a snapshot" with scenarios {
     expect run_command("status db") == printed(["commit 2: sites 120, links 121, pairs 14280"])
   })
 }
+
+type SiteName = a | b | c | d
+type Step = add(SiteName, SiteName) | remove(SiteName, SiteName) | commit | checkpoint
+
+// The slow model: whether a route of at most this many links leads from one site to the other.
+fn leads_to(links: Set<(Str, Str)>, from: Str, to: Str, hops: Int = 3) -> Bool {
+  from == to
+    or (hops > 0 and links.any(link => link.0 == from and leads_to(links, link.1, to, hops - 1)))
+}
+
+test "after any commits and checkpoints, the files give the model's answers" (steps: List<Step>)
+    with scenarios {
+  with_tool(() => {
+    // This makes every site known.
+    var script = "add a b; add c d;", links = Set<(Str, Str)>.of([("a", "b"), ("c", "d")])
+    script.add("commit;")
+    for step in steps {
+      match step {
+        :add(from, to) => {
+          script.add("add {from.name} {to.name};")
+          links.add((from.name, to.name))
+        }
+        :remove(from, to) => {
+          script.add("remove {from.name} {to.name};")
+          links.swap_remove((from.name, to.name))
+        }
+        :commit => script.add("commit;")
+        :checkpoint => {
+          expect run_script(replace(edit script, "") + "commit").exit_code == 0
+          expect run_command("checkpoint db") == CommandResult {}
+        }
+      }
+    }
+
+    expect run_script(script + "commit").exit_code == 0
+    names = SiteName.all.map(site => site.name)
+    var pairs = ""
+    for from in names {
+      targets = names.filter(to => to != from and leads_to(links, from, to))
+      expect run_command("from db {from}") == printed(targets)
+      for to in targets { pairs.add("{from} {to}\n") }
+    }
+
+    expect run_command("pairs db").stdout == pairs
+    expect run_command("links db").stdout
+      == links.map(link => "{link.0} {link.1}\n").sorted().join("")
+    stops = run_command("route db a d").stdout.trim().split_text(" -> ").list()
+    if leads_to(links, "a", "d") {
+      expect stops.first() == "a" and stops.last() == "d"
+      for i in 1..stops.size { expect links.has((stops[i - 1], stops[i])) }
+    } else {
+      expect stops == ["no route"]
+    }
+  })
+}
+
+test "a question about one source works for sites older and newer than the snapshot"
+    with scenarios {
+  with_loop(() => {
+    expect run_command("route db a d") == printed(["a -> b -> c -> d"])
+    expect run_command("from db d") == printed(["b", "c"])
+  })
+}

@@ -1,7 +1,7 @@
 // What the commands print. Every list is sorted by name.
 import io
 import ./database { Commit, Database }
-import ./links { Site }
+import ./links { Links, Site }
 import ./repair { Outcome }
 import ./sites { Sites }
 
@@ -32,6 +32,8 @@ pub fn pairs(sites: Sites, prefix: Str, targets_of: fn(Site) -> List<Site>) {
     add => for (from, targets) in rows { add(lines(sites, "{prefix}{sites.name(from)} ", targets)) }
   )
 }
+
+pub fn links(sites: Sites, all: Links) { pairs(sites, "", from => all.outgoing[from].keys()) }
 
 pub fn site_list(sites: Sites, list: [Site]) { io.write_stdout(lines(sites, "", list)) }
 

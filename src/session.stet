@@ -2,15 +2,16 @@
 import io
 import ./database { Database, Draft }
 import ./output
-import ./script { Question, Statement }
+import ./questions
+import ./script { Statement }
 import ./sites { Name }
 import ./store { Writer }
 
 pub type Session { writer: Writer, database: Database, draft: Draft = Draft {} }
 
 pub fn Session.open(folder: Path) -> Session {
-  (writer, database) = store.open_to_write(folder)
-  Session { writer, database }
+  (writer, saved) = store.open_to_write(folder)
+  Session { writer, database: saved.recover() }
 }
 
 // A disk that fails in the middle of a save may have kept it.
@@ -46,7 +47,7 @@ pub fn Session.execute(edit self, statement: Statement) {
     :remove(from, to) => @remove(from, to)
     :commit => @commit()
     :rollback => @draft = Draft {}
-    :ask(question) => _ = answer(@database, question)
+    :ask(question) => _ = questions.answer(@database, question)
   }
 }
 
@@ -80,24 +81,4 @@ fn Session.commit(edit self) {
 pub fn Session.checkpoint(edit self) {
   @writer.checkpoint(@database)
   @database.replay_work = 0
-}
-
-// Returns false if the answer is that there's no route.
-pub fn answer(database: Database, question: Question) -> Bool {
-  names = database.sites
-  view = database.view
-  match question {
-    :route(from, to) => {
-      found = view.route(names.number(from), names.number(to))
-      output.route(names, found)
-      return found is not none
-    }
-    :from(name) => output.site_list(names, view.targets(names.number(name)))
-    :to(name) => output.site_list(names, view.sources(names.number(name)))
-    :pairs => output.pairs(names, "", from => view.targets(from))
-    :links => output.pairs(names, "", from => view.links.outgoing[from].keys())
-    :status => output.status(database)
-  }
-
-  true
 }

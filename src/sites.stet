@@ -33,10 +33,10 @@ pub fn Sites.can_add(self, names: [Name]) -> Bool {
   Set.of(names).size == names.size and not names.any(name => @names.has(name))
 }
 
-pub fn Sites.add(edit self, name: Name) {
-  require not @names.has(name)
+pub fn Sites.add_all(edit self, names: [Name]) {
+  require @can_add(names)
 
-  @names.add(name)
+  @names.extend(names)
 }
 
 pub fn Sites.in_order(self, sites: [Site]) -> List<Site> { sites.sorted_by(site => @name(site)) }

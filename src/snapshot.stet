@@ -5,11 +5,10 @@
 import bytes { Bytes }
 import io
 import ./database { Database }
-import ./links { Change, Link, Links, Site }
+import ./links { Link, Site }
 import ./sealed { Damaged, seal, unseal }
 import ./sites { Name, Sites }
 import ./tree { Support, Tree }
-import ./view { View }
 
 data Catalog { commit_number: Size, names: List<Name>, links: List<Link>, row_ends: List<Size> }
 data Row { sites: List<Site>, vias: List<Site>, hops: List<u32> }
@@ -78,26 +77,12 @@ fn Catalog.is_consistent(self, rows_size: Size) -> Bool {
 
 pub fn Snapshot.commit_number(self) -> Size { @catalog.commit_number }
 
-// The snapshot without its pairs.
-pub fn Snapshot.network(self) -> (Sites, Links) {
-  var sites = Sites(), links = Links()
-  for name in @catalog.names {
-    sites.add(name)
-    _ = links.add_site()
-  }
+pub fn Snapshot.names(self) -> [Name] { @catalog.names }
 
-  links.apply(Change { added: @catalog.links })
-  (sites, links)
-}
+pub fn Snapshot.links(self) -> [Link] { @catalog.links }
 
-pub fn Snapshot.load(self) -> Database {
-  (sites, links) = @network()
-  trees = List.filled_by(sites.count(), source => @read_tree(Site(source)))
-  view = View.restore(links, trees) else fail damaged("has pairs that don't match its links")
-  Database { sites, view, commit_number: @commit_number() }
-}
-
-fn Snapshot.read_tree(self, source: Site) -> Tree {
+// The caller still has to check the tree against the links.
+pub fn Snapshot.read_tree(self, source: Site) -> Tree {
   start = if source == 0 { 0 } else { @catalog.row_ends[source - 1] }
   block = @file.read_exact(start, @catalog.row_ends[source] - start)
     else fail damaged("has been cut short")
@@ -117,4 +102,4 @@ fn decode_tree(source: Site, block: [u8]) -> Tree? {
   tree
 }
 
-fn damaged(problem: Str) -> Damaged { Damaged { file: "snapshot", problem } }
+pub fn damaged(problem: Str) -> Damaged { Damaged { file: "snapshot", problem } }

@@ -1,12 +1,13 @@
-// A database's folder: creating it, recovering the state from it, and taking turns at it.
+// A database's folder: creating it, reading its files, and taking turns at it.
 //
 // A writer holds the file `lock` for as long as it runs. It locks the folder itself only while it
 // saves a commit, so readers, who share that lock, don't wait for a long script to end.
 import io
 import ./database { Commit, Database }
 import ./log { Head }
+import ./recovery { Saved }
 import ./sealed { Damaged }
-import ./snapshot { Snapshot }
+import ./snapshot
 
 pub data NoDatabase {}
 
@@ -27,10 +28,8 @@ fn read_head(folder: Path) -> Head {
   fail NoDatabase {}
 }
 
-// What the files held at one moment. `commits` are those after the snapshot.
-type Saved { head: Head, base: Snapshot?, commits: List<Commit> }
-
-fn read_saved(folder: Path) -> Saved {
+// Also returns the head that the next commit follows.
+fn read_saved(folder: Path) -> (Head, Saved) {
   _turn = io.lock("{folder}/", shared: true) catch io.Error { reason: :missing, .. } {
     fail NoDatabase {}
   }
@@ -40,37 +39,22 @@ fn read_saved(folder: Path) -> Saved {
   base_number = base?.commit_number() else 0
 
   // The log is spent, and the next commit starts it again.
-  if base_number == head.commit_number {
-    return Saved { head: head.with_empty_log(), base, commits: [] }
-  }
+  if base_number == head.commit_number { return (head.with_empty_log(), Saved(base, [])) }
 
   commits = log.read_commits(folder, head).filter(commit => commit.number > base_number)
   if base_number + commits.size != head.commit_number {
     fail Damaged { file: "snapshot", problem: "is missing, or doesn't belong with its log" }
   }
 
-  Saved { head, base, commits }
+  (head, Saved(base, commits))
 }
 
-fn Saved.recover(self) -> Database {
-  var database = if @base is some(base) { base.load() } else { Database {} }
-  for commit in @commits {
-    if not commit.can_follow(database.commit_number, database.sites) {
-      fail log.damaged("has a commit that doesn't follow from the one before")
-    }
-
-    _ = database.apply(commit)
-  }
-
-  database
-}
-
-pub fn read(folder: Path) -> Database { read_saved(folder).recover() }
+pub fn read(folder: Path) -> Saved { read_saved(folder).1 }
 
 pub type Writer { folder: Path, head: Head, lock: io.File }
 
 // Waits until no other writer is running.
-pub fn open_to_write(folder: Path) -> (Writer, Database) {
+pub fn open_to_write(folder: Path) -> (Writer, Saved) {
   _ = read_head(folder)  // A folder that has no database shouldn't get a lock file.
 
   // `io.lock` would make a file that the rest of the team can't open.
@@ -79,8 +63,8 @@ pub fn open_to_write(folder: Path) -> (Writer, Database) {
 
   // The last writer may have been killed between a rename and its sync.
   io.sync(folder)
-  saved = read_saved(folder)
-  (Writer { folder, head: saved.head, lock }, saved.recover())
+  (head, saved) = read_saved(folder)
+  (Writer { folder, head, lock }, saved)
 }
 
 pub fn Writer.save(edit self, commit: Commit) {

@@ -1,0 +1,77 @@
+// Works out the current state from a snapshot and the commits after it.
+import ./database { Commit, Database }
+import ./links { Change, Links, Site }
+import ./log
+import ./sealed { Damaged }
+import ./sites { Sites }
+import ./snapshot { Snapshot }
+import ./source_view { SourceView }
+import ./tree { Tree }
+import ./view { View }
+
+// What the files held at one moment. `sites` includes those that the commits add.
+pub type Saved { pub readonly sites: Sites, base: Snapshot?, commits: List<Commit> }
+
+pub fn Saved.new(take base: Snapshot?, take commits: List<Commit>) -> Saved {
+  var sites = Sites(), number = 0
+  if base is some(start) {
+    sites.add_all(start.names())
+    number = start.commit_number()
+  }
+
+  for commit in commits {
+    if not commit.can_follow(number, sites) {
+      fail log.damaged("has a commit that doesn't follow from the one before")
+    }
+
+    sites.add_all(commit.new_sites)
+    number = commit.number
+  }
+
+  Saved { sites, base, commits }
+}
+
+pub fn Saved.recover(self) -> Database {
+  var database = Database {}
+  if @base is some(base) {
+    site_count = base.names().size
+    trees = List.filled_by(site_count, source => base.read_tree(Site(source)))
+    database.view = View.restore(@first_links(site_count), trees) else fail mismatch()
+    database.sites.add_all(base.names())
+    database.commit_number = base.commit_number()
+  }
+
+  for commit in @commits { _ = database.apply(commit) }
+  database
+}
+
+pub fn Saved.recover_source(self, source: Site) -> SourceView {
+  links = @first_links(@sites.count())
+
+  // A site that's newer than the snapshot starts with no links.
+  first_tree = if @base is some(base) and source < base.names().size {
+    base.read_tree(source)
+  } else {
+    Tree.build(links, source)
+  }
+
+  var view = SourceView.restore(links, first_tree) else fail mismatch()
+  for commit in @commits { view.apply(commit.change) }
+  view
+}
+
+pub fn Saved.recover_links(self) -> Links {
+  var links = @first_links(@sites.count())
+  for commit in @commits { links.apply(commit.change) }
+  links
+}
+
+// The snapshot's links, among this many sites.
+fn Saved.first_links(self, site_count: Size) -> Links {
+  var links = Links()
+  for _ in 0..site_count { _ = links.add_site() }
+  if @base is some(base) { links.apply(Change { added: base.links() }) }
+  links
+}
+
+fn mismatch() -> Damaged { snapshot.damaged("has pairs that don't match its links") }

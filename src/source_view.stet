@@ -1,0 +1,40 @@
+// One source's part of the view. Each tree depends only on the links, so a question about one
+// source needs no other's pairs.
+import ./links { Change, Links, Site, can_reach, is_applied, is_route }
+import ./repair
+import ./tree { Tree, has_what_is_reachable, is_exact }
+
+pub type SourceView { pub readonly links: Links, pub readonly tree: Tree }
+  claim is_exact(@tree, @links)
+
+// Takes back stored pairs, unless they differ from what the links give.
+pub fn SourceView.restore(take links: Links, take stored: Tree) -> SourceView? {
+  if stored.matches(links) { SourceView { links, tree: stored } } else { none }
+}
+
+pub fn SourceView.apply(edit self, change: Change) {
+  claim is_applied(old @links, change, @links) and @tree.source == old @tree.source
+
+  spec before = @links
+  @links.apply(change)
+  _ = repair.update(edit @tree, @links, change, change.origins(), proof_only(before))
+}
+
+pub fn SourceView.route(self, to: Site) -> List<Site>? {
+  claim (result is not none) == can_reach(@links, @tree.source, to)
+  claim if result is some(route) { is_route(@links, route, @tree.source, to) }
+
+  @tree.route(to, proof_only(@links))
+}
+
+pub fn SourceView.targets(self) -> List<Site> {
+  claim every to: Site {
+    result.has(to) == (to != @tree.source and can_reach(@links, @tree.source, to))
+  }
+
+  prove every to: Site { @tree.has(to) == can_reach(@links, @tree.source, to) } by {
+    has_what_is_reachable(@tree, @links, to)
+  }
+
+  @tree.targets()
+}
