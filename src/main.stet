@@ -2,6 +2,8 @@
 import cli
 import io
 import system
+import ./audit
+import ./output
 import ./questions
 import ./script { Question, Statement }
 import ./sealed
@@ -24,6 +26,8 @@ type Command =
   | links(db: cli.File)                         // list every link
   | status(db: cli.File)                        // count the commits, sites, links and pairs
   | checkpoint(db: cli.File)                    // save a snapshot of the pairs now
+  | verify(db: cli.File)                        // compare the stored pairs with a fresh traversal
+  | rebuild(db: cli.File)                       // replace the stored pairs with a fresh traversal's
 
 Options is cli.Cli { command as "COMMAND" }
 
@@ -44,10 +48,9 @@ fn perform(command: Command) -> u8 {
     :pairs(db) => return ask(db.path(), :pairs)
     :links(db) => return ask(db.path(), :links)
     :status(db) => return ask(db.path(), :status)
-    :checkpoint(db) => {
-      var current = Session.open(db.path())
-      current.checkpoint()
-    }
+    :checkpoint(db) => checkpoint(db.path())
+    :verify(db) => verify(db.path())
+    :rebuild(db) => rebuild(db.path())
   }
 
   0
@@ -67,6 +70,25 @@ fn run_file(folder: Path, file: Path?) {
 
 fn ask(folder: Path, question: Question) -> u8 {
   if questions.answer_from_files(folder, question) { 0 } else { no_route }
+}
+
+fn checkpoint(folder: Path) {
+  var current = Session.open(folder)
+  current.checkpoint()
+}
+
+fn verify(folder: Path) {
+  view = store.read(folder).recover().view
+  if not audit.matches_fresh_traversal(view) {
+    panic("the recovered pairs differ from a fresh traversal")
+  }
+
+  output.line("ok: the stored pairs ({view.pair_count()}) match a fresh traversal")
+}
+
+fn rebuild(folder: Path) {
+  var (writer, saved) = store.open_to_write(folder)
+  writer.checkpoint(saved.rebuild())
 }
 
 fn report(exit_code: u8, message: Str) -> u8 {

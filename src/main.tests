@@ -110,7 +110,7 @@ test "a wrong folder, site or script is refused" with scenarios {
   })
 }
 
-const state: List<Text> = ["status db", "links db", "pairs db"]
+const state: List<Text> = ["status db", "links db", "pairs db", "verify db"]
 
 // Makes a loop of b, c and d, which a leads into. Part is in the snapshot, and part in the log.
 fn with_loop(scene: fn()) {
@@ -128,8 +128,8 @@ test "whatever fails, a commit happens completely or not at all" with scenarios 
   )
 }
 
-test "whatever fails, a checkpoint changes no answer" with scenarios {
-  with_loop(() => check_all_or_nothing("checkpoint db", reads: state))
+test "whatever fails, a checkpoint or a rebuild changes no answer" with scenarios {
+  with_loop(() => check_all_or_nothing(each("checkpoint db", "rebuild db"), reads: state))
 }
 
 test "whatever fails, the commit that starts the log again is all or nothing" with scenarios {
@@ -306,5 +306,18 @@ test "a question about one source works for sites older and newer than the snaps
   with_loop(() => {
     expect run_command("route db a d") == printed(["a -> b -> c -> d"])
     expect run_command("from db d") == printed(["b", "c"])
+  })
+}
+
+test "rebuild mends damaged pairs from the links" with scenarios {
+  with_loop(() => {
+    var changed = file_bytes("db/snapshot")
+    changed[2] ^= 1  // This is in the row of a.
+    write_file("db/snapshot", changed)
+    expect is_refused_as_damaged("verify db") and is_refused_as_damaged("from db a")
+    expect run_command("from db b") == printed(["c", "d"])
+
+    expect run_command("rebuild db") == CommandResult {}
+    expect run_command("verify db") == printed(["ok: the stored pairs (9) match a fresh traversal"])
   })
 }

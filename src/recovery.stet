@@ -10,7 +10,12 @@ import ./tree { Tree }
 import ./view { View }
 
 // What the files held at one moment. `sites` includes those that the commits add.
-pub type Saved { pub readonly sites: Sites, base: Snapshot?, commits: List<Commit> }
+pub type Saved {
+  pub readonly sites: Sites,
+  commit_number: Size,
+  base: Snapshot?,
+  commits: List<Commit>,
+}
 
 pub fn Saved.new(take base: Snapshot?, take commits: List<Commit>) -> Saved {
   var sites = Sites(), number = 0
@@ -28,7 +33,7 @@ pub fn Saved.new(take base: Snapshot?, take commits: List<Commit>) -> Saved {
     number = commit.number
   }
 
-  Saved { sites, base, commits }
+  Saved { sites, commit_number: number, base, commits }
 }
 
 pub fn Saved.recover(self) -> Database {
@@ -64,6 +69,11 @@ pub fn Saved.recover_links(self) -> Links {
   var links = @first_links(@sites.count())
   for commit in @commits { links.apply(commit.change) }
   links
+}
+
+// Derives the pairs afresh, and reads none of the stored ones.
+pub fn Saved.rebuild(self) -> Database {
+  Database { sites: @sites, view: View(@recover_links()), commit_number: @commit_number }
 }
 
 // The snapshot's links, among this many sites.
