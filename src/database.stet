@@ -57,8 +57,8 @@ fn Database.number_for(self, name: Name, edit new_sites: Map<Name, Site>) -> Sit
   new_sites.get_or_insert(name, next)
 }
 
-// Returns an outcome for each source.
-pub fn Database.apply(edit self, commit: Commit) -> List<Outcome> {
+// Returns the outcome for each source that reached a changed link.
+pub fn Database.apply(edit self, commit: Commit) -> Map<Site, Outcome> {
   require commit.number == @commit_number + 1
 
   @commit_number = commit.number
@@ -85,5 +85,5 @@ const negligible_work = 10_000
 
 // Whether replaying the log has come to cost more than loading a new snapshot would.
 pub fn Database.needs_checkpoint(self) -> Bool {
-  @replay_work > negligible_work + @sites.count() + @view.pair_count()
+  @replay_work > negligible_work + @sites.count() + @view.pair_count
 }

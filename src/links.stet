@@ -53,6 +53,41 @@ pub fn Links.list(self) -> List<Link> {
   all
 }
 
+// Returns these sites, and all that can reach one of them.
+pub fn Links.upstream_of(self, sites: Set<Site>) -> Set<Site> {
+  claim every site in sites { result.has(site) }
+  claim is_cut_off(self, result)
+
+  var upstream = copy sites, pending = sites.keys()
+  while pending.pop() is some(to) {
+    invariant every site in sites { upstream.has(site) }
+    invariant every from: Site, next: Site {
+      if upstream.has(next) and @has(from, next) { upstream.has(from) or pending.has(next) }
+    }
+
+    spec known = upstream
+    spec waiting = pending
+    senders = @incoming[to]
+    for from in senders {
+      invariant every site in known { upstream.has(site) }
+      invariant every site in waiting { pending.has(site) }
+      invariant every site in upstream { known.has(site) or pending.has(site) }
+      invariant every site in senders { _rest.has(site) or upstream.has(site) }
+
+      if upstream.add(from) { pending.push(from) }
+    }
+  }
+
+  upstream
+}
+
+// No link leads into the group from outside it.
+pub spec fn is_cut_off(links: Links, group: Set<Site>) -> Bool {
+  every from: Site, to: Site {
+    if group.has(to) and links.has(from, to) { group.has(from) }
+  }
+}
+
 // Adds a site that has no links, and returns its number.
 pub fn Links.add_site(edit self) -> Site {
   claim result == old @site_count() and @site_count() == old @site_count() + 1

@@ -83,7 +83,7 @@ fn verify(folder: Path) {
     panic("the recovered pairs differ from a fresh traversal")
   }
 
-  output.line("ok: the stored pairs ({view.pair_count()}) match a fresh traversal")
+  output.line("ok: the stored pairs ({view.pair_count}) match a fresh traversal")
 }
 
 fn rebuild(folder: Path) {

@@ -4,36 +4,43 @@ import ./database { Commit, Database }
 import ./links { Links, Site }
 import ./repair { Outcome }
 import ./sites { Sites }
+import ./view { View }
 
-pub fn commit(sites: Sites, made: Commit, outcomes: [Outcome]) {
-  pairs(sites, "gained ", from => outcomes[from].gained)
-  pairs(sites, "lost ", from => outcomes[from].lost)
+pub fn commit(sites: Sites, made: Commit, outcomes: Map<Site, Outcome>) {
+  sources = outcomes.keys()
+  pairs(sites, "gained ", sources, from => outcomes[from].gained)
+  pairs(sites, "lost ", sources, from => outcomes[from].lost)
 
-  gained = outcomes.sum(outcome => outcome.gained.size)
-  lost = outcomes.sum(outcome => outcome.lost.size)
-  doubted = outcomes.sum(outcome => outcome.doubted)
-  rebuilt = outcomes.count(outcome => outcome.was_rebuilt)
+  var gained = 0, lost = 0, doubted = 0, rebuilt = 0
+  for _, outcome in outcomes {
+    gained += outcome.gained.size
+    lost += outcome.lost.size
+    doubted += outcome.doubted
+    rebuilt += Int(outcome.was_rebuilt)
+  }
+
   line(
     "commit {made.number}: links +{made.change.added.size} -{made.change.removed.size}, "
       + "pairs +{gained} -{lost}, pairs doubted {doubted}, sources rebuilt {rebuilt}"
   )
 }
 
-// Prints a line for each site and each of its targets.
-pub fn pairs(sites: Sites, prefix: Str, targets_of: fn(Site) -> List<Site>) {
-  var rows = List<(Site, List<Site>)>()
-  for number in 0..sites.count() {
-    targets = targets_of(Site(number))
-    if not targets.is_empty() { rows.push((Site(number), targets)) }
-  }
-
-  rows.sort_by(row => sites.name(row.0))
+// Prints a line for each source and each of its targets.
+fn pairs(sites: Sites, prefix: Str, sources: [Site], targets_of: fn(Site) -> List<Site>) {
   io.with_stdout(
-    add => for (from, targets) in rows { add(lines(sites, "{prefix}{sites.name(from)} ", targets)) }
+    add => for from in sites.in_order(sources) {
+      add(lines(sites, "{prefix}{sites.name(from)} ", targets_of(from)))
+    }
   )
 }
 
-pub fn links(sites: Sites, all: Links) { pairs(sites, "", from => all.outgoing[from].keys()) }
+pub fn all_pairs(sites: Sites, view: View) {
+  pairs(sites, "", sites.numbers(), from => view.targets(from))
+}
+
+pub fn links(sites: Sites, all: Links) {
+  pairs(sites, "", sites.numbers(), from => all.outgoing[from].keys())
+}
 
 pub fn site_list(sites: Sites, list: [Site]) { io.write_stdout(lines(sites, "", list)) }
 
@@ -52,7 +59,7 @@ pub fn status(database: Database) {
   view = database.view
   line(
     "commit {database.commit_number}: sites {database.sites.count()}, "
-      + "links {view.links.list().size}, pairs {view.pair_count()}"
+      + "links {view.links.list().size}, pairs {view.pair_count}"
   )
 }
 

@@ -15,7 +15,7 @@ pub fn answer(database: Database, question: Question) -> Bool {
     }
     :from(name) => output.site_list(sites, view.targets(sites.number(name)))
     :to(name) => output.site_list(sites, view.sources(sites.number(name)))
-    :pairs => output.pairs(sites, "", from => view.targets(from))
+    :pairs => output.all_pairs(sites, view)
     :links => output.links(sites, view.links)
     :status => output.status(database)
   }

@@ -22,6 +22,8 @@ pub fn Sites.count(self) -> Size { @names.size }
 
 pub fn Sites.list(self) -> List<Name> { @names.keys() }
 
+pub fn Sites.numbers(self) -> List<Site> { List.filled_by(@names.size, i => Site(i)) }
+
 pub fn Sites.name(self, site: Site) -> Str { @names.key_at(site) }
 
 pub fn Sites.find(self, name: Name) -> Site? { Site(try @names.position(name)) }

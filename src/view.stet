@@ -1,18 +1,25 @@
 // The maintained view: the links, and every reachable pair with a supporting route.
-import ./links { Change, Links, Site, can_reach, is_applied, is_route }
+part proofs/view
+
+import ./links { Change, Links, Site, can_reach, has_origins, is_applied, is_cut_off, is_route }
 import ./repair { Outcome, is_difference }
 import ./tree { Tree, has_what_is_reachable, is_exact }
 
-pub type View { pub readonly links: Links = Links(), pub readonly trees: List<Tree> = [] }
+pub type View {
+  pub readonly links: Links,
+  pub readonly trees: List<Tree>,
+  pub readonly pair_count: Int,
+}
   claim @trees.size == @links.site_count()
   claim every source, tree in @trees { tree.source == source and is_exact(tree, @links) }
+  claim @pair_count == @trees.sum(tree => tree.supports.size - 1)
 
 // Derives every pair afresh.
 pub fn View.new(take links: Links = Links()) -> View {
   claim identical(result.links, old links)
 
   trees = List.filled_by(links.site_count(), source => Tree.build(links, Site(source)))
-  View { links, trees }
+  View { pair_count: trees.sum(tree => tree.pair_count()), links, trees }
 }
 
 // Takes back stored pairs, unless they differ from what the links give.
@@ -26,10 +33,8 @@ pub fn View.restore(take links: Links, take trees: List<Tree>) -> View? {
     if tree.source != source or not tree.matches(links) { return none }
   }
 
-  View { links, trees }
+  View { pair_count: trees.sum(tree => tree.pair_count()), links, trees }
 }
-
-pub fn View.pair_count(self) -> Int { @trees.sum(tree => tree.pair_count()) }
 
 pub fn View.add_site(edit self) {
   claim @trees.size == old @trees.size + 1
@@ -37,29 +42,55 @@ pub fn View.add_site(edit self) {
 
   site = @links.add_site()
   @trees.push(Tree.build(@links, site))
+  @pair_count += @trees[site].pair_count()
 }
 
-// Returns an outcome for each source.
-pub fn View.apply(edit self, change: Change) -> List<Outcome> {
+// Returns the outcome for each source that reached a changed link. No other source is visited.
+pub fn View.apply(edit self, change: Change) -> Map<Site, Outcome> {
   claim is_applied(old @links, change, @links) and @trees.size == old @trees.size
-  claim result.size == @trees.size
 
   // The report is the difference between what had a route before and what has one now.
-  claim every source, outcome in result { is_reported(outcome, Site(source), old @links, @links) }
+  claim every source: Site {
+    if source < @trees.size {
+      is_reported(result.get(source) else Outcome {}, source, old @links, @links)
+    }
+  }
 
   spec was = self
-  @links.apply(change)
   origins = change.origins()
-  var outcomes = List<Outcome>()
-  for source in 0..@trees.size {
-    invariant @trees.size == was.trees.size and outcomes.size == source
-    invariant every i in source..@trees.size { identical(@trees[i], was.trees[i]) }
-    invariant every i in 0..source { @trees[i].source == i and is_exact(@trees[i], @links) }
-    invariant every i in 0..source { is_reported(outcomes[i], Site(i), was.links, @links) }
+  affected = @links.upstream_of(origins)
+  @links.apply(change)
+  prove every i in 0..@trees.size {
+    if not affected.has(Site(i)) {
+      is_exact(@trees[i], @links) and is_reported(Outcome {}, Site(i), was.links, @links)
+    }
+  } by {
+    is_unaffected(@trees[i], was.links, change, @links, affected)
+  }
 
+  var outcomes = Map<Site, Outcome>()
+  for source in affected {
+    invariant @trees.size == was.trees.size
+    invariant @pair_count == @trees.sum(tree => tree.supports.size - 1)
+    invariant every site: Site {
+      outcomes.has(site) == (affected.has(site) and not _rest.has(site))
+    }
+
+    invariant every i in 0..@trees.size {
+      if outcomes.get(Site(i)) is some(done) {
+        @trees[i].source == i
+          and is_exact(@trees[i], @links)
+          and is_reported(done, Site(i), was.links, @links)
+      } else {
+        identical(@trees[i], was.trees[i])
+      }
+    }
+
+    @pair_count -= @trees[source].pair_count()
     outcome = repair.update(edit @trees[source], @links, change, origins, proof_only(was.links))
+    @pair_count += @trees[source].pair_count()
     proof difference_is_reported(outcome, was.trees[source], was.links, @trees[source], @links)
-    outcomes.push(outcome)
+    outcomes[source] = outcome
   }
 
   outcomes
@@ -69,26 +100,6 @@ pub spec fn is_reported(outcome: Outcome, from: Site, before: Links, after: Link
   every to: Site {
     outcome.gained.has(to) == (can_reach(after, from, to) and not can_reach(before, from, to))
       and outcome.lost.has(to) == (can_reach(before, from, to) and not can_reach(after, from, to))
-  }
-}
-
-proof fn difference_is_reported(
-  outcome: Outcome,
-  was: Tree,
-  before: Links,
-  now: Tree,
-  after: Links,
-) {
-  require is_exact(was, before) and is_exact(now, after) and was.source == now.source
-  require is_difference(outcome, was, now)
-  claim is_reported(outcome, now.source, before, after)
-
-  prove every to: Site { was.has(to) == can_reach(before, now.source, to) } by {
-    has_what_is_reachable(was, before, to)
-  }
-
-  prove every to: Site { now.has(to) == can_reach(after, now.source, to) } by {
-    has_what_is_reachable(now, after, to)
   }
 }
 
@@ -138,16 +149,8 @@ pub fn View.sources(self, to: Site) -> List<Site> {
 // unless some link leads into the group.
 pub proof fn cut_off_sites_are_unreachable(view: View, group: Set<Site>, from: Site, to: Site) {
   require from < view.trees.size and not group.has(from) and group.has(to)
-  require every outside: Site, inside: Site {
-    if not group.has(outside) and group.has(inside) { not view.links.has(outside, inside) }
-  }
-
+  require is_cut_off(view.links, group)
   claim not view.trees[from].has(to)
 
-  has_what_is_reachable(view.trees[from], view.links, to)
-  prove every route: [Site] { not is_route(view.links, route, from, to) } by {
-    if is_route(view.links, route, from, to) {
-      prove every i in 0..route.size { not group.has(route[i]) }
-    }
-  }
+  if view.trees[from].has(to) { stays_outside(view.trees[from], view.links, group, to) }
 }

@@ -1,6 +1,6 @@
 import random
 import ./links { Link }
-import ./samples { network }
+import ./samples { as_links, network }
 
 type Pairs = Set<(Site, Site)>
 
@@ -35,13 +35,14 @@ fn apply_and_compare(edit view: View, edit model: Set<Link>, change: Change) -> 
   model.extend(change.added)
   after = closure(model)
 
-  outcomes = view.apply(change)
-  count = outcomes.size
+  visited = view.apply(change)
+  count = view.trees.size
+  outcomes = List.filled_by(count, from => visited.get(Site(from)) else Outcome {})
   expect listed(count, from => outcomes[from].gained) == after.difference(before).keys().sorted()
   expect listed(count, from => outcomes[from].lost) == before.difference(after).keys().sorted()
   expect listed(count, from => view.targets(from)) == after.keys().sorted()
   expect listed(count, to => view.sources(to)) == after.map(((from, to)) => (to, from)).sorted()
-  expect view.pair_count() == after.size
+  expect view.pair_count == after.size
   outcomes
 }
 
@@ -82,4 +83,9 @@ test "a long run of small commits matches the model, by repairs and by rebuilds"
   }
 
   expect repairs_with_survivors > 100 and rebuilds > 100
+}
+
+test "a change visits only the sources that reach it" {
+  var view = View(network(6, [(0, 1), (1, 2), (2, 3), (4, 5)]))
+  expect view.apply(Change { removed: as_links([(1, 2)]) }).keys().sorted() == [0, 1]
 }

@@ -1,0 +1,52 @@
+part of view
+
+proof fn difference_is_reported(
+  outcome: Outcome,
+  was: Tree,
+  before: Links,
+  now: Tree,
+  after: Links,
+) {
+  require is_exact(was, before) and is_exact(now, after) and was.source == now.source
+  require is_difference(outcome, was, now)
+  claim is_reported(outcome, now.source, before, after)
+
+  prove every to: Site { was.has(to) == can_reach(before, now.source, to) } by {
+    has_what_is_reachable(was, before, to)
+  }
+
+  prove every to: Site { now.has(to) == can_reach(after, now.source, to) } by {
+    has_what_is_reachable(now, after, to)
+  }
+}
+
+proof fn stays_outside(tree: Tree, links: Links, group: Set<Site>, site: Site) {
+  require is_exact(tree, links) and is_cut_off(links, group)
+  require not group.has(tree.source) and tree.has(site)
+  claim not group.has(site)
+  decreases tree.supports[site].hops
+
+  if site != tree.source { stays_outside(tree, links, group, tree.supports[site].via) }
+}
+
+// A source that isn't upstream of any changed link keeps its tree, and has nothing to report.
+proof fn is_unaffected(
+  tree: Tree,
+  before: Links,
+  change: Change,
+  after: Links,
+  upstream: Set<Site>,
+) {
+  require is_exact(tree, before) and is_applied(before, change, after)
+  require has_origins(upstream, change) and is_cut_off(before, upstream)
+  require not upstream.has(tree.source)
+  claim is_exact(tree, after) and is_reported(Outcome {}, tree.source, before, after)
+
+  prove every site: Site {
+    if tree.has(site) { not upstream.has(site) }
+  } by {
+    stays_outside(tree, before, upstream, site)
+  }
+
+  difference_is_reported(Outcome {}, tree, before, tree, after)
+}
