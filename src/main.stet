@@ -105,6 +105,10 @@ fn main() -> u8 {
         report(bad_input, "there's no database in that folder; `reach init` makes one")
       session.CommitInDoubt(e) =>
         report(io_failed, "the commit may not have been saved, so send it again: {e.cause}")
+      session.ReportLost(e) => report(
+        io_failed,
+        "commit {e.commit_number} was saved, but its report wasn't printed in full: {e.cause}",
+      )
       io.Error(e) => report(io_failed, "{e}")
       sealed.Damaged(e) => report(damaged, "the database is damaged: its {e.file} {e.problem}")
     }

@@ -17,6 +17,8 @@ pub fn Session.open(folder: Path) -> Session {
 // A disk that fails in the middle of a save may have kept it.
 pub data CommitInDoubt { cause: io.Error }
 
+pub data ReportLost { commit_number: Size, cause: io.Error }
+
 // The script itself is at fault.
 pub data BadScript { message: Text }
 
@@ -68,7 +70,9 @@ fn Session.commit(edit self) {
   // It's applied first, so that a commit that's too large for memory never gets into the log.
   outcomes = @database.apply(commit)
   @writer.save(commit) catch cause { fail CommitInDoubt { cause } }
-  output.commit(@database.sites, commit, outcomes)
+  output.commit(@database.sites, commit, outcomes) catch cause {
+    fail ReportLost { commit_number: commit.number, cause }
+  }
 
   // The commit is safe in the log, so it stands even if there's no room for a snapshot.
   if @database.needs_checkpoint() {

@@ -1,7 +1,33 @@
 #!/bin/sh
-# Drives the built program, $PROGRAM, in an empty folder.
+# Tries README.md's example on the built program, $PROGRAM, and then an output that fails.
 set -eu
 
-"$PROGRAM" init db
-printf 'add a b\nadd b c\ncommit\nroute a c\n' | "$PROGRAM" run db > out
-test "$(tail -n 1 out)" = 'a -> b -> c'
+"$PROGRAM" init net
+"$PROGRAM" run net > out <<END
+add branch hub
+add hub dc1
+add dc1 dc2
+add dc2 dc1
+add branch dc2
+commit
+END
+test "$(tail -n 1 out)" = 'commit 1: links +5 -0, pairs +7 -0, pairs doubted 0, sources rebuilt 4'
+
+{
+  "$PROGRAM" route net branch dc1
+  "$PROGRAM" remove net hub dc1
+  "$PROGRAM" route net branch dc1
+} > out
+diff - out <<END
+branch -> hub -> dc1
+lost hub dc1
+lost hub dc2
+commit 2: links +0 -1, pairs +0 -2, pairs doubted 1, sources rebuilt 1
+branch -> dc2 -> dc1
+END
+
+code=0
+"$PROGRAM" add net hub dc1 > /dev/full 2> err || code=$?
+test "$code" = 3
+grep -q 'commit 3 was saved' err
+test "$("$PROGRAM" route net hub dc1)" = 'hub -> dc1'
