@@ -1,0 +1,66 @@
+#!/usr/bin/env python3
+"""Kills the built program among its commits and snapshots, and compares what it recovers with a
+traversal of the links that it should have."""
+import os
+import random
+import subprocess
+
+PROGRAM = os.environ["PROGRAM"]
+SITES = 80
+
+
+def reach(command):
+    return subprocess.check_output([PROGRAM, command, "db"], text=True).splitlines()
+
+
+def traverse(links):
+    successors = {}
+    for start, end in links:
+        successors.setdefault(start, []).append(end)
+    pairs = []
+    for source in successors:
+        seen, pending = {source}, [source]
+        while pending:
+            for site in set(successors.get(pending.pop(), [])) - seen:
+                seen.add(site)
+                pending.append(site)
+        pairs += [f"s{source} s{site}" for site in seen - {source}]
+    return sorted(pairs)
+
+
+def write_script(rng, history):
+    """Adds the links after each of the script's commits to `history`."""
+    with open("script", "w") as script:
+        for _ in range(200):
+            links = history[-1]
+            if rng.randrange(3 * SITES) < len(links):
+                verb, link = "remove", rng.choice(sorted(links))
+            else:
+                verb, link = "add", (rng.randrange(SITES), rng.randrange(SITES))
+                if link in links:
+                    continue
+            history.append(links ^ {link})
+            script.write(f"{verb} s{link[0]} s{link[1]}\ncommit\n")
+
+
+rng = random.Random(1)
+history = [frozenset()]
+reach("init")
+for _ in range(20):
+    kill_after = len(history) + rng.randrange(60)
+    write_script(rng, history)
+    with subprocess.Popen([PROGRAM, "run", "db", "script"], stdout=subprocess.PIPE, text=True) as run:
+        reported = 0
+        for line in run.stdout:
+            if line.startswith("commit ") and line.endswith("\n"):
+                reported = int(line.split()[1].rstrip(":"))
+                if reported == kill_after:
+                    run.kill()
+
+    recovered = int(reach("status")[0].split()[1].rstrip(":"))
+    assert kill_after <= reported <= recovered <= reported + 1, (kill_after, reported, recovered)
+    del history[recovered + 1 :]
+    assert reach("links") == sorted(f"s{start} s{end}" for start, end in history[-1])
+    assert reach("pairs") == traverse(history[-1])
+
+assert os.path.exists("db/snapshot")
