@@ -22,3 +22,23 @@ SPEC.md leaves these open. Each has the answer that the program gives today.
 5. A commit happens completely or not at all, and once it has been reported, no crash or other
    writer loses it.
 6. Damaged files are refused, and never give me a wrong or an older answer.
+
+## Other rules
+- A site's name is one word of UTF-8 with no control characters, and is compared byte by byte. Lists
+  are sorted by those bytes, and a report has its gains before its losses.
+- A site exists from the first commit that links it, and stays after its links are gone. A question
+  about any other name is a mistake, and not a "no route".
+- `route A A` prints just A.
+- Two runs may show different routes for a pair. `rebuild` makes every route a shortest one.
+- Within a commit, the last edit of a link decides. If nothing would change, it prints
+  `nothing to commit` and takes no number.
+- A script's questions see only what has been committed.
+- A script stops at its first mistake, and its earlier commits stand. Edits that are left at the end
+  of the input are dropped, and that's a mistake too.
+- Writers take turns, and `run` keeps its turn until it ends. Readers wait only while a commit is
+  being saved.
+- A crash or a failed write can leave a commit saved and unreported. Sending it again is safe, but
+  doesn't print its report again.
+- If an automatic snapshot can't be saved, there's a warning, and the commit stands.
+- A command notices damage only in what it reads. `verify` reads all that recovery needs. `rebuild`
+  can't mend the log, the head or the snapshot's list of links.
