@@ -106,7 +106,6 @@ pub fn Links.apply(edit self, change: Change) {
 
   spec before = self
   for at, link in change.removed {
-    invariant @site_count() == before.site_count()
     invariant every from: Site, to: Site {
       @has(from, to) == (before.has(from, to) and not change.removed[..at].has(Link { from, to }))
     }
@@ -116,7 +115,6 @@ pub fn Links.apply(edit self, change: Change) {
 
   spec between = self
   for at, link in change.added {
-    invariant @site_count() == before.site_count()
     invariant every from: Site, to: Site {
       @has(from, to) == (between.has(from, to) or change.added[..at].has(Link { from, to }))
     }

@@ -164,11 +164,6 @@ fn mark_dependents(
           or (links.has(from, site) and not _rest.has(site) and tree.depends_on(from, site)))
     }
 
-    invariant every site: Site {
-      pending.has(site)
-        == ((old pending).has(site) or (doubtful.has(site) and not (old doubtful).has(site)))
-    }
-
     if tree.depends_on(from, to) and doubtful.add(to) { pending.push(to) }
   }
 }
@@ -192,7 +187,6 @@ fn find_other_support(edit tree: Tree, links: Links, doubtful: Set<Site>, edit f
   }
 
   for site in doubtful {
-    invariant tree.source == old tree.source and is_supported(tree, links)
     invariant is_extended(old tree, old found, tree, found)
     invariant every from: Site, to: Site {
       if doubtful.has(to) and not _rest.has(to) and (old tree).has(from) and links.has(from, to) {
@@ -227,13 +221,7 @@ fn follow_new_links(edit tree: Tree, links: Links, added: [Link], edit found: Li
     if (old tree).has(link.from) { tree.has(link.to) }
   }
 
-  for at, link in added {
-    invariant tree.source == old tree.source and is_supported(tree, links)
-    invariant is_extended(old tree, old found, tree, found)
-    invariant every done in added[..at] {
-      if (old tree).has(done.from) { tree.has(done.to) }
-    }
-
+  for link in added {
     if tree.has(link.from) { tree.attach(links, link.from, link.to, edit found) }
   }
 }

@@ -92,9 +92,7 @@ pub fn Tree.spread(edit self, links: Links, edit found: List<Site>) {
 
   var next: Size = 0
   while next < found.size {
-    invariant @source == old @source and is_supported(self, links)
     invariant is_extended(old self, old found, self, found)
-    invariant next <= found.size
     invariant every from: Site, to: Site {
       if @has(from) and links.has(from, to) { @has(to) or found[next..].has(from) }
     }

@@ -16,10 +16,12 @@ pub proof fn has_what_is_reachable(tree: Tree, links: Links, target: Site) {
   require is_exact(tree, links)
   claim tree.has(target) == can_reach(links, tree.source, target)
 
+  // Following the supports back from a stored site gives a route to it.
   if tree.has(target) {
     prove is_route(links, stored_route(tree, links, target), tree.source, target)
   }
 
+  // A route starts in the tree, and none of its links can lead out.
   prove every route: [Site] {
     if is_route(links, route, tree.source, target) { tree.has(target) }
   } by {
@@ -41,5 +43,6 @@ proof fn routes_stay_inside(tree: Tree, links: Links, route: [Site], target: Sit
   require is_exact(tree, links) and is_route(links, route, tree.source, target)
   claim tree.has(target)
 
+  // This is by induction along the route.
   prove every i in 0..route.size { tree.has(route[i]) }
 }

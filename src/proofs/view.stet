@@ -11,10 +11,12 @@ proof fn difference_is_reported(
   require is_difference(outcome, was, now)
   claim is_reported(outcome, now.source, before, after)
 
+  // The old tree had just what could be reached before.
   prove every to: Site { was.has(to) == can_reach(before, now.source, to) } by {
     has_what_is_reachable(was, before, to)
   }
 
+  // The new one has just what can be reached now.
   prove every to: Site { now.has(to) == can_reach(after, now.source, to) } by {
     has_what_is_reachable(now, after, to)
   }
