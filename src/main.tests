@@ -129,6 +129,7 @@ test "whatever fails, a commit happens completely or not at all" with scenarios 
 }
 
 test "whatever fails, a checkpoint or a rebuild changes no answer" with scenarios {
+  set_time_limit(120s)
   with_loop(() => check_all_or_nothing(each("checkpoint db", "rebuild db"), reads: state))
 }
 
