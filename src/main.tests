@@ -1,4 +1,5 @@
 // These tests run the real main on a simulated machine.
+import codec
 import server/scenarios {
   CommandResult, becomes_true, check_all_or_nothing, check_concurrent, main_host, read_file_bytes,
   run_command, start_command, write_file,
@@ -221,6 +222,27 @@ test "an older snapshot is refused" with scenarios {
     expect run_command("remove db a b").exit_code == 0
     write_file("db/snapshot", older)
     expect is_refused_as_damaged("pairs db")
+  })
+}
+
+// The first build wrote these, for the same loop as `with_loop`'s, in three commits.
+table FirstBuildFile | hex: Str {
+  head               | "834632d24465de1830031bf0f34c18ae6d5aa3"
+  log                | "83766b20738dfc0282c35d2cc0a102610ab81503026061416483766b20738dfc0382c35d2cc0a102610ab81501036060"
+  snapshot           | "83bb1cd642bdbd430000014300010243000102b2ef0bc883bb1cd642bdbd420101420001420102ab37c3a683bb1cd642bdbd410241004102eba78d8184d24424736a9759c901a202610ab815010002016341614162416343172b3cf4bfeec83c00000000000000"
+}
+
+test "a database from the first build can be read and changed" with scenarios {
+  with_tool(() => {
+    for file in FirstBuildFile.all {
+      write_file("db/{file.name}", codec.from_hex(file.hex) else panic("that isn't hex"))
+    }
+
+    expect run_command("route db a d") == printed(["a -> b -> c -> d"])
+    expect run_command("remove db a b").exit_code == 0
+    expect run_command("status db") == printed(["commit 4: sites 4, links 3, pairs 6"])
+    expect run_command("checkpoint db") == CommandResult {}
+    expect run_command("from db b") == printed(["c", "d"])
   })
 }
 
