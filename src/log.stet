@@ -2,6 +2,10 @@
 //
 // A commit takes effect when `head` is replaced, after its bytes in the log have been synced. So
 // whatever is past that point was never reported, and any fault before it is damage.
+//
+// An older `head` would look just like a crash before that replacement. So once a commit has taken
+// effect, the log gets a stamp that says so, which stays in front of the next commit. No crash can
+// leave a stamp that's ahead of the head.
 import bytes { Bytes }
 import crc
 import io
@@ -34,6 +38,7 @@ pub fn read_commits(folder: Path, head: Head) -> List<Commit> {
 
   var commits = List<Commit>(), at = 0
   while at < records.size {
+    if read_stamp(records[at..]) is not none { at += stamp_size }  // The first build wrote none.
     commits.push(
       bytes.try_decode_at<Commit>(records, edit at) else fail damaged("can't be decoded")
     )
@@ -42,16 +47,52 @@ pub fn read_commits(folder: Path, head: Head) -> List<Commit> {
   commits
 }
 
+// Fails if the part of the log that doesn't count shows that there has been a later head.
+pub fn check_head(folder: Path, head: Head) {
+  file = io.open("{folder}/log") catch io.Error { reason: :missing, .. } { return }
+  rest_size = Size.of(file.size() - head.log_size) else return
+  rest = file.read_exact(head.log_size, rest_size) else fail damaged("has been cut short")
+  if stamps_in(rest).any(number => number > head.commit_number) {
+    fail Damaged { file: "head", problem: "is older than its log, or doesn't belong with it" }
+  }
+}
+
+// No name has these bytes, since they aren't UTF-8.
+const stamp_start: [u8] = [0xff, 0xfe, 0xfd, 0xfc]
+const stamp_size = 16
+
+fn stamp(commit_number: Size) -> List<u8> {
+  seal(concat([stamp_start, u64(commit_number).le_bytes()]))
+}
+
+fn read_stamp(input: [u8]) -> Size? {
+  if not input.starts_with(stamp_start) { return none }
+  Size.of(try (try unseal(try input.slice(0, stamp_size))).le64(stamp_start.size))
+}
+
+// A crash may have left anything around them.
+fn stamps_in(input: [u8]) -> List<Size> {
+  var stamps = List<Size>(), at = 0
+  while input[at..].find_bytes(stamp_start) is some(skipped) {
+    at += skipped
+    if read_stamp(input[at..]) is some(number) { stamps.push(number) }
+    at += 1
+  }
+
+  stamps
+}
+
 pub fn damaged(problem: Str) -> Damaged { Damaged { file: "log", problem } }
 
 // Makes the commit durable, and returns the new head.
 pub fn append(folder: Path, head: Head, commit: Commit) -> Head {
   claim before save_head(_, _) { io.File.sync returned _ }
-  claim if succeeds { save_head returned _ }
+  claim if succeeds { save_head returned _ and leave_stamp returned _ }
+  claim before leave_stamp(_, stamped) { save_head(head: stamped) returned _ }
 
-  record = bytes.encode(commit)
+  record = stamp(head.commit_number) + bytes.encode(commit)
   file = io.open_to_write("{folder}/log")
-  file.resize(head.log_size)
+  file.resize(head.log_size + stamp_size)  // This keeps the last commit's stamp.
   file.write_at(head.log_size, record)
   file.sync()
 
@@ -62,5 +103,9 @@ pub fn append(folder: Path, head: Head, commit: Commit) -> Head {
   }
 
   save_head(folder, next)
+  leave_stamp(file, next)
   next
 }
+
+// It isn't synced, since the commit is safe without it, and the next one writes it again.
+fn leave_stamp(log: io.File, head: Head) { log.write_at(head.log_size, stamp(head.commit_number)) }

@@ -183,17 +183,34 @@ fn is_refused_as_damaged(command: Str) -> Bool {
     and ran.stderr.starts_with("reach: the database is damaged")
 }
 
+// The log ends with a stamp of this size, which is past what the head counts.
+const stamp_size = 16
+
 test "a file with any byte changed, or cut short anywhere, is refused" with scenarios {
   with_loop(() => {
     path = each("db/head", "db/log", "db/snapshot")
     whole = file_bytes(path)
-    for at in 0..whole.size {
+    for at in 0..whole.size - (if path == "db/log" { stamp_size } else { 0 }) {
       var changed = copy whole
       changed[at] ^= 1
       write_file(path, changed)
       expect is_refused_as_damaged("pairs db")
       write_file(path, whole[..at])
       expect is_refused_as_damaged("add db x y")
+    }
+  })
+}
+
+test "a last stamp that a power cut has spoiled changes no answer" with scenarios {
+  with_loop(() => {
+    whole = file_bytes("db/log")
+    for at in whole.size - stamp_size..whole.size {
+      var changed = copy whole
+      changed[at] ^= 1
+      for spoiled in [changed, copy whole[..at]] {
+        write_file("db/log", spoiled)
+        expect run_command("status db") == printed(["commit 2: sites 4, links 4, pairs 9"])
+      }
     }
   })
 }
@@ -222,6 +239,45 @@ test "an older snapshot is refused" with scenarios {
     expect run_command("remove db a b").exit_code == 0
     write_file("db/snapshot", older)
     expect is_refused_as_damaged("pairs db")
+  })
+}
+
+const every_use: List<Text> = [
+  "status db", "verify db", "pairs db", "links db", "from db a", "to db a", "route db a b",
+  "add db x y", "run db", "checkpoint db", "rebuild db",
+]
+
+test "an older head is refused" with scenarios {
+  with_tool(() => {
+    expect run_command("add db a b").exit_code == 0
+    older = file_bytes("db/head")
+    if each(false, true) { expect run_command("checkpoint db") == CommandResult {} }
+    expect run_command("add db b c").exit_code == 0
+    write_file("db/head", older)
+    for command in every_use { expect is_refused_as_damaged(command) }
+  })
+}
+
+test "a head that's two commits old is refused, even if the last stamp was lost" with scenarios {
+  with_loop(() => {
+    older = file_bytes("db/head")
+    expect run_script("add a c; commit; add a d; commit").exit_code == 0
+    whole = file_bytes("db/log")
+    write_file("db/log", whole[..whole.size - stamp_size])
+    write_file("db/head", older)
+    expect is_refused_as_damaged("status db")
+  })
+}
+
+test "a whole commit past the head, with no stamp, is taken for a crash" with scenarios {
+  with_loop(() => {
+    older = file_bytes("db/head")
+    expect run_command("add db d e").exit_code == 0
+    whole = file_bytes("db/log")
+    write_file("db/log", whole[..whole.size - stamp_size])
+    write_file("db/head", older)
+    expect run_command("remove db a b").exit_code == 0
+    expect run_command("status db") == printed(["commit 3: sites 4, links 3, pairs 6"])
   })
 }
 

@@ -34,13 +34,14 @@ fn read_saved(folder: Path) -> (Head, Saved) {
     fail NoDatabase {}
   }
 
-  head = read_head(folder)
+  var head = read_head(folder)
   base = snapshot.open(folder)
   base_number = base?.commit_number() else 0
 
   // The log is spent, and the next commit starts it again.
-  if base_number == head.commit_number { return (head.with_empty_log(), Saved(base, [])) }
+  if base_number == head.commit_number { head = head.with_empty_log() }
 
+  log.check_head(folder, head)
   commits = log.read_commits(folder, head).filter(commit => commit.number > base_number)
   if base_number + commits.size != head.commit_number {
     fail Damaged { file: "snapshot", problem: "is missing, or doesn't belong with its log" }
