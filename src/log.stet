@@ -12,11 +12,24 @@ import io
 import ./database { Commit }
 import ./sealed { Damaged, seal, unseal }
 
-pub data Head { commit_number: Size = 0, log_size: Size = 0, log_checksum: u32 = 0 }
+// Names a database's state after a commit. `history` is a checksum of every commit so far, so it
+// tells two databases apart, and also two copies of one that have had different commits.
+pub data Version { commit_number: Size = 0, history: u64 = 0 }
+
+pub data Head {
+  commit_number: Size = 0,
+  log_size: Size = 0,
+  log_checksum: u32 = 0,
+  history: u64 = 0,
+}
 
 pub Head is Bytes { is_saved = true }
 
-pub fn Head.with_empty_log(self) -> Head { Head { commit_number: @commit_number } }
+pub fn Head.version(self) -> Version {
+  Version { commit_number: @commit_number, history: @history }
+}
+
+pub fn Head.with_empty_log(self) -> Head { Head { ..self, log_size: 0, log_checksum: 0 } }
 
 // Returns none if there's no such file.
 pub fn read_head(folder: Path) -> Head? {
@@ -27,7 +40,9 @@ pub fn read_head(folder: Path) -> Head? {
 
 pub fn save_head(folder: Path, head: Head) { io.save("{folder}/head", seal(bytes.encode(head))) }
 
-pub fn read_commits(folder: Path, head: Head) -> List<Commit> {
+pub data Entry { follows: Version, commit: Commit }
+
+pub fn read_entries(folder: Path, head: Head) -> List<Entry> {
   if head.log_size == 0 { return [] }
   file = io.open("{folder}/log") catch io.Error { reason: :missing, .. } {
     fail damaged("is missing")
@@ -36,46 +51,51 @@ pub fn read_commits(folder: Path, head: Head) -> List<Commit> {
   records = file.read_exact(0, head.log_size) else fail damaged("has been cut short")
   if crc.crc32c(0, records) != head.log_checksum { fail damaged("fails its checksum") }
 
-  var commits = List<Commit>(), at = 0
+  var entries = List<Entry>(), at = 0
   while at < records.size {
-    if read_stamp(records[at..]) is not none { at += stamp_size }  // The first build wrote none.
-    commits.push(
-      bytes.try_decode_at<Commit>(records, edit at) else fail damaged("can't be decoded")
-    )
+    stamped = read_stamp(records[at..])
+    if stamped is not none { at += stamp_size }
+    commit = bytes.try_decode_at<Commit>(records, edit at) else fail damaged("can't be decoded")
+    previous = Size.of(commit.number - 1) else fail damaged("can't be decoded")
+
+    // The first build wrote no stamps, and kept no history.
+    entries.push(Entry { follows: stamped else Version { commit_number: previous }, commit })
   }
 
-  commits
+  entries
 }
 
-// Fails if the part of the log that doesn't count shows that there has been a later head.
+// Fails if the part of the log that doesn't count shows that this isn't its latest head.
 pub fn check_head(folder: Path, head: Head) {
   file = io.open("{folder}/log") catch io.Error { reason: :missing, .. } { return }
   rest_size = Size.of(file.size() - head.log_size) else return
   rest = file.read_exact(head.log_size, rest_size) else fail damaged("has been cut short")
-  if stamps_in(rest).any(number => number > head.commit_number) {
+  if stamps_in(rest)
+      .any(seen => seen.commit_number >= head.commit_number and seen != head.version()) {
     fail Damaged { file: "head", problem: "is older than its log, or doesn't belong with it" }
   }
 }
 
 // No name has these bytes, since they aren't UTF-8.
 const stamp_start: [u8] = [0xff, 0xfe, 0xfd, 0xfc]
-const stamp_size = 16
+const stamp_size = 24
 
-fn stamp(commit_number: Size) -> List<u8> {
-  seal(concat([stamp_start, u64(commit_number).le_bytes()]))
+fn stamp(version: Version) -> List<u8> {
+  seal(concat([stamp_start, u64(version.commit_number).le_bytes(), version.history.le_bytes()]))
 }
 
-fn read_stamp(input: [u8]) -> Size? {
+fn read_stamp(input: [u8]) -> Version? {
   if not input.starts_with(stamp_start) { return none }
-  Size.of(try (try unseal(try input.slice(0, stamp_size))).le64(stamp_start.size))
+  fields = (try unseal(try input.slice(0, stamp_size)))[stamp_start.size..]
+  Version { commit_number: try Size.of(try fields.le64(0)), history: try fields.le64(8) }
 }
 
 // A crash may have left anything around them.
-fn stamps_in(input: [u8]) -> List<Size> {
-  var stamps = List<Size>(), at = 0
+fn stamps_in(input: [u8]) -> List<Version> {
+  var stamps = List<Version>(), at = 0
   while input[at..].find_bytes(stamp_start) is some(skipped) {
     at += skipped
-    if read_stamp(input[at..]) is some(number) { stamps.push(number) }
+    if read_stamp(input[at..]) is some(version) { stamps.push(version) }
     at += 1
   }
 
@@ -90,7 +110,8 @@ pub fn append(folder: Path, head: Head, commit: Commit) -> Head {
   claim if succeeds { save_head returned _ and leave_stamp returned _ }
   claim before leave_stamp(_, stamped) { save_head(head: stamped) returned _ }
 
-  record = stamp(head.commit_number) + bytes.encode(commit)
+  encoded = bytes.encode(commit)
+  record = concat([stamp(head.version()), encoded])
   file = io.open_to_write("{folder}/log")
   file.resize(head.log_size + stamp_size)  // This keeps the last commit's stamp.
   file.write_at(head.log_size, record)
@@ -100,6 +121,7 @@ pub fn append(folder: Path, head: Head, commit: Commit) -> Head {
     commit_number: commit.number,
     log_size: head.log_size + record.size,
     log_checksum: crc.crc32c(head.log_checksum, record),
+    history: crc.crc64(head.history, encoded),
   }
 
   save_head(folder, next)
@@ -108,4 +130,4 @@ pub fn append(folder: Path, head: Head, commit: Commit) -> Head {
 }
 
 // It isn't synced, since the commit is safe without it, and the next one writes it again.
-fn leave_stamp(log: io.File, head: Head) { log.write_at(head.log_size, stamp(head.commit_number)) }
+fn leave_stamp(log: io.File, head: Head) { log.write_at(head.log_size, stamp(head.version())) }

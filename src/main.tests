@@ -184,7 +184,7 @@ fn is_refused_as_damaged(command: Str) -> Bool {
 }
 
 // The log ends with a stamp of this size, which is past what the head counts.
-const stamp_size = 16
+const stamp_size = 24
 
 test "a file with any byte changed, or cut short anywhere, is refused" with scenarios {
   with_loop(() => {
@@ -278,6 +278,87 @@ test "a whole commit past the head, with no stamp, is taken for a crash" with sc
     write_file("db/head", older)
     expect run_command("remove db a b").exit_code == 0
     expect run_command("status db") == printed(["commit 3: sites 4, links 3, pairs 6"])
+  })
+}
+
+test "another database's snapshot is refused, with or without commits after it" with scenarios {
+  with_tool(() => {
+    for command in [
+      "add db a b", "checkpoint db", "init other", "add other c d", "checkpoint other",
+    ] {
+      expect run_command(command).exit_code == 0
+    }
+
+    if each(false, true) { expect run_command("add db b a").exit_code == 0 }
+    write_file("db/snapshot", file_bytes("other/snapshot"))
+    for command in every_use { expect is_refused_as_damaged(command) }
+  })
+}
+
+// A database's files at one moment, and what it answered then.
+data Backup { files: Map<Text, List<u8>>, commit_number: Int, snapshot_number: Int, pairs: Text }
+
+// Builds a database, and copies it after each command. Only the second commit varies.
+fn backups(folder: Str, second_link: Str) -> List<Backup> {
+  commands: List<Text> = [
+    "init DB",
+    "add DB a b",
+    "checkpoint DB",
+    "add DB {second_link}",
+    "checkpoint DB",
+    "add DB c d",
+    "remove DB a b",
+    "checkpoint DB",
+  ]
+
+  var all = List<Backup>(), commit_number = 0, snapshot_number = 0
+  for command in commands {
+    ran = run_command(command.replace("DB", folder))
+    expect ran.exit_code == 0
+    if ran.stdout.contains("commit") { commit_number += 1 }
+    if command.starts_with("checkpoint") { snapshot_number = commit_number }
+
+    var files = Map<Text, List<u8>>()
+    for name in ["head", "log", "snapshot"] {
+      if read_file_bytes("{folder}/{name}") is some(contents) { files[name] = contents }
+    }
+
+    pairs = run_command("pairs {folder}").stdout
+    all.push(Backup { files, commit_number, snapshot_number, pairs })
+  }
+
+  all
+}
+
+fn put_back(name: Str, backup: Backup) {
+  if backup.files.get(name) is some(contents) {
+    write_file("db/{name}", contents)
+  } else {
+    _ = main_host().edit_disk(disk => disk.files.swap_remove("db/{name}"))
+  }
+}
+
+test "a mixture of whole files is refused, unless it gives the newest one's answer" with scenarios {
+  set_time_limit(120s)
+  with_tool(() => {
+    all = backups("ours", "b c") + backups("theirs", "a c")
+    with_head = all[each(0..16)]
+    put_back("head", with_head)
+    for with_log in all {
+      put_back("log", with_log)
+      for with_snapshot in all {
+        put_back("snapshot", with_snapshot)
+        ran = run_command("pairs db")
+        if ran.exit_code == 0 {
+          expect ran == CommandResult { stdout: with_head.pairs }
+          expect with_log.commit_number <= with_head.commit_number
+          expect with_snapshot.snapshot_number <= with_head.commit_number
+        } else {
+          expect ran.exit_code == 4 and ran.stdout == ""
+          expect with_log != with_head or with_snapshot != with_head
+        }
+      }
+    }
   })
 }
 

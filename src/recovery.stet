@@ -21,7 +21,7 @@ pub fn Saved.new(take base: Snapshot?, take commits: List<Commit>) -> Saved {
   var sites = Sites(), number = 0
   if base is some(start) {
     sites.add_all(start.names())
-    number = start.commit_number()
+    number = start.version().commit_number
   }
 
   for commit in commits {
@@ -43,7 +43,7 @@ pub fn Saved.recover(self) -> Database {
     trees = List.filled_by(site_count, source => base.read_tree(Site(source)))
     database.view = View.restore(@first_links(site_count), trees) else fail mismatch()
     database.sites.add_all(base.names())
-    database.commit_number = base.commit_number()
+    database.commit_number = base.version().commit_number
   }
 
   for commit in @commits { _ = database.apply(commit) }

@@ -6,11 +6,19 @@ import bytes { Bytes }
 import io
 import ./database { Database }
 import ./links { Link, Site }
+import ./log { Version }
 import ./sealed { Damaged, seal, unseal }
 import ./sites { Name, Sites }
 import ./tree { Support, Tree }
 
-data Catalog { commit_number: Size, names: List<Name>, links: List<Link>, row_ends: List<Size> }
+data Catalog {
+  commit_number: Size,
+  names: List<Name>,
+  links: List<Link>,
+  row_ends: List<Size>,
+  history: u64 = 0,
+}
+
 data Row { sites: List<Site>, vias: List<Site>, hops: List<u32> }
 
 Catalog is Bytes { is_saved = true }
@@ -19,7 +27,7 @@ Row is Bytes { is_saved = true }
 const trailer_size = 8
 
 // Replaces the file atomically.
-pub fn save(folder: Path, database: Database) {
+pub fn save(folder: Path, database: Database, history: u64) {
   io.save_with("{folder}/snapshot", add => {
     var row_ends = List<Size>(), end: Size = 0
     for tree in database.view.trees {
@@ -34,6 +42,7 @@ pub fn save(folder: Path, database: Database) {
       names: database.sites.list(),
       links: database.view.links.list(),
       row_ends,
+      history,
     }
 
     add(seal(bytes.encode(catalog)))
@@ -75,7 +84,9 @@ fn Catalog.is_consistent(self, rows_size: Size) -> Bool {
     and @links.all(link => link.is_within(@names.size))
 }
 
-pub fn Snapshot.commit_number(self) -> Size { @catalog.commit_number }
+pub fn Snapshot.version(self) -> Version {
+  Version { commit_number: @catalog.commit_number, history: @catalog.history }
+}
 
 pub fn Snapshot.names(self) -> [Name] { @catalog.names }
 

@@ -4,7 +4,7 @@
 // saves a commit, so readers, who share that lock, don't wait for a long script to end.
 import io
 import ./database { Commit, Database }
-import ./log { Head }
+import ./log { Head, Version }
 import ./recovery { Saved }
 import ./sealed { Damaged }
 import ./snapshot
@@ -36,18 +36,20 @@ fn read_saved(folder: Path) -> (Head, Saved) {
 
   var head = read_head(folder)
   base = snapshot.open(folder)
-  base_number = base?.commit_number() else 0
+  start = base?.version() else Version {}
 
   // The log is spent, and the next commit starts it again.
-  if base_number == head.commit_number { head = head.with_empty_log() }
+  if start == head.version() { head = head.with_empty_log() }
 
   log.check_head(folder, head)
-  commits = log.read_commits(folder, head).filter(commit => commit.number > base_number)
-  if base_number + commits.size != head.commit_number {
+  var entries = log.read_entries(folder, head)
+  entries.retain(entry => entry.commit.number > start.commit_number)
+  expected = entries.first()?.follows else head.version()
+  if start != expected or start.commit_number + entries.size != head.commit_number {
     fail Damaged { file: "snapshot", problem: "is missing, or doesn't belong with its log" }
   }
 
-  (head, Saved(base, commits))
+  (head, Saved(base, entries.map(entry => entry.commit)))
 }
 
 pub fn read(folder: Path) -> Saved { read_saved(folder).1 }
@@ -80,6 +82,6 @@ pub fn Writer.save(edit self, commit: Commit) {
 pub fn Writer.checkpoint(edit self, database: Database) {
   require database.commit_number == @head.commit_number
 
-  snapshot.save(@folder, database)
+  snapshot.save(@folder, database, @head.history)
   @head = @head.with_empty_log()
 }
