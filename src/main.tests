@@ -469,6 +469,30 @@ test "a question about one source works for sites older and newer than the snaps
   })
 }
 
+test "pairs that don't match the links are refused, though every checksum is right" with scenarios {
+  with_tool(() => {
+    expect run_script("add a a; add b b; add c c; add a b; commit").exit_code == 0
+    expect run_command("init other") == CommandResult {}
+    expect run_command("run other", input: "add a a\nadd b b\nadd c c\nadd a c\ncommit").exit_code
+      == 0
+    for folder in ["db", "other"] {
+      expect run_command("checkpoint {folder}") == CommandResult {}
+    }
+
+    // The rows have the same sizes in both, and the last eight bytes say where they end.
+    ours = file_bytes("db/snapshot")
+    rows_size = Int(ours.le64(ours.size - 8) else panic("there's no trailer"))
+    write_file("db/snapshot", concat([
+      file_bytes("other/snapshot")[..rows_size],
+      ours[rows_size..],
+    ]))
+    for command in ["verify db", "pairs db", "from db a", "route db a c", "add db b c"] {
+      expect run_command(command)
+        == refused(4, "the database is damaged: its snapshot has pairs that don't match its links")
+    }
+  })
+}
+
 test "rebuild mends damaged pairs from the links" with scenarios {
   with_loop(() => {
     var changed = file_bytes("db/snapshot")
