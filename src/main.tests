@@ -1,9 +1,11 @@
 // These tests run the real main on a simulated machine.
 import codec
+import random
 import server/scenarios {
   CommandResult, becomes_true, check_all_or_nothing, check_concurrent, main_host, read_file_bytes,
   run_command, start_command, write_file,
 }
+import ./model { Model }
 
 // Runs the scene on a machine that has an empty database in `db`.
 fn with_tool(scene: fn()) {
@@ -406,58 +408,132 @@ test "commits stand if there's no room for a snapshot" with scenarios {
   })
 }
 
-type SiteName = a | b | c | d
-type Step = add(SiteName, SiteName) | remove(SiteName, SiteName) | commit | checkpoint
-
-// The slow model: whether a route of at most this many links leads from one site to the other.
-fn leads_to(links: Set<(Str, Str)>, from: Str, to: Str, hops: Int = 3) -> Bool {
-  from == to
-    or (hops > 0 and links.any(link => link.0 == from and leads_to(links, link.1, to, hops - 1)))
+// These differ in case, in length and in bytes beyond ASCII, and one is the start of another.
+table SiteName | text: Str {
+  hub          | "hub"
+  dc2          | "dc2"
+  dc10         | "dc10"
+  dc1          | "dc1"
+  evora        | "Évora"
+  zurich       | "Zürich"
 }
 
-test "after any commits and checkpoints, the files give the model's answers" (steps: List<Step>)
-    with scenarios {
-  with_tool(() => {
-    // This makes every site known.
-    var script = "add a b; add c d;", links = Set<(Str, Str)>.of([("a", "b"), ("c", "d")])
-    script.add("commit;")
-    for step in steps {
-      match step {
-        :add(from, to) => {
-          script.add("add {from.name} {to.name};")
-          links.add((from.name, to.name))
-        }
-        :remove(from, to) => {
-          script.add("remove {from.name} {to.name};")
-          links.swap_remove((from.name, to.name))
-        }
-        :commit => script.add("commit;")
-        :checkpoint => {
-          expect run_script(replace(edit script, "") + "commit").exit_code == 0
-          expect run_command("checkpoint db") == CommandResult {}
-        }
+// The last three end the running script, which first commits.
+type Step =
+  | add(SiteName, SiteName)
+  | remove(SiteName, SiteName)
+  | commit
+  | rollback
+  | restart
+  | checkpoint
+  | rebuild
+
+// Takes the steps in both the program and the model, and compares all that's printed.
+fn compare_steps(edit model: Model, steps: [Step]) {
+  var script = "", reports = List<Text>()
+  for step in steps + [:restart] {
+    match step {
+      :add(from, to) => {
+        script.add("add {from.text} {to.text};")
+        model.wanted.add((from.text, to.text))
+      }
+      :remove(from, to) => {
+        script.add("remove {from.text} {to.text};")
+        model.wanted.swap_remove((from.text, to.text))
+      }
+      :rollback => {
+        script.add("rollback;")
+        model.wanted = model.links
+      }
+      :commit | :restart | :checkpoint | :rebuild => {
+        script.add("commit;")
+        reports.append(model.commit())
       }
     }
 
-    expect run_script(script + "commit").exit_code == 0
-    names = SiteName.all.map(site => site.name)
-    var pairs = ""
-    for from in names {
-      targets = names.filter(to => to != from and leads_to(links, from, to))
-      expect run_command("from db {from}") == printed(targets)
-      for to in targets { pairs.add("{from} {to}\n") }
+    if step is :restart | :checkpoint | :rebuild {
+      compare_script(model, replace(edit script, ""), replace(edit reports, []))
     }
 
-    expect run_command("pairs db").stdout == pairs
-    expect run_command("links db").stdout
-      == links.map(link => "{link.0} {link.1}\n").sorted().join("")
-    stops = run_command("route db a d").stdout.trim().split_text(" -> ").list()
-    if leads_to(links, "a", "d") {
-      expect stops.first() == "a" and stops.last() == "d"
-      for i in 1..stops.size { expect links.has((stops[i - 1], stops[i])) }
-    } else {
-      expect stops == ["no route"]
+    if step is :checkpoint { expect run_command("checkpoint db") == CommandResult {} }
+    if step is :rebuild { expect run_command("rebuild db") == CommandResult {} }
+  }
+
+  compare_commands(model)
+}
+
+// Runs the script with every question at its end, where the pairs in memory answer them.
+fn compare_script(model: Model, take script: Text, take expected: List<Text>) {
+  for question in model.questions() {
+    script.add("{question.verb} {question.site};")
+    expected.extend(question.answer)
+  }
+
+  ends = model.sites.keys().flat_map(from => model.sites.map(to => (from, to)))
+  for (from, to) in ends { script.add("route {from} {to};") }
+
+  ran = run_script(script)
+  lines = ran.stdout.lines().map(line => "{line.cut_text(", pairs doubted").0}")
+  expect ran.exit_code == 0 and lines.first_items(expected.size) == expected
+  expect lines.size == expected.size + ends.size
+  for at, (from, to) in ends {
+    expect model.allows_route(from, to, lines[expected.size + at])
+  }
+}
+
+// Asks every question as a command of its own, which the files answer.
+fn compare_commands(model: Model) {
+  for question in model.questions() {
+    expect run_command("{question.verb} db {question.site}")
+      == printed(question.answer.map(line => line[..]))
+  }
+
+  for from in model.sites {
+    for to in model.sites {
+      ran = run_command("route db {from} {to}")
+      expect model.allows_route(from, to, ran.stdout.trim_suffix("\n"))
+      expect ran.exit_code == Int(ran.stdout == "no route\n")
     }
+  }
+
+  for site in SiteName.all.filter(site => not model.sites.has(site.text)) {
+    expect run_command("from db {site.text}") == refused(2, "there's no site named {site.text}")
+  }
+}
+
+test "after any steps, every report and every answer is the model's" (steps: List<Step>)
+    with scenarios {
+  set_time_limit(120s)
+  with_tool(() => {
+    var model = Model {}
+    compare_steps(edit model, steps)
+  })
+}
+
+// Drawn steps seldom remove a link that exists. These do, so loops form and break all the time.
+test "in a long run, every report and every answer is the model's" with scenarios {
+  with_tool(() => {
+    var rng = random.new(1), model = Model {}, links = List<(SiteName, SiteName)>()
+    for _ in 0..25 {
+      var steps = List<Step>()
+      for _ in 0..30 {
+        if rng.below(3) == 0 {
+          others: List<Step> = [:rollback, :restart, :checkpoint, :rebuild]
+          steps.push(others.get(rng.below(20)) else :commit)
+        } else if rng.below(16) < links.size {
+          (from, to) = links.swap_remove(rng.below(links.size))
+          steps.push(:remove(from, to))
+        } else {
+          link = (SiteName.all[rng.below(6)], SiteName.all[rng.below(6)])
+          links.push(link)
+          steps.push(:add(link.0, link.1))
+        }
+      }
+
+      compare_steps(edit model, steps)
+    }
+
+    expect model.commit_number > 100
   })
 }
 

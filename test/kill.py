@@ -1,6 +1,6 @@
 #!/usr/bin/env python3
-"""Kills the built program among its commits and snapshots, and compares what it recovers with a
-traversal of the links that it should have."""
+"""Kills the built program among its commits and snapshots, and compares what it reports and
+what it recovers with a traversal of the links that it should have."""
 import os
 import random
 import subprocess
@@ -28,6 +28,12 @@ def traverse(links):
     return sorted(pairs)
 
 
+def difference(links_before, links_after):
+    before, after = set(traverse(links_before)), set(traverse(links_after))
+    gained = [f"gained {pair}\n" for pair in sorted(after - before)]
+    return gained + [f"lost {pair}\n" for pair in sorted(before - after)]
+
+
 def write_script(rng, history):
     """Adds the links after each of the script's commits to `history`."""
     with open("script", "w") as script:
@@ -50,12 +56,18 @@ for _ in range(20):
     kill_after = len(history) + rng.randrange(60)
     write_script(rng, history)
     with subprocess.Popen([PROGRAM, "run", "db", "script"], stdout=subprocess.PIPE, text=True) as run:
-        reported = 0
+        reported, reports, lines = 0, {}, []
         for line in run.stdout:
             if line.startswith("commit ") and line.endswith("\n"):
                 reported = int(line.split()[1].rstrip(":"))
+                reports[reported], lines = lines, []
                 if reported == kill_after:
                     run.kill()
+            else:
+                lines.append(line)
+
+    for number, lines in reports.items():
+        assert lines == difference(history[number - 1], history[number]), number
 
     recovered = int(reach("status")[0].split()[1].rstrip(":"))
     assert kill_after <= reported <= recovered <= reported + 1, (kill_after, reported, recovered)
