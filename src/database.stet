@@ -1,15 +1,24 @@
 // The whole state in memory, and the commits that change it.
+part proofs/database
+
 import bytes { Bytes }
-import ./links { Change, Link, Site }
+import ./links { Change, Link, Links, Site, is_applied, is_same }
 import ./repair { Outcome }
 import ./sites { Name, Sites }
-import ./view { View }
+import ./view { View, is_report, same_report }
 
-pub data Database {
-  sites: Sites = Sites(),
-  view: View = View(),
-  commit_number: Size = 0,
+pub type Database {
+  pub readonly sites: Sites,
+  pub readonly view: View,
+  pub readonly commit_number: Size,
   replay_work: Size = 0,  // Roughly how many pairs the commits since the snapshot have visited.
+}
+  claim @sites.count() == @view.trees.size
+
+pub fn Database.new(take sites: Sites, take view: View, commit_number: Size) -> Database {
+  require sites.count() == view.trees.size
+
+  Database { sites, view, commit_number }
 }
 
 // Its change has only links that really come or go. The new sites take the next numbers.
@@ -34,38 +43,130 @@ pub fn Database.would_have(self, draft: Draft, from: Name, to: Name) -> Bool {
   draft.is_wanted.get((from, to)) else @has_link(from, to)
 }
 
-fn Database.has_link(self, from: Name, to: Name) -> Bool {
+pub fn Database.has_link(self, from: Name, to: Name) -> Bool {
   @sites.find(from) is some(start) and @sites.find(to) is some(end) and @view.links.has(start, end)
 }
 
 // Returns the commit that has the draft's net effect, or none if it has no effect.
 pub fn Database.plan(self, draft: Draft) -> Commit? {
-  var new_sites = Map<Name, Site>(), change = Change {}
+  claim if result is some(commit) {
+    commit.number == @commit_number + 1
+      and commit.change.size() > 0
+      and is_net_effect(self, draft, @sites.list() + commit.new_sites, commit.change)
+  }
+
+  claim if result is none {
+    every from: Name, to: Name { @would_have(draft, from, to) == @has_link(from, to) }
+  }
+
+  var new_sites = Set<Name>(), change = Change {}
   for (from, to), is_wanted in draft.is_wanted {
+    invariant has_only_edits(self, draft, @sites.list() + new_sites.keys(), change)
+    invariant every start: Name, end: Name {
+      if not _rest.has((start, end)) {
+        covers_edit(self, draft, @sites.list() + new_sites.keys(), change, start, end)
+      }
+    }
+
     if is_wanted == @has_link(from, to) { continue }
+    spec names_before = @sites.list() + new_sites.keys()
+    spec change_before = change
     link = Link { from: @number_for(from, edit new_sites), to: @number_for(to, edit new_sites) }
     if is_wanted { change.added.push(link) } else { change.removed.push(link) }
+    proof one_more_edit(
+      self,
+      draft,
+      names_before,
+      change_before,
+      @sites.list() + new_sites.keys(),
+      change,
+      link,
+      from,
+      to,
+    )
   }
 
   if change.size() == 0 { return none }
   Commit { number: @commit_number + 1, new_sites: new_sites.keys(), change }
 }
 
-fn Database.number_for(self, name: Name, edit new_sites: Map<Name, Site>) -> Site {
+fn Database.number_for(self, name: Name, edit new_sites: Set<Name>) -> Site {
+  claim (@sites.list() + (old new_sites).keys()).is_prefix_of(@sites.list() + new_sites.keys())
+  claim is_named(@sites.list() + new_sites.keys(), result, name)
+
   if @sites.find(name) is some(site) { return site }
-  next = Site(@sites.count() + new_sites.size)
-  new_sites.get_or_insert(name, next)
+  if new_sites.position(name) is some(at) { return Site(@sites.count() + at) }
+  new_sites.add(name)
+  Site(@sites.count() + new_sites.size - 1)
+}
+
+// The change has a link for each edit that makes a difference, and no others. `names` says which
+// name each of its numbers stands for.
+pub spec fn is_net_effect(database: Database, draft: Draft, names: [Name], change: Change) -> Bool {
+  has_only_edits(database, draft, names, change)
+    and every from: Name, to: Name { covers_edit(database, draft, names, change, from, to) }
+}
+
+spec fn has_only_edits(database: Database, draft: Draft, names: [Name], change: Change) -> Bool {
+  (every link in change.added {
+    link.from < names.size
+      and link.to < names.size
+      and draft.is_wanted.get((names[link.from], names[link.to])) == true
+      and not database.has_link(names[link.from], names[link.to])
+  })
+    and every link in change.removed {
+      link.from < names.size
+        and link.to < names.size
+        and draft.is_wanted.get((names[link.from], names[link.to])) == false
+        and database.has_link(names[link.from], names[link.to])
+    }
+}
+
+spec fn covers_edit(
+  database: Database,
+  draft: Draft,
+  names: [Name],
+  change: Change,
+  from: Name,
+  to: Name,
+) -> Bool {
+  match draft.is_wanted.get((from, to)) {
+    some(true) => database.has_link(from, to) or lists(change.added, names, from, to)
+    some(false) => not database.has_link(from, to) or lists(change.removed, names, from, to)
+    none => true
+  }
+}
+
+spec fn lists(links: [Link], names: [Name], from: Name, to: Name) -> Bool {
+  any link in links {
+    is_named(names, link.from, from) and is_named(names, link.to, to)
+  }
+}
+
+spec fn is_named(names: [Name], site: Site, name: Name) -> Bool {
+  site < names.size and names[site] == name
 }
 
 // Returns the outcome for each source that reached a changed link.
 pub fn Database.apply(edit self, commit: Commit) -> Map<Site, Outcome> {
   require commit.number == @commit_number + 1
+  claim @commit_number == commit.number
+  claim @sites.list() == old @sites.list() + commit.new_sites
+  claim is_applied(old @view.links, commit.change, @view.links)
+  claim is_report(result, old @view.links, @view.links)
 
   @commit_number = commit.number
   @sites.add_all(commit.new_sites)
-  for _ in commit.new_sites { @view.add_site() }
+  for at, _ in commit.new_sites {
+    invariant @view.trees.size == old @view.trees.size + at
+    invariant is_same(@view.links, old @view.links)
 
+    @view.add_site()
+  }
+
+  spec grown = @view.links
   outcomes = @view.apply(commit.change)
+  proof same_report(outcomes, grown, old @view.links, @view.links)
   for source, outcome in outcomes {
     size = @view.trees[source].supports.size
     visited = if outcome.was_rebuilt {
@@ -87,3 +188,5 @@ const negligible_work = 10_000
 pub fn Database.needs_checkpoint(self) -> Bool {
   @replay_work > negligible_work + @sites.count() + @view.pair_count
 }
+
+pub fn Database.note_checkpoint(edit self) { @replay_work = 0 }

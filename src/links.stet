@@ -131,6 +131,11 @@ pub spec fn is_applied(before: Links, change: Change, after: Links) -> Bool {
   }
 }
 
+// They have the same links, though one may have more sites.
+pub spec fn is_same(links: Links, other: Links) -> Bool {
+  every from: Site, to: Site { links.has(from, to) == other.has(from, to) }
+}
+
 fn Links.add(edit self, link: Link) {
   claim @site_count() == old @site_count()
   claim every from: Site, to: Site {

@@ -37,17 +37,18 @@ pub fn Saved.new(take base: Snapshot?, take commits: List<Commit>) -> Saved {
 }
 
 pub fn Saved.recover(self) -> Database {
-  var database = Database {}
-  if @base is some(base) {
-    site_count = base.names().size
-    trees = List.filled_by(site_count, source => base.read_tree(Site(source)))
-    database.view = View.restore(@first_links(site_count), trees) else fail mismatch()
-    database.sites.add_all(base.names())
-    database.commit_number = base.version().commit_number
-  }
-
+  var database = @first_database()
   for commit in @commits { _ = database.apply(commit) }
   database
+}
+
+fn Saved.first_database(self) -> Database {
+  var sites = Sites()
+  base = @base else return Database(sites, View(), 0)
+  sites.add_all(base.names())
+  trees = List.filled_by(sites.count(), source => base.read_tree(Site(source)))
+  view = View.restore(@first_links(sites.count()), trees) else fail mismatch()
+  Database(sites, view, base.version().commit_number)
 }
 
 pub fn Saved.recover_source(self, source: Site) -> SourceView {
@@ -72,9 +73,7 @@ pub fn Saved.recover_links(self) -> Links {
 }
 
 // Derives the pairs afresh, and reads none of the stored ones.
-pub fn Saved.rebuild(self) -> Database {
-  Database { sites: @sites, view: View(@recover_links()), commit_number: @commit_number }
-}
+pub fn Saved.rebuild(self) -> Database { Database(@sites, View(@recover_links()), @commit_number) }
 
 // The snapshot's links, among this many sites.
 fn Saved.first_links(self, site_count: Size) -> Links {

@@ -1,6 +1,6 @@
 // Carries out statements.
 import io
-import ./database { Database, Draft }
+import ./database { Database, Draft, draft_takes_effect, is_net_effect }
 import ./output
 import ./questions
 import ./script { Statement }
@@ -44,6 +44,30 @@ pub fn Session.run(edit self, take input: io.Reader) {
 }
 
 pub fn Session.execute(edit self, statement: Statement) {
+  // Only a commit changes the links, and it makes them what the edits have asked for.
+  claim if succeeds {
+    every from: Name, to: Name {
+      @has_link(from, to)
+        == if statement is :commit {
+          (old self).wants(from, to)
+        } else {
+          (old self).has_link(from, to)
+        }
+    }
+  }
+
+  // The last edit of a link decides, and no other link is affected.
+  claim if succeeds {
+    every from: Name, to: Name {
+      @wants(from, to) == match statement {
+        :add(start, end) if start == from and end == to => true
+        :remove(start, end) if start == from and end == to => false
+        :rollback => (old self).has_link(from, to)
+        else => (old self).wants(from, to)
+      }
+    }
+  }
+
   match statement {
     :add(from, to) => @draft.is_wanted[(from, to)] = true
     :remove(from, to) => @remove(from, to)
@@ -51,6 +75,13 @@ pub fn Session.execute(edit self, statement: Statement) {
     :rollback => @draft = Draft {}
     :ask(question) => _ = questions.answer(@database, question)
   }
+}
+
+spec fn Session.has_link(self, from: Name, to: Name) -> Bool { @database.has_link(from, to) }
+
+// Whether the link would exist after a commit.
+spec fn Session.wants(self, from: Name, to: Name) -> Bool {
+  @draft.is_wanted.get((from, to)) else @has_link(from, to)
 }
 
 fn Session.remove(edit self, from: Name, to: Name) {
@@ -63,12 +94,27 @@ fn Session.remove(edit self, from: Name, to: Name) {
 
 fn Session.commit(edit self) {
   claim before output.commit(_, reported, _) { Writer.save(commit: reported) returned _ }
+  claim @draft.is_wanted.is_empty()
+  claim if succeeds {
+    every from: Name, to: Name { @has_link(from, to) == (old self).wants(from, to) }
+  }
+
+  // What goes into the log is the edits' net effect too.
+  claim every Writer.save(commit: saved) returned _ {
+    is_net_effect(
+      old @database,
+      old @draft,
+      (old @database).sites.list() + saved.new_sites,
+      saved.change,
+    )
+  }
 
   draft = replace(edit @draft, Draft {})
   commit = @database.plan(draft) else return output.line("nothing to commit")
 
   // It's applied first, so that a commit that's too large for memory never gets into the log.
   outcomes = @database.apply(commit)
+  proof draft_takes_effect(old @database, draft, commit.change, @database)
   @writer.save(commit) catch cause { fail CommitInDoubt { cause } }
   output.commit(@database.sites, commit, outcomes) catch cause {
     fail ReportLost { commit_number: commit.number, cause }
@@ -84,5 +130,5 @@ fn Session.commit(edit self) {
 
 pub fn Session.checkpoint(edit self) {
   @writer.checkpoint(@database)
-  @database.replay_work = 0
+  @database.note_checkpoint()
 }

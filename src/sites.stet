@@ -14,7 +14,7 @@ UnknownSite is Shown {
   fn text(self) -> Text { "there's no site named {@name}" }
 }
 
-pub type Sites { names: Set<Name> = Set() }
+pub type Sites { pub readonly names: Set<Name> = Set() }
 
 pub fn Sites.new() -> Sites { Sites {} }
 
@@ -26,17 +26,28 @@ pub fn Sites.numbers(self) -> List<Site> { List.filled_by(@names.size, i => Site
 
 pub fn Sites.name(self, site: Site) -> Str { @names.key_at(site) }
 
-pub fn Sites.find(self, name: Name) -> Site? { Site(try @names.position(name)) }
+pub fn Sites.find(self, name: Name) -> Site? {
+  claim (result is not none) == @names.has(name)
+  claim every site: Site {
+    (result == site) == (site < @count() and @name(site) == name)
+  }
+
+  Site(try @names.position(name))
+}
 
 pub fn Sites.number(self, name: Name) -> Site { @find(name) else fail UnknownSite { name } }
 
 // Whether the names are all new, and all different.
 pub fn Sites.can_add(self, names: [Name]) -> Bool {
+  claim result
+    == (names.all_distinct(name => name) and every name in names { not @names.has(name) })
+
   Set.of(names).size == names.size and not names.any(name => @names.has(name))
 }
 
 pub fn Sites.add_all(edit self, names: [Name]) {
   require @can_add(names)
+  claim @names.keys() == (old @names).keys() + names
 
   @names.extend(names)
 }

@@ -1,7 +1,9 @@
 // The maintained view: the links, and every reachable pair with a supporting route.
 part proofs/view
 
-import ./links { Change, Links, Site, can_reach, has_origins, is_applied, is_cut_off, is_route }
+import ./links {
+  Change, Links, Site, can_reach, has_origins, is_applied, is_cut_off, is_route, is_same,
+}
 import ./repair { Outcome, is_difference }
 import ./tree { Tree, has_what_is_reachable, is_exact }
 
@@ -50,11 +52,7 @@ pub fn View.apply(edit self, change: Change) -> Map<Site, Outcome> {
   claim is_applied(old @links, change, @links) and @trees.size == old @trees.size
 
   // The report is the difference between what had a route before and what has one now.
-  claim every source: Site {
-    if source < @trees.size {
-      is_reported(result.get(source) else Outcome {}, source, old @links, @links)
-    }
-  }
+  claim is_report(result, old @links, @links)
 
   spec was = self
   origins = change.origins()
@@ -96,7 +94,17 @@ pub fn View.apply(edit self, change: Change) -> Map<Site, Outcome> {
   outcomes
 }
 
-pub spec fn is_reported(outcome: Outcome, from: Site, before: Links, after: Links) -> Bool {
+pub spec fn is_report(outcomes: Map<Site, Outcome>, before: Links, after: Links) -> Bool {
+  every source: Site {
+    if source < after.site_count() {
+      is_reported(outcomes.get(source) else Outcome {}, source, before, after)
+    } else {
+      not outcomes.has(source)
+    }
+  }
+}
+
+spec fn is_reported(outcome: Outcome, from: Site, before: Links, after: Links) -> Bool {
   every to: Site {
     outcome.gained.has(to) == (can_reach(after, from, to) and not can_reach(before, from, to))
       and outcome.lost.has(to) == (can_reach(before, from, to) and not can_reach(after, from, to))

@@ -52,3 +52,10 @@ proof fn is_unaffected(
 
   difference_is_reported(Outcome {}, tree, before, tree, after)
 }
+
+pub proof fn same_report(outcomes: Map<Site, Outcome>, before: Links, same: Links, after: Links) {
+  require is_report(outcomes, before, after) and is_same(before, same)
+  claim is_report(outcomes, same, after)
+
+  prove every from: Site, to: Site { can_reach(before, from, to) == can_reach(same, from, to) }
+}
