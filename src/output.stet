@@ -3,13 +3,17 @@ import io
 import ./database { Commit, Database }
 import ./links { Links, Site }
 import ./repair { Outcome }
-import ./sites { Sites }
-import ./view { View }
+import ./sites { Sites, by_name, name_of }
+import ./view { View, outcome_of }
 
 pub fn commit(sites: Sites, made: Commit, outcomes: Map<Site, Outcome>) {
-  sources = outcomes.keys()
-  pairs(sites, "gained ", sources, from => outcomes[from].gained)
-  pairs(sites, "lost ", sources, from => outcomes[from].lost)
+  // It prints the difference once, and then one line of counts.
+  claim never uses Stdout except [difference, line]
+  claim before difference(named, listed) { identical(named, sites) and identical(listed, outcomes) }
+  claim before line(_) { difference returned _ }
+  claim if succeeds { difference.calls.size == 1 and line.calls.size == 1 }
+
+  difference(sites, outcomes)
 
   var gained = 0, lost = 0, doubted = 0, rebuilt = 0
   for _, outcome in outcomes {
@@ -25,8 +29,38 @@ pub fn commit(sites: Sites, made: Commit, outcomes: Map<Site, Outcome>) {
   )
 }
 
+fn difference(sites: Sites, outcomes: Map<Site, Outcome>) {
+  claim if succeeds {
+    io.printed()
+      == pair_lines(sites, "gained ", outcomes.keys(), from => outcome_of(outcomes, from).gained)
+        + pair_lines(sites, "lost ", outcomes.keys(), from => outcome_of(outcomes, from).lost)
+  }
+
+  sources = outcomes.keys()
+  pairs(sites, "gained ", sources, from => outcomes[from].gained)
+  pairs(sites, "lost ", sources, from => outcomes[from].lost)
+}
+
+spec fn pair_lines(
+  sites: Sites,
+  prefix: [u8],
+  sources: [Site],
+  targets_of: fn(Site) -> [Site],
+) -> [u8] {
+  by_name(sites, sources)
+    .flat_map(from => site_lines(sites, prefix + name_of(sites, from) + " ", targets_of(from)))
+}
+
+spec fn site_lines(sites: Sites, prefix: [u8], list: [Site]) -> [u8] {
+  by_name(sites, list).flat_map(site => prefix + name_of(sites, site) + "\n")
+}
+
 // Prints a line for each source and each of its targets.
 fn pairs(sites: Sites, prefix: Str, sources: [Site], targets_of: fn(Site) -> List<Site>) {
+  claim if succeeds {
+    io.printed() == pair_lines(sites, prefix, sources, from => targets_of(from))
+  }
+
   io.with_stdout(
     add => for from in sites.in_order(sources) {
       add(lines(sites, "{prefix}{sites.name(from)} ", targets_of(from)))
@@ -45,6 +79,8 @@ pub fn links(sites: Sites, all: Links) {
 pub fn site_list(sites: Sites, list: [Site]) { io.write_stdout(lines(sites, "", list)) }
 
 fn lines(sites: Sites, prefix: Str, list: [Site]) -> Text {
+  claim result == site_lines(sites, prefix, list)
+
   var text = ""
   for site in sites.in_order(list) { text.add("{prefix}{sites.name(site)}\n") }
   text

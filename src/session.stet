@@ -6,6 +6,7 @@ import ./questions
 import ./script { Statement }
 import ./sites { Name }
 import ./store { Writer }
+import ./view { is_report }
 
 pub type Session { writer: Writer, database: Database, draft: Draft = Draft {} }
 
@@ -107,6 +108,18 @@ fn Session.commit(edit self) {
       (old @database).sites.list() + saved.new_sites,
       saved.change,
     )
+  }
+
+  // The report is the difference in what can be reached, and it's printed once if any link changed.
+  claim never uses Stdout except [output.commit, output.line]
+  claim every output.commit(sites, _, outcomes) returned _ {
+    identical(sites, @database.sites)
+      and is_report(outcomes, old @database.view.links, @database.view.links)
+  }
+
+  claim if succeeds {
+    output.commit.calls.size == @database.commit_number - old @database.commit_number
+      and (output.commit called or identical(@database, old @database))
   }
 
   draft = replace(edit @draft, Draft {})

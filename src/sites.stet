@@ -52,7 +52,29 @@ pub fn Sites.add_all(edit self, names: [Name]) {
   @names.extend(names)
 }
 
-pub fn Sites.in_order(self, sites: [Site]) -> List<Site> { sites.sorted_by(site => @name(site)) }
+pub fn Sites.in_order(self, sites: [Site]) -> List<Site> {
+  require sites.all(site => site < @count())
+  claim result == by_name(self, sites)
+
+  sorted = sites.sorted_by(site => @name(site))
+  proof stable_sorts_agree(
+    sorted,
+    by_name(self, sites),
+    sites,
+    (a, b) => name_of(self, a).less(name_of(self, b)),
+  )
+  sorted
+}
+
+pub spec fn name_of(sites: Sites, site: Site) -> [u8] {
+  if site < sites.count() { sites.name(site).bytes } else { [] }
+}
+
+pub spec fn by_name(sites: Sites, list: [Site]) -> [Site] {
+  claim is_permutation(result, list)
+
+  list.sorted_by(site => name_of(sites, site))
+}
 
 test "a name is one printable word" {
   for text in ["hub-1", "Zürich", "#7", "add"] { expect Name.of(text) is not none }

@@ -97,11 +97,15 @@ pub fn View.apply(edit self, change: Change) -> Map<Site, Outcome> {
 pub spec fn is_report(outcomes: Map<Site, Outcome>, before: Links, after: Links) -> Bool {
   every source: Site {
     if source < after.site_count() {
-      is_reported(outcomes.get(source) else Outcome {}, source, before, after)
+      is_reported(outcome_of(outcomes, source), source, before, after)
     } else {
       not outcomes.has(source)
     }
   }
+}
+
+pub spec fn outcome_of(outcomes: Map<Site, Outcome>, source: Site) -> Outcome {
+  outcomes.get(source) else Outcome {}
 }
 
 spec fn is_reported(outcome: Outcome, from: Site, before: Links, after: Links) -> Bool {
