@@ -167,3 +167,5 @@ pub spec fn is_route(links: Links, route: [Site], from: Site, to: Site) -> Bool 
 pub spec fn can_reach(links: Links, from: Site, to: Site) -> Bool {
   any route: [Site] { is_route(links, route, from, to) }
 }
+
+pub spec fn has_no_repeats(sites: [Site]) -> Bool { sites.all_distinct(site => site) }

@@ -1,7 +1,7 @@
 // Brings one source's tree up to date after a change, by deleting doubtful pairs and deriving the
 // survivors again, or by rebuilding the tree if too much of it is affected.
-import ./links { Change, Link, Links, Site, has_origins, is_applied }
-import ./tree { Tree, is_exact, is_extended, is_supported }
+import ./links { Change, Link, Links, Site, has_no_repeats, has_origins, is_applied }
+import ./tree { Tree, is_exact, is_extended, is_found_once, is_supported }
 
 // What a change did to one source's pairs. `doubted` counts the pairs that were deleted to be
 // derived again, which a rebuild doesn't do.
@@ -10,6 +10,10 @@ pub data Outcome {
   lost: List<Site> = [],
   doubted: Size = 0,
   was_rebuilt: Bool = false,
+}
+
+pub spec fn Outcome.has_no_repeats(self) -> Bool {
+  has_no_repeats(@gained) and has_no_repeats(@lost)
 }
 
 pub spec fn is_difference(outcome: Outcome, before: Tree, after: Tree) -> Bool {
@@ -32,6 +36,7 @@ pub fn update(
   proved require has_origins(origins, change)
   claim tree.source == old tree.source and is_exact(tree, links)
   claim is_difference(result, old tree, tree)
+  claim result.has_no_repeats()
 
   // Going through a large change for each of many small trees would take quadratic time.
   if change.size() > tree.pair_count() {
@@ -51,6 +56,7 @@ pub fn update(
 fn rebuild(edit tree: Tree, links: Links) -> Outcome {
   claim tree.source == old tree.source and is_exact(tree, links)
   claim is_difference(result, old tree, tree)
+  claim result.has_no_repeats()
 
   fresh = Tree.build(links, tree.source)
   gained = fresh.supports.keys().filter(site => not tree.has(site))
@@ -81,6 +87,7 @@ fn rederive(
   proved require is_all_doubt(doubtful, tree, links)
   claim tree.source == old tree.source and is_exact(tree, links)
   claim is_difference(result, old tree, tree)
+  claim result.has_no_repeats()
 
   delete(edit tree, doubtful)
 
@@ -179,15 +186,15 @@ fn delete(edit tree: Tree, doubtful: Set<Site>) {
 
 // Puts back each doubtful site that has a link from a site that's still in the tree.
 fn find_other_support(edit tree: Tree, links: Links, doubtful: Set<Site>, edit found: List<Site>) {
-  proved require is_supported(tree, links)
+  proved require is_supported(tree, links) and is_found_once(tree, found)
   claim tree.source == old tree.source and is_supported(tree, links)
-  claim is_extended(old tree, old found, tree, found)
+  claim is_extended(old tree, old found, tree, found) and is_found_once(tree, found)
   claim every from: Site, to: Site {
     if doubtful.has(to) and (old tree).has(from) and links.has(from, to) { tree.has(to) }
   }
 
   for site in doubtful {
-    invariant is_extended(old tree, old found, tree, found)
+    invariant is_extended(old tree, old found, tree, found) and is_found_once(tree, found)
     invariant every from: Site, to: Site {
       if doubtful.has(to) and not _rest.has(to) and (old tree).has(from) and links.has(from, to) {
         tree.has(to)
@@ -213,10 +220,10 @@ fn supporter(tree: Tree, links: Links, site: Site) -> Site? {
 }
 
 fn follow_new_links(edit tree: Tree, links: Links, added: [Link], edit found: List<Site>) {
-  proved require is_supported(tree, links)
+  proved require is_supported(tree, links) and is_found_once(tree, found)
   proved require every link in added { links.has(link.from, link.to) }
   claim tree.source == old tree.source and is_supported(tree, links)
-  claim is_extended(old tree, old found, tree, found)
+  claim is_extended(old tree, old found, tree, found) and is_found_once(tree, found)
   claim every link in added {
     if (old tree).has(link.from) { tree.has(link.to) }
   }

@@ -1,6 +1,6 @@
 // One source's part of the view. Each tree depends only on the links, so a question about one
 // source needs no other's pairs.
-import ./links { Change, Links, Site, can_reach, is_applied, is_route }
+import ./links { Change, Links, Site, can_reach, has_no_repeats, is_applied, is_route }
 import ./repair
 import ./tree { Tree, has_what_is_reachable, is_exact }
 
@@ -28,6 +28,7 @@ pub fn SourceView.route(self, to: Site) -> List<Site>? {
 }
 
 pub fn SourceView.targets(self) -> List<Site> {
+  claim has_no_repeats(result)
   claim every to: Site {
     result.has(to) == (to != @tree.source and can_reach(@links, @tree.source, to))
   }

@@ -1,7 +1,7 @@
 // The sites that one source reaches, each with the last link of a route to it.
 part proofs/tree
 
-import ./links { Links, Site, can_reach, is_route }
+import ./links { Links, Site, can_reach, has_no_repeats, is_route }
 
 // `via` is the site before this one on its route, and `hops` is the length of that route. Since
 // hops fall by one at each step back, the supports can't form a loop.
@@ -22,6 +22,7 @@ pub fn Tree.pair_count(self) -> Int { @supports.size - 1 }
 // The other sites that the source reaches.
 pub fn Tree.targets(self) -> List<Site> {
   claim every site: Site { result.has(site) == (@has(site) and site != @source) }
+  claim has_no_repeats(result)
 
   @supports.keys().filter(site => site != @source)
 }
@@ -82,17 +83,17 @@ pub fn Tree.build(links: Links, source: Site) -> Tree {
 // Follows the links out of the sites in `found`, and adds each new site to the tree and to `found`.
 pub fn Tree.spread(edit self, links: Links, edit found: List<Site>) {
   proved require is_supported(self, links)
-  proved require every site in found { @has(site) }
+  proved require is_found_once(self, found)
   proved require every from: Site, to: Site {
     if @has(from) and links.has(from, to) { @has(to) or found.has(from) }
   }
 
   claim @source == old @source and is_exact(self, links)
-  claim is_extended(old self, old found, self, found)
+  claim is_extended(old self, old found, self, found) and is_found_once(self, found)
 
   var next: Size = 0
   while next < found.size {
-    invariant is_extended(old self, old found, self, found)
+    invariant is_extended(old self, old found, self, found) and is_found_once(self, found)
     invariant every from: Site, to: Site {
       if @has(from) and links.has(from, to) { @has(to) or found[next..].has(from) }
     }
@@ -103,9 +104,9 @@ pub fn Tree.spread(edit self, links: Links, edit found: List<Site>) {
 }
 
 fn Tree.follow_links(edit self, links: Links, from: Site, edit found: List<Site>) {
-  proved require is_supported(self, links) and @has(from)
+  proved require is_supported(self, links) and @has(from) and is_found_once(self, found)
   claim @source == old @source and is_supported(self, links)
-  claim is_extended(old self, old found, self, found)
+  claim is_extended(old self, old found, self, found) and is_found_once(self, found)
   claim every to: Site {
     if links.has(from, to) { @has(to) }
   }
@@ -113,7 +114,7 @@ fn Tree.follow_links(edit self, links: Links, from: Site, edit found: List<Site>
   targets = links.outgoing[from]
   for to in targets {
     invariant @source == old @source and is_supported(self, links)
-    invariant is_extended(old self, old found, self, found)
+    invariant is_extended(old self, old found, self, found) and is_found_once(self, found)
     invariant every done: Site {
       if links.has(from, done) and not _rest.has(done) { @has(done) }
     }
@@ -125,8 +126,10 @@ fn Tree.follow_links(edit self, links: Links, from: Site, edit found: List<Site>
 // Adds `to` to the tree and to `found`, with this link as its support, unless it's in the tree.
 pub inline fn Tree.attach(edit self, links: Links, from: Site, to: Site, edit found: List<Site>) {
   proved require is_supported(self, links) and @has(from) and links.has(from, to)
+  proved require is_found_once(self, found)
   claim @source == old @source and is_supported(self, links)
   claim is_extended(old self, old found, self, found) and @has(to)
+  claim is_found_once(self, found)
 
   if @has(to) { return }
   @supports[to] = Support { via: from, hops: @supports[from].hops + 1 }

@@ -2,7 +2,8 @@
 part proofs/view
 
 import ./links {
-  Change, Links, Site, can_reach, has_origins, is_applied, is_cut_off, is_route, is_same,
+  Change, Links, Site, can_reach, has_no_repeats, has_origins, is_applied, is_cut_off, is_route,
+  is_same,
 }
 import ./repair { Outcome, is_difference }
 import ./tree { Tree, has_what_is_reachable, is_exact }
@@ -109,7 +110,7 @@ pub spec fn outcome_of(outcomes: Map<Site, Outcome>, source: Site) -> Outcome {
 }
 
 spec fn is_reported(outcome: Outcome, from: Site, before: Links, after: Links) -> Bool {
-  every to: Site {
+  outcome.has_no_repeats() and every to: Site {
     outcome.gained.has(to) == (can_reach(after, from, to) and not can_reach(before, from, to))
       and outcome.lost.has(to) == (can_reach(before, from, to) and not can_reach(after, from, to))
   }
@@ -124,6 +125,7 @@ pub fn View.route(self, from: Site, to: Site) -> List<Site>? {
 
 // The other sites that this one reaches.
 pub fn View.targets(self, from: Site) -> List<Site> {
+  claim has_no_repeats(result)
   claim every to: Site {
     result.has(to) == (to != from and can_reach(@links, from, to))
   }

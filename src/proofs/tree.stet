@@ -12,6 +12,11 @@ pub spec fn is_extended(before: Tree, found_before: [Site], after: Tree, found: 
     }
 }
 
+// Each site in `found` is in the tree, and is listed just once.
+pub spec fn is_found_once(tree: Tree, found: [Site]) -> Bool {
+  has_no_repeats(found) and every site in found { tree.has(site) }
+}
+
 pub proof fn has_what_is_reachable(tree: Tree, links: Links, target: Site) {
   require is_exact(tree, links)
   claim tree.has(target) == can_reach(links, tree.source, target)

@@ -8,7 +8,7 @@ proof fn difference_is_reported(
   after: Links,
 ) {
   require is_exact(was, before) and is_exact(now, after) and was.source == now.source
-  require is_difference(outcome, was, now)
+  require is_difference(outcome, was, now) and outcome.has_no_repeats()
   claim is_reported(outcome, now.source, before, after)
 
   // The old tree had just what could be reached before.
