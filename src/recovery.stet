@@ -1,9 +1,9 @@
 // Works out the current state from a snapshot and the commits after it.
 import ./database { Commit, Database }
-import ./links { Change, Links, Site }
+import ./links { Change, Link, Links, Site }
 import ./log
 import ./sealed { Damaged }
-import ./sites { Sites }
+import ./sites { Name, Sites }
 import ./snapshot { Snapshot }
 import ./source_view { SourceView }
 import ./tree { Tree }
@@ -12,19 +12,53 @@ import ./view { View }
 // What the files held at one moment. `sites` includes those that the commits add.
 pub type Saved {
   pub readonly sites: Sites,
-  commit_number: Size,
+  pub readonly commit_number: Size,
   base: Snapshot?,
   commits: List<Commit>,
 }
+  claim @sites.list() == names_after(@base, @commits)
+  claim @commit_number == number_after(@base, @commits)
+
+// Whether these are the snapshot's links, with each commit applied in turn.
+pub spec fn Saved.has_links(self, links: Links) -> Bool { are_links_after(@base, @commits, links) }
+
+spec fn are_links_after(base: Snapshot?, commits: [Commit], links: Links) -> Bool {
+  every from: Site, to: Site {
+    links.has(from, to) == exists_after(base, commits, Link { from, to })
+  }
+}
+
+spec fn exists_after(base: Snapshot?, commits: [Commit], link: Link) -> Bool {
+  latest = commits.last() else return base is some(start) and start.links().has(link)
+  latest.change.added.has(link)
+    or (exists_after(base, commits[..commits.size - 1], link)
+      and not latest.change.removed.has(link))
+}
+
+spec fn names_after(base: Snapshot?, commits: [Commit]) -> [Name] {
+  latest = commits.last() else return if base is some(start) { start.names() } else { [] }
+  names_after(base, commits[..commits.size - 1]) + latest.new_sites
+}
+
+spec fn number_after(base: Snapshot?, commits: [Commit]) -> Int {
+  commits.size + if base is some(start) { start.version().commit_number } else { 0 }
+}
 
 pub fn Saved.new(take base: Snapshot?, take commits: List<Commit>) -> Saved {
+  claim if succeeds {
+    identical(result.base, old base) and identical(result.commits, old commits)
+  }
+
   var sites = Sites(), number = 0
   if base is some(start) {
     sites.add_all(start.names())
     number = start.version().commit_number
   }
 
-  for commit in commits {
+  for at, commit in commits {
+    invariant sites.list() == names_after(base, commits[..at])
+    invariant number == number_after(base, commits[..at])
+
     if not commit.can_follow(number, sites) {
       fail log.damaged("has a commit that doesn't follow from the one before")
     }
@@ -37,12 +71,33 @@ pub fn Saved.new(take base: Snapshot?, take commits: List<Commit>) -> Saved {
 }
 
 pub fn Saved.recover(self) -> Database {
+  claim if succeeds { @is_recovered(result) }
+
   var database = @first_database()
-  for commit in @commits { _ = database.apply(commit) }
+  for at, commit in @commits {
+    invariant are_links_after(@base, @commits[..at], database.view.links)
+    invariant database.sites.list() == names_after(@base, @commits[..at])
+    invariant database.commit_number == number_after(@base, @commits[..at])
+
+    _ = database.apply(commit)
+  }
+
   database
 }
 
+pub spec fn Saved.is_recovered(self, database: Database) -> Bool {
+  @has_links(database.view.links)
+    and database.sites.list() == @sites.list()
+    and database.commit_number == @commit_number
+}
+
 fn Saved.first_database(self) -> Database {
+  claim if succeeds {
+    are_links_after(@base, [], result.view.links)
+      and result.sites.list() == names_after(@base, [])
+      and result.commit_number == number_after(@base, [])
+  }
+
   var sites = Sites()
   base = @base else return Database(sites, View(), 0)
   sites.add_all(base.names())
@@ -52,6 +107,8 @@ fn Saved.first_database(self) -> Database {
 }
 
 pub fn Saved.recover_source(self, source: Site) -> SourceView {
+  claim if succeeds { result.tree.source == source and @has_links(result.links) }
+
   links = @first_links(@sites.count())
 
   // A site that's newer than the snapshot starts with no links.
@@ -62,23 +119,46 @@ pub fn Saved.recover_source(self, source: Site) -> SourceView {
   }
 
   var view = SourceView.restore(links, first_tree) else fail mismatch()
-  for commit in @commits { view.apply(commit.change) }
+  for at, commit in @commits {
+    invariant view.tree.source == source and are_links_after(@base, @commits[..at], view.links)
+
+    view.apply(commit.change)
+  }
+
   view
 }
 
 pub fn Saved.recover_links(self) -> Links {
+  claim @has_links(result)
+
   var links = @first_links(@sites.count())
-  for commit in @commits { links.apply(commit.change) }
+  for at, commit in @commits {
+    invariant are_links_after(@base, @commits[..at], links)
+
+    links.apply(commit.change)
+  }
+
   links
 }
 
 // Derives the pairs afresh, and reads none of the stored ones.
-pub fn Saved.rebuild(self) -> Database { Database(@sites, View(@recover_links()), @commit_number) }
+pub fn Saved.rebuild(self) -> Database {
+  claim @is_recovered(result)
+
+  Database(@sites, View(@recover_links()), @commit_number)
+}
 
 // The snapshot's links, among this many sites.
 fn Saved.first_links(self, site_count: Size) -> Links {
+  claim are_links_after(@base, [], result)
+
   var links = Links()
-  for _ in 0..site_count { _ = links.add_site() }
+  for _ in 0..site_count {
+    invariant every from: Site, to: Site { not links.has(from, to) }
+
+    _ = links.add_site()
+  }
+
   if @base is some(base) { links.apply(Change { added: base.links() }) }
   links
 }

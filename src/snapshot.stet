@@ -94,6 +94,8 @@ pub fn Snapshot.links(self) -> [Link] { @catalog.links }
 
 // The caller still has to check the tree against the links.
 pub fn Snapshot.read_tree(self, source: Site) -> Tree {
+  claim if succeeds { result.source == source }
+
   start = if source == 0 { 0 } else { @catalog.row_ends[source - 1] }
   block = @file.read_exact(start, @catalog.row_ends[source] - start)
     else fail damaged("has been cut short")

@@ -9,6 +9,10 @@ pub type SourceView { pub readonly links: Links, pub readonly tree: Tree }
 
 // Takes back stored pairs, unless they differ from what the links give.
 pub fn SourceView.restore(take links: Links, take stored: Tree) -> SourceView? {
+  claim if result is some(view) {
+    identical(view.links, old links) and identical(view.tree, old stored)
+  }
+
   if stored.matches(links) { SourceView { links, tree: stored } } else { none }
 }
 

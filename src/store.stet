@@ -30,6 +30,13 @@ fn read_head(folder: Path) -> Head {
 
 // Also returns the head that the next commit follows.
 fn read_saved(folder: Path) -> (Head, Saved) {
+  // Whatever the other files hold, the state is never that of an earlier commit than the head's.
+  claim if succeeds {
+    any read_head(_) returned found {
+      result.0.version() == found.version() and result.1.commit_number == found.commit_number
+    }
+  }
+
   _turn = io.lock("{folder}/", shared: true) catch io.Error { reason: :missing, .. } {
     fail NoDatabase {}
   }
