@@ -45,9 +45,23 @@ pub fn Links.has(self, from: Site, to: Site) -> Bool {
 }
 
 pub fn Links.list(self) -> List<Link> {
+  claim every link: Link { result.has(link) == @has(link.from, link.to) }
+
   var all = List<Link>()
   for from, targets in @outgoing {
-    for to in targets { all.push(Link { from: Site(from), to }) }
+    invariant every link: Link {
+      all.has(link) == (link.from < from and @has(link.from, link.to))
+    }
+
+    for to in targets {
+      invariant every link: Link {
+        all.has(link)
+          == (@has(link.from, link.to)
+            and (link.from < from or (link.from == from and not _rest.has(link.to))))
+      }
+
+      all.push(Link { from: Site(from), to })
+    }
   }
 
   all

@@ -69,7 +69,7 @@ fn run_file(folder: Path, file: Path?) {
 }
 
 fn ask(folder: Path, question: Question) -> u8 {
-  if questions.answer_from_files(folder, question) { 0 } else { no_route }
+  if questions.answer_from_files(store.read(folder), question) { 0 } else { no_route }
 }
 
 fn checkpoint(folder: Path) {

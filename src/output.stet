@@ -76,7 +76,11 @@ pub fn links(sites: Sites, all: Links) {
   pairs(sites, "", sites.numbers(), from => all.outgoing[from].keys())
 }
 
-pub fn site_list(sites: Sites, list: [Site]) { io.write_stdout(lines(sites, "", list)) }
+pub fn site_list(sites: Sites, list: [Site]) {
+  claim if succeeds { io.printed() == site_lines(sites, "", list) }
+
+  io.write_stdout(lines(sites, "", list))
+}
 
 fn lines(sites: Sites, prefix: Str, list: [Site]) -> Text {
   claim result == site_lines(sites, prefix, list)
@@ -87,6 +91,15 @@ fn lines(sites: Sites, prefix: Str, list: [Site]) -> Text {
 }
 
 pub fn route(sites: Sites, found: List<Site>?) {
+  claim if succeeds {
+    io.printed()
+      == if found is some(stops) {
+        stops.map(site => name_of(sites, site)).join(" -> ") + "\n"
+      } else {
+        "no route\n"
+      }
+  }
+
   stops = found else return line("no route")
   line(stops.map(site => sites.name(site)).join(" -> "))
 }

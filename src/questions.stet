@@ -1,10 +1,52 @@
 // Answers questions. Both functions return false if the answer is that there's no route.
 import ./database { Database }
+import ./links { Links, Site, can_reach, has_no_repeats, is_route }
 import ./output
+import ./recovery { Saved }
 import ./script { Question }
-import ./store
+import ./sites { Sites }
+
+spec fn is_right_route(question: Question, sites: Sites, links: Links, found: List<Site>?) -> Bool {
+  question is :route(start, end)
+    and sites.find(start) is some(from)
+    and sites.find(end) is some(to)
+    and if found is some(route) {
+      is_route(links, route, from, to)
+    } else {
+      not can_reach(links, from, to)
+    }
+}
+
+spec fn is_right_list(question: Question, sites: Sites, links: Links, list: [Site]) -> Bool {
+  has_no_repeats(list) and match question {
+    :from(name) => sites.find(name) is some(from)
+      and every to: Site { list.has(to) == (to != from and can_reach(links, from, to)) }
+    :to(name) => sites.find(name) is some(to) and every from: Site {
+      list.has(from) == (from != to and can_reach(links, from, to))
+    }
+    else => false
+  }
+}
+
+spec fn is_answered(question: Question, is_found: Bool) -> Bool {
+  match question {
+    :route(_, _) => any output.route(_, found) returned _ { is_found == (found is not none) }
+    :from(_) | :to(_) => is_found and output.site_list returned _
+    :pairs | :links | :status => is_found
+  }
+}
 
 pub fn answer(database: Database, question: Question) -> Bool {
+  claim before output.route(sites, found) {
+    identical(sites, database.sites) and is_right_route(question, sites, database.view.links, found)
+  }
+
+  claim before output.site_list(sites, list) {
+    identical(sites, database.sites) and is_right_list(question, sites, database.view.links, list)
+  }
+
+  claim if succeeds { is_answered(question, result) }
+
   sites = database.sites
   view = database.view
   match question {
@@ -24,8 +66,21 @@ pub fn answer(database: Database, question: Question) -> Bool {
 }
 
 // Reads no more of the stored pairs than the question needs.
-pub fn answer_from_files(folder: Path, question: Question) -> Bool {
-  saved = store.read(folder)
+pub fn answer_from_files(saved: Saved, question: Question) -> Bool {
+  claim before output.route(sites, found) {
+    sites.list() == saved.sites.list() and any links: Links {
+      saved.has_links(links) and is_right_route(question, sites, links, found)
+    }
+  }
+
+  claim before output.site_list(sites, list) {
+    sites.list() == saved.sites.list() and any links: Links {
+      saved.has_links(links) and is_right_list(question, sites, links, list)
+    }
+  }
+
+  claim if succeeds { is_answered(question, result) }
+
   match question {
     :route(from, to) => {
       found = saved.recover_source(saved.sites.number(from)).route(saved.sites.number(to))

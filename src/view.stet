@@ -140,14 +140,14 @@ pub fn View.targets(self, from: Site) -> List<Site> {
 
 // The other sites that reach this one.
 pub fn View.sources(self, to: Site) -> List<Site> {
+  claim has_no_repeats(result)
   claim every from: Site {
-    if from < @trees.size {
-      result.has(from) == (from != to and can_reach(@links, from, to))
-    }
+    result.has(from) == (from != to and can_reach(@links, from, to))
   }
 
   var sources = List<Site>()
   for at, tree in @trees {
+    invariant has_no_repeats(sources)
     invariant every from: Site {
       sources.has(from) == (from < at and from != to and can_reach(@links, from, to))
     }
