@@ -271,6 +271,23 @@ test "a head that's two commits old is refused, even if the last stamp was lost"
   })
 }
 
+test "an older head is still refused after a commit that couldn't be written" with scenarios {
+  with_loop(() => {
+    older = file_bytes("db/head")
+    expect run_command("add db a c").exit_code == 0
+
+    // These include every change to the log that comes before the head's replacement.
+    main_host().edit_disk(disk => { disk.failing_changes = [each(0..6)] })
+    expect run_command("add db a d").exit_code == 3
+    write_file("db/head", older)
+    expect is_refused_as_damaged("status db")
+  })
+}
+
+test "a reader never takes a commit that's being saved for an older head" with scenarios {
+  with_loop(() => check_concurrent("status db", "remove db a b", reads: state))
+}
+
 test "a whole commit past the head, with no stamp, is taken for a crash" with scenarios {
   with_loop(() => {
     older = file_bytes("db/head")
