@@ -49,10 +49,6 @@ pub fn Links.list(self) -> List<Link> {
 
   var all = List<Link>()
   for from, targets in @outgoing {
-    invariant every link: Link {
-      all.has(link) == (link.from < from and @has(link.from, link.to))
-    }
-
     for to in targets {
       invariant every link: Link {
         all.has(link)

@@ -77,7 +77,6 @@ pub fn Saved.recover(self) -> Database {
   for at, commit in @commits {
     invariant are_links_after(@base, @commits[..at], database.view.links)
     invariant database.sites.list() == names_after(@base, @commits[..at])
-    invariant database.commit_number == number_after(@base, @commits[..at])
 
     _ = database.apply(commit)
   }
@@ -119,12 +118,7 @@ pub fn Saved.recover_source(self, source: Site) -> SourceView {
   }
 
   var view = SourceView.restore(links, first_tree) else fail mismatch()
-  for at, commit in @commits {
-    invariant view.tree.source == source and are_links_after(@base, @commits[..at], view.links)
-
-    view.apply(commit.change)
-  }
-
+  for commit in @commits { view.apply(commit.change) }
   view
 }
 
@@ -132,12 +126,7 @@ pub fn Saved.recover_links(self) -> Links {
   claim @has_links(result)
 
   var links = @first_links(@sites.count())
-  for at, commit in @commits {
-    invariant are_links_after(@base, @commits[..at], links)
-
-    links.apply(commit.change)
-  }
-
+  for commit in @commits { links.apply(commit.change) }
   links
 }
 

@@ -93,6 +93,8 @@ pub fn Tree.spread(edit self, links: Links, edit found: List<Site>) {
 
   var next: Size = 0
   while next < found.size {
+    // The tree only grows, and only the sites that are still to be visited can have links out of
+    // it.
     invariant is_extended(old self, old found, self, found) and is_found_once(self, found)
     invariant every from: Site, to: Site {
       if @has(from) and links.has(from, to) { @has(to) or found[next..].has(from) }

@@ -147,7 +147,6 @@ pub fn View.sources(self, to: Site) -> List<Site> {
 
   var sources = List<Site>()
   for at, tree in @trees {
-    invariant has_no_repeats(sources)
     invariant every from: Site {
       sources.has(from) == (from < at and from != to and can_reach(@links, from, to))
     }

@@ -1,5 +1,6 @@
 part of database
 
+// This is one step of `plan`'s loop. New names leave the earlier links' numbers as they were.
 proof fn one_more_edit(
   database: Database,
   draft: Draft,

@@ -18,7 +18,7 @@ proof fn difference_is_reported(
 
   // The new one has just what can be reached now.
   prove every to: Site { now.has(to) == can_reach(after, now.source, to) } by {
-    has_what_is_reachable(now, after, to)
+    has_what_is_reachable(now, after, to)  // This is the same argument as above.
   }
 }
 
@@ -53,6 +53,7 @@ proof fn is_unaffected(
   difference_is_reported(Outcome {}, tree, before, tree, after)
 }
 
+// Sites that have no links make no difference to a report.
 pub proof fn same_report(outcomes: Map<Site, Outcome>, before: Links, same: Links, after: Links) {
   require is_report(outcomes, before, after) and is_same(before, same)
   claim is_report(outcomes, same, after)
