@@ -40,14 +40,15 @@ pub fn read_head(folder: Path) -> Head? {
 
 pub fn save_head(folder: Path, head: Head) { io.save("{folder}/head", seal(bytes.encode(head))) }
 
+fn open(folder: Path) -> io.File {
+  io.open("{folder}/log") catch io.Error { reason: :missing, .. } { fail damaged("is missing") }
+}
+
 pub data Entry { follows: Version, commit: Commit }
 
 pub fn read_entries(folder: Path, head: Head) -> List<Entry> {
   if head.log_size == 0 { return [] }
-  file = io.open("{folder}/log") catch io.Error { reason: :missing, .. } {
-    fail damaged("is missing")
-  }
-
+  file = open(folder)
   records = file.read_exact(0, head.log_size) else fail damaged("has been cut short")
   if crc.crc32c(0, records) != head.log_checksum { fail damaged("fails its checksum") }
 
@@ -67,7 +68,8 @@ pub fn read_entries(folder: Path, head: Head) -> List<Entry> {
 
 // Fails if the part of the log that doesn't count shows that this isn't its latest head.
 pub fn check_head(folder: Path, head: Head) {
-  file = io.open("{folder}/log") catch io.Error { reason: :missing, .. } { return }
+  if head.commit_number == 0 and not io.exists("{folder}/log") { return }
+  file = open(folder)
   rest_size = Size.of(file.size() - head.log_size) else return
   rest = file.read_exact(head.log_size, rest_size) else fail damaged("has been cut short")
   if stamps_in(rest)

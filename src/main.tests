@@ -288,6 +288,18 @@ test "a reader never takes a commit that's being saved for an older head" with s
   with_loop(() => check_concurrent("status db", "remove db a b", reads: state))
 }
 
+test "removing the log doesn't hide an older head, even one that the snapshot matches"
+    with scenarios {
+  with_loop(() => {
+    expect run_command("checkpoint db") == CommandResult {}
+    older = file_bytes("db/head")
+    expect run_command("remove db a b").exit_code == 0
+    write_file("db/head", older)
+    expect main_host().edit_disk(disk => disk.files.swap_remove("db/log")) is not none
+    expect is_refused_as_damaged("status db")
+  })
+}
+
 test "a whole commit past the head, with no stamp, is taken for a crash" with scenarios {
   with_loop(() => {
     older = file_bytes("db/head")
