@@ -1,4 +1,5 @@
 // Answers questions. Both functions return false if the answer is that there's no route.
+import io
 import ./database { Database }
 import ./links { Links, Site, can_reach, has_no_repeats, is_route }
 import ./output
@@ -30,10 +31,15 @@ spec fn is_right_list(question: Question, sites: Sites, links: Links, list: [Sit
 
 spec fn is_answered(question: Question, is_found: Bool) -> Bool {
   match question {
-    :route(_, _) => any output.route(_, found) returned _ { is_found == (found is not none) }
-    :from(_) | :to(_) => is_found and output.site_list returned _
+    :route(_, _) => printed_once()
+      and any output.route(_, found) returned _ { is_found == (found is not none) }
+    :from(_) | :to(_) => printed_once() and is_found and output.site_list returned _
     :pairs | :links | :status => is_found
   }
+}
+
+spec fn printed_once() -> Bool {
+  io.write_stdout.calls.size == 1 and io.with_stdout never called
 }
 
 pub fn answer(database: Database, question: Question) -> Bool {

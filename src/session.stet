@@ -122,6 +122,8 @@ fn Session.commit(edit self) {
       and (output.commit called or identical(@database, old @database))
   }
 
+  claim if succeeds { output.commit never failed and output.line.calls.size == 1 }
+
   draft = replace(edit @draft, Draft {})
   commit = @database.plan(draft) else return output.line("nothing to commit")
 
