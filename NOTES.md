@@ -11,6 +11,11 @@ SPEC.md leaves these open. Each has the answer that the program gives today.
   pairs.
 - **Is it a mistake to add a link that's there, or remove one that isn't?** Neither is refused, so
   that a commit can be sent again after a crash. The second gets a warning, as it may be a typo.
+- **Should an older head be refused, or brought up to date from the log?** It's refused, since
+  someone has mixed up the files, and no command mends that. Put back the right head, or a whole
+  backup.
+- **Is it worth another sync in each commit to notice an older head after a power cut too?** It
+  isn't done, to keep commits as fast as they were. README.md says what goes unnoticed.
 
 ## Rules that must always hold
 1. The stored pairs are exactly those that a fresh traversal of the links finds, after every commit
@@ -21,7 +26,9 @@ SPEC.md leaves these open. Each has the answer that the program gives today.
 4. Every route that I'm shown runs over links that exist now.
 5. A commit happens completely or not at all, and once it has been reported, no crash or other
    writer loses it.
-6. Damaged files are refused, and never give me a wrong or an older answer.
+6. Damaged files are refused, and never give me a wrong or an older answer. That includes a whole
+   file from another database or an earlier time, unless the folder then looks just like what a
+  crash or a sound database leaves. README.md lists those cases.
 
 ## Other rules
 - A site's name is one word of UTF-8 with no control characters, and is compared byte by byte. Lists
@@ -40,5 +47,7 @@ SPEC.md leaves these open. Each has the answer that the program gives today.
 - A crash or a failed write can leave a commit saved and unreported. Sending it again is safe, but
   doesn't print its report again.
 - If an automatic snapshot can't be saved, there's a warning, and the commit stands.
+- Damage to the log's last stamp, or to anything else in it that recovery doesn't need, is ignored,
+  as a crash can cause it. A missing log is refused once there has been a commit.
 - A command notices damage only in what it reads. `verify` reads all that recovery needs. `rebuild`
   can't mend the log, the head or the snapshot's list of links.

@@ -66,29 +66,71 @@ half of the tree is in doubt, it rebuilds the tree instead (src/repair.stet).
 The folder has a `snapshot` of the pairs, a `log` of the commits since, and a `head` that says how
 much of the log counts. Replacing `head` is what commits (src/log.stet).
 
+A file that's whole can still be the wrong one, so the files are matched with each other. Each has a
+checksum of every commit so far, and the log gets a stamp once a commit has taken effect. A file
+from another database is refused, and so is a head that's older than the log or the snapshot.
+
 `route` and `from` load one source's pairs, and `links` none, so they take milliseconds. The other
 commands load every pair, at about 50 bytes of memory each: that took 0.6 s for 9 million pairs
 (3,000 sites that all reach each other), and 8 s and 5 GB for 104 million. `run` loads them once, so
 keep one going for a stream of changes and questions.
 
+## Wrong files that aren't noticed
+
+These look just like a crash or a sound database, so even `verify` accepts them:
+- **An older head, if the log has lost its later stamps.** The last stamp isn't synced, so a crash
+  can lose it. Until the next commit, the head from just before that commit then passes for a commit
+  that never finished. A head that's older still passes only if the log was cut back or spoiled too.
+- **Files that were replaced together.** A whole older backup, or a whole other database, is a sound
+  one. So are a head and a snapshot of the same commit, beside a log that hasn't got as far. To
+  notice these, keep the last commit's number somewhere else, and compare it with `status`.
+- **Files from the first build,** which had no stamps and no checksum of the history. They still
+  load, but these checks only cover the commits that are made from now on. That build can't read
+  what this one writes.
+
+Copy a database as a whole folder, while nothing is writing to it. The checksums are CRCs, which
+catch accidents and not forgery.
+
 ## What's proved, and what's tested
 
-Proved, for any links and any change, of the engine in memory whenever it gives an answer:
+The proofs are about the calls that succeed. They don't say that one does.
+
+Proved of the engine in memory, for any links and any change:
 - The stored pairs are exactly those that have a route over the links.
 - No site outside a loop, or any other group, has a pair into it unless a link leads in.
-- The pairs gained and lost are exactly the difference between before and after, so a pair that
-  survives by another route is never among the lost.
-- A route is found exactly when there is one, and it uses only links that exist.
 
-It's also proved that a commit's report is printed only after its log has been synced and the call
-that saves its head has succeeded.
+Proved of a script's statements, once they've been parsed, and so of `add` and `remove`:
+- The last edit of a link decides, a rollback drops the edits, and only a commit changes the links.
+  After a commit, the links are just those that the edits asked for. The change that's handed to
+  the log is that net effect too.
+- A commit's `gained` and `lost` lines are exactly the difference in what can be reached, by name,
+  sorted, and with each pair once. So a pair that survives by another route is never printed as
+  lost.
+- Those lines are printed only after the log has been synced and the call that saves the head has
+  succeeded. The log is stamped only after that call too.
 
-Checked on every load: the files' checksums, and that the pairs read from the snapshot match its
-links. It's proved that only exact pairs pass that check, so the rules above hold after recovery too.
+Proved of `route`, `from` and `to`, both in a script and on the command line:
+- `route` prints a route between the sites that were named exactly when there is one, and it uses
+  only links that exist. `from` and `to` print exactly the right sites, sorted, and each once.
+
+Proved of recovery, from the point where the files have been decoded:
+- It gives the snapshot's links with each later commit applied in turn, as of the commit number in
+  the head. That holds whether it loads every pair, one source's or none, and for `rebuild`.
+
+Checked on every load: the checksums of what's read, that the files belong together, and that the
+pairs read from the snapshot match its links. It's proved that only exact pairs pass that last
+check, so the rules above hold after recovery too.
 
 Only tested:
-- That recovery gives back the links that were committed, through kills, power cuts, a failing disk
-  and commands that run at once, and that damaged files are refused.
-- Reading scripts, turning edits into a commit, naming the sites, and printing each pair just once.
+- That the files give back the commits that were made, through kills, power cuts, a failing disk and
+  commands that run at once.
+- That damaged files are refused. The tests change each byte, and try every mixture of files from
+  eight moments in each of two databases.
+- Parsing scripts and the command line, passing on what was parsed, and the exit codes.
+- What `pairs`, `links` and `status` print, and the counts on a commit's last line. These, every
+  report and every other answer are compared with a slow model (src/model.tests). The counts of
+  doubts and rebuilds only have examples.
+- That `verify`'s own traversal notices wrong pairs. It's a second opinion, since the check on
+  loading refuses them first.
 - When a tree is rebuilt and when a snapshot is taken.
-- That the program finishes, and doesn't panic.
+- That valid input is accepted, and that the program finishes and doesn't panic.
