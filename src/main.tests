@@ -147,6 +147,17 @@ test "whatever fails, a database is made completely or not at all" with scenario
   scenarios.run(main, autostart: false, () => check_all_or_nothing("init db", reads: state))
 }
 
+test "a first commit that's sent again after a failed sync survives a power cut" with scenarios {
+  with_tool(() => {
+    main_host().edit_disk(disk => { disk.syncs_before_failure = 2 })  // The third is the log's.
+    expect run_command("add db a b").exit_code == 3
+    main_host().edit_disk(disk => { disk.syncs_before_failure = none })
+    expect run_command("add db a b").stdout.contains("commit 1:")
+    main_host().power_loss()
+    expect run_command("links db") == printed(["a b"])
+  })
+}
+
 table Concurrent | arguments: Str {
   cut            | "remove db a b"
   bypass         | "add db a c"
