@@ -158,6 +158,35 @@ test "a first commit that's sent again after a failed sync survives a power cut"
   })
 }
 
+const block_size = 4096
+
+// A failed sync does most harm to a block that the file has only just reached.
+test "wherever the log ends and whatever fails, a commit that's sent again survives a power cut"
+    with scenarios {
+  set_time_limit(120s)
+  with_tool(() => {
+    // With the rest of the commit, this name ends the log near a block's end, on either side.
+    long_name = "x".repeat(block_size - 8 * each(0..14))
+    expect run_command("add db a {long_name}").exit_code == 0
+    if each(false, true) { expect run_command("checkpoint db") == CommandResult {} }
+
+    changes_before_failure = each(0..12)
+    for _ in 0..each(1, 2) {
+      main_host().edit_disk(disk => { disk.failing_changes = [changes_before_failure] })
+      expect run_command("add db a b").exit_code is 0 | 3
+    }
+
+    main_host().edit_disk(disk => { disk.failing_changes = [] })
+    expect run_command("add db a b").exit_code == 0
+    main_host().power_loss()
+    expect run_command("status db") == printed(["commit 2: sites 3, links 2, pairs 2"])
+  })
+}
+
+test "whatever fails, the first commit is all or nothing" with scenarios {
+  with_tool(() => check_all_or_nothing("add db a b", reads: state))
+}
+
 table Concurrent | arguments: Str {
   cut            | "remove db a b"
   bypass         | "add db a c"
