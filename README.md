@@ -79,8 +79,9 @@ keep one going for a stream of changes and questions.
 
 These look just like a crash or a sound database, so even `verify` accepts them:
 - **An older head, if the log has lost its later stamps.** The last stamp isn't synced, so a crash
-  can lose it. Until the next commit, the head from just before that commit then passes for a commit
-  that never finished. A head that's older still passes only if the log was cut back or spoiled too.
+  can lose it, and so can two failed commits in a row. Until the next commit, the head from just
+  before that commit then passes for a commit that never finished. A head that's older still passes
+  only if the log was cut back or spoiled too.
 - **Files that were replaced together.** A whole older backup, or a whole other database, is a sound
   one. So are a head and a snapshot of the same commit, beside a log that hasn't got as far. To
   notice these, keep the last commit's number somewhere else, and compare it with `status`.

@@ -115,7 +115,10 @@ pub fn append(folder: Path, head: Head, commit: Commit) -> Head {
   encoded = bytes.encode(commit)
   record = concat([stamp(head.version()), encoded])
   file = io.open_to_write("{folder}/log")
-  file.resize(head.log_size + stamp_size)  // This keeps the last commit's stamp.
+
+  // Anything after the last stamp is from a commit that failed. If its sync did, the disk may never
+  // save the space that the log had just gained, the stamp's included, until that has been cut off.
+  if file.size() - stamp_size > head.log_size { file.resize(head.log_size) }
   file.write_at(head.log_size, record)
   file.sync()
 

@@ -317,7 +317,7 @@ test "an older head is still refused after a commit that couldn't be written" wi
     expect run_command("add db a c").exit_code == 0
 
     // These include every change to the log that comes before the head's replacement.
-    main_host().edit_disk(disk => { disk.failing_changes = [each(0..6)] })
+    main_host().edit_disk(disk => { disk.failing_changes = [each(0..5)] })
     expect run_command("add db a d").exit_code == 3
     write_file("db/head", older)
     expect is_refused_as_damaged("status db")
