@@ -2,8 +2,8 @@
 import codec
 import random
 import server/scenarios {
-  CommandResult, becomes_true, check_all_or_nothing, check_concurrent, main_host, read_file_bytes,
-  run_command, start_command, write_file,
+  CommandResult, HostProcess, becomes_true, check_all_or_nothing, check_concurrent, main_host,
+  read_file_bytes, run_command, start_command, write_file,
 }
 import ./model { Model }
 
@@ -213,6 +213,46 @@ test "a running script lets readers in, and makes writers wait" with scenarios {
     script.signal(:kill)
     expect writer.wait_for_exit(2s) == 0
     expect run_command("pairs db") == printed(["a b", "a d", "b d"])
+  })
+}
+
+// Starts a script, and waits until it has committed a link from b to c.
+fn running_script() -> HostProcess {
+  script = start_command("run db")
+  script.type_text("add b c\ncommit\n")
+  expect becomes_true(1s, () => script.stdout().contains("commit "))
+  script
+}
+
+fn finish(script: HostProcess, lines: Str) -> Int? {
+  script.type_text(lines)
+  script.close_input()
+  script.wait_for_exit(5s)
+}
+
+test "if the lock file is removed, a running script doesn't undo another's commit" with scenarios {
+  with_tool(() => {
+    script = running_script()
+    expect main_host().edit_disk(disk => disk.files.swap_remove("db/lock")) is not none
+    expect run_command("add db x y").exit_code == 0
+    exit_code = finish(script, "add c d\ncommit\n")
+    expect run_command("links db") == printed(["b c", "x y"])
+    expect exit_code == 3
+    expect script.stderr()
+      == "reach: something else has changed the database, so this run has stopped\n"
+  })
+}
+
+test "a running script doesn't ruin a backup that's put back" with scenarios {
+  with_tool(() => {
+    expect run_command("add db a b").exit_code == 0
+    (head, log) = (file_bytes("db/head"), file_bytes("db/log"))
+    script = running_script()
+    write_file("db/head", head)
+    write_file("db/log", log)
+    exit_code = finish(script, "add c d\ncommit\n")
+    expect run_command("links db") == printed(["a b"])
+    expect exit_code == 3
   })
 }
 
