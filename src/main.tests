@@ -1,6 +1,7 @@
 // These tests run the real main on a simulated machine.
 import codec
 import random
+import sim
 import server/scenarios {
   CommandResult, HostProcess, becomes_true, check_all_or_nothing, check_concurrent, main_host,
   read_file_bytes, run_command, start_command, write_file,
@@ -409,6 +410,17 @@ test "another database's snapshot is refused, with or without commits after it" 
 // A database's files at one moment, and what it answered then.
 data Backup { files: Map<Text, List<u8>>, commit_number: Int, snapshot_number: Int, pairs: Text }
 
+const file_names: List<Text> = ["head", "log", "snapshot"]
+
+fn files_in(folder: Str) -> Map<Text, List<u8>> {
+  var files = Map<Text, List<u8>>()
+  for name in file_names {
+    if read_file_bytes("{folder}/{name}") is some(contents) { files[name] = contents }
+  }
+
+  files
+}
+
 // Builds a database, and copies it after each command. Only the second commit varies.
 fn backups(folder: Str, second_link: Str) -> List<Backup> {
   commands: List<Text> = [
@@ -429,13 +441,8 @@ fn backups(folder: Str, second_link: Str) -> List<Backup> {
     if ran.stdout.contains("commit") { commit_number += 1 }
     if command.starts_with("checkpoint") { snapshot_number = commit_number }
 
-    var files = Map<Text, List<u8>>()
-    for name in ["head", "log", "snapshot"] {
-      if read_file_bytes("{folder}/{name}") is some(contents) { files[name] = contents }
-    }
-
     pairs = run_command("pairs {folder}").stdout
-    all.push(Backup { files, commit_number, snapshot_number, pairs })
+    all.push(Backup { files: files_in(folder), commit_number, snapshot_number, pairs })
   }
 
   all
@@ -468,6 +475,62 @@ test "a mixture of whole files is refused, unless it gives the newest one's answ
           expect ran.exit_code == 4 and ran.stdout == ""
           expect with_log != with_head or with_snapshot != with_head
         }
+      }
+    }
+  })
+}
+
+test "whatever is put back under a script, it does what a new one would, or stops and saves nothing"
+    with scenarios {
+  set_time_limit(120s)
+  with_tool(() => {
+    all = backups("ours", "b c") + backups("theirs", "a c")
+    loaded = all[each(6, 7)]  // These have the same head, and only the second a snapshot of it.
+    for name in file_names { put_back(name, loaded) }
+    script = start_command("run db")
+    script.type_text("commit\n")
+    expect becomes_true(1s, () => script.stdout() == "nothing to commit\n")
+
+    backup = all[each(0..16)]
+    for name in file_names {
+      if each(false, true) { put_back(name, backup) }
+    }
+
+    before = files_in("db")
+    for name, contents in before { write_file("twin/{name}", contents) }
+    lines = each("add d e\ncommit\n", "add c d\ncommit\n", "links\n")
+    fresh = run_command("run twin", input: lines)
+    if finish(script, lines) == 0 {
+      expect fresh == CommandResult { stdout: script.stdout().trim_prefix("nothing to commit\n") }
+      expect run_command("pairs db") == run_command("pairs twin")
+    } else {
+      expect before != loaded.files and files_in("db") == before
+      expect script.stdout() == "nothing to commit\n"
+    }
+  })
+}
+
+test "whenever the lock file is removed, no writer loses another's commit" with scenarios {
+  set_time_limit(120s)
+  with_loop(() => {
+    command = each("add db a x", "checkpoint db", "rebuild db")
+    operation = each(1..=120)
+    (first, second) = sim.pause_at_file_operation(
+      operation,
+      2s,
+      () => run_command(command),
+      _ => {
+        _ = main_host().edit_disk(disk => disk.files.swap_remove("db/lock"))
+        ["add db a y", "checkpoint db", "add db a z"].map(other => run_command(other))
+      },
+    )
+
+    if operation == 120 { expect second is none }  // So no operation was left out.
+    links = run_command("links db")
+    expect links.exit_code == 0
+    for ran in [first] + (second else []) {
+      for line in ran.stdout.lines() {
+        if line.strip_prefix("gained ") is some(link) { expect links.stdout.lines().has(link) }
       }
     }
   })
