@@ -44,6 +44,8 @@ SPEC.md leaves these open. Each has the answer that the program gives today.
   of the input are dropped, and that's a mistake too.
 - Writers take turns, and `run` keeps its turn until it ends. Readers wait only while a commit is
   being saved.
+- If something else replaces or changes the files while a writer is running, its next commit,
+  snapshot or question stops it, with nothing saved. It goes on if they still hold its last commit.
 - A crash or a failed write can leave a commit saved and unreported. Sending it again is safe, but
   doesn't print its report again.
 - If an automatic snapshot can't be saved, there's a warning, and the commit stands.

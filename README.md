@@ -89,8 +89,10 @@ These look just like a crash or a sound database, so even `verify` accepts them:
   load, but these checks only cover the commits that are made from now on. That build can't read
   what this one writes.
 
-Copy a database as a whole folder, while nothing is writing to it. The checksums are CRCs, which
-catch accidents and not forgery.
+Copy a database, or put one back, as a whole folder, while nothing is writing to it. A `run` that
+finds other commits in its folder stops with exit code 3, but it can't guard against a copy that
+lands in the middle of a commit or a snapshot. The checksums are CRCs, which catch accidents and not
+forgery.
 
 ## What's proved, and what's tested
 
@@ -127,6 +129,8 @@ Only tested:
   commands that run at once.
 - That damaged files are refused. The tests change each byte, and try every mixture of files from
   eight moments in each of two databases.
+- That a running writer notices files that were changed under it. It goes by their sizes, times and
+  inodes, and reads them again if those differ.
 - Parsing scripts and the command line, passing on what was parsed, and the exit codes.
 - What `pairs`, `links` and `status` print, and the counts on a commit's last line. These, every
   report and every other answer are compared with a slow model (src/model.tests). The counts of

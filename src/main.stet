@@ -103,6 +103,8 @@ fn main() -> u8 {
       sites.UnknownSite(e) => report(bad_input, "{e}")
       store.NoDatabase(_) =>
         report(bad_input, "there's no database in that folder; `reach init` makes one")
+      store.Replaced(_) =>
+        report(io_failed, "something else has changed the database, so this run has stopped")
       session.CommitInDoubt(e) =>
         report(io_failed, "the commit may not have been saved, so send it again: {e.cause}")
       session.ReportLost(e) => report(

@@ -74,7 +74,10 @@ pub fn Session.execute(edit self, statement: Statement) {
     :remove(from, to) => @remove(from, to)
     :commit => @commit()
     :rollback => @draft = Draft {}
-    :ask(question) => _ = questions.answer(@database, question)
+    :ask(question) => {
+      @writer.check_files()
+      _ = questions.answer(@database, question)
+    }
   }
 }
 
@@ -125,19 +128,22 @@ fn Session.commit(edit self) {
   claim if succeeds { output.commit never failed and output.line.calls.size == 1 }
 
   draft = replace(edit @draft, Draft {})
-  commit = @database.plan(draft) else return output.line("nothing to commit")
+  commit = @database.plan(draft) else {
+    @writer.check_files()
+    return output.line("nothing to commit")
+  }
 
   // It's applied first, so that a commit that's too large for memory never gets into the log.
   outcomes = @database.apply(commit)
   proof draft_takes_effect(old @database, draft, commit.change, @database)
-  @writer.save(commit) catch cause { fail CommitInDoubt { cause } }
+  @writer.save(commit) catch io.Error(cause) { fail CommitInDoubt { cause } }
   output.commit(@database.sites, commit, outcomes) catch cause {
     fail ReportLost { commit_number: commit.number, cause }
   }
 
   // The commit is safe in the log, so it stands even if there's no room for a snapshot.
   if @database.needs_checkpoint() {
-    @checkpoint() catch e {
+    @checkpoint() catch io.Error(e) {
       io.print_error("reach: warning: couldn't save a snapshot: {e}")
     }
   }

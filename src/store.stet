@@ -2,7 +2,11 @@
 //
 // A writer holds the file `lock` for as long as it runs. It locks the folder itself only while it
 // saves a commit, so readers, who share that lock, don't wait for a long script to end.
+//
+// Nothing stops someone from removing `lock` or putting back a backup meanwhile, so a writer checks
+// the files before it relies on what it remembers of them.
 import io
+import system { Stat }
 import ./database { Commit, Database }
 import ./log { Head, Version }
 import ./recovery { Saved }
@@ -28,17 +32,19 @@ fn read_head(folder: Path) -> Head {
   fail NoDatabase {}
 }
 
-// Also returns the head that the next commit follows.
+fn lock_folder(folder: Path, shared: Bool) -> io.Lock {
+  io.lock("{folder}/", shared: shared) catch io.Error { reason: :missing, .. } {
+    fail NoDatabase {}
+  }
+}
+
+// Also returns the head that the next commit follows. The caller has to lock the folder.
 fn read_saved(folder: Path) -> (Head, Saved) {
   // Whatever the other files hold, the state is never that of an earlier commit than the head's.
   claim if succeeds {
     any read_head(_) returned found {
       result.0.version() == found.version() and result.1.commit_number == found.commit_number
     }
-  }
-
-  _turn = io.lock("{folder}/", shared: true) catch io.Error { reason: :missing, .. } {
-    fail NoDatabase {}
   }
 
   var head = read_head(folder)
@@ -59,9 +65,26 @@ fn read_saved(folder: Path) -> (Head, Saved) {
   (head, Saved(base, entries.map(entry => entry.commit)))
 }
 
-pub fn read(folder: Path) -> Saved { read_saved(folder).1 }
+pub fn read(folder: Path) -> Saved {
+  _turn = lock_folder(folder, shared: true)
+  read_saved(folder).1
+}
 
-pub type Writer { folder: Path, head: Head, lock: io.File }
+// `stats` are those of the files that `head` was last known to suit.
+pub type Writer { folder: Path, head: Head, lock: io.File, stats: Stats }
+
+type Stats { head: Stat?, log: Stat?, snapshot: Stat? }
+
+fn Stats.of(folder: Path) -> Stats {
+  Stats {
+    head: io.stat("{folder}/head"),
+    log: io.stat("{folder}/log"),
+    snapshot: io.stat("{folder}/snapshot"),
+  }
+}
+
+// The files are sound, but they no longer hold the state that the writer has in memory.
+pub data Replaced {}
 
 // Waits until no other writer is running.
 pub fn open_to_write(folder: Path) -> (Writer, Saved) {
@@ -71,24 +94,52 @@ pub fn open_to_write(folder: Path) -> (Writer, Saved) {
   lock = io.open_to_write("{folder}/lock", durable: false)
   lock.lock()
 
-  // The last writer may have been killed between a rename and its sync.
-  io.sync(folder)
-  (head, saved) = read_saved(folder)
-  (Writer { folder, head, lock }, saved)
+  _turn = lock_folder(folder, shared: true)
+  stats = Stats.of(folder)
+  (head, saved) = read_to_write(folder)
+  (Writer { folder, head, lock, stats }, saved)
+}
+
+fn read_to_write(folder: Path) -> (Head, Saved) {
+  io.sync(folder)  // The last writer may have been killed between a rename and its sync.
+  read_saved(folder)
+}
+
+// Locks the folder, and fails unless its files still hold this writer's last commit.
+fn Writer.take_turn(edit self, shared: Bool) -> io.Lock {
+  claim @head.version() == old @head.version()
+
+  turn = lock_folder(@folder, shared)
+  stats = Stats.of(@folder)
+  if stats != @stats {
+    (head, _) = read_to_write(@folder)
+    if head.version() != @head.version() { fail Replaced {} }
+    @head = head
+    @stats = stats
+  }
+
+  turn
+}
+
+// Fails if an answer from memory would be out of date.
+pub fn Writer.check_files(edit self) {
+  if Stats.of(@folder) != @stats { _ = @take_turn(shared: true) }
 }
 
 pub fn Writer.save(edit self, commit: Commit) {
   claim if succeeds { log.append returned _ }
 
-  _turn = io.lock("{@folder}/")
+  _turn = @take_turn(shared: false)
   @head = log.append(@folder, @head, commit)
+  @stats = Stats.of(@folder)
 }
 
 // Saves every pair, so that recovery needn't replay the commits so far. Readers aren't locked out,
-// since the log suits both the old snapshot and the new one until the next commit.
+// since the log suits both the old snapshot and the new one until the next commit. That one
+// finds the new snapshot, and starts the log again.
 pub fn Writer.checkpoint(edit self, database: Database) {
   require database.commit_number == @head.commit_number
 
+  _turn = @take_turn(shared: true)
   snapshot.save(@folder, database, @head.history)
-  @head = @head.with_empty_log()
 }
