@@ -407,13 +407,15 @@ test "another database's snapshot is refused, with or without commits after it" 
   })
 }
 
+type Files = Map<Text, List<u8>>
+
 // A database's files at one moment, and what it answered then.
-data Backup { files: Map<Text, List<u8>>, commit_number: Int, snapshot_number: Int, pairs: Text }
+data Backup { files: Files, commit_number: Int, snapshot_number: Int, pairs: Text }
 
 const file_names: List<Text> = ["head", "log", "snapshot"]
 
-fn files_in(folder: Str) -> Map<Text, List<u8>> {
-  var files = Map<Text, List<u8>>()
+fn files_in(folder: Str) -> Files {
+  var files = Files()
   for name in file_names {
     if read_file_bytes("{folder}/{name}") is some(contents) { files[name] = contents }
   }
@@ -448,11 +450,11 @@ fn backups(folder: Str, second_link: Str) -> List<Backup> {
   all
 }
 
-fn put_back(name: Str, backup: Backup) {
-  if backup.files.get(name) is some(contents) {
-    write_file("db/{name}", contents)
+fn put_back(name: Str, files: Files, folder: Str = "db") {
+  if files.get(name) is some(contents) {
+    write_file("{folder}/{name}", contents)
   } else {
-    _ = main_host().edit_disk(disk => disk.files.swap_remove("db/{name}"))
+    _ = main_host().edit_disk(disk => disk.files.swap_remove("{folder}/{name}"))
   }
 }
 
@@ -461,11 +463,11 @@ test "a mixture of whole files is refused, unless it gives the newest one's answ
   with_tool(() => {
     all = backups("ours", "b c") + backups("theirs", "a c")
     with_head = all[each(0..16)]
-    put_back("head", with_head)
+    put_back("head", with_head.files)
     for with_log in all {
-      put_back("log", with_log)
+      put_back("log", with_log.files)
       for with_snapshot in all {
-        put_back("snapshot", with_snapshot)
+        put_back("snapshot", with_snapshot.files)
         ran = run_command("pairs db")
         if ran.exit_code == 0 {
           expect ran == CommandResult { stdout: with_head.pairs }
@@ -480,32 +482,45 @@ test "a mixture of whole files is refused, unless it gives the newest one's answ
   })
 }
 
+// Starts a script on the files of `loaded`, and changes them to `changed` before it gets the lines.
+fn check_change_under_script(loaded: Files, changed: Files, lines: Str) {
+  for name in file_names { put_back(name, loaded) }
+  script = start_command("run db")
+  script.type_text("commit\n")
+  expect becomes_true(1s, () => script.stdout() == "nothing to commit\n")
+
+  for name in file_names {
+    put_back(name, changed, folder: "twin")
+    if changed.get(name) != loaded.get(name) or changed == loaded { put_back(name, changed) }
+  }
+
+  fresh = run_command("run twin", input: lines)
+  if finish(script, lines) == 0 {
+    expect fresh == CommandResult { stdout: script.stdout().trim_prefix("nothing to commit\n") }
+    expect run_command("pairs db") == run_command("pairs twin")
+  } else {
+    expect changed != loaded and files_in("db") == changed
+    expect script.stdout() == "nothing to commit\n"
+  }
+}
+
 test "whatever is put back under a script, it does what a new one would, or stops and saves nothing"
     with scenarios {
   set_time_limit(120s)
   with_tool(() => {
     all = backups("ours", "b c") + backups("theirs", "a c")
-    loaded = all[each(6, 7)]  // These have the same head, and only the second a snapshot of it.
-    for name in file_names { put_back(name, loaded) }
-    script = start_command("run db")
-    script.type_text("commit\n")
-    expect becomes_true(1s, () => script.stdout() == "nothing to commit\n")
+    loaded = all[each(6, 7)].files  // These have one head, and only the second a snapshot of it.
+    backup = all[each(0..16)].files
+    for choice in 0..8 {
+      var changed = Files()
+      for at, name in file_names {
+        origin = if (choice >> at) & 1 == 1 { backup } else { loaded }
+        if origin.get(name) is some(contents) { changed[name] = contents }
+      }
 
-    backup = all[each(0..16)]
-    for name in file_names {
-      if each(false, true) { put_back(name, backup) }
-    }
-
-    before = files_in("db")
-    for name, contents in before { write_file("twin/{name}", contents) }
-    lines = each("add d e\ncommit\n", "add c d\ncommit\n", "links\n")
-    fresh = run_command("run twin", input: lines)
-    if finish(script, lines) == 0 {
-      expect fresh == CommandResult { stdout: script.stdout().trim_prefix("nothing to commit\n") }
-      expect run_command("pairs db") == run_command("pairs twin")
-    } else {
-      expect before != loaded.files and files_in("db") == before
-      expect script.stdout() == "nothing to commit\n"
+      for lines in ["add d e\ncommit\n", "add c d\ncommit\n", "links\n"] {
+        check_change_under_script(loaded, changed, lines)
+      }
     }
   })
 }
