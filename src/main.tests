@@ -217,6 +217,33 @@ test "a running script lets readers in, and makes writers wait" with scenarios {
   })
 }
 
+test "a command that comes after a waiting commit doesn't get ahead of it" with scenarios {
+  with_loop(() => {
+    command =
+      each("status db", "verify db", "pairs db", "links db", "from db a", "to db b", "route db a b")
+    script = start_command("run db")
+    script.type_text("commit\n")
+    expect becomes_true(1s, () => script.stdout() == "nothing to commit\n")
+    before = run_command(command)
+
+    // The first reader gets stuck in the middle of its turn, and so holds up the commit.
+    expect main_host().edit_disk(disk => disk.stall("db/snapshot"))
+    early = start_command(command)
+    expect early.wait_for_exit(1s) is none
+    script.type_text("remove a b\ncommit\n")
+    expect script.wait_for_exit(1s) is none
+    late = start_command(command)
+    expect late.wait_for_exit(1s) is none
+    _ = main_host().edit_disk(disk => disk.stall(none))
+
+    expect finish(script, "") == 0
+    after = run_command(command)
+    expect early.wait_for_exit(1s) == before.exit_code and early.stdout() == before.stdout
+    expect late.wait_for_exit(1s) == after.exit_code and late.stdout() == after.stdout
+    expect after != before
+  })
+}
+
 // Starts a script, and waits until it has committed a link from b to c.
 fn running_script() -> HostProcess {
   script = start_command("run db")
