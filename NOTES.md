@@ -42,8 +42,8 @@ SPEC.md leaves these open. Each has the answer that the program gives today.
 - A script's questions see only what has been committed.
 - A script stops at its first mistake, and its earlier commits stand. Edits that are left at the end
   of the input are dropped, and that's a mistake too.
-- Writers take turns, and `run` keeps its turn until it ends. Readers wait only while a commit is
-  being saved.
+- Writers take turns, and `run` keeps its turn until it ends. A commit waits for the readers that are
+  already opening the files, and later readers wait until it has been saved.
 - If something else replaces or changes the files while a writer is running, its next commit,
   snapshot or question stops it, with nothing saved. It goes on if they still hold its last commit.
 - A crash or a failed write can leave a commit saved and unreported. Sending it again is safe, but

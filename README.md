@@ -126,7 +126,7 @@ check, so the rules above hold after recovery too.
 
 Only tested:
 - That the files give back the commits that were made, through kills, power cuts, a failing disk and
-  commands that run at once.
+  commands that run at once, and that a flow of questions doesn't keep a commit waiting.
 - That damaged files are refused. The tests change each byte, and try every mixture of files from
   eight moments in each of two databases.
 - That a running writer notices files that were changed under it. It goes by their sizes, times and

@@ -18,7 +18,7 @@ pub data NoDatabase {}
 // Leaves a database that's already there as it is.
 pub fn create(folder: Path) {
   io.make_folders(folder)
-  _turn = io.lock("{folder}/")
+  _turn = lock_folder(folder, shared: false)
   _ = read_head(folder) catch NoDatabase(_) { return log.save_head(folder, Head {}) }
   io.sync(folder)
 }
@@ -32,10 +32,28 @@ fn read_head(folder: Path) -> Head {
   fail NoDatabase {}
 }
 
+// Shared locks that keep overlapping would keep a commit out for good. So whoever is waiting for
+// the folder holds the same kind of lock on the log, and those who come later wait behind that.
 fn lock_folder(folder: Path, shared: Bool) -> io.Lock {
+  _place = join_line(folder, shared)
   io.lock("{folder}/", shared: shared) catch io.Error { reason: :missing, .. } {
     fail NoDatabase {}
   }
+}
+
+// There's no log until the first commit, and no reader takes long until then.
+fn join_line(folder: Path, shared: Bool) -> io.File? {
+  path: Path = "{folder}/log"
+  file = (if shared {
+    io.open(path)
+  } else {
+    io.open_to_write(path, create: false)
+  }) catch io.Error { reason: :missing, .. } {
+    return none
+  }
+
+  file.lock(shared: shared)
+  file
 }
 
 // Also returns the head that the next commit follows. The caller has to lock the folder.
