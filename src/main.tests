@@ -434,6 +434,23 @@ test "another database's snapshot is refused, with or without commits after it" 
   })
 }
 
+test "another database's log and snapshot are refused, even if the last stamp was lost"
+    with scenarios {
+  with_tool(() => {
+    for command in [
+      "add db a b", "checkpoint db", "add db b a",
+      "init other", "add other c d", "checkpoint other", "add other d c",
+    ] {
+      expect run_command(command).exit_code == 0
+    }
+
+    whole = file_bytes("other/log")
+    write_file("db/log", whole[..whole.size - stamp_size])
+    write_file("db/snapshot", file_bytes("other/snapshot"))
+    for command in every_use { expect is_refused_as_damaged(command) }
+  })
+}
+
 type Files = Map<Text, List<u8>>
 
 // A database's files at one moment, and what it answered then.
