@@ -526,6 +526,31 @@ test "a mixture of whole files is refused, unless it gives the newest one's answ
   })
 }
 
+// Without that stamp an older head can pass, as README.md says. It's still that head's answer.
+test "if the last stamp was lost, a mixture is refused unless it gives the head's answer"
+    with scenarios {
+  set_time_limit(120s)
+  with_tool(() => {
+    all = backups("ours", "b c") + backups("theirs", "a c")
+    with_head = all[each(0..16)]
+    put_back("head", with_head.files)
+    for with_log in all {
+      whole = with_log.files.get("log") else continue
+      write_file("db/log", whole[..whole.size - stamp_size])
+      for with_snapshot in all {
+        put_back("snapshot", with_snapshot.files)
+        ran = run_command("pairs db")
+        if ran.exit_code == 0 {
+          expect ran == CommandResult { stdout: with_head.pairs }
+        } else {
+          expect ran.exit_code == 4 and ran.stdout == ""
+          expect with_log != with_head or with_snapshot != with_head
+        }
+      }
+    }
+  })
+}
+
 // Starts a script on the files of `loaded`, and changes them to `changed` before it gets the lines.
 fn check_change_under_script(loaded: Files, changed: Files, lines: Str) {
   for name in file_names { put_back(name, loaded) }
