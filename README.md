@@ -128,7 +128,7 @@ Only tested:
 - That the files give back the commits that were made, through kills, power cuts, a failing disk and
   commands that run at once, and that a flow of questions doesn't keep a commit waiting.
 - That damaged files are refused. The tests change each byte, and try every mixture of files from
-  eight moments in each of two databases.
+  eight moments in each of two databases, with and without the log's last stamp.
 - That a running writer notices files that were changed under it. It goes by their sizes, times and
   inodes, and reads them again if those differ.
 - Parsing scripts and the command line, passing on what was parsed, and the exit codes.

@@ -52,17 +52,23 @@ pub fn read_entries(folder: Path, head: Head) -> List<Entry> {
   records = file.read_exact(0, head.log_size) else fail damaged("has been cut short")
   if crc.crc32c(0, records) != head.log_checksum { fail damaged("fails its checksum") }
 
-  var entries = List<Entry>(), at = 0
+  var entries = List<Entry>(), reached: Version? = none, at = 0
   while at < records.size {
     stamped = read_stamp(records[at..])
     if stamped is not none { at += stamp_size }
+    start = at
     commit = bytes.try_decode_at<Commit>(records, edit at) else fail damaged("can't be decoded")
     previous = Size.of(commit.number - 1) else fail damaged("can't be decoded")
 
     // The first build wrote no stamps, and kept no history.
-    entries.push(Entry { follows: stamped else Version { commit_number: previous }, commit })
+    follows = reached else stamped else Version { commit_number: previous }
+    history = if stamped is none { 0 } else { crc.crc64(follows.history, records[start..at]) }
+    reached = Version { commit_number: commit.number, history }
+    entries.push(Entry { follows, commit })
   }
 
+  // The log's checksum can't tell two stamps apart, since each ends with the same CRC of itself.
+  if reached != head.version() { fail damaged("doesn't belong with its head") }
   entries
 }
 
