@@ -45,3 +45,14 @@ awk 'BEGIN {
     for (i = 0; i < 100; i++) { print "remove s" i, "t" int(i / 4); print "commit" }
   }' | "$PROGRAM" run sparse > out
 expect_start "$("$PROGRAM" status sparse)" 'commit 101: sites 250000, links 199900, pairs 199900'
+
+# 200,000 machines reach a data center through a hub, and as many branches link to it directly.
+"$PROGRAM" init fan
+awk 'BEGIN {
+    for (i = 0; i < 200000; i++) { print "add atm" i, "hub"; print "add b" i, "dc" }
+    print "add hub dc"
+    print "commit"
+  }' | "$PROGRAM" run fan > out
+timeout 30 "$PROGRAM" remove fan hub dc > out
+expect_start "$(tail -n 1 out)" 'commit 2: links +0 -1, pairs +0 -200001,'
+expect_start "$(timeout 30 "$PROGRAM" status fan)" 'commit 2: sites 400002, links 400000, pairs 400000'
