@@ -7,8 +7,8 @@ SPEC.md leaves these open. Each has the answer that the program gives today.
 - **Must the supporting route be the shortest?** No. It's a real route over today's links, and a
   shorter one that appears later needn't replace it.
 - **How much is "too much"?** It's decided for each starting site. Its pairs are rebuilt if more
-  than half of them are in doubt, or if a commit that touches it changes more links than it has
-  pairs.
+  than half of them are in doubt, if a commit that touches it changes more links than it has pairs,
+  or if more links lead into the doubtful sites than a rebuild would follow.
 - **Is it a mistake to add a link that's there, or remove one that isn't?** Neither is refused, so
   that a commit can be sent again after a crash. The second gets a warning, as it may be a typo.
 - **Should an older head be refused, or brought up to date from the log?** It's refused, since

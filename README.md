@@ -61,7 +61,8 @@ or writing failed, and 4 if the database is damaged.
 Each site has a tree of the sites that it reaches, in which each hangs from the last link of its
 route. A commit visits only the sources that reach a changed link (src/view.stet). In each, it marks
 whatever hung from a removed link, deletes all of that, and then looks for other support. If over
-half of the tree is in doubt, it rebuilds the tree instead (src/repair.stet).
+half of the tree is in doubt, or that search would cost more, it rebuilds the tree instead
+(src/repair.stet).
 
 The folder has a `snapshot` of the pairs, a `log` of the commits since, and a `head` that says how
 much of the log counts. Replacing `head` is what commits (src/log.stet).
@@ -137,5 +138,5 @@ Only tested:
   doubts and rebuilds only have examples.
 - That `verify`'s own traversal notices wrong pairs. It's a second opinion, since the check on
   loading refuses them first.
-- When a tree is rebuilt and when a snapshot is taken.
+- When a tree is rebuilt and when a snapshot is taken, and how long a removal takes.
 - That valid input is accepted, and that the program finishes and doesn't panic.

@@ -172,7 +172,7 @@ pub fn Database.apply(edit self, commit: Commit) -> Map<Site, Outcome> {
     visited = if outcome.was_rebuilt {
       size
     } else {
-      min(size, commit.change.size()) + outcome.doubted
+      min(size, commit.change.size()) + outcome.doubted + outcome.candidates / candidates_per_pair
     }
 
     @replay_work += visited + outcome.gained.size + outcome.lost.size
@@ -180,6 +180,9 @@ pub fn Database.apply(edit self, commit: Commit) -> Map<Site, Outcome> {
 
   outcomes
 }
+
+// Trying this many links for support takes about as long as loading one pair.
+const candidates_per_pair = 8
 
 // Replaying less than this takes less time than a snapshot's syncs do.
 const negligible_work = 10_000

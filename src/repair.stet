@@ -4,11 +4,13 @@ import ./links { Change, Link, Links, Site, has_no_repeats, has_origins, is_appl
 import ./tree { Tree, is_exact, is_extended, is_found_once, is_supported }
 
 // What a change did to one source's pairs. `doubted` counts the pairs that were deleted to be
-// derived again, which a rebuild doesn't do.
+// derived again, which a rebuild doesn't do, and `candidates` the links that might have supported
+// them.
 pub data Outcome {
   gained: List<Site> = [],
   lost: List<Site> = [],
   doubted: Size = 0,
+  candidates: Size = 0,
   was_rebuilt: Bool = false,
 }
 
@@ -50,7 +52,15 @@ pub fn update(
   doubtful =
     mark_doubtful(tree, links, change.removed, limit, before) else return rebuild(edit tree, links)
 
-  rederive(edit tree, links, change, doubtful, before)
+  // The search for other support may try every link into a doubtful site, even from outside the
+  // tree, while a rebuild follows only the tree's own links. Counting those takes a pass over it.
+  candidates = doubtful.keys().sum(site => links.incoming[site].size)
+  if candidates > tree.supports.size
+      and candidates > tree.supports.keys().sum(site => links.outgoing[site].size) {
+    return rebuild(edit tree, links)
+  }
+
+  Outcome { ..rederive(edit tree, links, change, doubtful, before), candidates }
 }
 
 fn rebuild(edit tree: Tree, links: Links) -> Outcome {
