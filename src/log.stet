@@ -114,7 +114,13 @@ pub fn damaged(problem: Str) -> Damaged { Damaged { file: "log", problem } }
 
 // Makes the commit durable, and returns the new head.
 pub fn append(folder: Path, head: Head, commit: Commit) -> Head {
-  claim before save_head(_, _) { io.File.sync returned _ }
+  // The head that's saved is this commit's, and all that was written before it has been synced.
+  claim before save_head(_, saved) {
+    saved.commit_number == commit.number
+      and io.File.write_at returned _
+      and after io.File.write_at returned _ { io.File.sync returned _ }
+  }
+
   claim if succeeds { save_head returned _ and leave_stamp returned _ }
   claim before leave_stamp(_, stamped) { save_head(head: stamped) returned _ }
 

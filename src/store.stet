@@ -145,7 +145,7 @@ pub fn Writer.check_files(edit self) {
 }
 
 pub fn Writer.save(edit self, commit: Commit) {
-  claim if succeeds { log.append returned _ }
+  claim if succeeds { log.append(commit: commit) returned _ }
 
   _turn = @take_turn(shared: false)
   @head = log.append(@folder, @head, commit)
