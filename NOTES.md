@@ -16,6 +16,10 @@ SPEC.md leaves these open. Each has the answer that the program gives today.
   backup.
 - **Is it worth another sync in each commit to notice an older head after a power cut too?** It
   isn't done, to keep commits as fast as they were. README.md says what goes unnoticed.
+- **Should a commit's report be kept, so that it can be printed again?** It isn't. After a crash, a
+  full disk or a closed pipe, a commit can be saved with its `lost` lines never shown.
+- **Should the links be kept twice?** Once the log has started again, the snapshot has the only copy
+  of the older ones. If its end is damaged, only a backup brings the database back.
 
 ## Rules that must always hold
 1. The stored pairs are exactly those that a fresh traversal of the links finds, after every commit
@@ -28,7 +32,7 @@ SPEC.md leaves these open. Each has the answer that the program gives today.
    writer loses it.
 6. Damaged files are refused, and never give me a wrong or an older answer. That includes a whole
    file from another database or an earlier time, unless the folder then looks just like what a
-  crash or a sound database leaves. README.md lists those cases.
+   crash or a sound database leaves. README.md lists those cases.
 
 ## Other rules
 - A site's name is one word of UTF-8 with no control characters, and is compared byte by byte. Lists

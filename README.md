@@ -54,7 +54,8 @@ A script has `add A B` and `remove A B`, which wait for a `commit` or a `rollbac
 questions from `route` to `status`, without DB. A line that starts with `#` is a comment.
 
 The exit code is 1 if the `route` command finds no route, 2 for a mistake in the input, 3 if reading
-or writing failed, and 4 if the database is damaged.
+or writing failed, and 4 if the database is damaged. A closed pipe, as with `| head`, can end it
+with 141. That stops a script too, though the commit that it was reporting stands.
 
 ## How it works
 
@@ -71,10 +72,11 @@ A file that's whole can still be the wrong one, so the files are matched with ea
 checksum of every commit so far, and the log gets a stamp once a commit has taken effect. A file
 from another database is refused, and so is a head that's older than the log or the snapshot.
 
-`route` and `from` load one source's pairs, and `links` none, so they take milliseconds. The other
-commands load every pair, at about 50 bytes of memory each: that took 0.6 s for 9 million pairs
-(3,000 sites that all reach each other), and 8 s and 5 GB for 104 million. `run` loads them once, so
-keep one going for a stream of changes and questions.
+`route` and `from` load the links and one source's pairs, and `links` no pairs. That takes
+milliseconds for thousands of sites, and 0.1 s for 250,000. The other commands load every pair, at
+about 50 bytes of memory each: that took 0.6 s for 9 million pairs (3,000 sites that all reach each
+other), and 8 s and 5 GB for 104 million. `run` loads them once, so keep one going for a stream of
+changes and questions. Other writers wait until it ends.
 
 ## Wrong files that aren't noticed
 
@@ -90,10 +92,10 @@ These look just like a crash or a sound database, so even `verify` accepts them:
   load, but these checks only cover the commits that are made from now on. That build can't read
   what this one writes.
 
-Copy a database, or put one back, as a whole folder, while nothing is writing to it. A `run` that
-finds other commits in its folder stops with exit code 3, but it can't guard against a copy that
-lands in the middle of a commit or a snapshot. The checksums are CRCs, which catch accidents and not
-forgery.
+Copy a database, or put one back, as a whole folder, while nothing is writing to it. Don't copy it by
+hard links, since the log is changed in place. A `run` that finds other commits in its folder stops
+with exit code 3, but it can't guard against a copy that lands in the middle of a commit or a
+snapshot. The checksums are CRCs, which catch accidents and not forgery.
 
 ## What's proved, and what's tested
 
@@ -110,8 +112,8 @@ Proved of a script's statements, once they've been parsed, and so of `add` and `
 - A commit's `gained` and `lost` lines are exactly the difference in what can be reached, by name,
   sorted, and with each pair once. So a pair that survives by another route is never printed as
   lost.
-- Those lines are printed only after the log has been synced and the call that saves the head has
-  succeeded. The log is stamped only after that call too.
+- Those lines are printed only after the log has been written and then synced, and the call that
+  saves the head has succeeded. The log is stamped only after that call too.
 
 Proved of `route`, `from` and `to`, both in a script and on the command line:
 - `route` prints a route between the sites that were named exactly when there is one, and it uses
