@@ -1,7 +1,7 @@
 // A database's folder: creating it, reading its files, and taking turns at it.
 //
-// A writer holds the file `lock` for as long as it runs. It locks the folder itself only while it
-// saves a commit, so readers, who share that lock, don't wait for a long script to end.
+// A writer holds the file `lock` for as long as it runs. It keeps others out of the folder only
+// while it saves a commit, so readers, who share that lock, don't wait for a long script to end.
 //
 // Nothing stops someone from removing `lock` or putting back a backup meanwhile, so a writer checks
 // the files before it relies on what it remembers of them.
@@ -43,17 +43,17 @@ fn lock_folder(folder: Path, shared: Bool) -> io.Lock {
 
 // There's no log until the first commit, and no reader takes long until then.
 fn join_line(folder: Path, shared: Bool) -> io.File? {
-  path: Path = "{folder}/log"
-  file = (if shared {
-    io.open(path)
-  } else {
-    io.open_to_write(path, create: false)
-  }) catch io.Error { reason: :missing, .. } {
+  file = open_to_lock("{folder}/log", shared) catch io.Error { reason: :missing, .. } {
     return none
   }
 
   file.lock(shared: shared)
   file
+}
+
+// Some file systems give an exclusive lock only on a file that's open for writing.
+fn open_to_lock(path: Path, shared: Bool) -> io.File {
+  if shared { io.open(path) } else { io.open_to_write(path, create: false) }
 }
 
 // Also returns the head that the next commit follows. The caller has to lock the folder.
