@@ -1,26 +1,5 @@
 # Notes
 
-## Open questions
-SPEC.md leaves these open. Each has the answer that the program gives today.
-- **Does a site reach itself?** A pair is two different sites, so no site is listed as reaching
-  itself, even on a loop. A link from a site to itself is stored, and gives no pair.
-- **Must the supporting route be the shortest?** No. It's a real route over today's links, and a
-  shorter one that appears later needn't replace it.
-- **How much is "too much"?** It's decided for each starting site. Its pairs are rebuilt if more
-  than half of them are in doubt, if a commit that touches it changes more links than it has pairs,
-  or if more links lead into the doubtful sites than a rebuild would follow.
-- **Is it a mistake to add a link that's there, or remove one that isn't?** Neither is refused, so
-  that a commit can be sent again after a crash. The second gets a warning, as it may be a typo.
-- **Should an older head be refused, or brought up to date from the log?** It's refused, since
-  someone has mixed up the files, and no command mends that. Put back the right head, or a whole
-  backup.
-- **Is it worth another sync in each commit to notice an older head after a power cut too?** It
-  isn't done, to keep commits as fast as they were. README.md says what goes unnoticed.
-- **Should a commit's report be kept, so that it can be printed again?** It isn't. After a crash, a
-  full disk or a closed pipe, a commit can be saved with its `lost` lines never shown.
-- **Should the links be kept twice?** Once the log has started again, the snapshot has the only copy
-  of the older ones. If its end is damaged, only a backup brings the database back.
-
 ## Rules that must always hold
 1. The stored pairs are exactly those that a fresh traversal of the links finds, after every commit
    and after recovery.
@@ -33,14 +12,29 @@ SPEC.md leaves these open. Each has the answer that the program gives today.
 6. Damaged files are refused, and never give me a wrong or an older answer. That includes a whole
    file from another database or an earlier time, unless the folder then looks just like what a
    crash or a sound database leaves. README.md lists those cases.
+7. A commit that was saved can be reported, even if the program died right after saving it, for as
+   long as it's among the latest 1,000. A commit that wasn't saved never can.
+8. A report that's printed again has exactly the pairs that its commit gained and lost, whatever has
+   happened since.
+9. Sending a saved commit again is never a mistake.
 
 ## Other rules
 - A site's name is one word of UTF-8 with no control characters, and is compared byte by byte. Lists
   are sorted by those bytes, and a report has its gains before its losses.
 - A site exists from the first commit that links it, and stays after its links are gone. A question
   about any other name is a mistake, and not a "no route".
-- `route A A` prints just A.
-- Two runs may show different routes for a pair. `rebuild` makes every route a shortest one.
+- A `remove` that names an unknown site is a mistake, and nothing of its commit is saved. A site
+  that an earlier `add` of the same commit named is known, even if that link was removed again, but
+  not after a rollback. An earlier build only warned, so a commit that it saved with such a line is
+  refused if it's sent again.
+- Adding a link that's there is fine. Removing a missing link between known sites gets a warning.
+- A pair is two different sites, so no site is listed as reaching itself, even on a loop. A link
+  from a site to itself is stored, and gives no pair. `route A A` prints just A.
+- A route needn't be the shortest, and two runs may show different routes for a pair. `rebuild`
+  makes every route a shortest one.
+- A site's pairs are rebuilt if more than half of them are in doubt, if a commit that touches it
+  changes more links than it has pairs, or if more links lead into the doubtful sites than a rebuild
+  would follow.
 - Within a commit, the last edit of a link decides. If nothing would change, it prints
   `nothing to commit` and takes no number.
 - A script's questions see only what has been committed.
@@ -51,9 +45,17 @@ SPEC.md leaves these open. Each has the answer that the program gives today.
 - If something else replaces or changes the files while a writer is running, its next commit,
   snapshot or question stops it, with nothing saved. It goes on if they still hold its last commit.
 - A crash or a failed write can leave a commit saved and unreported. Sending it again is safe, but
-  doesn't print its report again.
+  only `report` prints its report again.
+- `report` refuses a commit that's older than the latest 1,000 as no longer kept, and also one that
+  an earlier build had already put into a snapshot. A number that no commit has is a mistake too.
+- The folder doesn't grow with the length of the reports.
 - If an automatic snapshot can't be saved, there's a warning, and the commit stands.
+- An older head is refused, and no command mends it. Put back the right head, or a whole backup.
+- The log's last stamp isn't synced. README.md says what goes unnoticed if it's lost.
+- The links aren't kept twice. If the snapshot's end is damaged, only a backup brings them back.
 - Damage to the log's last stamp, or to anything else in it that recovery doesn't need, is ignored,
   as a crash can cause it. A missing log is refused once there has been a commit.
-- A command notices damage only in what it reads. `verify` reads all that recovery needs. `rebuild`
-  can't mend the log, the head or the snapshot's list of links.
+- A command notices damage only in what it reads. `verify` reads all that recovery and `report`
+  need. `rebuild` can't mend the log, the head, the snapshot's list of links or the kept commits.
+- Damage to a kept commit stops `verify`, and `report` of that commit or an earlier one, until it's
+  too old to be reported. Other commands carry on, and new commits can be reported.
