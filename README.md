@@ -53,6 +53,12 @@ in doubt, and it found another.
 A script has `add A B` and `remove A B`, which wait for a `commit` or a `rollback`, and the
 questions from `route` to `status`, without DB. A line that starts with `#` is a comment.
 
+A `remove` that names an unknown site is a mistake, and nothing of that commit is saved. A site is
+known once a commit has linked it, or an `add` that's waiting in the same commit has named it.
+Removing a missing link between two known sites only gets a warning, since that can't be told from
+a commit that's sent again. So a typo that spells another site's name still exits with 0, and the
+link that was meant stays.
+
 The exit code is 1 if the `route` command finds no route, 2 for a mistake in the input, 3 if reading
 or writing failed, and 4 if the database is damaged. A closed pipe, as with `| head`, can end it
 with 141. That stops a script too, though the commit that it was reporting stands.

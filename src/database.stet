@@ -35,8 +35,8 @@ pub fn Commit.can_follow(self, commit_number: Size, sites: Sites) -> Bool {
 }
 
 // The edits that haven't been committed. For each link that they name, the last edit decides
-// whether it's wanted.
-pub data Draft { is_wanted: Map<(Name, Name), Bool> = Map() }
+// whether it's wanted. `named` has the sites that its additions named, even those that were undone.
+pub data Draft { is_wanted: Map<(Name, Name), Bool> = Map(), named: Set<Name> = Set() }
 
 // Whether the link would exist if the draft were committed.
 pub fn Database.would_have(self, draft: Draft, from: Name, to: Name) -> Bool {

@@ -66,10 +66,35 @@ test "edits that cancel out or are rolled back commit nothing" with scenarios {
 
 test "removing a link that isn't there gets a warning" with scenarios {
   with_tool(() => {
+    expect run_command("add db b a").exit_code == 0
     expect run_script("remove a b; commit") == CommandResult {
       stdout: "nothing to commit\n",
       stderr: "reach: warning: there's no link from a to b to remove\n",
     }
+  })
+}
+
+test "removing a link of an unknown site is a mistake, and none of its commit is saved"
+    with scenarios {
+  with_tool(() => {
+    expect run_command("add db hub dc1").exit_code == 0
+    expect run_command("remove db hbu dc1") == refused(2, "there's no site named hbu")
+    expect run_script("add dc1 hub; remove hub dc22; commit")
+      == refused(2, "line 2: there's no site named dc22")
+    expect run_command("links db") == printed(["hub dc1"])
+  })
+}
+
+test "a site is known to a removal only while the addition that named it is waiting"
+    with scenarios {
+  with_tool(() => {
+    expect run_script("add a b; remove a b; remove a b; remove b a; commit").exit_code == 0
+    expect run_script("remove a b; add a b; commit")
+      == refused(2, "line 1: there's no site named a")
+    expect run_script("add a b; rollback; remove a b; commit")
+      == refused(2, "line 3: there's no site named a")
+    expect run_script("add a b; remove a b; commit; remove a b; commit").stderr
+      == "reach: line 4: there's no site named a\n"
   })
 }
 
@@ -691,15 +716,19 @@ fn compare_steps(edit model: Model, steps: [Step]) {
     match step {
       :add(from, to) => {
         script.add("add {from.text} {to.text};")
-        model.wanted.add((from.text, to.text))
+        model.add(from.text, to.text)
       }
       :remove(from, to) => {
         script.add("remove {from.text} {to.text};")
         model.wanted.swap_remove((from.text, to.text))
+        if [from, to].first_where(site => not model.knows(site.text)) is some(unknown) {
+          compare_mistake(replace(edit script, ""), replace(edit reports, []), unknown)
+          model.rollback()
+        }
       }
       :rollback => {
         script.add("rollback;")
-        model.wanted = model.links
+        model.rollback()
       }
       :commit | :restart | :checkpoint | :rebuild => {
         script.add("commit;")
@@ -718,6 +747,17 @@ fn compare_steps(edit model: Model, steps: [Step]) {
   compare_commands(model)
 }
 
+fn without_doubts(output: Str) -> List<Text> {
+  output.lines().map(line => "{line.cut_text(", pairs doubted").0}")
+}
+
+// The script ends with a removal that names this site, so no commit after that takes place.
+fn compare_mistake(script: Str, expected: [Text], unknown: SiteName) {
+  ran = run_script("{script} commit")
+  expect ran.exit_code == 2 and without_doubts(ran.stdout) == expected
+  expect ran.stderr.ends_with("line {script.count(";")}: there's no site named {unknown.text}\n")
+}
+
 // Runs the script with every question at its end, where the pairs in memory answer them.
 fn compare_script(model: Model, take script: Text, take expected: List<Text>) {
   for question in model.questions() {
@@ -729,7 +769,7 @@ fn compare_script(model: Model, take script: Text, take expected: List<Text>) {
   for (from, to) in ends { script.add("route {from} {to};") }
 
   ran = run_script(script)
-  lines = ran.stdout.lines().map(line => "{line.cut_text(", pairs doubted").0}")
+  lines = without_doubts(ran.stdout)
   expect ran.exit_code == 0 and lines.first_items(expected.size) == expected
   expect lines.size == expected.size + ends.size
   for at, (from, to) in ends {
@@ -763,6 +803,26 @@ test "after any steps, every report and every answer is the model's" (steps: Lis
   with_tool(() => {
     var model = Model {}
     compare_steps(edit model, steps)
+  })
+}
+
+data Edit { from: SiteName, to: SiteName, is_removal: Bool }
+
+test "a saved commit can always be sent again" (edits: List<Edit>) with scenarios {
+  with_tool(() => {
+    expect run_script("add hub dc1; add dc1 dc2; add dc2 dc10; commit").exit_code == 0
+    script = edits
+        .map(each_edit => {
+          verb = if each_edit.is_removal { "remove" } else { "add" }
+          "{verb} {each_edit.from.text} {each_edit.to.text};"
+        })
+        .join("")
+      + "commit"
+
+    if run_script(script).exit_code == 0 {
+      again = run_script(script)
+      expect again.exit_code == 0 and again.stdout == "nothing to commit\n"
+    }
   })
 }
 

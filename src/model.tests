@@ -2,12 +2,27 @@
 
 type Pairs = Set<(Text, Text)>
 
-// `wanted` is what `links` would be after a commit.
+// `wanted` is what `links` would be after a commit, and `added` has every `add` that's waiting.
 pub data Model {
   links: Pairs = Set(),
   wanted: Pairs = Set(),
+  added: Pairs = Set(),
   sites: Set<Text> = Set(),
   commit_number: Int = 0,
+}
+
+pub fn Model.add(edit self, from: Text, to: Text) {
+  @wanted.add((from, to))
+  @added.add((from, to))
+}
+
+pub fn Model.knows(self, site: Text) -> Bool {
+  @sites.has(site) or @added.any(((from, to)) => site == from or site == to)
+}
+
+pub fn Model.rollback(edit self) {
+  @wanted = @links
+  @added = Set()
 }
 
 // Joins pairs with links until nothing is new.
@@ -27,6 +42,7 @@ pub fn Model.pairs(self) -> Pairs {
 
 // Returns the report, without the counts of doubts and rebuilds, which depend on the routes.
 pub fn Model.commit(edit self) -> List<Text> {
+  @added = Set()
   if @wanted == @links { return ["nothing to commit"] }
 
   added = @wanted.difference(@links).size

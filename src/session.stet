@@ -70,7 +70,7 @@ pub fn Session.execute(edit self, statement: Statement) {
   }
 
   match statement {
-    :add(from, to) => @draft.is_wanted[(from, to)] = true
+    :add(from, to) => @add(from, to)
     :remove(from, to) => @remove(from, to)
     :commit => @commit()
     :rollback => @draft = Draft {}
@@ -88,7 +88,22 @@ spec fn Session.wants(self, from: Name, to: Name) -> Bool {
   @draft.is_wanted.get((from, to)) else @has_link(from, to)
 }
 
+// Whether a removal may name this site.
+fn Session.knows(self, name: Name) -> Bool {
+  @database.sites.find(name) is not none or @draft.named.has(name)
+}
+
+fn Session.add(edit self, from: Name, to: Name) {
+  @draft.is_wanted[(from, to)] = true
+  @draft.named.add(from)
+  @draft.named.add(to)
+}
+
 fn Session.remove(edit self, from: Name, to: Name) {
+  if not @knows(from) { fail sites.UnknownSite { name: from } }
+  if not @knows(to) { fail sites.UnknownSite { name: to } }
+
+  // This can't be told from a commit that's being sent again.
   if not @database.would_have(@draft, from, to) {
     io.print_error("reach: warning: there's no link from {from} to {to} to remove")
   }
