@@ -141,6 +141,13 @@ pub spec fn is_applied(before: Links, change: Change, after: Links) -> Bool {
   }
 }
 
+// Takes back changes, given the latest first. Each must have only links that really came or went.
+pub fn Links.undo(edit self, changes: [Change]) {
+  for change in changes {
+    @apply(Change { removed: change.added, added: change.removed })
+  }
+}
+
 // They have the same links, though one may have more sites.
 pub spec fn is_same(links: Links, other: Links) -> Bool {
   every from: Site, to: Site { links.has(from, to) == other.has(from, to) }

@@ -13,3 +13,13 @@ test "a change removes before it adds" {
   expect links.list() == as_links([(1, 2)])
   expect links.incoming[1].is_empty()
 }
+
+test "undoing changes gives back the earlier links" {
+  var links = network(3, [(0, 1), (1, 2)])
+  first = Change { removed: as_links([(0, 1)]), added: as_links([(2, 0)]) }
+  second = Change { removed: as_links([(2, 0), (1, 2)]), added: as_links([(0, 1), (0, 2)]) }
+  links.apply(first)
+  links.apply(second)
+  links.undo([second, first])
+  expect links.list() == as_links([(0, 1), (1, 2)])
+}

@@ -95,6 +95,21 @@ pub fn View.apply(edit self, change: Change) -> Map<Site, Outcome> {
   outcomes
 }
 
+// Finds what `View.apply` would report, with no stored pairs and just one tree at a time.
+pub fn outcomes_of(change: Change, take links: Links) -> Map<Site, Outcome> {
+  before = copy links
+  origins = change.origins()
+  links.apply(change)
+
+  var outcomes = Map<Site, Outcome>()
+  for source in before.upstream_of(origins) {
+    var reached = Tree.build(before, source)
+    outcomes[source] = repair.update(edit reached, links, change, origins, proof_only(before))
+  }
+
+  outcomes
+}
+
 pub spec fn is_report(outcomes: Map<Site, Outcome>, before: Links, after: Links) -> Bool {
   every source: Site {
     if source < after.site_count() {

@@ -29,17 +29,28 @@ fn listed(site_count: Size, targets: fn(Site) -> List<Site>) -> List<(Site, Site
   pairs.sorted()
 }
 
+// Returns an outcome for each source.
+fn compare_report(
+  visited: Map<Site, Outcome>,
+  count: Size,
+  before: Pairs,
+  after: Pairs,
+) -> List<Outcome> {
+  outcomes = List.filled_by(count, from => visited.get(Site(from)) else Outcome {})
+  expect listed(count, from => outcomes[from].gained) == after.difference(before).keys().sorted()
+  expect listed(count, from => outcomes[from].lost) == before.difference(after).keys().sorted()
+  outcomes
+}
+
 fn apply_and_compare(edit view: View, edit model: Set<Link>, change: Change) -> List<Outcome> {
   before = closure(model)
   model.remove_all(Set.of(change.removed))
   model.extend(change.added)
   after = closure(model)
 
-  visited = view.apply(change)
   count = view.trees.size
-  outcomes = List.filled_by(count, from => visited.get(Site(from)) else Outcome {})
-  expect listed(count, from => outcomes[from].gained) == after.difference(before).keys().sorted()
-  expect listed(count, from => outcomes[from].lost) == before.difference(after).keys().sorted()
+  _ = compare_report(outcomes_of(change, view.links), count, before, after)
+  outcomes = compare_report(view.apply(change), count, before, after)
   expect listed(count, from => view.targets(from)) == after.keys().sorted()
   expect listed(count, to => view.sources(to)) == after.map(((from, to)) => (to, from)).sorted()
   expect view.pair_count == after.size
