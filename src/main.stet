@@ -3,6 +3,7 @@ import cli
 import io
 import system
 import ./audit
+import ./history
 import ./output
 import ./questions
 import ./script { Question, Statement }
@@ -25,6 +26,7 @@ type Command =
   | pairs(db: cli.File)                         // list every reachable pair
   | links(db: cli.File)                         // list every link
   | status(db: cli.File)                        // count the commits, sites, links and pairs
+  | report(db: cli.File, n: Int?)               // print commit N's report again, or the latest's
   | checkpoint(db: cli.File)                    // save a snapshot of the pairs now
   | verify(db: cli.File)                        // compare the stored pairs with a fresh traversal
   | rebuild(db: cli.File)                       // replace the stored pairs with a fresh traversal's
@@ -48,6 +50,7 @@ fn perform(command: Command) -> u8 {
     :pairs(db) => return ask(db.path(), :pairs)
     :links(db) => return ask(db.path(), :links)
     :status(db) => return ask(db.path(), :status)
+    :report(db, number) => report_again(db.path(), number)
     :checkpoint(db) => checkpoint(db.path())
     :verify(db) => verify(db.path())
     :rebuild(db) => rebuild(db.path())
@@ -70,6 +73,11 @@ fn run_file(folder: Path, file: Path?) {
 
 fn ask(folder: Path, question: Question) -> u8 {
   if questions.answer_from_files(store.read(folder), question) { 0 } else { no_route }
+}
+
+fn report_again(folder: Path, number: Int?) {
+  (saved, past) = store.read_back_to(folder, number)
+  questions.report(saved.sites, saved.recover_links(), past)
 }
 
 fn checkpoint(folder: Path) {
@@ -101,6 +109,7 @@ fn main() -> u8 {
     match failure {
       session.BadScript(e) => report(bad_input, e.message)
       sites.UnknownSite(e) => report(bad_input, "{e}")
+      history.NoReport(e) => report(bad_input, "{e}")
       store.NoDatabase(_) =>
         report(bad_input, "there's no database in that folder; `reach init` makes one")
       store.Replaced(_) =>

@@ -126,10 +126,53 @@ test "each command sees the commits of earlier ones" with scenarios {
   })
 }
 
+test "a report is printed again, and sees only what has been committed" with scenarios {
+  with_tool(() => {
+    expect run_script("add hub dc; add b hub; commit; remove hub dc; add hub a; commit").exit_code
+      == 0
+    first = printed([
+      "gained b dc",
+      "gained b hub",
+      "gained hub dc",
+      "commit 1: links +2 -0, pairs +3 -0",
+    ])
+    second = printed([
+      "gained b a",
+      "gained hub a",
+      "lost b dc",
+      "lost hub dc",
+      "commit 2: links +1 -1, pairs +2 -2",
+    ])
+
+    before = files_in("db")
+    expect run_command("report db 1") == first
+    expect run_command("report db 2") == second and run_command("report db") == second
+    expect run_script("remove b hub; report 1; report; rollback")
+      == CommandResult { stdout: first.stdout + second.stdout }
+    expect files_in("db") == before
+  })
+}
+
+test "a report of what isn't a commit is a mistake" with scenarios {
+  with_tool(() => {
+    expect run_command("report db") == refused(2, "nothing has been committed yet")
+    expect run_script("add a b; report; commit")
+      == refused(2, "line 2: nothing has been committed yet")
+    expect run_command("add db a b").exit_code == 0
+    expect run_command("report db 2") == refused(2, "there's no commit 2")
+    expect run_script("report 0") == refused(2, "line 1: there's no commit 0")
+    for number in ["0", "-1", "-9223372036854775808", "99999999999999999999", "1.0", "one", "1 1"] {
+      for ran in [run_command("report db {number}"), run_script("report {number}")] {
+        expect ran.exit_code == 2 and ran.stdout == ""
+      }
+    }
+  })
+}
+
 test "a wrong folder, site or script is refused" with scenarios {
   with_tool(() => {
     no_database = refused(2, "there's no database in that folder; `reach init` makes one")
-    for command in ["pairs bd", "add bd a b", "pairs .", "add . a b"] {
+    for command in ["pairs bd", "report bd", "add bd a b", "pairs .", "add . a b"] {
       expect run_command(command) == no_database
     }
 
@@ -184,6 +227,31 @@ test "a first commit that's sent again after a failed sync survives a power cut"
   })
 }
 
+test "wherever a commit is killed, it's reported just if it was saved, and then it stays saved"
+    with scenarios {
+  set_time_limit(120s)
+  with_tool(() => {
+    expect run_command("add db a b").exit_code == 0
+    operation = each(1..=120)
+    (_, killed) = sim.pause_at_file_operation(
+      operation,
+      2s,
+      () => run_command("remove db a b"),
+      process => sim.kill(process),
+    )
+
+    if operation == 120 { expect killed is none }  // So no operation was left out.
+    ran = run_command("report db 2")
+    if run_command("links db") == printed(["a b"]) {
+      expect ran == refused(2, "there's no commit 2")
+    } else {
+      expect ran == printed(["lost a b", "commit 2: links +0 -1, pairs +0 -1"])
+      main_host().power_loss()
+      expect run_command("report db 2") == ran
+    }
+  })
+}
+
 const block_size = 4096
 
 // A failed sync does most harm to a block that the file has only just reached.
@@ -233,6 +301,7 @@ test "a running script lets readers in, and makes writers wait" with scenarios {
     script.type_text("add a b\ncommit\nadd b c\n")
     expect becomes_true(1s, () => script.stdout().contains("commit 1:"))
     expect run_command("pairs db") == printed(["a b"])
+    expect run_command("report db") == printed(["gained a b", "commit 1: links +1 -0, pairs +1 -0"])
 
     writer = start_command("add db b d")
     expect writer.wait_for_exit(2s) is none
@@ -379,7 +448,7 @@ test "an older snapshot is refused" with scenarios {
 
 const every_use: List<Text> = [
   "status db", "verify db", "pairs db", "links db", "from db a", "to db a", "route db a b",
-  "add db x y", "run db", "checkpoint db", "rebuild db",
+  "report db", "add db x y", "run db", "checkpoint db", "rebuild db",
 ]
 
 test "an older head is refused" with scenarios {

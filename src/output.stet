@@ -1,7 +1,7 @@
 // What the commands print. Every list is sorted by name.
 import io
 import ./database { Commit, Database }
-import ./links { Links, Site }
+import ./links { Change, Links, Site }
 import ./repair { Outcome }
 import ./sites { Sites, by_name, name_of }
 import ./view { View, outcome_of }
@@ -15,18 +15,32 @@ pub fn commit(sites: Sites, made: Commit, outcomes: Map<Site, Outcome>) {
 
   difference(sites, outcomes)
 
-  var gained = 0, lost = 0, doubted = 0, rebuilt = 0
+  var doubted = 0, rebuilt = 0
   for _, outcome in outcomes {
-    gained += outcome.gained.size
-    lost += outcome.lost.size
     doubted += outcome.doubted
     rebuilt += Int(outcome.was_rebuilt)
   }
 
   line(
-    "commit {made.number}: links +{made.change.added.size} -{made.change.removed.size}, "
-      + "pairs +{gained} -{lost}, pairs doubted {doubted}, sources rebuilt {rebuilt}"
+    summary(made.number, made.change, outcomes)
+      + ", pairs doubted {doubted}, sources rebuilt {rebuilt}"
   )
+}
+
+// The counts of doubts and rebuilds are left out, since they depended on the routes of the time.
+pub fn report(sites: Sites, number: Size, change: Change, outcomes: Map<Site, Outcome>) {
+  difference(sites, outcomes)
+  line(summary(number, change, outcomes))
+}
+
+fn summary(number: Size, change: Change, outcomes: Map<Site, Outcome>) -> Text {
+  var gained = 0, lost = 0
+  for _, outcome in outcomes {
+    gained += outcome.gained.size
+    lost += outcome.lost.size
+  }
+
+  "commit {number}: links +{change.added.size} -{change.removed.size}, pairs +{gained} -{lost}"
 }
 
 fn difference(sites: Sites, outcomes: Map<Site, Outcome>) {

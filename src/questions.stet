@@ -1,11 +1,13 @@
-// Answers questions. Both functions return false if the answer is that there's no route.
+// Answers questions. Those that return a Bool return false if the answer is that there's no route.
 import io
 import ./database { Database }
+import ./history { Past }
 import ./links { Links, Site, can_reach, has_no_repeats, is_route }
 import ./output
 import ./recovery { Saved }
 import ./script { Question }
 import ./sites { Sites }
+import ./view { outcomes_of }
 
 spec fn is_right_route(question: Question, sites: Sites, links: Links, found: List<Site>?) -> Bool {
   question is :route(start, end)
@@ -100,4 +102,11 @@ pub fn answer_from_files(saved: Saved, question: Question) -> Bool {
   }
 
   true
+}
+
+// Prints an earlier commit's report again. `links` are today's.
+pub fn report(sites: Sites, take links: Links, past: Past) {
+  change = past.changes[past.changes.size - 1]
+  links.undo(past.changes)
+  output.report(sites, past.number, change, outcomes_of(change, links))
 }

@@ -1,5 +1,6 @@
 // Works out the current state from a snapshot and the commits after it.
 import ./database { Commit, Database }
+import ./history { History, kept_commits }
 import ./links { Change, Link, Links, Site }
 import ./log
 import ./sealed { Damaged }
@@ -128,6 +129,11 @@ pub fn Saved.recover_links(self) -> Links {
   var links = @first_links(@sites.count())
   for commit in @commits { links.apply(commit.change) }
   links
+}
+
+pub fn Saved.history(self) -> History {
+  logged = @commits.last_items(kept_commits).map(commit => commit.change)
+  History { commit_number: @commit_number, logged }
 }
 
 // Derives the pairs afresh, and reads none of the stored ones.

@@ -2,12 +2,20 @@
 import ./sites { Name }
 
 pub type Question = route(Name, Name) | from(Name) | to(Name) | pairs | links | status
-pub type Statement = add(Name, Name) | remove(Name, Name) | commit | rollback | ask(Question)
+
+pub type Statement =
+  | add(Name, Name)
+  | remove(Name, Name)
+  | commit
+  | rollback
+  | ask(Question)
+  | report(Int?)
 
 pub table SyntaxError | message: Str {
   not_utf8            | "the line isn't UTF-8"
   bad_name            | "a site's name has to be one word, with no control characters"
-  not_a_statement     | "expected add A B, remove A B, commit, rollback, route A B, from A, to B, pairs, links or status"
+  bad_number          | "expected a commit's number after report"
+  not_a_statement     | "expected add A B, remove A B, commit, rollback, route A B, from A, to B, pairs, links, status or report [N]"
 }
 
 // Returns none for a blank line or a comment.
@@ -26,6 +34,8 @@ pub fn parse(line: [u8]) -> Statement? {
     ["pairs"] => :ask(:pairs)
     ["links"] => :ask(:links)
     ["status"] => :ask(:status)
+    ["report"] => :report(none)
+    ["report", digits] => :report(digits.to_int() else fail SyntaxError.bad_number)
     else => fail SyntaxError.not_a_statement
   }
 }
@@ -35,6 +45,8 @@ fn name(word: Str) -> Name { Name.of(word) else fail SyntaxError.bad_name }
 expect parse("  add a\tb ") == :add("a", "b")
 expect parse("route add #1") == :ask(:route("add", "#1"))
 expect parse(" # add a b") is none and parse("") is none
+expect parse("report") == :report(none) and parse("report 12") == :report(12)
+expect parse("report last") fails :bad_number
 expect parse("add a") fails :not_a_statement
 expect parse("commit now") fails :not_a_statement
 expect parse("from a\u{7}") fails :bad_name

@@ -1,6 +1,7 @@
 // Carries out statements.
 import io
 import ./database { Database, Draft, draft_takes_effect, is_net_effect }
+import ./history
 import ./output
 import ./questions
 import ./script { Statement }
@@ -33,8 +34,12 @@ pub fn Session.run(edit self, take input: io.Reader) {
     }
 
     statement = parsed else return
-    @execute(statement) catch sites.UnknownSite(unknown) {
-      fail BadScript { message: "line {line_number}: {unknown}" }
+    @execute(statement) catch failure {
+      match failure {
+        sites.UnknownSite(e) => fail BadScript { message: "line {line_number}: {e}" }
+        history.NoReport(e) => fail BadScript { message: "line {line_number}: {e}" }
+        else => fail failure
+      }
     }
   })
 
@@ -77,6 +82,10 @@ pub fn Session.execute(edit self, statement: Statement) {
     :ask(question) => {
       @writer.check_files()
       _ = questions.answer(@database, question)
+    }
+    :report(number) => {
+      past = @writer.read_back_to(number)
+      questions.report(@database.sites, @database.view.links, past)
     }
   }
 }

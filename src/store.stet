@@ -8,6 +8,7 @@
 import io
 import system { Stat }
 import ./database { Commit, Database }
+import ./history { History, Past }
 import ./log { Head, Version }
 import ./recovery { Saved }
 import ./sealed { Damaged }
@@ -88,8 +89,16 @@ pub fn read(folder: Path) -> Saved {
   read_saved(folder).1
 }
 
-// `stats` are those of the files that `head` was last known to suit.
-pub type Writer { folder: Path, head: Head, lock: io.File, stats: Stats }
+// No crash may lose a commit that has been reported, so this syncs as a writer does.
+pub fn read_back_to(folder: Path, number: Int?) -> (Saved, Past) {
+  _turn = lock_folder(folder, shared: true)
+  (_, saved) = sync_and_read(folder)
+  past = saved.history().back_to(number)
+  (saved, past)
+}
+
+// `stats` are those of the files that `head` and `history` were last known to suit.
+pub type Writer { folder: Path, head: Head, history: History, lock: io.File, stats: Stats }
 
 type Stats { head: Stat?, log: Stat?, snapshot: Stat? }
 
@@ -114,11 +123,11 @@ pub fn open_to_write(folder: Path) -> (Writer, Saved) {
 
   _turn = lock_folder(folder, shared: true)
   stats = Stats.of(folder)
-  (head, saved) = read_to_write(folder)
-  (Writer { folder, head, lock, stats }, saved)
+  (head, saved) = sync_and_read(folder)
+  (Writer { folder, head, history: saved.history(), lock, stats }, saved)
 }
 
-fn read_to_write(folder: Path) -> (Head, Saved) {
+fn sync_and_read(folder: Path) -> (Head, Saved) {
   io.sync(folder)  // The last writer may have been killed between a rename and its sync.
   read_saved(folder)
 }
@@ -130,9 +139,10 @@ fn Writer.take_turn(edit self, shared: Bool) -> io.Lock {
   turn = lock_folder(@folder, shared)
   stats = Stats.of(@folder)
   if stats != @stats {
-    (head, _) = read_to_write(@folder)
+    (head, saved) = sync_and_read(@folder)
     if head.version() != @head.version() { fail Replaced {} }
     @head = head
+    @history = saved.history()
     @stats = stats
   }
 
@@ -144,11 +154,17 @@ pub fn Writer.check_files(edit self) {
   if Stats.of(@folder) != @stats { _ = @take_turn(shared: true) }
 }
 
+pub fn Writer.read_back_to(edit self, number: Int?) -> Past {
+  _turn = @take_turn(shared: true)
+  @history.back_to(number)
+}
+
 pub fn Writer.save(edit self, commit: Commit) {
   claim if succeeds { log.append(commit: commit) returned _ }
 
   _turn = @take_turn(shared: false)
   @head = log.append(@folder, @head, commit)
+  @history.add(commit.change)
   @stats = Stats.of(@folder)
 }
 
