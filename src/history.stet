@@ -1,11 +1,31 @@
 // The changes that the latest commits made. A report is worked out from these and today's links,
 // so nothing that's saved grows with its length.
+//
+// The log has the changes since the snapshot. Before a new snapshot lets the log start again, they
+// are written as a batch to `history-a` or `history-b`. A batch counts once a snapshot lists it,
+// with its checksum. The two files take turns, so that old batches go without any being copied.
+import bytes { Bytes }
+import crc
+import io
 import ./links { Change }
+import ./sealed { Damaged }
 
 pub const kept_commits = 1000
 
-// `logged` has the changes since the snapshot, in order, or at least the latest `kept_commits`.
-pub data History { commit_number: Size, logged: List<Change> }
+pub type Half = a | b
+
+fn Half.file_name(self) -> Text { "history-{@name}" }
+
+// Where the changes of `count` commits in a row are.
+pub data Batch { count: Size, half: Half, start: Size, size: Size, checksum: u32 }
+
+data Block { changes: List<Change> }
+
+Block is Bytes { is_saved = true }
+
+// Both lists are oldest first. `batches` lead up to the snapshot, and `logged` has the changes
+// since, or at least the latest `kept_commits` of them.
+pub data History { commit_number: Size, batches: List<Batch>, logged: List<Change> }
 
 pub fn History.add(edit self, change: Change) {
   @commit_number += 1
@@ -13,7 +33,9 @@ pub fn History.add(edit self, change: Change) {
 }
 
 // How many of the latest commits can be reported.
-fn History.depth(self) -> Size { min(@logged.size, kept_commits) }
+fn History.depth(self) -> Size {
+  min(@batches.sum(batch => batch.count) + @logged.size, kept_commits)
+}
 
 pub type NoReport = no_commits | no_such_commit(Int) | not_kept(Int)
 
@@ -31,11 +53,81 @@ NoReport is Shown {
 pub data Past { number: Size, changes: List<Change> }
 
 // Goes back to the latest commit if no number is given.
-pub fn History.back_to(self, wanted: Int?) -> Past {
+pub fn History.back_to(self, folder: Path, wanted: Int?) -> Past {
   if @commit_number == 0 { fail NoReport.no_commits }
   number = wanted else @commit_number
   if not 1 <= number <= @commit_number { fail NoReport.no_such_commit(number) }
   count = @commit_number - number + 1
   if count > @depth() { fail NoReport.not_kept(number) }
-  Past { number, changes: @logged.last_items(count).reversed() }
+  Past { number, changes: @latest(folder, count) }
+}
+
+// Fails if anything that a report could need is damaged.
+pub fn History.check(self, folder: Path) { _ = @latest(folder, @depth()) }
+
+// Returns this many changes, with the latest first. It reads no batch that it doesn't need.
+fn History.latest(self, folder: Path, count: Size) -> List<Change> {
+  var changes = @logged.last_items(count).reversed()
+  for batch in reverse @batches {
+    if changes.size == count { break }
+    changes.append(batch.read(folder).last_items(count - changes.size).reversed())
+  }
+
+  changes
+}
+
+fn Batch.read(self, folder: Path) -> List<Change> {
+  file = io.open("{folder}/{@half.file_name()}") catch io.Error { reason: :missing, .. } {
+    fail @damaged("is missing")
+  }
+
+  encoded = file.read_exact(@start, @size) else fail @damaged("has been cut short")
+  if crc.crc32c(0, encoded) != @checksum { fail @damaged("fails its checksum") }
+  block = bytes.try_decode<Block>(encoded) else fail @damaged("can't be decoded")
+  if block.changes.size != @count { fail @damaged("doesn't belong with its snapshot") }
+  block.changes
+}
+
+fn Batch.damaged(self, problem: Str) -> Damaged { Damaged { file: @half.file_name(), problem } }
+
+// Makes the logged changes durable, and returns the batches that the next snapshot has to list. It
+// reads no earlier batch, so damage to one doesn't stop a snapshot.
+pub fn History.save(self, folder: Path) -> List<Batch> {
+  if @logged.is_empty() { return @batches }
+
+  changes = @logged.last_items(kept_commits)
+  encoded = bytes.encode(Block { changes })
+  (half, start) = free_place(@batches)
+  file = io.open_to_write("{folder}/{half.file_name()}")
+
+  // What's there is too old, or from a snapshot that failed. As in the log, the disk may never save
+  // the space that a failed sync had added, until that has been cut off.
+  if file.size() > start { file.resize(start) }
+  file.write_at(start, encoded)
+  file.sync()
+
+  checksum = crc.crc32c(0, encoded)
+  still_needed(
+    @batches + [Batch { count: changes.size, half, start, size: encoded.size, checksum }]
+  )
+}
+
+// A file starts again once no batch is in it. Until then, the other one grows.
+fn free_place(batches: [Batch]) -> (Half, Size) {
+  for half in Half.all {
+    if not batches.any(batch => batch.half == half) { return (half, 0) }
+  }
+
+  latest = batches[batches.size - 1]
+  (latest.half, latest.start + latest.size)
+}
+
+fn still_needed(batches: [Batch]) -> [Batch] {
+  var first = batches.size, count = 0
+  while first > 0 and count < kept_commits {
+    first -= 1
+    count += batches[first].count
+  }
+
+  batches[first..]
 }

@@ -86,7 +86,7 @@ fn checkpoint(folder: Path) {
 }
 
 fn verify(folder: Path) {
-  view = store.read(folder).recover().view
+  view = store.read_and_check(folder).recover().view
   if not audit.matches_fresh_traversal(view.links, view.trees) {
     panic("the recovered pairs differ from a fresh traversal")
   }

@@ -182,7 +182,9 @@ test "a wrong folder, site or script is refused" with scenarios {
   })
 }
 
-const state: List<Text> = ["status db", "links db", "pairs db", "verify db"]
+const state: List<Text> = [
+  "status db", "links db", "pairs db", "verify db", "report db 1", "report db 2", "report db 3",
+]
 
 // Makes a loop of b, c and d, which a leads into. Part is in the snapshot, and part in the log.
 fn with_loop(scene: fn()) {
@@ -550,7 +552,7 @@ type Files = Map<Text, List<u8>>
 // A database's files at one moment, and what it answered then.
 data Backup { files: Files, commit_number: Int, snapshot_number: Int, pairs: Text }
 
-const file_names: List<Text> = ["head", "log", "snapshot"]
+const file_names: List<Text> = ["head", "log", "snapshot", "history-a", "history-b"]
 
 fn files_in(folder: Str) -> Files {
   var files = Files()
@@ -677,11 +679,12 @@ test "whatever is put back under a script, it does what a new one would, or stop
     for choice in 0..8 {
       var changed = Files()
       for at, name in file_names {
-        origin = if (choice >> at) & 1 == 1 { backup } else { loaded }
+        // The history's files go with the snapshot.
+        origin = if (choice >> min(at, 2)) & 1 == 1 { backup } else { loaded }
         if origin.get(name) is some(contents) { changed[name] = contents }
       }
 
-      for lines in ["add d e\ncommit\n", "add c d\ncommit\n", "links\n"] {
+      for lines in ["add d e\ncommit\n", "add c d\ncommit\n", "links\n", "report\n"] {
         check_change_under_script(loaded, changed, lines)
       }
     }
@@ -732,6 +735,12 @@ test "a database from the first build can be read and changed" with scenarios {
     expect run_command("status db") == printed(["commit 4: sites 4, links 3, pairs 6"])
     expect run_command("checkpoint db") == CommandResult {}
     expect run_command("from db b") == printed(["c", "d"])
+
+    // Only the commits that were still in its log can be reported.
+    expect run_command("report db 1") == refused(2, "the report of commit 1 is no longer kept")
+    expect run_command("report db 2")
+      == printed(["gained a d", "gained b d", "gained c d", "commit 2: links +1 -0, pairs +3 -0"])
+    expect run_command("verify db").exit_code == 0
   })
 }
 
@@ -830,7 +839,7 @@ fn compare_mistake(script: Str, expected: [Text], unknown: SiteName) {
 // Runs the script with every question at its end, where the pairs in memory answer them.
 fn compare_script(model: Model, take script: Text, take expected: List<Text>) {
   for question in model.questions() {
-    script.add("{question.verb} {question.site};")
+    script.add("{question.verb} {question.operand};")
     expected.extend(question.answer)
   }
 
@@ -849,7 +858,7 @@ fn compare_script(model: Model, take script: Text, take expected: List<Text>) {
 // Asks every question as a command of its own, which the files answer.
 fn compare_commands(model: Model) {
   for question in model.questions() {
-    expect run_command("{question.verb} db {question.site}")
+    expect run_command("{question.verb} db {question.operand}")
       == printed(question.answer.map(line => line[..]))
   }
 

@@ -9,6 +9,7 @@ pub data Model {
   added: Pairs = Set(),
   sites: Set<Text> = Set(),
   commit_number: Int = 0,
+  reports: List<List<Text>> = [],
 }
 
 pub fn Model.add(edit self, from: Text, to: Text) {
@@ -55,14 +56,16 @@ pub fn Model.commit(edit self) -> List<Text> {
   gained = listed("gained ", @pairs().difference(before))
   lost = listed("lost ", before.difference(@pairs()))
   counts = "links +{added} -{removed}, pairs +{gained.size} -{lost.size}"
-  gained + lost + ["commit {@commit_number}: {counts}"]
+  report = gained + lost + ["commit {@commit_number}: {counts}"]
+  @reports.push(report)
+  report
 }
 
 fn listed(prefix: Str, pairs: Pairs) -> List<Text> {
   pairs.keys().sorted().map(((from, to)) => "{prefix}{from} {to}")
 }
 
-pub data Question { verb: Text, site: Text = "", answer: List<Text> }
+pub data Question { verb: Text, operand: Text = "", answer: List<Text> }
 
 // Every question that has just one right answer.
 pub fn Model.questions(self) -> List<Question> {
@@ -74,10 +77,24 @@ pub fn Model.questions(self) -> List<Question> {
     Question { verb: "status", answer: [status] },
   ]
 
+  if @reports.last() is some(answer) { all.push(Question { verb: "report", answer }) }
+  for at, answer in @reports {
+    all.push(Question { verb: "report", operand: "{at + 1}", answer })
+  }
+
   names = @sites.keys().sorted()
   for site in names {
-    all.push(Question { verb: "from", site, answer: names.filter(to => pairs.has((site, to))) })
-    all.push(Question { verb: "to", site, answer: names.filter(from => pairs.has((from, site))) })
+    all.push(Question {
+      verb: "from",
+      operand: site,
+      answer: names.filter(to => pairs.has((site, to))),
+    })
+
+    all.push(Question {
+      verb: "to",
+      operand: site,
+      answer: names.filter(from => pairs.has((from, site))),
+    })
   }
 
   all

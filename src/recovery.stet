@@ -133,7 +133,7 @@ pub fn Saved.recover_links(self) -> Links {
 
 pub fn Saved.history(self) -> History {
   logged = @commits.last_items(kept_commits).map(commit => commit.change)
-  History { commit_number: @commit_number, logged }
+  History { commit_number: @commit_number, batches: @base?.batches() else [], logged }
 }
 
 // Derives the pairs afresh, and reads none of the stored ones.

@@ -5,6 +5,7 @@
 import bytes { Bytes }
 import io
 import ./database { Database }
+import ./history { Batch }
 import ./links { Link, Site }
 import ./log { Version }
 import ./sealed { Damaged, seal, unseal }
@@ -17,6 +18,7 @@ data Catalog {
   links: List<Link>,
   row_ends: List<Size>,
   history: u64 = 0,
+  batches: List<Batch> = [],
 }
 
 data Row { sites: List<Site>, vias: List<Site>, hops: List<u32> }
@@ -27,7 +29,7 @@ Row is Bytes { is_saved = true }
 const trailer_size = 8
 
 // Replaces the file atomically.
-pub fn save(folder: Path, database: Database, history: u64) {
+pub fn save(folder: Path, database: Database, history: u64, batches: [Batch]) {
   io.save_with("{folder}/snapshot", add => {
     var row_ends = List<Size>(), end: Size = 0
     for tree in database.view.trees {
@@ -43,6 +45,7 @@ pub fn save(folder: Path, database: Database, history: u64) {
       links: database.view.links.list(),
       row_ends,
       history,
+      batches,
     }
 
     add(seal(bytes.encode(catalog)))
@@ -91,6 +94,8 @@ pub fn Snapshot.version(self) -> Version {
 pub fn Snapshot.names(self) -> [Name] { @catalog.names }
 
 pub fn Snapshot.links(self) -> [Link] { @catalog.links }
+
+pub fn Snapshot.batches(self) -> [Batch] { @catalog.batches }
 
 // The caller still has to check the tree against the links.
 pub fn Snapshot.read_tree(self, source: Site) -> Tree {

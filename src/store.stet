@@ -89,11 +89,19 @@ pub fn read(folder: Path) -> Saved {
   read_saved(folder).1
 }
 
+// Also checks what only reports need.
+pub fn read_and_check(folder: Path) -> Saved {
+  _turn = lock_folder(folder, shared: true)
+  (_, saved) = read_saved(folder)
+  saved.history().check(folder)
+  saved
+}
+
 // No crash may lose a commit that has been reported, so this syncs as a writer does.
 pub fn read_back_to(folder: Path, number: Int?) -> (Saved, Past) {
   _turn = lock_folder(folder, shared: true)
   (_, saved) = sync_and_read(folder)
-  past = saved.history().back_to(number)
+  past = saved.history().back_to(folder, number)
   (saved, past)
 }
 
@@ -156,7 +164,7 @@ pub fn Writer.check_files(edit self) {
 
 pub fn Writer.read_back_to(edit self, number: Int?) -> Past {
   _turn = @take_turn(shared: true)
-  @history.back_to(number)
+  @history.back_to(@folder, number)
 }
 
 pub fn Writer.save(edit self, commit: Commit) {
@@ -175,5 +183,6 @@ pub fn Writer.checkpoint(edit self, database: Database) {
   require database.commit_number == @head.commit_number
 
   _turn = @take_turn(shared: true)
-  snapshot.save(@folder, database, @head.history)
+  batches = @history.save(@folder)
+  snapshot.save(@folder, database, @head.history, batches)
 }
