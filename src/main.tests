@@ -153,6 +153,50 @@ test "a report is printed again, and sees only what has been committed" with sce
   })
 }
 
+test "reports outlast a rebuild, a mistyped removal and a commit that's sent again" with scenarios {
+  with_tool(() => {
+    first = run_script(
+      "add branch hub; add hub dc1; add dc1 dc2; add dc2 dc1; add branch dc2; commit;"
+        + "remove hub dc1; commit; add hub dc1; report; commit"
+    )
+    expect first == printed([
+      "gained branch dc1",
+      "gained branch dc2",
+      "gained branch hub",
+      "gained dc1 dc2",
+      "gained dc2 dc1",
+      "gained hub dc1",
+      "gained hub dc2",
+      "commit 1: links +5 -0, pairs +7 -0, pairs doubted 0, sources rebuilt 4",
+      "lost hub dc1",
+      "lost hub dc2",
+      "commit 2: links +0 -1, pairs +0 -2, pairs doubted 1, sources rebuilt 1",
+      "lost hub dc1",
+      "lost hub dc2",
+      "commit 2: links +0 -1, pairs +0 -2",
+      "gained hub dc1",
+      "gained hub dc2",
+      "commit 3: links +1 -0, pairs +2 -0, pairs doubted 0, sources rebuilt 1",
+    ])
+    expect run_command("rebuild db") == CommandResult {}
+
+    moved = "remove branch hub; add atm hub; commit"
+    pairs = "gained atm dc1\ngained atm dc2\ngained atm hub\nlost branch hub\n"
+    counts = "commit 4: links +1 -1, pairs +3 -1"
+    expect run_script(moved).stdout == "{pairs}{counts}, pairs doubted 0, sources rebuilt 2\n"
+    expect run_command("report db 2")
+      == printed(["lost hub dc1", "lost hub dc2", "commit 2: links +0 -1, pairs +0 -2"])
+    expect run_script("add branch dc1; remove branch dc22; commit")
+      == refused(2, "line 2: there's no site named dc22")
+
+    again = run_script("{moved}; add new dc1; remove new dc1; commit; report 4; links")
+    links = "atm hub\nbranch dc2\ndc1 dc2\ndc2 dc1\nhub dc1\n"
+    expect again.exit_code == 0
+    expect again.stdout == "nothing to commit\nnothing to commit\n{pairs}{counts}\n{links}"
+    expect run_command("report db 5") == refused(2, "there's no commit 5")
+  })
+}
+
 test "a report of what isn't a commit is a mistake" with scenarios {
   with_tool(() => {
     expect run_command("report db") == refused(2, "nothing has been committed yet")
@@ -205,6 +249,15 @@ test "whatever fails, a commit happens completely or not at all" with scenarios 
 test "whatever fails, a checkpoint or a rebuild changes no answer" with scenarios {
   set_time_limit(120s)
   with_loop(() => check_all_or_nothing(each("checkpoint db", "rebuild db"), reads: state))
+}
+
+test "whatever fails, a snapshot that adds to a history file loses no report" with scenarios {
+  set_time_limit(120s)
+  with_loop(() => {
+    expect run_command("checkpoint db") == CommandResult {}
+    expect run_command("remove db a b").exit_code == 0
+    check_all_or_nothing("checkpoint db", reads: state)
+  })
 }
 
 test "whatever fails, the commit that starts the log again is all or nothing" with scenarios {
@@ -287,6 +340,7 @@ table Concurrent | arguments: Str {
   cut            | "remove db a b"
   bypass         | "add db a c"
   list           | "pairs db"
+  report         | "report db 1"
   save           | "checkpoint db"
 }
 
@@ -295,6 +349,15 @@ test "two commands at once act as if one ran after the other" (
   second: Concurrent,
 ) with scenarios {
   with_loop(() => check_concurrent(first.arguments, second.arguments, reads: state))
+}
+
+test "a report isn't disturbed by a snapshot that adds to the file that it reads" with scenarios {
+  with_loop(() => {
+    expect run_command("checkpoint db") == CommandResult {}
+    expect run_command("remove db a b").exit_code == 0
+    (first, second) = each(("report db 1", "checkpoint db"), ("checkpoint db", "report db 1"))
+    check_concurrent(first, second, reads: state)
+  })
 }
 
 test "a running script lets readers in, and makes writers wait" with scenarios {
@@ -404,6 +467,43 @@ test "a file with any byte changed, or cut short anywhere, is refused" with scen
       write_file(path, whole[..at])
       expect is_refused_as_damaged("add db x y")
     }
+  })
+}
+
+test "a kept commit with any byte changed or missing stops verify, and the reports that need it"
+    with scenarios {
+  with_loop(() => {
+    expect run_command("checkpoint db") == CommandResult {}
+    (path, number) = each(("db/history-a", 1), ("db/history-b", 2))
+    whole = file_bytes(path)
+    for at in 0..whole.size {
+      var changed = copy whole
+      changed[at] ^= 1
+      for spoiled in [changed, copy whole[..at]] {
+        write_file(path, spoiled)
+        expect is_refused_as_damaged("verify db") and is_refused_as_damaged("report db {number}")
+        expect run_script("report 1").exit_code == 4
+      }
+    }
+  })
+}
+
+test "a history file that's missing or another database's is refused, but commits carry on"
+    with scenarios {
+  with_tool(() => {
+    _ = backups("db", "b c")
+    _ = backups("other", "a c")
+    put_back("history-b", if each(false, true) { files_in("other") } else { Files() })
+    for command in ["rebuild db", "add db x y", "checkpoint db"] {
+      expect run_command(command).exit_code == 0
+      expect is_refused_as_damaged("verify db") and is_refused_as_damaged("report db 2")
+    }
+
+    expect run_command("report db") == printed(["gained x y", "commit 5: links +1 -0, pairs +1 -0"])
+
+    // The damage no longer matters once those commits are too old.
+    flap(1000)
+    expect run_command("verify db").exit_code == 0
   })
 }
 
@@ -744,6 +844,65 @@ test "a database from the first build can be read and changed" with scenarios {
   })
 }
 
+// The last build without `report` wrote these. It added a to b, saved a snapshot, added b to c and
+// removed a to b.
+table BeforeReportsFile | hex: Str {
+  head                  | "844632d244aecb65de1860031f39cec3cf2c2176141b7fff2be70799b787"
+  log                   | "fffefdfc0100000000000000a757ea2bc25df7dba3c42d4e83766b20738dfc0282c35d2cc0a102610ab815020160614163fffefdfc0200000000000000f0a785a24698742ec91bacbe83766b20738dfc0382c35d2cc060a102610ab815010060fffefdfc030000000000000039cec3cf2c217614e1a9e690"
+  snapshot              | "83bb1cd642bdbd420000420001420001c70d0e8783bb1cd642bdbd410141004101ebe4eeda85d24424736a9759c9aecb01a102610ab815010062416141624214251fa757ea2bc25df7dbc2c61f632500000000000000"
+}
+
+test "a database from before `report` opens, and keeps the commits that are in its log"
+    with scenarios {
+  with_tool(() => {
+    for file in BeforeReportsFile.all {
+      write_file("db/{file.name}", codec.from_hex(file.hex) else panic("that isn't hex"))
+    }
+
+    for command in ["verify db", "add db c a", "rebuild db", "add db a b", "verify db"] {
+      expect run_command(command).exit_code == 0
+      expect run_command("report db 1") == refused(2, "the report of commit 1 is no longer kept")
+      expect run_command("report db 3")
+        == printed(["lost a b", "lost a c", "commit 3: links +0 -1, pairs +0 -2"])
+    }
+  })
+}
+
+// Each odd commit links a to b, and each even one removes that link. `count` has to be even.
+fn flap(count: Int) {
+  expect run_script("add a b; commit; remove a b; commit;".repeat(count / 2)).exit_code == 0
+}
+
+fn flap_report(number: Int) -> CommandResult {
+  if number % 2 == 1 {
+    printed(["gained a b", "commit {number}: links +1 -0, pairs +1 -0"])
+  } else {
+    printed(["lost a b", "commit {number}: links +0 -1, pairs +0 -1"])
+  }
+}
+
+test "the latest 1,000 commits can be reported, whatever snapshots and rebuilds came since"
+    with scenarios {
+  set_time_limit(120s)
+  with_tool(() => {
+    var latest = 0
+    for count in [1002, 2, 996, 2, 2, 400] {
+      flap(count)
+      latest += count
+      for command in ["status db", "checkpoint db", "rebuild db", "verify db"] {
+        expect run_command(command).exit_code == 0
+        main_host().power_loss()
+        for number in [latest - 999, latest - 998, latest] {
+          expect run_command("report db {number}") == flap_report(number)
+        }
+
+        expect run_script("report {latest - 1000}")
+          == refused(2, "line 1: the report of commit {latest - 1000} is no longer kept")
+      }
+    }
+  })
+}
+
 // A ring of 120 sites has 14,280 pairs.
 fn ring_script() -> Text {
   List.filled_by(120, i => "add s{i} s{(i + 1) % 120};").join("") + "commit"
@@ -755,6 +914,16 @@ test "a commit that would be slow to replay is followed by a snapshot" with scen
     expect read_file_bytes("db/snapshot") is not none
     expect file_bytes("db/log").size < 100
     expect run_command("status db") == printed(["commit 2: sites 120, links 121, pairs 14280"])
+  })
+}
+
+test "a script reports the commits on both sides of its own snapshots" with scenarios {
+  with_tool(() => {
+    flaps = "; remove s0 s1; commit; add s0 s1; commit".repeat(2)
+    ran = run_script(ring_script() + flaps + "; report 1; report 2; report 3; report 4; report")
+    lines = without_doubts(ran.stdout)
+    expect ran.exit_code == 0 and lines[..lines.size / 2] == lines[lines.size / 2..]
+    expect read_file_bytes("db/history-b") is not none
   })
 }
 
