@@ -90,6 +90,13 @@ fn Batch.read(self, folder: Path) -> List<Change> {
 
 fn Batch.damaged(self, problem: Str) -> Damaged { Damaged { file: @half.file_name(), problem } }
 
+// Batches are written in place, so two writers mustn't save at once, even if `lock` was removed.
+pub fn lock(folder: Path) -> io.File {
+  file = io.open_to_write("{folder}/{Half.a.file_name()}", durable: false)
+  file.lock()
+  file
+}
+
 // Makes the logged changes durable, and returns the batches that the next snapshot has to list. It
 // reads no earlier batch, so damage to one doesn't stop a snapshot.
 pub fn History.save(self, folder: Path) -> List<Batch> {

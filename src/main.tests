@@ -817,6 +817,32 @@ test "whenever the lock file is removed, no writer loses another's commit" with 
   })
 }
 
+test "whenever the lock file is removed, a snapshot that fails doesn't spoil another's reports"
+    with scenarios {
+  set_time_limit(120s)
+  with_loop(() => {
+    operation = each(1..=120)
+    changes_before_failure = each(0..4)
+    (_, second) = sim.pause_at_file_operation(
+      operation,
+      2s,
+      () => run_command("checkpoint db"),
+      _ => {
+        _ = main_host().edit_disk(disk => disk.files.swap_remove("db/lock"))
+        other = start_command("checkpoint db")
+        _ = other.wait_for_exit(1s)
+        main_host().edit_disk(disk => { disk.failing_changes = [changes_before_failure] })
+        other
+      },
+    )
+
+    if operation == 120 { expect second is none }  // So no operation was left out.
+    if second is some(other) { expect other.wait_for_exit(5s) is not none }
+    main_host().power_loss()
+    expect run_command("verify db").exit_code == 0
+  })
+}
+
 // The first build wrote these, for the same loop as `with_loop`'s, in three commits.
 table FirstBuildFile | hex: Str {
   head               | "834632d24465de1830031bf0f34c18ae6d5aa3"

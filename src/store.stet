@@ -182,6 +182,7 @@ pub fn Writer.save(edit self, commit: Commit) {
 pub fn Writer.checkpoint(edit self, database: Database) {
   require database.commit_number == @head.commit_number
 
+  _alone = history.lock(@folder)
   _turn = @take_turn(shared: true)
   batches = @history.save(@folder)
   snapshot.save(@folder, database, @head.history, batches)
