@@ -114,11 +114,15 @@ fn main() -> u8 {
         report(bad_input, "there's no database in that folder; `reach init` makes one")
       store.Replaced(_) =>
         report(io_failed, "something else has changed the database, so this run has stopped")
-      session.CommitInDoubt(e) =>
-        report(io_failed, "the commit may not have been saved, so send it again: {e.cause}")
+      session.CommitInDoubt(e) => report(
+        io_failed,
+        "the commit may not have been saved, so send it again: {e.cause}; "
+          + "if it was saved, `reach report {e.folder} {e.commit_number}` prints its report",
+      )
       session.ReportLost(e) => report(
         io_failed,
-        "commit {e.commit_number} was saved, but its report wasn't printed in full: {e.cause}",
+        "commit {e.commit_number} was saved, but its report wasn't printed in full: {e.cause}; "
+          + "`reach report {e.folder} {e.commit_number}` prints it again",
       )
       io.Error(e) => report(io_failed, "{e}")
       sealed.Damaged(e) => report(damaged, "the database is damaged: its {e.file} {e.problem}")

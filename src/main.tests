@@ -274,7 +274,8 @@ test "whatever fails, a database is made completely or not at all" with scenario
 test "a first commit that's sent again after a failed sync survives a power cut" with scenarios {
   with_tool(() => {
     main_host().edit_disk(disk => { disk.syncs_before_failure = 2 })  // The third is the log's.
-    expect run_command("add db a b").exit_code == 3
+    failed = run_command("add db a b")
+    expect failed.exit_code == 3 and failed.stderr.contains("`reach report db 1`")
     main_host().edit_disk(disk => { disk.syncs_before_failure = none })
     expect run_command("add db a b").stdout.contains("commit 1:")
     main_host().power_loss()

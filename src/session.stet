@@ -17,9 +17,9 @@ pub fn Session.open(folder: Path) -> Session {
 }
 
 // A disk that fails in the middle of a save may have kept it.
-pub data CommitInDoubt { cause: io.Error }
+pub data CommitInDoubt { folder: Path, commit_number: Size, cause: io.Error }
 
-pub data ReportLost { commit_number: Size, cause: io.Error }
+pub data ReportLost { folder: Path, commit_number: Size, cause: io.Error }
 
 // The script itself is at fault.
 pub data BadScript { message: Text }
@@ -160,9 +160,12 @@ fn Session.commit(edit self) {
   // It's applied first, so that a commit that's too large for memory never gets into the log.
   outcomes = @database.apply(commit)
   proof draft_takes_effect(old @database, draft, commit.change, @database)
-  @writer.save(commit) catch io.Error(cause) { fail CommitInDoubt { cause } }
+  @writer.save(commit) catch io.Error(cause) {
+    fail CommitInDoubt { folder: @writer.folder, commit_number: commit.number, cause }
+  }
+
   output.commit(@database.sites, commit, outcomes) catch cause {
-    fail ReportLost { commit_number: commit.number, cause }
+    fail ReportLost { folder: @writer.folder, commit_number: commit.number, cause }
   }
 
   // The commit is safe in the log, so it stands even if there's no room for a snapshot.

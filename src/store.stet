@@ -106,7 +106,13 @@ pub fn read_back_to(folder: Path, number: Int?) -> (Saved, Past) {
 }
 
 // `stats` are those of the files that `head` and `history` were last known to suit.
-pub type Writer { folder: Path, head: Head, history: History, lock: io.File, stats: Stats }
+pub type Writer {
+  pub readonly folder: Path,
+  head: Head,
+  history: History,
+  lock: io.File,
+  stats: Stats,
+}
 
 type Stats { head: Stat?, log: Stat?, snapshot: Stat? }
 

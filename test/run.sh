@@ -29,5 +29,11 @@ END
 code=0
 "$PROGRAM" add net hub dc1 > /dev/full 2> err || code=$?
 test "$code" = 3
-grep -q 'commit 3 was saved' err
+grep -q 'commit 3 was saved.*`reach report net 3`' err
+"$PROGRAM" report net 3 > out
+diff - out <<END
+gained hub dc1
+gained hub dc2
+commit 3: links +1 -0, pairs +2 -0
+END
 test "$("$PROGRAM" route net hub dc1)" = 'hub -> dc1'
