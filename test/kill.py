@@ -9,8 +9,8 @@ PROGRAM = os.environ["PROGRAM"]
 SITES = 80
 
 
-def reach(command):
-    return subprocess.check_output([PROGRAM, command, "db"], text=True).splitlines()
+def reach(command, *operands):
+    return subprocess.check_output([PROGRAM, command, "db", *operands], text=True).splitlines()
 
 
 def traverse(links):
@@ -32,6 +32,12 @@ def difference(links_before, links_after):
     before, after = set(traverse(links_before)), set(traverse(links_after))
     gained = [f"gained {pair}\n" for pair in sorted(after - before)]
     return gained + [f"lost {pair}\n" for pair in sorted(before - after)]
+
+
+def check_report(history, number):
+    *lines, last = reach("report", str(number))
+    assert [f"{line}\n" for line in lines] == difference(history[number - 1], history[number]), number
+    assert last.startswith(f"commit {number}: "), number
 
 
 def write_script(rng, history):
@@ -74,5 +80,10 @@ for _ in range(20):
     del history[recovered + 1 :]
     assert reach("links") == sorted(f"s{start} s{end}" for start, end in history[-1])
     assert reach("pairs") == traverse(history[-1])
+    check_report(history, recovered)
+    unsaved = subprocess.run([PROGRAM, "report", "db", str(recovered + 1)], capture_output=True)
+    assert (unsaved.returncode, unsaved.stdout) == (2, b"")
 
 assert os.path.exists("db/snapshot")
+for number in range(1, len(history))[-1000:]:
+    check_report(history, number)
