@@ -37,6 +37,8 @@ fn History.depth(self) -> Size {
   min(@batches.sum(batch => batch.count) + @logged.size, kept_commits)
 }
 
+spec fn commits_in(batches: [Batch]) -> Int { batches.sum(batch => batch.count) }
+
 pub type NoReport = no_commits | no_such_commit(Int) | not_kept(Int)
 
 NoReport is Shown {
@@ -54,6 +56,12 @@ pub data Past { number: Size, changes: List<Change> }
 
 // Goes back to the latest commit if no number is given.
 pub fn History.back_to(self, folder: Path, wanted: Int?) -> Past {
+  claim if succeeds {
+    result.number == (wanted else @commit_number)
+      and 1 <= result.number <= @commit_number
+      and result.changes.size == @commit_number - result.number + 1
+  }
+
   if @commit_number == 0 { fail NoReport.no_commits }
   number = wanted else @commit_number
   if not 1 <= number <= @commit_number { fail NoReport.no_such_commit(number) }
@@ -67,8 +75,14 @@ pub fn History.check(self, folder: Path) { _ = @latest(folder, @depth()) }
 
 // Returns this many changes, with the latest first. It reads no batch that it doesn't need.
 fn History.latest(self, folder: Path, count: Size) -> List<Change> {
+  claim if succeeds {
+    result.size == min(count, commits_in(@batches) + @logged.size)
+  }
+
   var changes = @logged.last_items(count).reversed()
-  for batch in reverse @batches {
+  for at, batch in reverse @batches {
+    invariant changes.size == min(count, commits_in(@batches[at..]) + @logged.size)
+
     if changes.size == count { break }
     changes.append(batch.read(folder).last_items(count - changes.size).reversed())
   }
@@ -100,6 +114,15 @@ pub fn lock(folder: Path) -> io.File {
 // Makes the logged changes durable, and returns the batches that the next snapshot has to list. It
 // reads no earlier batch, so damage to one doesn't stop a snapshot.
 pub fn History.save(self, folder: Path) -> List<Batch> {
+  // None of the latest 1,000 commits is dropped.
+  claim if succeeds {
+    commits_in(result) >= min(commits_in(@batches) + @logged.size, 1000)
+  }
+
+  claim if succeeds and not @logged.is_empty() {
+    io.File.write_at returned _ and after io.File.write_at returned _ { io.File.sync returned _ }
+  }
+
   if @logged.is_empty() { return @batches }
 
   changes = @logged.last_items(kept_commits)
@@ -121,17 +144,32 @@ pub fn History.save(self, folder: Path) -> List<Batch> {
 
 // A file starts again once no batch is in it. Until then, the other one grows.
 fn free_place(batches: [Batch]) -> (Half, Size) {
+  // A crash leaves the old snapshot, so nothing that it lists may be overwritten.
+  claim every batch in batches {
+    batch.half != result.0 or batch.start + batch.size <= result.1
+  }
+
   for half in Half.all {
     if not batches.any(batch => batch.half == half) { return (half, 0) }
   }
 
-  latest = batches[batches.size - 1]
-  (latest.half, latest.start + latest.size)
+  half = batches[batches.size - 1].half
+  var end: Size = 0
+  for batch in batches {
+    if batch.half == half { end = max(end, batch.start + batch.size) }
+  }
+
+  (half, end)
 }
 
 fn still_needed(batches: [Batch]) -> [Batch] {
+  claim result.size <= batches.size and result == batches[batches.size - result.size..]
+  claim commits_in(result) >= min(commits_in(batches), kept_commits)
+
   var first = batches.size, count = 0
   while first > 0 and count < kept_commits {
+    invariant count == commits_in(batches[first..])
+
     first -= 1
     count += batches[first].count
   }

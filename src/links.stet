@@ -66,11 +66,13 @@ pub fn Links.list(self) -> List<Link> {
 // Returns these sites, and all that can reach one of them.
 pub fn Links.upstream_of(self, sites: Set<Site>) -> Set<Site> {
   claim every site in sites { result.has(site) }
+  claim every site in result { site < @site_count() }
   claim is_cut_off(self, result)
 
   var upstream = copy sites, pending = sites.keys()
   while pending.pop() is some(to) {
     invariant every site in sites { upstream.has(site) }
+    invariant every site in upstream { site < @site_count() or pending.has(site) }
     invariant every from: Site, next: Site {
       if upstream.has(next) and @has(from, next) { upstream.has(from) or pending.has(next) }
     }
@@ -143,9 +145,36 @@ pub spec fn is_applied(before: Links, change: Change, after: Links) -> Bool {
 
 // Takes back changes, given the latest first. Each must have only links that really came or went.
 pub fn Links.undo(edit self, changes: [Change]) {
-  for change in changes {
+  claim is_undone(self, changes, old self)
+
+  for at, change in changes {
+    invariant is_undone(self, changes[..at], old self)
+
     @apply(Change { removed: change.added, added: change.removed })
   }
+}
+
+// Whatever links these changes were really made to, if they led to `now`, `before` has just those.
+pub spec fn is_undone(before: Links, changes: [Change], now: Links) -> Bool {
+  every from: Site, to: Site, existed: Bool {
+    if leads_to(Link { from, to }, existed, changes, now.has(from, to)) {
+      before.has(from, to) == existed
+    }
+  }
+}
+
+// Follows one link forward through the changes, which have the latest first. Each may add it only
+// if it's missing, and remove it only if it's there.
+spec fn leads_to(link: Link, existed: Bool, changes: [Change], exists: Bool) -> Bool {
+  earliest = changes.last() else return existed == exists
+  (can, cannot) = if existed {
+    (earliest.removed, earliest.added)
+  } else {
+    (earliest.added, earliest.removed)
+  }
+
+  not cannot.has(link)
+    and leads_to(link, existed != can.has(link), changes[..changes.size - 1], exists)
 }
 
 // They have the same links, though one may have more sites.

@@ -29,6 +29,11 @@ pub fn commit(sites: Sites, made: Commit, outcomes: Map<Site, Outcome>) {
 
 // The counts of doubts and rebuilds are left out, since they depended on the routes of the time.
 pub fn report(sites: Sites, number: Size, change: Change, outcomes: Map<Site, Outcome>) {
+  claim never uses Stdout except [difference, line]
+  claim before difference(named, listed) { identical(named, sites) and identical(listed, outcomes) }
+  claim before line(_) { difference returned _ }
+  claim if succeeds { difference.calls.size == 1 and line.calls.size == 1 }
+
   difference(sites, outcomes)
   line(summary(number, change, outcomes))
 }

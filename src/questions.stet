@@ -2,12 +2,12 @@
 import io
 import ./database { Database }
 import ./history { Past }
-import ./links { Links, Site, can_reach, has_no_repeats, is_route }
+import ./links { Links, Site, can_reach, has_no_repeats, is_applied, is_route, is_undone }
 import ./output
 import ./recovery { Saved }
 import ./script { Question }
 import ./sites { Sites }
-import ./view { outcomes_of }
+import ./view { is_report, outcomes_of }
 
 spec fn is_right_route(question: Question, sites: Sites, links: Links, found: List<Site>?) -> Bool {
   question is :route(start, end)
@@ -106,6 +106,21 @@ pub fn answer_from_files(saved: Saved, question: Question) -> Bool {
 
 // Prints an earlier commit's report again. `links` are today's.
 pub fn report(sites: Sites, take links: Links, past: Past) {
+  // It prints the difference in what could be reached just before that commit and just after it.
+  claim before output.report(named, number, made, outcomes) {
+    identical(named, sites)
+      and number == past.number
+      and past.changes.last() == made
+      and any earlier: Links, later: Links {
+        is_undone(earlier, past.changes, old links)
+          and is_applied(earlier, made, later)
+          and is_report(outcomes, earlier, later)
+      }
+  }
+
+  claim never uses Stdout except [output.report]
+  claim if succeeds { output.report.calls.size == 1 and output.report never failed }
+
   change = past.changes[past.changes.size - 1]
   links.undo(past.changes)
   output.report(sites, past.number, change, outcomes_of(change, links))

@@ -74,6 +74,25 @@ pub fn Session.execute(edit self, statement: Statement) {
     }
   }
 
+  // A removal is refused just if it names an unknown site, and then it changes nothing.
+  claim if statement is :remove(from, to) {
+    succeeds == ((old self).knows(from) and (old self).knows(to))
+      and (succeeds or identical(self, old self))
+  }
+
+  // An addition makes its sites known until its commit ends, and a committed site stays known. So
+  // the removals of a commit that has been saved are accepted if it's sent again.
+  claim (old @database).sites.list().is_prefix_of(@database.sites.list())
+  claim if succeeds {
+    every name: Name {
+      @draft.named.has(name) == match statement {
+        :add(from, to) if name == from or name == to => true
+        :commit | :rollback => false
+        else => (old @draft).named.has(name)
+      }
+    }
+  }
+
   match statement {
     :add(from, to) => @add(from, to)
     :remove(from, to) => @remove(from, to)
@@ -122,7 +141,8 @@ fn Session.remove(edit self, from: Name, to: Name) {
 
 fn Session.commit(edit self) {
   claim before output.commit(_, reported, _) { Writer.save(commit: reported) returned _ }
-  claim @draft.is_wanted.is_empty()
+  claim @draft.is_wanted.is_empty() and @draft.named.is_empty()
+  claim (old @database).sites.list().is_prefix_of(@database.sites.list())
   claim if succeeds {
     every from: Name, to: Name { @has_link(from, to) == (old self).wants(from, to) }
   }

@@ -187,6 +187,9 @@ pub fn Writer.save(edit self, commit: Commit) {
 // finds the new snapshot, and starts the log again.
 pub fn Writer.checkpoint(edit self, database: Database) {
   require database.commit_number == @head.commit_number
+  claim before snapshot.save(batches: listed) {
+    any History.save returned saved { saved == listed }
+  }
 
   _alone = history.lock(@folder)
   _turn = @take_turn(shared: true)

@@ -97,16 +97,41 @@ pub fn View.apply(edit self, change: Change) -> Map<Site, Outcome> {
 
 // Finds what `View.apply` would report, with no stored pairs and just one tree at a time.
 pub fn outcomes_of(change: Change, take links: Links) -> Map<Site, Outcome> {
+  claim any after: Links {
+    is_applied(old links, change, after) and is_report(result, old links, after)
+  }
+
   before = copy links
   origins = change.origins()
+  affected = before.upstream_of(origins)
   links.apply(change)
 
   var outcomes = Map<Site, Outcome>()
-  for source in before.upstream_of(origins) {
+  for source in affected {
+    invariant every site: Site {
+      outcomes.has(site) == (affected.has(site) and not _rest.has(site))
+    }
+
+    invariant every site, done in outcomes {
+      site < links.site_count() and is_reported(done, site, before, links)
+    }
+
     var reached = Tree.build(before, source)
-    outcomes[source] = repair.update(edit reached, links, change, origins, proof_only(before))
+    spec was = reached
+    outcome = repair.update(edit reached, links, change, origins, proof_only(before))
+    proof difference_is_reported(outcome, was, before, reached, links)
+    outcomes[source] = outcome
   }
 
+  prove every source: Site {
+    if source < links.site_count() and not affected.has(source) {
+      is_reported(Outcome {}, source, before, links)
+    }
+  } by {
+    reaches_the_same(source, before, change, links, affected)
+  }
+
+  prove is_applied(before, change, links) and is_report(outcomes, before, links)
   outcomes
 }
 

@@ -53,6 +53,31 @@ proof fn is_unaffected(
   difference_is_reported(Outcome {}, tree, before, tree, after)
 }
 
+// This says the same of a source that has no tree.
+proof fn reaches_the_same(
+  source: Site,
+  before: Links,
+  change: Change,
+  after: Links,
+  upstream: Set<Site>,
+) {
+  require is_applied(before, change, after)
+  require has_origins(upstream, change) and is_cut_off(before, upstream)
+  require not upstream.has(source)
+  claim every to: Site {
+    can_reach(before, source, to) == can_reach(after, source, to)
+  }
+
+  prove every route: [Site], to: Site {
+    is_route(before, route, source, to) == is_route(after, route, source, to)
+  } by {
+    // By induction along the route, it never comes to a site whose links have changed.
+    if is_route(before, route, source, to) or is_route(after, route, source, to) {
+      prove every i in 0..route.size { not upstream.has(route[i]) }
+    }
+  }
+}
+
 // Sites that have no links make no difference to a report.
 pub proof fn same_report(outcomes: Map<Site, Outcome>, before: Links, same: Links, after: Links) {
   require is_report(outcomes, before, after) and is_same(before, same)
