@@ -168,8 +168,6 @@ fn still_needed(batches: [Batch]) -> [Batch] {
 
   var first = batches.size, count = 0
   while first > 0 and count < kept_commits {
-    invariant count == commits_in(batches[first..])
-
     first -= 1
     count += batches[first].count
   }

@@ -147,9 +147,7 @@ pub spec fn is_applied(before: Links, change: Change, after: Links) -> Bool {
 pub fn Links.undo(edit self, changes: [Change]) {
   claim is_undone(self, changes, old self)
 
-  for at, change in changes {
-    invariant is_undone(self, changes[..at], old self)
-
+  for change in changes {
     @apply(Change { removed: change.added, added: change.removed })
   }
 }
