@@ -57,5 +57,6 @@
   as a crash can cause it. A missing log is refused once there has been a commit.
 - A command notices damage only in what it reads. `verify` reads all that recovery and `report`
   need. `rebuild` can't mend the log, the head, the snapshot's list of links or the kept commits.
-- Damage to a kept commit stops `verify`, and `report` of that commit or an earlier one, until it's
-  too old to be reported. Other commands carry on, and new commits can be reported.
+- Damage to a kept commit stops `verify`, and `report` of every commit up to the snapshot that kept
+  it, until those are too old to be reported. Other commands carry on, and new commits can be
+  reported.

@@ -31,6 +31,10 @@ lost hub dc2
 commit 2: links +0 -1, pairs +0 -2, pairs doubted 1, sources rebuilt 1
 $ reach route net branch dc1
 branch -> dc2 -> dc1
+$ reach report net 2
+lost hub dc1
+lost hub dc2
+commit 2: links +0 -1, pairs +0 -2
 ```
 
 The hub lost both data centers, though they still link to each other. The branch's route to dc1 was
@@ -46,18 +50,24 @@ in doubt, and it found another.
 | `route DB A B` | Prints the stored route from A to B, or `no route` |
 | `from DB A`, `to DB B` | Lists the sites that A reaches, or that reach B |
 | `pairs DB`, `links DB`, `status DB` | Lists the pairs, lists the links, or counts them |
-| `verify DB` | Compares the stored pairs with a fresh traversal |
+| `report DB [N]` | Prints the pairs that commit N gained and lost again, or the latest commit's |
+| `verify DB` | Compares the stored pairs with a fresh traversal, and checks what `report` needs |
 | `checkpoint DB` | Saves a snapshot now. That also happens by itself |
 | `rebuild DB` | Derives every pair again from the links, which mends damaged pairs |
 
 A script has `add A B` and `remove A B`, which wait for a `commit` or a `rollback`, and the
-questions from `route` to `status`, without DB. A line that starts with `#` is a comment.
+questions from `route` to `report`, without DB. A line that starts with `#` is a comment.
 
 A `remove` that names an unknown site is a mistake, and nothing of that commit is saved. A site is
 known once a commit has linked it, or an `add` that's waiting in the same commit has named it.
 Removing a missing link between two known sites only gets a warning, since that can't be told from
 a commit that's sent again. So a typo that spells another site's name still exits with 0, and the
 link that was meant stays.
+
+A crash, a full disk or a closed pipe can leave a commit saved with its report unfinished. To catch
+up, ask `report` for each commit after the last one whose `commit N:` line you saw, up to the number
+that `status` gives. The latest 1,000 commits can be reported. An older one is refused with exit
+code 2, and so is one that a build without `report` had already put into a snapshot.
 
 The exit code is 1 if the `route` command finds no route, 2 for a mistake in the input, 3 if reading
 or writing failed, and 4 if the database is damaged. A closed pipe, as with `| head`, can end it
@@ -74,15 +84,21 @@ half of the tree is in doubt, or that search would cost more, it rebuilds the tr
 The folder has a `snapshot` of the pairs, a `log` of the commits since, and a `head` that says how
 much of the log counts. Replacing `head` is what commits (src/log.stet).
 
+Reports aren't stored. Each snapshot first adds the links that its commits changed to `history-a` or
+`history-b`, which take turns and together hold about 2,000 commits at most (src/history.stet).
+`report` undoes the later commits on today's links, and traverses from the sources that commit N
+affected. Builds without `report` can't read these snapshots.
+
 A file that's whole can still be the wrong one, so the files are matched with each other. Each has a
 checksum of every commit so far, and the log gets a stamp once a commit has taken effect. A file
 from another database is refused, and so is a head that's older than the log or the snapshot.
 
-`route` and `from` load the links and one source's pairs, and `links` no pairs. That takes
-milliseconds for thousands of sites, and 0.1 s for 250,000. The other commands load every pair, at
-about 50 bytes of memory each: that took 0.6 s for 9 million pairs (3,000 sites that all reach each
-other), and 8 s and 5 GB for 104 million. `run` loads them once, so keep one going for a stream of
-changes and questions. Other writers wait until it ends.
+`route` and `from` load the links and one source's pairs, and `links` and `report` no pairs. That
+takes milliseconds for thousands of sites, and 0.1 s for 250,000. A report's traversals then take at
+most about as long as two rebuilds. The other commands load every pair, at about 50 bytes of memory
+each: that took 0.6 s for 9 million pairs (3,000 sites that all reach each other), and 8 s and 5 GB
+for 104 million. `run` loads them once, so keep one going for a stream of changes and questions.
+Other writers wait until it ends.
 
 ## Wrong files that aren't noticed
 
@@ -99,9 +115,9 @@ These look just like a crash or a sound database, so even `verify` accepts them:
   what this one writes.
 
 Copy a database, or put one back, as a whole folder, while nothing is writing to it. Don't copy it by
-hard links, since the log is changed in place. A `run` that finds other commits in its folder stops
-with exit code 3, but it can't guard against a copy that lands in the middle of a commit or a
-snapshot. The checksums are CRCs, which catch accidents and not forgery.
+hard links, since the log and the history are changed in place. A `run` that finds other commits in
+its folder stops with exit code 3, but it can't guard against a copy that lands in the middle of a
+commit or a snapshot. The checksums are CRCs, which catch accidents and not forgery.
 
 ## What's proved, and what's tested
 
@@ -115,6 +131,8 @@ Proved of a script's statements, once they've been parsed, and so of `add` and `
 - The last edit of a link decides, a rollback drops the edits, and only a commit changes the links.
   After a commit, the links are just those that the edits asked for. The change that's handed to
   the log is that net effect too.
+- A `remove` is refused, and changes nothing, just if it names a site that neither the database nor
+  an earlier `add` of its commit has. The database never forgets a site.
 - A commit's `gained` and `lost` lines are exactly the difference in what can be reached, by name,
   sorted, and with each pair once. So a pair that survives by another route is never printed as
   lost.
@@ -124,6 +142,14 @@ Proved of a script's statements, once they've been parsed, and so of `add` and `
 Proved of `route`, `from` and `to`, both in a script and on the command line:
 - `route` prints a route between the sites that were named exactly when there is one, and it uses
   only links that exist. `from` and `to` print exactly the right sites, sorted, and each once.
+
+Proved of `report`, given today's links and the changes of commit N and those since:
+- Its `gained` and `lost` lines are exactly the difference in what could be reached just before that
+  commit and just after it, sorted, and with each pair once. Finding the right changes is only
+  tested.
+- A snapshot is saved only after its new changes have been written and then synced. It lists at
+  least 1,000 commits, or all that were kept, and the place that's chosen for the new ones is clear
+  of all that the last snapshot lists.
 
 Proved of recovery, from the point where the files have been decoded:
 - It gives the snapshot's links with each later commit applied in turn, as of the commit number in
@@ -136,12 +162,15 @@ check, so the rules above hold after recovery too.
 Only tested:
 - That the files give back the commits that were made, through kills, power cuts, a failing disk and
   commands that run at once, and that a flow of questions doesn't keep a commit waiting.
-- That damaged files are refused. The tests change each byte, and try every mixture of files from
-  eight moments in each of two databases, with and without the log's last stamp.
+- That the latest 1,000 commits can be reported after all of those, that an unsaved one can't, and
+  that the folder doesn't grow with the reports' length.
+- That a saved commit can be sent again, and that a script saves nothing after a mistake.
+- That damaged files are refused. The tests change each byte, and try every mixture of head, log and
+  snapshot from eight moments in each of two databases, with and without the log's last stamp.
 - That a running writer notices files that were changed under it. It goes by their sizes, times and
   inodes, and reads them again if those differ.
 - Parsing scripts and the command line, passing on what was parsed, and the exit codes.
-- What `pairs`, `links` and `status` print, and the counts on a commit's last line. These, every
+- What `pairs`, `links` and `status` print, and the counts on a report's last line. These, every
   report and every other answer are compared with a slow model (src/model.tests). The counts of
   doubts and rebuilds only have examples.
 - That `verify`'s own traversal notices wrong pairs. It's a second opinion, since the check on
