@@ -1,5 +1,10 @@
 # Notes
 
+## Open question
+- Is `run` "a command that commits", and so should it take `--force`? For now it doesn't, and nor
+  does `try`: one flag would switch off the refusal for a whole stream of commits. A script says
+  `commit force` for each commit that needs it.
+
 ## Rules that must always hold
 1. The stored pairs are exactly those that a fresh traversal of the links finds, after every commit
    and after recovery.
@@ -16,17 +21,30 @@
    long as it's among the latest 1,000. A commit that wasn't saved never can.
 8. A report that's printed again has exactly the pairs that its commit gained and lost, whatever has
    happened since.
-9. Sending a saved commit again is never a mistake.
+9. Sending a saved commit again is never a mistake, though the rules judge it like any other. The
+   owner has accepted one exception: a commit that an earlier build saved with a mistyped `remove`.
+10. A commit is refused for its rules exactly when it isn't forced and would leave one newly broken.
+11. A refused commit, and anything in `try`, leaves the database as it was.
+12. The `broken` and `cleared` lines are exactly the change in which rules are broken, when first
+    printed and when printed again.
 
 ## Other rules
 - A site's name is one word of UTF-8 with no control characters, and is compared byte by byte. Lists
   are sorted by those bytes, and a report has its gains before its losses.
-- A site exists from the first commit that links it, and stays after its links are gone. A question
-  about any other name is a mistake, and not a "no route".
+- A site exists from the first commit that links it or saves a rule for it, and stays after those
+  are gone. A question about any other name is a mistake, and not a "no route".
 - A `remove` that names an unknown site is a mistake, and nothing of its commit is saved. A site
   that an earlier `add` of the same commit named is known, even if that link was removed again, but
-  not after a rollback. An earlier build only warned, so a commit that it saved with such a line is
-  refused if it's sent again.
+  not after a rollback.
+- `require`, `forbid` and `release` need two different sites, which are known as for `remove`.
+- A pair has one rule at most. Setting the rule that it has changes nothing, even if that's broken.
+  `release` warns if the pair has no rule, counting the edits that are waiting.
+- `require A B` and `forbid A B` are different rules. So if one replaces the other and doesn't hold,
+  it's newly broken, even if the old one was broken too.
+- A refused commit prints its `would break` lines and no other message, and makes no site exist.
+- `rules` in a script doesn't stop it or change its exit code, even if a rule is broken.
+- `try` waits only as a reader does, while it opens the files. It doesn't notice what happens to them
+  afterward, and a damaged kept commit stops it only at a `report` that needs that one.
 - Adding a link that's there is fine. Removing a missing link between known sites gets a warning.
 - A pair is two different sites, so no site is listed as reaching itself, even on a loop. A link
   from a site to itself is stored, and gives no pair. `route A A` prints just A.
@@ -35,11 +53,11 @@
 - A site's pairs are rebuilt if more than half of them are in doubt, if a commit that touches it
   changes more links than it has pairs, or if more links lead into the doubtful sites than a rebuild
   would follow.
-- Within a commit, the last edit of a link decides. If nothing would change, it prints
-  `nothing to commit` and takes no number.
+- Within a commit, the last edit of a link or of a pair's rule decides. If nothing would change, it
+  prints `nothing to commit` and takes no number.
 - A script's questions see only what has been committed.
-- A script stops at its first mistake, and its earlier commits stand. Edits that are left at the end
-  of the input are dropped, and that's a mistake too.
+- A script stops at its first mistake or refused commit, and its earlier commits stand. Edits that
+  are left at the end of the input are dropped, and that's a mistake too.
 - Writers take turns, and `run` keeps its turn until it ends. A commit waits for the readers that are
   already opening the files, and later readers wait until it has been saved.
 - If something else replaces or changes the files while a writer is running, its next commit,
@@ -48,15 +66,16 @@
   only `report` prints its report again.
 - `report` refuses a commit that's older than the latest 1,000 as no longer kept, and also one that
   an earlier build had already put into a snapshot. A number that no commit has is a mistake too.
-- The folder doesn't grow with the length of the reports.
+- The folder doesn't grow with the length of the reports, their `broken` and `cleared` lines included.
 - If an automatic snapshot can't be saved, there's a warning, and the commit stands.
 - An older head is refused, and no command mends it. Put back the right head, or a whole backup.
 - The log's last stamp isn't synced. README.md says what goes unnoticed if it's lost.
-- The links aren't kept twice. If the snapshot's end is damaged, only a backup brings them back.
+- The links and the rules aren't kept twice. If the snapshot's end is damaged, only a backup brings
+  them back.
 - Damage to the log's last stamp, or to anything else in it that recovery doesn't need, is ignored,
   as a crash can cause it. A missing log is refused once there has been a commit.
 - A command notices damage only in what it reads. `verify` reads all that recovery and `report`
-  need. `rebuild` can't mend the log, the head, the snapshot's list of links or the kept commits.
+  need. `rebuild` can't mend the log, the head, the snapshot's links and rules, or the kept commits.
 - Damage to a kept commit stops `verify`, and `report` of every commit up to the snapshot that kept
   it, until those are too old to be reported. Other commands carry on, and new commits can be
   reported.
