@@ -4,24 +4,31 @@ part proofs/database
 import bytes { Bytes }
 import ./links { Change, Link, Links, Site, is_applied, is_same }
 import ./repair { Outcome }
+import ./rules { Kind, Rule, RuleChange }
 import ./sites { Name, Sites }
 import ./view { View, is_report, same_report }
 
 pub type Database {
   pub readonly sites: Sites,
   pub readonly view: View,
+  pub readonly rules: Set<Rule>,
   pub readonly commit_number: Size,
-  replay_work: Size = 0,  // Roughly how many pairs the commits since the snapshot have visited.
+  replay_work: Size = 0,  // Roughly how many pairs and rules the log's commits have visited.
 }
   claim @sites.count() == @view.trees.size
 
-pub fn Database.new(take sites: Sites, take view: View, commit_number: Size) -> Database {
+pub fn Database.new(
+  take sites: Sites,
+  take view: View,
+  take rules: Set<Rule>,
+  commit_number: Size,
+) -> Database {
   require sites.count() == view.trees.size
 
-  Database { sites, view, commit_number }
+  Database { sites, view, rules, commit_number }
 }
 
-// Its change has only links that really come or go. The new sites take the next numbers.
+// Its change has only links and rules that really come or go. The new sites take the next numbers.
 pub data Commit { number: Size, new_sites: List<Name>, change: Change }
 
 pub Commit is Bytes { is_saved = true }
@@ -32,11 +39,19 @@ pub fn Commit.can_follow(self, commit_number: Size, sites: Sites) -> Bool {
   @number - 1 == commit_number
     and sites.can_add(@new_sites)
     and (@change.removed + @change.added).all(link => link.is_within(site_count))
+    and (@change.rules.removed + @change.rules.added).all(rule => rule.is_within(site_count))
 }
 
-// The edits that haven't been committed. For each link that they name, the last edit decides
-// whether it's wanted. `named` has the sites that its additions named, even those that were undone.
-pub data Draft { is_wanted: Map<(Name, Name), Bool> = Map(), named: Set<Name> = Set() }
+// The edits that haven't been committed. For each link or rule that they name, the last edit
+// decides whether it's wanted. `named` has the sites that its additions named, even those that were
+// undone.
+pub data Draft {
+  is_wanted: Map<(Name, Name), Bool> = Map(),
+  is_rule_wanted: Map<(Kind, Name, Name), Bool> = Map(),
+  named: Set<Name> = Set(),
+}
+
+pub fn Draft.has_edits(self) -> Bool { @is_wanted.size + @is_rule_wanted.size > 0 }
 
 // Whether the link would exist if the draft were committed.
 pub fn Database.would_have(self, draft: Draft, from: Name, to: Name) -> Bool {
@@ -47,11 +62,21 @@ pub fn Database.has_link(self, from: Name, to: Name) -> Bool {
   @sites.find(from) is some(start) and @sites.find(to) is some(end) and @view.links.has(start, end)
 }
 
+pub fn Database.would_have_rule(self, draft: Draft, kind: Kind, from: Name, to: Name) -> Bool {
+  draft.is_rule_wanted.get((kind, from, to)) else @has_rule(kind, from, to)
+}
+
+pub fn Database.has_rule(self, kind: Kind, from: Name, to: Name) -> Bool {
+  @sites.find(from) is some(start)
+    and @sites.find(to) is some(end)
+    and @rules.has(Rule { kind, from: start, to: end })
+}
+
 // Returns the commit that has the draft's net effect, or none if it has no effect.
 pub fn Database.plan(self, draft: Draft) -> Commit? {
   claim if result is some(commit) {
     commit.number == @commit_number + 1
-      and commit.change.size() > 0
+      and commit.change.size() + commit.change.rules.size() > 0
       and is_net_effect(self, draft, @sites.list() + commit.new_sites, commit.change)
   }
 
@@ -86,8 +111,25 @@ pub fn Database.plan(self, draft: Draft) -> Commit? {
     )
   }
 
-  if change.size() == 0 { return none }
+  change.rules = @plan_rules(draft, edit new_sites)
+  if change.size() + change.rules.size() == 0 { return none }
   Commit { number: @commit_number + 1, new_sites: new_sites.keys(), change }
+}
+
+fn Database.plan_rules(self, draft: Draft, edit new_sites: Set<Name>) -> RuleChange {
+  var change = RuleChange {}
+  for (kind, from, to), is_wanted in draft.is_rule_wanted {
+    if is_wanted == @has_rule(kind, from, to) { continue }
+    rule = Rule {
+      kind,
+      from: @number_for(from, edit new_sites),
+      to: @number_for(to, edit new_sites),
+    }
+
+    if is_wanted { change.added.push(rule) } else { change.removed.push(rule) }
+  }
+
+  change
 }
 
 fn Database.number_for(self, name: Name, edit new_sites: Set<Name>) -> Site {
@@ -178,6 +220,8 @@ pub fn Database.apply(edit self, commit: Commit) -> Map<Site, Outcome> {
     @replay_work += visited + outcome.gained.size + outcome.lost.size
   }
 
+  commit.change.rules.apply_to(edit @rules)
+  @replay_work += commit.change.rules.size()
   outcomes
 }
 
@@ -189,7 +233,7 @@ const negligible_work = 10_000
 
 // Whether replaying the log has come to cost more than loading a new snapshot would.
 pub fn Database.needs_checkpoint(self) -> Bool {
-  @replay_work > negligible_work + @sites.count() + @view.pair_count
+  @replay_work > negligible_work + @sites.count() + @view.pair_count + @rules.size
 }
 
 pub fn Database.note_checkpoint(edit self) { @replay_work = 0 }

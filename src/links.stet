@@ -1,4 +1,5 @@
 // The one-way links among numbered sites. Everything else is derived from these.
+import ./rules { RuleChange }
 
 pub type Site = u32
 pub data Link { from: Site, to: Site }
@@ -6,8 +7,13 @@ pub data Link { from: Site, to: Site }
 pub fn Link.is_within(self, site_count: Int) -> Bool { max(@from, @to) < site_count }
 
 // What one commit does. The removals come first.
-pub data Change { removed: List<Link> = [], added: List<Link> = [] }
+pub data Change {
+  removed: List<Link> = [],
+  added: List<Link> = [],
+  rules: RuleChange = RuleChange {},
+}
 
+// How many links it changes.
 pub fn Change.size(self) -> Int { @removed.size + @added.size }
 
 // The sites that the changed links start from. A source that reaches none of them is unaffected.

@@ -16,24 +16,28 @@ import ./store
 data Options { command: Command }
 
 type Command =
-  | init(db: cli.File)                          // make an empty database
-  | add(db: cli.File, from: Name, to: Name)     // commit a new link
+  | init(db: cli.File)  // make an empty database
+  | add(db: cli.File, from: Name, to: Name)  // commit a new link
   | remove(db: cli.File, from: Name, to: Name)  // commit a link's removal
-  | run(db: cli.File, script: cli.File?)        // carry out a script, or standard input
-  | route(db: cli.File, from: Name, to: Name)   // print a pair's supporting route
-  | from(db: cli.File, site: Name)              // list the sites that this one reaches
-  | to(db: cli.File, site: Name)                // list the sites that reach this one
-  | pairs(db: cli.File)                         // list every reachable pair
-  | links(db: cli.File)                         // list every link
-  | status(db: cli.File)                        // count the commits, sites, links and pairs
-  | report(db: cli.File, n: Int?)               // print commit N's report again, or the latest's
-  | checkpoint(db: cli.File)                    // save a snapshot of the pairs now
-  | verify(db: cli.File)                        // compare the stored pairs with a fresh traversal
-  | rebuild(db: cli.File)                       // replace the stored pairs with a fresh traversal's
+  | require(db: cli.File, from: Name, to: Name)  // commit a rule that FROM must reach TO
+  | forbid(db: cli.File, from: Name, to: Name)  // commit a rule that it must not
+  | release(db: cli.File, from: Name, to: Name)  // commit the removal of a pair's rule
+  | run(db: cli.File, script: cli.File?)  // carry out a script, or standard input
+  | route(db: cli.File, from: Name, to: Name)  // print a pair's supporting route
+  | from(db: cli.File, site: Name)  // list the sites that this one reaches
+  | to(db: cli.File, site: Name)  // list the sites that reach this one
+  | pairs(db: cli.File)  // list every reachable pair
+  | links(db: cli.File)  // list every link
+  | rules(db: cli.File)  // list every rule, and mark those that are broken
+  | status(db: cli.File)  // count the commits, sites, links and pairs
+  | report(db: cli.File, n: Int?)  // print commit N's report again, or the latest's
+  | checkpoint(db: cli.File)  // save a snapshot of the pairs now
+  | verify(db: cli.File)  // compare the stored pairs with a fresh traversal
+  | rebuild(db: cli.File)  // replace the stored pairs with a fresh traversal's
 
 Options is cli.Cli { command as "COMMAND" }
 
-const no_route: u8 = 1
+const no_route_or_broken_rule: u8 = 1
 const bad_input: u8 = 2
 const io_failed: u8 = 3
 const damaged: u8 = 4
@@ -43,12 +47,16 @@ fn perform(command: Command) -> u8 {
     :init(db) => store.create(db.path())
     :add(db, from, to) => commit_one(db.path(), :add(from, to))
     :remove(db, from, to) => commit_one(db.path(), :remove(from, to))
+    :require(db, from, to) => commit_one(db.path(), :set_rule(:require, from, to))
+    :forbid(db, from, to) => commit_one(db.path(), :set_rule(:forbid, from, to))
+    :release(db, from, to) => commit_one(db.path(), :set_rule(none, from, to))
     :run(db, file) => run_file(db.path(), file?.path())
     :route(db, from, to) => return ask(db.path(), :route(from, to))
     :from(db, site) => return ask(db.path(), :from(site))
     :to(db, site) => return ask(db.path(), :to(site))
     :pairs(db) => return ask(db.path(), :pairs)
     :links(db) => return ask(db.path(), :links)
+    :rules(db) => return ask(db.path(), :rules)
     :status(db) => return ask(db.path(), :status)
     :report(db, number) => report_again(db.path(), number)
     :checkpoint(db) => checkpoint(db.path())
@@ -72,7 +80,11 @@ fn run_file(folder: Path, file: Path?) {
 }
 
 fn ask(folder: Path, question: Question) -> u8 {
-  if questions.answer_from_files(store.read(folder), question) { 0 } else { no_route }
+  if questions.answer_from_files(store.read(folder), question) {
+    0
+  } else {
+    no_route_or_broken_rule
+  }
 }
 
 fn report_again(folder: Path, number: Int?) {
@@ -109,6 +121,7 @@ fn main() -> u8 {
     match failure {
       session.BadScript(e) => report(bad_input, e.message)
       sites.UnknownSite(e) => report(bad_input, "{e}")
+      session.SameSite(e) => report(bad_input, "{e}")
       history.NoReport(e) => report(bad_input, "{e}")
       store.NoDatabase(_) =>
         report(bad_input, "there's no database in that folder; `reach init` makes one")

@@ -226,6 +226,83 @@ test "a wrong folder, site or script is refused" with scenarios {
   })
 }
 
+test "rules are listed by name, and a commit that changes only rules takes a number"
+    with scenarios {
+  with_tool(() => {
+    expect run_command("rules db") == CommandResult {}
+    expect run_script("add c b; add b a; commit").exit_code == 0
+    expect run_script("require c b; require c a; forbid a c; rules; commit; rules") == printed([
+      "commit 2: links +0 -0, pairs +0 -0, rules +3 -0, pairs doubted 0, sources rebuilt 0",
+      "forbid a c",
+      "require c a",
+      "require c b",
+    ])
+    expect run_command("release db c a").stdout.contains(", rules +0 -1, ")
+    expect run_script("remove c b; forbid c b; commit").stdout.contains(", rules +1 -1, ")
+    expect run_command("require db b a").stdout.starts_with("commit 5:")
+    expect run_command("forbid db a c") == printed(["nothing to commit"])
+    expect run_command("report db 3")
+      == printed(["commit 3: links +0 -0, pairs +0 -0, rules +0 -1"])
+    for command in ["status db", "checkpoint db", "rebuild db"] {
+      expect run_command(command).exit_code == 0
+      expect run_command("rules db") == printed(["forbid a c", "require b a", "forbid c b"])
+    }
+  })
+}
+
+test "a broken rule is marked, and only the command exits with 1" with scenarios {
+  with_tool(() => {
+    expect run_script("add a b; require b a; forbid a b; commit").exit_code == 0
+    listed = "forbid a b broken\nrequire b a broken\n"
+    expect run_command("rules db") == CommandResult { exit_code: 1, stdout: listed }
+    expect run_script("rules; rules") == CommandResult { stdout: listed + listed }
+  })
+}
+
+test "the last edit of a pair's rule decides, and releasing none gets a warning" with scenarios {
+  with_tool(() => {
+    expect run_script("add a b; forbid a b; release a b; require a b; commit").stderr == ""
+    expect run_script("release a b; require a b; commit; forbid a b; rollback; commit; rules")
+      == printed(["nothing to commit", "nothing to commit", "require a b"])
+    warning = "reach: warning: there's no rule from b to a to release\n"
+    for ran in [
+      run_command("release db b a"),
+      run_script("forbid b a; release b a; release b a; commit"),
+    ] {
+      expect ran == CommandResult { stdout: "nothing to commit\n", stderr: warning }
+    }
+  })
+}
+
+test "a rule needs two different sites that are known, and a commit" with scenarios {
+  with_tool(() => {
+    expect run_command("add db a b").exit_code == 0
+    verb = each("require", "forbid", "release")
+    expect run_command("{verb} db a a")
+      == refused(2, "a rule needs two different sites, but both are a")
+    expect run_script("{verb} b b; commit")
+      == refused(2, "line 1: a rule needs two different sites, but both are b")
+    expect run_command("{verb} db x a") == refused(2, "there's no site named x")
+    expect run_script("{verb} a x; add a x; commit")
+      == refused(2, "line 1: there's no site named x")
+    expect run_script("{verb} a b").exit_code == 2
+    expect run_command("status db") == printed(["commit 1: sites 2, links 1, pairs 1"])
+  })
+}
+
+test "a site that only a saved rule has named exists from then on" with scenarios {
+  with_tool(() => {
+    script =
+      "add a b; add c d; forbid a b; require c d; remove a b; remove c d; release c d; commit"
+    expect run_script(script).exit_code == 0
+    expect run_script(script) == printed(["nothing to commit"])
+    expect run_command("release db a b").exit_code == 0
+    if each(false, true) { expect run_command("checkpoint db") == CommandResult {} }
+    expect run_command("from db a") == CommandResult {}
+    expect run_command("status db") == printed(["commit 2: sites 2, links 0, pairs 0"])
+  })
+}
+
 const state: List<Text> = [
   "status db", "links db", "pairs db", "verify db", "report db 1", "report db 2", "report db 3",
 ]

@@ -3,6 +3,7 @@ import io
 import ./database { Commit, Database }
 import ./links { Change, Links, Site }
 import ./repair { Outcome }
+import ./rules { Rule }
 import ./sites { Sites, by_name, name_of }
 import ./view { View, outcome_of }
 
@@ -45,7 +46,10 @@ fn summary(number: Size, change: Change, outcomes: Map<Site, Outcome>) -> Text {
     lost += outcome.lost.size
   }
 
-  "commit {number}: links +{change.added.size} -{change.removed.size}, pairs +{gained} -{lost}"
+  counts =
+    "commit {number}: links +{change.added.size} -{change.removed.size}, pairs +{gained} -{lost}"
+  if change.rules.size() == 0 { return counts }
+  "{counts}, rules +{change.rules.added.size} -{change.rules.removed.size}"
 }
 
 fn difference(sites: Sites, outcomes: Map<Site, Outcome>) {
@@ -93,6 +97,23 @@ pub fn all_pairs(sites: Sites, view: View) {
 
 pub fn links(sites: Sites, all: Links) {
   pairs(sites, "", sites.numbers(), from => all.outgoing[from].keys())
+}
+
+pub fn rule_list(sites: Sites, all: Set<Rule>, broken: Set<Rule>) {
+  var text = ""
+  for rule in rules_in_order(sites, all) {
+    text.add("{rule_text(sites, rule)}{if broken.has(rule) { " broken" } else { "" }}\n")
+  }
+
+  io.write_stdout(text)
+}
+
+fn rules_in_order(sites: Sites, all: Set<Rule>) -> List<Rule> {
+  all.keys().sorted_by(rule => (sites.name(rule.from), sites.name(rule.to)))
+}
+
+fn rule_text(sites: Sites, rule: Rule) -> Text {
+  "{rule.kind.name} {sites.name(rule.from)} {sites.name(rule.to)}"
 }
 
 pub fn site_list(sites: Sites, list: [Site]) {

@@ -1,10 +1,11 @@
-// Answers questions. Those that return a Bool return false if the answer is that there's no route.
+// Answers questions. Those that return a Bool return false for no route, or for a broken rule.
 import io
 import ./database { Database }
 import ./history { Past }
 import ./links { Links, Site, can_reach, has_no_repeats, is_applied, is_route, is_undone }
 import ./output
 import ./recovery { Saved }
+import ./rules { broken_in, broken_over }
 import ./script { Question }
 import ./sites { Sites }
 import ./view { is_report, outcomes_of }
@@ -36,6 +37,8 @@ spec fn is_answered(question: Question, is_found: Bool) -> Bool {
     :route(_, _) => printed_once()
       and any output.route(_, found) returned _ { is_found == (found is not none) }
     :from(_) | :to(_) => printed_once() and is_found and output.site_list returned _
+    :rules => printed_once()
+      and any output.rule_list(_, _, broken) returned _ { is_found == broken.is_empty() }
     :pairs | :links | :status => is_found
   }
 }
@@ -67,6 +70,11 @@ pub fn answer(database: Database, question: Question) -> Bool {
     :to(name) => output.site_list(sites, view.sources(sites.number(name)))
     :pairs => output.all_pairs(sites, view)
     :links => output.links(sites, view.links)
+    :rules => {
+      broken = broken_in(view, database.rules.keys())
+      output.rule_list(sites, database.rules, broken)
+      return broken.is_empty()
+    }
     :status => output.status(database)
   }
 
@@ -98,6 +106,12 @@ pub fn answer_from_files(saved: Saved, question: Question) -> Bool {
     :from(name) =>
       output.site_list(saved.sites, saved.recover_source(saved.sites.number(name)).targets())
     :links => output.links(saved.sites, saved.recover_links())
+    :rules => {
+      all = saved.recover_rules()
+      broken = broken_over(saved.recover_links(), all.keys())
+      output.rule_list(saved.sites, all, broken)
+      return broken.is_empty()
+    }
     :to(_) | :pairs | :status => return answer(saved.recover(), question)
   }
 

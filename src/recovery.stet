@@ -3,6 +3,7 @@ import ./database { Commit, Database }
 import ./history { History, kept_commits }
 import ./links { Change, Link, Links, Site }
 import ./log
+import ./rules { Rule }
 import ./sealed { Damaged }
 import ./sites { Name, Sites }
 import ./snapshot { Snapshot }
@@ -99,11 +100,11 @@ fn Saved.first_database(self) -> Database {
   }
 
   var sites = Sites()
-  base = @base else return Database(sites, View(), 0)
+  base = @base else return Database(sites, View(), Set(), 0)
   sites.add_all(base.names())
   trees = List.filled_by(sites.count(), source => base.read_tree(Site(source)))
   view = View.restore(@first_links(sites.count()), trees) else fail mismatch()
-  Database(sites, view, base.version().commit_number)
+  Database(sites, view, Set.of(base.rules()), base.version().commit_number)
 }
 
 pub fn Saved.recover_source(self, source: Site) -> SourceView {
@@ -131,6 +132,12 @@ pub fn Saved.recover_links(self) -> Links {
   links
 }
 
+pub fn Saved.recover_rules(self) -> Set<Rule> {
+  var all = Set.of(@base?.rules() else [])
+  for commit in @commits { commit.change.rules.apply_to(edit all) }
+  all
+}
+
 pub fn Saved.history(self) -> History {
   logged = @commits.last_items(kept_commits).map(commit => commit.change)
   History { commit_number: @commit_number, batches: @base?.batches() else [], logged }
@@ -140,7 +147,7 @@ pub fn Saved.history(self) -> History {
 pub fn Saved.rebuild(self) -> Database {
   claim @is_recovered(result)
 
-  Database(@sites, View(@recover_links()), @commit_number)
+  Database(@sites, View(@recover_links()), @recover_rules(), @commit_number)
 }
 
 // The snapshot's links, among this many sites.

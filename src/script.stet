@@ -1,11 +1,13 @@
 // The language that `run` reads, which has a statement on each line.
+import ./rules { Kind }
 import ./sites { Name }
 
-pub type Question = route(Name, Name) | from(Name) | to(Name) | pairs | links | status
+pub type Question = route(Name, Name) | from(Name) | to(Name) | pairs | links | rules | status
 
 pub type Statement =
   | add(Name, Name)
   | remove(Name, Name)
+  | set_rule(Kind?, Name, Name)  // With no kind, it releases the pair.
   | commit
   | rollback
   | ask(Question)
@@ -15,7 +17,7 @@ pub table SyntaxError | message: Str {
   not_utf8            | "the line isn't UTF-8"
   bad_name            | "a site's name has to be one word, with no control characters"
   bad_number          | "expected a commit's number after report"
-  not_a_statement     | "expected add A B, remove A B, commit, rollback, route A B, from A, to B, pairs, links, status or report [N]"
+  not_a_statement     | "expected add A B, remove A B, require A B, forbid A B, release A B, commit, rollback, route A B, from A, to B, pairs, links, rules, status or report [N]"
 }
 
 // Returns none for a blank line or a comment.
@@ -26,6 +28,9 @@ pub fn parse(line: [u8]) -> Statement? {
   match text.words().list() {
     ["add", from, to] => :add(name(from), name(to))
     ["remove", from, to] => :remove(name(from), name(to))
+    ["require", from, to] => :set_rule(:require, name(from), name(to))
+    ["forbid", from, to] => :set_rule(:forbid, name(from), name(to))
+    ["release", from, to] => :set_rule(none, name(from), name(to))
     ["commit"] => :commit
     ["rollback"] => :rollback
     ["route", from, to] => :ask(:route(name(from), name(to)))
@@ -33,6 +38,7 @@ pub fn parse(line: [u8]) -> Statement? {
     ["to", site] => :ask(:to(name(site)))
     ["pairs"] => :ask(:pairs)
     ["links"] => :ask(:links)
+    ["rules"] => :ask(:rules)
     ["status"] => :ask(:status)
     ["report"] => :report(none)
     ["report", digits] => :report(digits.to_int() else fail SyntaxError.bad_number)
@@ -43,6 +49,7 @@ pub fn parse(line: [u8]) -> Statement? {
 fn name(word: Str) -> Name { Name.of(word) else fail SyntaxError.bad_name }
 
 expect parse("  add a\tb ") == :add("a", "b")
+expect parse("forbid a b") == :set_rule(:forbid, "a", "b")
 expect parse("route add #1") == :ask(:route("add", "#1"))
 expect parse(" # add a b") is none and parse("") is none
 expect parse("report") == :report(none) and parse("report 12") == :report(12)

@@ -4,6 +4,7 @@ import ./database { Database, Draft, draft_takes_effect, is_net_effect }
 import ./history
 import ./output
 import ./questions
+import ./rules { Kind }
 import ./script { Statement }
 import ./sites { Name }
 import ./store { Writer }
@@ -24,6 +25,12 @@ pub data ReportLost { folder: Path, commit_number: Size, cause: io.Error }
 // The script itself is at fault.
 pub data BadScript { message: Text }
 
+pub data SameSite { name: Name }
+
+SameSite is Shown {
+  fn text(self) -> Text { "a rule needs two different sites, but both are {@name}" }
+}
+
 // Answers each line as it arrives, and stops at the first mistake.
 pub fn Session.run(edit self, take input: io.Reader) {
   var line_number = 0
@@ -37,6 +44,7 @@ pub fn Session.run(edit self, take input: io.Reader) {
     @execute(statement) catch failure {
       match failure {
         sites.UnknownSite(e) => fail BadScript { message: "line {line_number}: {e}" }
+        SameSite(e) => fail BadScript { message: "line {line_number}: {e}" }
         history.NoReport(e) => fail BadScript { message: "line {line_number}: {e}" }
         else => fail failure
       }
@@ -44,7 +52,7 @@ pub fn Session.run(edit self, take input: io.Reader) {
   })
 
   // A pipe whose writer died looks finished, so the end of the input never commits.
-  if not @draft.is_wanted.is_empty() {
+  if @draft.has_edits() {
     fail BadScript { message: "the script ended without a commit, so its last edits were dropped" }
   }
 }
@@ -96,6 +104,7 @@ pub fn Session.execute(edit self, statement: Statement) {
   match statement {
     :add(from, to) => @add(from, to)
     :remove(from, to) => @remove(from, to)
+    :set_rule(kind, from, to) => @set_rule(kind, from, to)
     :commit => @commit()
     :rollback => @draft = Draft {}
     :ask(question) => {
@@ -116,7 +125,7 @@ spec fn Session.wants(self, from: Name, to: Name) -> Bool {
   @draft.is_wanted.get((from, to)) else @has_link(from, to)
 }
 
-// Whether a removal may name this site.
+// Whether a removal or a rule may name this site.
 fn Session.knows(self, name: Name) -> Bool {
   @database.sites.find(name) is not none or @draft.named.has(name)
 }
@@ -139,9 +148,23 @@ fn Session.remove(edit self, from: Name, to: Name) {
   @draft.is_wanted[(from, to)] = false
 }
 
+fn Session.set_rule(edit self, wanted: Kind?, from: Name, to: Name) {
+  if not @knows(from) { fail sites.UnknownSite { name: from } }
+  if not @knows(to) { fail sites.UnknownSite { name: to } }
+  if from == to { fail SameSite { name: from } }
+
+  if wanted is none
+      and not Kind.all.any(kind => @database.would_have_rule(@draft, kind, from, to)) {
+    io.print_error("reach: warning: there's no rule from {from} to {to} to release")
+  }
+
+  @draft.is_rule_wanted[(:require, from, to)] = wanted == :require
+  @draft.is_rule_wanted[(:forbid, from, to)] = wanted == :forbid
+}
+
 fn Session.commit(edit self) {
   claim before output.commit(_, reported, _) { Writer.save(commit: reported) returned _ }
-  claim @draft.is_wanted.is_empty() and @draft.named.is_empty()
+  claim not @draft.has_edits() and @draft.named.is_empty()
   claim (old @database).sites.list().is_prefix_of(@database.sites.list())
   claim if succeeds {
     every from: Name, to: Name { @has_link(from, to) == (old self).wants(from, to) }

@@ -8,6 +8,7 @@ import ./database { Database }
 import ./history { Batch }
 import ./links { Link, Site }
 import ./log { Version }
+import ./rules { Rule }
 import ./sealed { Damaged, seal, unseal }
 import ./sites { Name, Sites }
 import ./tree { Support, Tree }
@@ -19,6 +20,7 @@ data Catalog {
   row_ends: List<Size>,
   history: u64 = 0,
   batches: List<Batch> = [],
+  rules: List<Rule> = [],
 }
 
 data Row { sites: List<Site>, vias: List<Site>, hops: List<u32> }
@@ -46,6 +48,7 @@ pub fn save(folder: Path, database: Database, history: u64, batches: [Batch]) {
       row_ends,
       history,
       batches,
+      rules: database.rules.keys(),
     }
 
     add(seal(bytes.encode(catalog)))
@@ -85,6 +88,7 @@ fn Catalog.is_consistent(self, rows_size: Size) -> Bool {
     and @row_ends.all(end => end <= rows_size)
     and Sites().can_add(@names)
     and @links.all(link => link.is_within(@names.size))
+    and @rules.all(rule => rule.is_within(@names.size))
 }
 
 pub fn Snapshot.version(self) -> Version {
@@ -94,6 +98,8 @@ pub fn Snapshot.version(self) -> Version {
 pub fn Snapshot.names(self) -> [Name] { @catalog.names }
 
 pub fn Snapshot.links(self) -> [Link] { @catalog.links }
+
+pub fn Snapshot.rules(self) -> [Rule] { @catalog.rules }
 
 pub fn Snapshot.batches(self) -> [Batch] { @catalog.batches }
 

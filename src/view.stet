@@ -156,6 +156,8 @@ spec fn is_reported(outcome: Outcome, from: Site, before: Links, after: Links) -
   }
 }
 
+pub fn View.reaches(self, from: Site, to: Site) -> Bool { @trees[from].has(to) }
+
 pub fn View.route(self, from: Site, to: Site) -> List<Site>? {
   claim (result is not none) == can_reach(@links, from, to)
   claim if result is some(route) { is_route(@links, route, from, to) }
