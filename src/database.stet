@@ -4,7 +4,7 @@ part proofs/database
 import bytes { Bytes }
 import ./links { Change, Link, Links, Site, is_applied, is_same }
 import ./repair { Outcome }
-import ./rules { Kind, Rule, RuleChange }
+import ./rules { Kind, Rule, RuleChange, Verdict, broken_in, judge }
 import ./sites { Name, Sites }
 import ./view { View, is_report, same_report }
 
@@ -223,6 +223,16 @@ pub fn Database.apply(edit self, commit: Commit) -> Map<Site, Outcome> {
   commit.change.rules.apply_to(edit @rules)
   @replay_work += commit.change.rules.size()
   outcomes
+}
+
+// Recovery uses `apply`, since it has no use for the verdict.
+pub fn Database.apply_and_judge(edit self, commit: Commit) -> (Map<Site, Outcome>, Verdict) {
+  change = commit.change.rules
+  cleared = broken_in(@view, change.removed)
+  outcomes = @apply(commit)
+  broken = broken_in(@view, change.added)
+  verdict = judge(@rules, change, outcomes, Verdict { broken, cleared })
+  (outcomes, verdict)
 }
 
 // Trying this many links for support takes about as long as loading one pair.

@@ -89,7 +89,7 @@ fn ask(folder: Path, question: Question) -> u8 {
 
 fn report_again(folder: Path, number: Int?) {
   (saved, past) = store.read_back_to(folder, number)
-  questions.report(saved.sites, saved.recover_links(), past)
+  questions.report(saved.sites, saved.recover_links(), saved.recover_rules(), past)
 }
 
 fn checkpoint(folder: Path) {

@@ -303,6 +303,35 @@ test "a site that only a saved rule has named exists from then on" with scenario
   })
 }
 
+test "a commit says which rules it broke and cleared, and so does its report ever after"
+    with scenarios {
+  with_tool(() => {
+    expect run_script(
+      "add a b; add c d; require a b; forbid b a; require c d; require d a; forbid a c; require d c; commit"
+    ).exit_code == 0
+    lines: List<Str> = [
+      "gained b a",
+      "gained d c",
+      "lost a b",
+      "broken require a b",
+      "broken forbid b a",
+      "broken forbid d c",
+      "cleared require d a",
+      "cleared require d c",
+      "commit 2: links +2 -1, pairs +2 -1, rules +1 -2",
+    ]
+    ran = run_script("remove a b; add b a; add d c; forbid d c; release d a; commit")
+    expect without_doubts(ran.stdout).join(";") == lines.join(";")
+
+    expect run_script("release a b; require b a; forbid d a; remove d c; commit").exit_code == 0
+    for command in ["status db", "checkpoint db", "rebuild db"] {
+      expect run_command(command).exit_code == 0
+      expect run_command("report db 2") == printed(lines)
+        and run_script("report 2") == printed(lines)
+    }
+  })
+}
+
 const state: List<Text> = [
   "status db", "links db", "pairs db", "verify db", "report db 1", "report db 2", "report db 3",
 ]
@@ -1050,10 +1079,13 @@ table SiteName | text: Str {
   zurich       | "Zürich"
 }
 
+type Verb = require | forbid | release
+
 // The last three end the running script, which first commits.
 type Step =
   | add(SiteName, SiteName)
   | remove(SiteName, SiteName)
+  | rule(Verb, SiteName, SiteName)
   | commit
   | rollback
   | restart
@@ -1072,8 +1104,16 @@ fn compare_steps(edit model: Model, steps: [Step]) {
       :remove(from, to) => {
         script.add("remove {from.text} {to.text};")
         model.wanted.swap_remove((from.text, to.text))
-        if [from, to].first_where(site => not model.knows(site.text)) is some(unknown) {
-          compare_mistake(replace(edit script, ""), replace(edit reports, []), unknown)
+        if unknown_site(model, from, to) is some(mistake) {
+          compare_mistake(replace(edit script, ""), replace(edit reports, []), mistake)
+          model.rollback()
+        }
+      }
+      :rule(verb, from, to) => {
+        script.add("{verb.name} {from.text} {to.text};")
+        model.edit_rule(verb.name, from.text, to.text)
+        if (unknown_site(model, from, to) else same_site(from, to)) is some(mistake) {
+          compare_mistake(replace(edit script, ""), replace(edit reports, []), mistake)
           model.rollback()
         }
       }
@@ -1102,11 +1142,20 @@ fn without_doubts(output: Str) -> List<Text> {
   output.lines().map(line => "{line.cut_text(", pairs doubted").0}")
 }
 
-// The script ends with a removal that names this site, so no commit after that takes place.
-fn compare_mistake(script: Str, expected: [Text], unknown: SiteName) {
+fn unknown_site(model: Model, from: SiteName, to: SiteName) -> Text? {
+  unknown = try [from, to].first_where(site => not model.knows(site.text))
+  "there's no site named {unknown.text}"
+}
+
+fn same_site(from: SiteName, to: SiteName) -> Text? {
+  if from == to { "a rule needs two different sites, but both are {from.text}" } else { none }
+}
+
+// The script ends with an edit that has this mistake, so no commit after that takes place.
+fn compare_mistake(script: Str, expected: [Text], mistake: Str) {
   ran = run_script("{script} commit")
   expect ran.exit_code == 2 and without_doubts(ran.stdout) == expected
-  expect ran.stderr.ends_with("line {script.count(";")}: there's no site named {unknown.text}\n")
+  expect ran.stderr.ends_with("line {script.count(";")}: {mistake}\n")
 }
 
 // Runs the script with every question at its end, where the pairs in memory answer them.
@@ -1131,8 +1180,9 @@ fn compare_script(model: Model, take script: Text, take expected: List<Text>) {
 // Asks every question as a command of its own, which the files answer.
 fn compare_commands(model: Model) {
   for question in model.questions() {
+    answer = printed(question.answer.map(line => line[..]))
     expect run_command("{question.verb} db {question.operand}")
-      == printed(question.answer.map(line => line[..]))
+      == CommandResult { ..answer, exit_code: question.exit_code }
   }
 
   for from in model.sites {
@@ -1157,16 +1207,15 @@ test "after any steps, every report and every answer is the model's" (steps: Lis
   })
 }
 
-data Edit { from: SiteName, to: SiteName, is_removal: Bool }
+type EditVerb = add | remove | require | forbid | release
+
+data Edit { verb: EditVerb, from: SiteName, to: SiteName }
 
 test "a saved commit can always be sent again" (edits: List<Edit>) with scenarios {
   with_tool(() => {
     expect run_script("add hub dc1; add dc1 dc2; add dc2 dc10; commit").exit_code == 0
     script = edits
-        .map(each_edit => {
-          verb = if each_edit.is_removal { "remove" } else { "add" }
-          "{verb} {each_edit.from.text} {each_edit.to.text};"
-        })
+        .map(each_edit => "{each_edit.verb.name} {each_edit.from.text} {each_edit.to.text};")
         .join("")
       + "commit"
 
@@ -1179,7 +1228,9 @@ test "a saved commit can always be sent again" (edits: List<Edit>) with scenario
 
 // Drawn steps seldom remove a link that exists. These do, so loops form and break all the time.
 test "in a long run, every report and every answer is the model's" with scenarios {
+  set_time_limit(120s)
   with_tool(() => {
+    has_rules = each(false, true)
     var rng = random.new(1), model = Model {}, links = List<(SiteName, SiteName)>()
     for _ in 0..25 {
       var steps = List<Step>()
@@ -1187,6 +1238,10 @@ test "in a long run, every report and every answer is the model's" with scenario
         if rng.below(3) == 0 {
           others: List<Step> = [:rollback, :restart, :checkpoint, :rebuild]
           steps.push(others.get(rng.below(20)) else :commit)
+        } else if has_rules and rng.below(3) == 0 {
+          from = rng.below(6)
+          to = (from + 1 + rng.below(5)) % 6
+          steps.push(:rule(Verb.all[rng.below(3)], SiteName.all[from], SiteName.all[to]))
         } else if rng.below(16) < links.size {
           (from, to) = links.swap_remove(rng.below(links.size))
           steps.push(:remove(from, to))

@@ -2,11 +2,17 @@
 
 type Pairs = Set<(Text, Text)>
 
-// `wanted` is what `links` would be after a commit, and `added` has every `add` that's waiting.
+// Each pair's rule is "require" or "forbid".
+type Rules = Map<(Text, Text), Text>
+
+// `wanted` and `wanted_rules` are what a commit would leave, and `added` has every `add` that's
+// waiting.
 pub data Model {
   links: Pairs = Set(),
   wanted: Pairs = Set(),
   added: Pairs = Set(),
+  rules: Rules = Map(),
+  wanted_rules: Rules = Map(),
   sites: Set<Text> = Set(),
   commit_number: Int = 0,
   reports: List<List<Text>> = [],
@@ -17,12 +23,21 @@ pub fn Model.add(edit self, from: Text, to: Text) {
   @added.add((from, to))
 }
 
+pub fn Model.edit_rule(edit self, verb: Text, from: Text, to: Text) {
+  if verb == "release" {
+    @wanted_rules.swap_remove((from, to))
+  } else {
+    @wanted_rules[(from, to)] = verb
+  }
+}
+
 pub fn Model.knows(self, site: Text) -> Bool {
   @sites.has(site) or @added.any(((from, to)) => site == from or site == to)
 }
 
 pub fn Model.rollback(edit self) {
   @wanted = @links
+  @wanted_rules = @rules
   @added = Set()
 }
 
@@ -41,22 +56,47 @@ pub fn Model.pairs(self) -> Pairs {
   }
 }
 
+// Sorted by pair, as in "require a b".
+fn Model.rule_list(self) -> List<Text> {
+  @rules.keys().sorted().map(((from, to)) => "{@rules[(from, to)]} {from} {to}")
+}
+
+pub fn Model.broken_rules(self) -> List<Text> {
+  pairs = @pairs()
+  @rule_list().filter(rule => match rule.words().list() {
+    ["require", from, to] => not pairs.has(("{from}", "{to}"))
+    ["forbid", from, to] => pairs.has(("{from}", "{to}"))
+    else => panic("that isn't a rule")
+  })
+}
+
+fn without(all: [Text], others: [Text]) -> List<Text> { all.filter(rule => not others.has(rule)) }
+
 // Returns the report, without the counts of doubts and rebuilds, which depend on the routes.
 pub fn Model.commit(edit self) -> List<Text> {
   @added = Set()
-  if @wanted == @links { return ["nothing to commit"] }
+  if @wanted == @links and @wanted_rules == @rules { return ["nothing to commit"] }
 
-  added = @wanted.difference(@links).size
-  removed = @links.difference(@wanted).size
-  before = @pairs()
+  before = copy self
   @links = @wanted
+  @rules = @wanted_rules
   @commit_number += 1
-  for (from, to) in @links { @sites.extend([from, to]) }
+  for (from, to) in @links.keys() + @rules.keys() { @sites.extend([from, to]) }
 
-  gained = listed("gained ", @pairs().difference(before))
-  lost = listed("lost ", before.difference(@pairs()))
-  counts = "links +{added} -{removed}, pairs +{gained.size} -{lost.size}"
-  report = gained + lost + ["commit {@commit_number}: {counts}"]
+  gained = listed("gained ", @pairs().difference(before.pairs()))
+  lost = listed("lost ", before.pairs().difference(@pairs()))
+  broken = without(@broken_rules(), before.broken_rules()).map(rule => "broken {rule}")
+  cleared = without(before.broken_rules(), @broken_rules()).map(rule => "cleared {rule}")
+
+  added = @links.difference(before.links).size
+  removed = before.links.difference(@links).size
+  var counts = "links +{added} -{removed}, pairs +{gained.size} -{lost.size}"
+  if @rules != before.rules {
+    counts.add(", rules +{without(@rule_list(), before.rule_list()).size}")
+    counts.add(" -{without(before.rule_list(), @rule_list()).size}")
+  }
+
+  report = gained + lost + broken + cleared + ["commit {@commit_number}: {counts}"]
   @reports.push(report)
   report
 }
@@ -65,13 +105,17 @@ fn listed(prefix: Str, pairs: Pairs) -> List<Text> {
   pairs.keys().sorted().map(((from, to)) => "{prefix}{from} {to}")
 }
 
-pub data Question { verb: Text, operand: Text = "", answer: List<Text> }
+// `exit_code` is for the question as a command of its own.
+pub data Question { verb: Text, operand: Text = "", answer: List<Text>, exit_code: Int = 0 }
 
 // Every question that has just one right answer.
 pub fn Model.questions(self) -> List<Question> {
   pairs = @pairs()
   status = "commit {@commit_number}: sites {@sites.size}, links {@links.size}, pairs {pairs.size}"
+  broken = @broken_rules()
+  rules = @rule_list().map(rule => if broken.has(rule) { "{rule} broken" } else { rule })
   var all: List<Question> = [
+    Question { verb: "rules", answer: rules, exit_code: Int(not broken.is_empty()) },
     Question { verb: "pairs", answer: listed("", pairs) },
     Question { verb: "links", answer: listed("", @links) },
     Question { verb: "status", answer: [status] },

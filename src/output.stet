@@ -3,18 +3,19 @@ import io
 import ./database { Commit, Database }
 import ./links { Change, Links, Site }
 import ./repair { Outcome }
-import ./rules { Rule }
+import ./rules { Rule, Verdict }
 import ./sites { Sites, by_name, name_of }
 import ./view { View, outcome_of }
 
-pub fn commit(sites: Sites, made: Commit, outcomes: Map<Site, Outcome>) {
-  // It prints the difference once, and then one line of counts.
-  claim never uses Stdout except [difference, line]
+pub fn commit(sites: Sites, made: Commit, outcomes: Map<Site, Outcome>, verdict: Verdict) {
+  // It prints the difference once, then the verdict, and then one line of counts.
+  claim never uses Stdout except [difference, broken_and_cleared, line]
   claim before difference(named, listed) { identical(named, sites) and identical(listed, outcomes) }
   claim before line(_) { difference returned _ }
   claim if succeeds { difference.calls.size == 1 and line.calls.size == 1 }
 
   difference(sites, outcomes)
+  broken_and_cleared(sites, verdict)
 
   var doubted = 0, rebuilt = 0
   for _, outcome in outcomes {
@@ -29,13 +30,20 @@ pub fn commit(sites: Sites, made: Commit, outcomes: Map<Site, Outcome>) {
 }
 
 // The counts of doubts and rebuilds are left out, since they depended on the routes of the time.
-pub fn report(sites: Sites, number: Size, change: Change, outcomes: Map<Site, Outcome>) {
-  claim never uses Stdout except [difference, line]
+pub fn report(
+  sites: Sites,
+  number: Size,
+  change: Change,
+  outcomes: Map<Site, Outcome>,
+  verdict: Verdict,
+) {
+  claim never uses Stdout except [difference, broken_and_cleared, line]
   claim before difference(named, listed) { identical(named, sites) and identical(listed, outcomes) }
   claim before line(_) { difference returned _ }
   claim if succeeds { difference.calls.size == 1 and line.calls.size == 1 }
 
   difference(sites, outcomes)
+  broken_and_cleared(sites, verdict)
   line(summary(number, change, outcomes))
 }
 
@@ -97,6 +105,18 @@ pub fn all_pairs(sites: Sites, view: View) {
 
 pub fn links(sites: Sites, all: Links) {
   pairs(sites, "", sites.numbers(), from => all.outgoing[from].keys())
+}
+
+fn broken_and_cleared(sites: Sites, verdict: Verdict) {
+  io.write_stdout(
+    rule_lines(sites, "broken ", verdict.broken) + rule_lines(sites, "cleared ", verdict.cleared)
+  )
+}
+
+fn rule_lines(sites: Sites, prefix: Str, all: Set<Rule>) -> Text {
+  var text = ""
+  for rule in rules_in_order(sites, all) { text.add("{prefix}{rule_text(sites, rule)}\n") }
+  text
 }
 
 pub fn rule_list(sites: Sites, all: Set<Rule>, broken: Set<Rule>) {

@@ -5,10 +5,10 @@ import ./history { Past }
 import ./links { Links, Site, can_reach, has_no_repeats, is_applied, is_route, is_undone }
 import ./output
 import ./recovery { Saved }
-import ./rules { broken_in, broken_over }
+import ./rules { Rule, Verdict, broken_in, broken_over, judge, undo_rules }
 import ./script { Question }
 import ./sites { Sites }
-import ./view { is_report, outcomes_of }
+import ./view { apply_to_links, is_report }
 
 spec fn is_right_route(question: Question, sites: Sites, links: Links, found: List<Site>?) -> Bool {
   question is :route(start, end)
@@ -118,8 +118,8 @@ pub fn answer_from_files(saved: Saved, question: Question) -> Bool {
   true
 }
 
-// Prints an earlier commit's report again. `links` are today's.
-pub fn report(sites: Sites, take links: Links, past: Past) {
+// Prints an earlier commit's report again. `links` and `rules` are today's.
+pub fn report(sites: Sites, take links: Links, take rules: Set<Rule>, past: Past) {
   // It prints the difference in what could be reached just before that commit and just after it.
   claim before output.report(named, number, made, outcomes) {
     identical(named, sites)
@@ -137,5 +137,11 @@ pub fn report(sites: Sites, take links: Links, past: Past) {
 
   change = past.changes[past.changes.size - 1]
   links.undo(past.changes)
-  output.report(sites, past.number, change, outcomes_of(change, links))
+  cleared = broken_over(links, change.rules.removed)
+  outcomes = apply_to_links(change, edit links)
+  broken = broken_over(links, change.rules.added)
+
+  undo_rules(edit rules, past.changes[..past.changes.size - 1])
+  verdict = judge(rules, change.rules, outcomes, Verdict { broken, cleared })
+  output.report(sites, past.number, change, outcomes, verdict)
 }

@@ -1,5 +1,6 @@
 // The rules that guard pairs, and which of them are broken.
-import ./links { Links, Site }
+import ./links { Change, Links, Site }
+import ./repair { Outcome }
 import ./tree { Tree }
 import ./view { View }
 
@@ -19,6 +20,51 @@ pub fn RuleChange.size(self) -> Int { @removed.size + @added.size }
 pub fn RuleChange.apply_to(self, edit rules: Set<Rule>) {
   for rule in @removed { rules.swap_remove(rule) }
   rules.extend(@added)
+}
+
+// Takes back the changes, given the latest first.
+pub fn undo_rules(edit rules: Set<Rule>, changes: [Change]) {
+  for change in changes {
+    RuleChange { removed: change.rules.added, added: change.rules.removed }.apply_to(edit rules)
+  }
+}
+
+// The rules that a commit leaves newly broken, and the broken ones that it mends or removes.
+pub data Verdict { broken: Set<Rule>, cleared: Set<Rule> }
+
+// `rules` already has the change, and `verdict` starts with the rules that were added or removed
+// while broken. Any other rule breaks or clears only if its pair is gained or lost, so this goes
+// through those pairs, and takes no longer with more rules.
+pub fn judge(
+  rules: Set<Rule>,
+  change: RuleChange,
+  outcomes: Map<Site, Outcome>,
+  take verdict: Verdict,
+) -> Verdict {
+  added = Set.of(change.added)
+  for from, outcome in outcomes {
+    verdict.note(rules, added, from, outcome.gained, is_reachable: true)
+    verdict.note(rules, added, from, outcome.lost, is_reachable: false)
+  }
+
+  verdict
+}
+
+// The targets have just become reachable, or just stopped being so.
+fn Verdict.note(
+  edit self,
+  rules: Set<Rule>,
+  added: Set<Rule>,
+  from: Site,
+  targets: [Site],
+  is_reachable: Bool,
+) {
+  for to in targets {
+    against = Rule { kind: if is_reachable { :forbid } else { :require }, from, to }
+    if rules.has(against) { @broken.add(against) }
+    met = Rule { kind: if is_reachable { :require } else { :forbid }, from, to }
+    if rules.has(met) and not added.has(met) { @cleared.add(met) }
+  }
 }
 
 pub fn broken_in(view: View, rules: [Rule]) -> Set<Rule> {

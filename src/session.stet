@@ -113,7 +113,7 @@ pub fn Session.execute(edit self, statement: Statement) {
     }
     :report(number) => {
       past = @writer.read_back_to(number)
-      questions.report(@database.sites, @database.view.links, past)
+      questions.report(@database.sites, @database.view.links, copy @database.rules, past)
     }
   }
 }
@@ -201,13 +201,13 @@ fn Session.commit(edit self) {
   }
 
   // It's applied first, so that a commit that's too large for memory never gets into the log.
-  outcomes = @database.apply(commit)
+  (outcomes, verdict) = @database.apply_and_judge(commit)
   proof draft_takes_effect(old @database, draft, commit.change, @database)
   @writer.save(commit) catch io.Error(cause) {
     fail CommitInDoubt { folder: @writer.folder, commit_number: commit.number, cause }
   }
 
-  output.commit(@database.sites, commit, outcomes) catch cause {
+  output.commit(@database.sites, commit, outcomes, verdict) catch cause {
     fail ReportLost { folder: @writer.folder, commit_number: commit.number, cause }
   }
 

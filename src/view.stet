@@ -95,11 +95,9 @@ pub fn View.apply(edit self, change: Change) -> Map<Site, Outcome> {
   outcomes
 }
 
-// Finds what `View.apply` would report, with no stored pairs and just one tree at a time.
-pub fn outcomes_of(change: Change, take links: Links) -> Map<Site, Outcome> {
-  claim any after: Links {
-    is_applied(old links, change, after) and is_report(result, old links, after)
-  }
+// Does what `View.apply` would, with no stored pairs and just one tree at a time.
+pub fn apply_to_links(change: Change, edit links: Links) -> Map<Site, Outcome> {
+  claim is_applied(old links, change, links) and is_report(result, old links, links)
 
   before = copy links
   origins = change.origins()
@@ -131,7 +129,6 @@ pub fn outcomes_of(change: Change, take links: Links) -> Map<Site, Outcome> {
     reaches_the_same(source, before, change, links, affected)
   }
 
-  prove is_applied(before, change, links) and is_report(outcomes, before, links)
   outcomes
 }
 

@@ -49,7 +49,8 @@ fn apply_and_compare(edit view: View, edit model: Set<Link>, change: Change) -> 
   after = closure(model)
 
   count = view.trees.size
-  _ = compare_report(outcomes_of(change, view.links), count, before, after)
+  var bare_links = copy view.links
+  _ = compare_report(apply_to_links(change, edit bare_links), count, before, after)
   outcomes = compare_report(view.apply(change), count, before, after)
   expect listed(count, from => view.targets(from)) == after.keys().sorted()
   expect listed(count, to => view.sources(to)) == after.map(((from, to)) => (to, from)).sorted()
