@@ -16,24 +16,30 @@ import ./store
 data Options { command: Command }
 
 type Command =
-  | init(db: cli.File)  // make an empty database
-  | add(db: cli.File, from: Name, to: Name)  // commit a new link
-  | remove(db: cli.File, from: Name, to: Name)  // commit a link's removal
-  | require(db: cli.File, from: Name, to: Name)  // commit a rule that FROM must reach TO
-  | forbid(db: cli.File, from: Name, to: Name)  // commit a rule that it must not
-  | release(db: cli.File, from: Name, to: Name)  // commit the removal of a pair's rule
-  | run(db: cli.File, script: cli.File?)  // carry out a script, or standard input
+  | init(db: cli.File)                                         // make an empty database
+  | add(db: cli.File, from: Name, to: Name, CommitOptions)     // commit a new link
+  | remove(db: cli.File, from: Name, to: Name, CommitOptions)  // commit a link's removal
+  // commit a rule that FROM must reach TO
+  | require(db: cli.File, from: Name, to: Name, CommitOptions)
+  | forbid(db: cli.File, from: Name, to: Name, CommitOptions)  // commit a rule that it must not
+  // commit the removal of a pair's rule
+  | release(db: cli.File, from: Name, to: Name, CommitOptions)
+  | run(db: cli.File, script: cli.File?)       // carry out a script, or standard input
   | route(db: cli.File, from: Name, to: Name)  // print a pair's supporting route
-  | from(db: cli.File, site: Name)  // list the sites that this one reaches
-  | to(db: cli.File, site: Name)  // list the sites that reach this one
-  | pairs(db: cli.File)  // list every reachable pair
-  | links(db: cli.File)  // list every link
-  | rules(db: cli.File)  // list every rule, and mark those that are broken
-  | status(db: cli.File)  // count the commits, sites, links and pairs
-  | report(db: cli.File, n: Int?)  // print commit N's report again, or the latest's
-  | checkpoint(db: cli.File)  // save a snapshot of the pairs now
-  | verify(db: cli.File)  // compare the stored pairs with a fresh traversal
-  | rebuild(db: cli.File)  // replace the stored pairs with a fresh traversal's
+  | from(db: cli.File, site: Name)             // list the sites that this one reaches
+  | to(db: cli.File, site: Name)               // list the sites that reach this one
+  | pairs(db: cli.File)                        // list every reachable pair
+  | links(db: cli.File)                        // list every link
+  | rules(db: cli.File)                        // list every rule, and mark those that are broken
+  | status(db: cli.File)                       // count the commits, sites, links and pairs
+  | report(db: cli.File, n: Int?)              // print commit N's report again, or the latest's
+  | checkpoint(db: cli.File)                   // save a snapshot of the pairs now
+  | verify(db: cli.File)                       // compare the stored pairs with a fresh traversal
+  | rebuild(db: cli.File)                      // replace the stored pairs with a fresh traversal's
+
+data CommitOptions {
+  force: Bool,  // commit even if that breaks a rule
+}
 
 Options is cli.Cli { command as "COMMAND" }
 
@@ -41,15 +47,16 @@ const no_route_or_broken_rule: u8 = 1
 const bad_input: u8 = 2
 const io_failed: u8 = 3
 const damaged: u8 = 4
+const commit_refused: u8 = 5
 
 fn perform(command: Command) -> u8 {
   match command {
     :init(db) => store.create(db.path())
-    :add(db, from, to) => commit_one(db.path(), :add(from, to))
-    :remove(db, from, to) => commit_one(db.path(), :remove(from, to))
-    :require(db, from, to) => commit_one(db.path(), :set_rule(:require, from, to))
-    :forbid(db, from, to) => commit_one(db.path(), :set_rule(:forbid, from, to))
-    :release(db, from, to) => commit_one(db.path(), :set_rule(none, from, to))
+    :add(db, from, to, options) => commit_one(db.path(), :add(from, to), options)
+    :remove(db, from, to, options) => commit_one(db.path(), :remove(from, to), options)
+    :require(db, from, to, options) => commit_one(db.path(), :set_rule(:require, from, to), options)
+    :forbid(db, from, to, options) => commit_one(db.path(), :set_rule(:forbid, from, to), options)
+    :release(db, from, to, options) => commit_one(db.path(), :set_rule(none, from, to), options)
     :run(db, file) => run_file(db.path(), file?.path())
     :route(db, from, to) => return ask(db.path(), :route(from, to))
     :from(db, site) => return ask(db.path(), :from(site))
@@ -67,10 +74,10 @@ fn perform(command: Command) -> u8 {
   0
 }
 
-fn commit_one(folder: Path, statement: Statement) {
+fn commit_one(folder: Path, statement: Statement, options: CommitOptions) {
   var current = Session.open(folder)
   current.execute(statement)
-  current.execute(:commit)
+  current.execute(:commit(is_forced: options.force))
 }
 
 fn run_file(folder: Path, file: Path?) {
@@ -121,6 +128,7 @@ fn main() -> u8 {
     match failure {
       session.BadScript(e) => report(bad_input, e.message)
       sites.UnknownSite(e) => report(bad_input, "{e}")
+      session.Refused(_) => commit_refused
       session.SameSite(e) => report(bad_input, "{e}")
       history.NoReport(e) => report(bad_input, "{e}")
       store.NoDatabase(_) =>

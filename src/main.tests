@@ -252,7 +252,7 @@ test "rules are listed by name, and a commit that changes only rules takes a num
 
 test "a broken rule is marked, and only the command exits with 1" with scenarios {
   with_tool(() => {
-    expect run_script("add a b; require b a; forbid a b; commit").exit_code == 0
+    expect run_script("add a b; require b a; forbid a b; commit force").exit_code == 0
     listed = "forbid a b broken\nrequire b a broken\n"
     expect run_command("rules db") == CommandResult { exit_code: 1, stdout: listed }
     expect run_script("rules; rules") == CommandResult { stdout: listed + listed }
@@ -307,7 +307,7 @@ test "a commit says which rules it broke and cleared, and so does its report eve
     with scenarios {
   with_tool(() => {
     expect run_script(
-      "add a b; add c d; require a b; forbid b a; require c d; require d a; forbid a c; require d c; commit"
+      "add a b; add c d; require a b; forbid b a; require c d; require d a; forbid a c; require d c; commit force"
     ).exit_code == 0
     lines: List<Str> = [
       "gained b a",
@@ -320,7 +320,7 @@ test "a commit says which rules it broke and cleared, and so does its report eve
       "cleared require d c",
       "commit 2: links +2 -1, pairs +2 -1, rules +1 -2",
     ]
-    ran = run_script("remove a b; add b a; add d c; forbid d c; release d a; commit")
+    ran = run_script("remove a b; add b a; add d c; forbid d c; release d a; commit force")
     expect without_doubts(ran.stdout).join(";") == lines.join(";")
 
     expect run_script("release a b; require b a; forbid d a; remove d c; commit").exit_code == 0
@@ -329,6 +329,73 @@ test "a commit says which rules it broke and cleared, and so does its report eve
       expect run_command("report db 2") == printed(lines)
         and run_script("report 2") == printed(lines)
     }
+  })
+}
+
+fn would_break(rules: [Str]) -> CommandResult {
+  CommandResult { exit_code: 5, stdout: rules.map(rule => "would break {rule}\n").join("") }
+}
+
+test "a commit that would break a rule is refused, unless it's forced" with scenarios {
+  with_tool(() => {
+    expect run_script("add a b; add c c; require a b; forbid c a; commit").exit_code == 0
+    (verb, pair, rule) = each(
+      ("remove", "a b", "require a b"),
+      ("add", "c a", "forbid c a"),
+      ("require", "b a", "require b a"),
+      ("forbid", "a b", "forbid a b"),
+    )
+
+    before = files_in("db")
+    expect run_command("{verb} db {pair}") == would_break([rule])
+    expect run_script("{verb} {pair}; commit; status") == would_break([rule])
+    expect files_in("db") == before
+
+    forced = if each(false, true) {
+      run_command("{verb} db {pair} --force")
+    } else {
+      run_script("{verb} {pair}; commit force")
+    }
+
+    expect forced.exit_code == 0 and forced.stdout.contains("broken {rule}\ncommit 2: ")
+
+    // It's broken already, so it blocks neither the same commit nor another.
+    expect run_command("{verb} db {pair}").stdout == "nothing to commit\n"
+    expect run_command("add db x y").exit_code == 0
+    expect run_command("release db {rule.cut(' ').1 else ""} --force").stdout
+      .starts_with("cleared {rule}\n")
+  })
+}
+
+test "a commit is judged as a whole" with scenarios {
+  with_tool(() => {
+    expect run_script("add a b; require a b; commit").exit_code == 0
+    expect run_script("remove a b; add a c; add c b; commit").exit_code == 0
+    expect run_script("remove c b; release a b; commit").exit_code == 0
+    expect run_script("require b a; add b a; commit").exit_code == 0
+    expect run_script("remove b a; forbid b a; commit").exit_code == 0
+
+    // Clearing one rule doesn't pay for breaking another, even of the same pair.
+    expect run_command("add db b a --force").exit_code == 0
+    expect run_script("remove b a; require b a; commit") == would_break(["require b a"])
+  })
+}
+
+test "a refusal stops a script, whose earlier commits stand, and makes no site exist"
+    with scenarios {
+  with_tool(() => {
+    ran = run_script("add a b; forbid b a; commit force; add b x; add x a; commit; add c d; commit")
+    expect ran.exit_code == 5 and ran.stdout.lines()[2..] == ["would break forbid b a"]
+    expect run_command("status db") == printed(["commit 1: sites 2, links 1, pairs 1"])
+    expect run_command("run db --force").exit_code == 2
+  })
+}
+
+test "a commit that's sent again is judged like any other" with scenarios {
+  with_tool(() => {
+    expect run_script("add a b; commit; remove a b; commit; add a b; require a b; commit").exit_code
+      == 0
+    expect run_script("remove a b; commit") == would_break(["require a b"])
   })
 }
 
@@ -1086,6 +1153,7 @@ type Step =
   | add(SiteName, SiteName)
   | remove(SiteName, SiteName)
   | rule(Verb, SiteName, SiteName)
+  | force
   | commit
   | rollback
   | restart
@@ -1121,9 +1189,19 @@ fn compare_steps(edit model: Model, steps: [Step]) {
         script.add("rollback;")
         model.rollback()
       }
+      :force => {
+        script.add("commit force;")
+        reports.append(model.commit())
+      }
       :commit | :restart | :checkpoint | :rebuild => {
         script.add("commit;")
-        reports.append(model.commit())
+        refusal = model.refusal()
+        if refusal.is_empty() {
+          reports.append(model.commit())
+        } else {
+          compare_refusal(replace(edit script, ""), replace(edit reports, []) + refusal)
+          model.rollback()
+        }
       }
     }
 
@@ -1156,6 +1234,12 @@ fn compare_mistake(script: Str, expected: [Text], mistake: Str) {
   ran = run_script("{script} commit")
   expect ran.exit_code == 2 and without_doubts(ran.stdout) == expected
   expect ran.stderr.ends_with("line {script.count(";")}: {mistake}\n")
+}
+
+// The script ends with a commit that's refused, so no line after that is carried out.
+fn compare_refusal(script: Str, expected: [Text]) {
+  ran = run_script("{script} status; commit force")
+  expect ran.exit_code == 5 and without_doubts(ran.stdout) == expected
 }
 
 // Runs the script with every question at its end, where the pairs in memory answer them.
@@ -1217,7 +1301,7 @@ test "a saved commit can always be sent again" (edits: List<Edit>) with scenario
     script = edits
         .map(each_edit => "{each_edit.verb.name} {each_edit.from.text} {each_edit.to.text};")
         .join("")
-      + "commit"
+      + each("commit", "commit force")
 
     if run_script(script).exit_code == 0 {
       again = run_script(script)
@@ -1232,12 +1316,13 @@ test "in a long run, every report and every answer is the model's" with scenario
   with_tool(() => {
     has_rules = each(false, true)
     var rng = random.new(1), model = Model {}, links = List<(SiteName, SiteName)>()
-    for _ in 0..25 {
+    for _ in 0..30 {
       var steps = List<Step>()
       for _ in 0..30 {
         if rng.below(3) == 0 {
+          usual: Step = if has_rules and rng.below(2) == 0 { :force } else { :commit }
           others: List<Step> = [:rollback, :restart, :checkpoint, :rebuild]
-          steps.push(others.get(rng.below(20)) else :commit)
+          steps.push(others.get(rng.below(20)) else usual)
         } else if has_rules and rng.below(3) == 0 {
           from = rng.below(6)
           to = (from + 1 + rng.below(5)) % 6

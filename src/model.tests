@@ -72,6 +72,12 @@ pub fn Model.broken_rules(self) -> List<Text> {
 
 fn without(all: [Text], others: [Text]) -> List<Text> { all.filter(rule => not others.has(rule)) }
 
+// What a commit that isn't forced prints in place of its report, if anything.
+pub fn Model.refusal(self) -> List<Text> {
+  after = Model { links: @wanted, rules: @wanted_rules }
+  without(after.broken_rules(), @broken_rules()).map(rule => "would break {rule}")
+}
+
 // Returns the report, without the counts of doubts and rebuilds, which depend on the routes.
 pub fn Model.commit(edit self) -> List<Text> {
   @added = Set()

@@ -107,6 +107,10 @@ pub fn links(sites: Sites, all: Links) {
   pairs(sites, "", sites.numbers(), from => all.outgoing[from].keys())
 }
 
+pub fn refusal(sites: Sites, broken: Set<Rule>) {
+  io.write_stdout(rule_lines(sites, "would break ", broken))
+}
+
 fn broken_and_cleared(sites: Sites, verdict: Verdict) {
   io.write_stdout(
     rule_lines(sites, "broken ", verdict.broken) + rule_lines(sites, "cleared ", verdict.cleared)

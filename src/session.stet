@@ -22,6 +22,9 @@ pub data CommitInDoubt { folder: Path, commit_number: Size, cause: io.Error }
 
 pub data ReportLost { folder: Path, commit_number: Size, cause: io.Error }
 
+// The commit would have broken a rule. It's in memory but not on disk, so the session has to end.
+pub data Refused {}
+
 // The script itself is at fault.
 pub data BadScript { message: Text }
 
@@ -31,7 +34,7 @@ SameSite is Shown {
   fn text(self) -> Text { "a rule needs two different sites, but both are {@name}" }
 }
 
-// Answers each line as it arrives, and stops at the first mistake.
+// Answers each line as it arrives, and stops at the first mistake or refused commit.
 pub fn Session.run(edit self, take input: io.Reader) {
   var line_number = 0
   input.each_line(line => {
@@ -62,7 +65,7 @@ pub fn Session.execute(edit self, statement: Statement) {
   claim if succeeds {
     every from: Name, to: Name {
       @has_link(from, to)
-        == if statement is :commit {
+        == if statement is :commit(_) {
           (old self).wants(from, to)
         } else {
           (old self).has_link(from, to)
@@ -95,7 +98,7 @@ pub fn Session.execute(edit self, statement: Statement) {
     every name: Name {
       @draft.named.has(name) == match statement {
         :add(from, to) if name == from or name == to => true
-        :commit | :rollback => false
+        :commit(_) | :rollback => false
         else => (old @draft).named.has(name)
       }
     }
@@ -105,7 +108,7 @@ pub fn Session.execute(edit self, statement: Statement) {
     :add(from, to) => @add(from, to)
     :remove(from, to) => @remove(from, to)
     :set_rule(kind, from, to) => @set_rule(kind, from, to)
-    :commit => @commit()
+    :commit(is_forced) => @commit(is_forced)
     :rollback => @draft = Draft {}
     :ask(question) => {
       @writer.check_files()
@@ -162,8 +165,8 @@ fn Session.set_rule(edit self, wanted: Kind?, from: Name, to: Name) {
   @draft.is_rule_wanted[(:forbid, from, to)] = wanted == :forbid
 }
 
-fn Session.commit(edit self) {
-  claim before output.commit(_, reported, _) { Writer.save(commit: reported) returned _ }
+fn Session.commit(edit self, is_forced: Bool) {
+  claim before output.commit(_, reported, _, _) { Writer.save(commit: reported) returned _ }
   claim not @draft.has_edits() and @draft.named.is_empty()
   claim (old @database).sites.list().is_prefix_of(@database.sites.list())
   claim if succeeds {
@@ -181,8 +184,8 @@ fn Session.commit(edit self) {
   }
 
   // The report is the difference in what can be reached, and it's printed once if any link changed.
-  claim never uses Stdout except [output.commit, output.line]
-  claim every output.commit(sites, _, outcomes) returned _ {
+  claim never uses Stdout except [output.commit, output.refusal, output.line]
+  claim every output.commit(sites, _, outcomes, _) returned _ {
     identical(sites, @database.sites)
       and is_report(outcomes, old @database.view.links, @database.view.links)
   }
@@ -203,6 +206,12 @@ fn Session.commit(edit self) {
   // It's applied first, so that a commit that's too large for memory never gets into the log.
   (outcomes, verdict) = @database.apply_and_judge(commit)
   proof draft_takes_effect(old @database, draft, commit.change, @database)
+  if not is_forced and not verdict.broken.is_empty() {
+    @writer.check_files()
+    output.refusal(@database.sites, verdict.broken)
+    fail Refused {}
+  }
+
   @writer.save(commit) catch io.Error(cause) {
     fail CommitInDoubt { folder: @writer.folder, commit_number: commit.number, cause }
   }
