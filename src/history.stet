@@ -55,7 +55,7 @@ NoReport is Shown {
 pub data Past { number: Size, changes: List<Change> }
 
 // Goes back to the latest commit if no number is given.
-pub fn History.back_to(self, folder: Path, wanted: Int?) -> Past {
+pub fn History.back_to(self, source: Source, wanted: Int?) -> Past {
   claim if succeeds {
     result.number == (wanted else @commit_number)
       and 1 <= result.number <= @commit_number
@@ -67,14 +67,14 @@ pub fn History.back_to(self, folder: Path, wanted: Int?) -> Past {
   if not 1 <= number <= @commit_number { fail NoReport.no_such_commit(number) }
   count = @commit_number - number + 1
   if count > @depth() { fail NoReport.not_kept(number) }
-  Past { number, changes: @latest(folder, count) }
+  Past { number, changes: @latest(source, count) }
 }
 
 // Fails if anything that a report could need is damaged.
-pub fn History.check(self, folder: Path) { _ = @latest(folder, @depth()) }
+pub fn History.check(self, folder: Path) { _ = @latest(:folder(folder), @depth()) }
 
 // Returns this many changes, with the latest first. It reads no batch that it doesn't need.
-fn History.latest(self, folder: Path, count: Size) -> List<Change> {
+fn History.latest(self, source: Source, count: Size) -> List<Change> {
   claim if succeeds {
     result.size == min(count, commits_in(@batches) + @logged.size)
   }
@@ -84,18 +84,54 @@ fn History.latest(self, folder: Path, count: Size) -> List<Change> {
     invariant changes.size == min(count, commits_in(@batches[at..]) + @logged.size)
 
     if changes.size == count { break }
-    changes.append(batch.read(folder).last_items(count - changes.size).reversed())
+    changes.append(batch.read(source).last_items(count - changes.size).reversed())
   }
 
   changes
 }
 
-fn Batch.read(self, folder: Path) -> List<Change> {
+// Where the batches' bytes are.
+pub type Source = folder(Path) | memory(Map<Batch, Fetched>)
+
+pub type Fetched = bytes(List<u8>) | damaged(Damaged) | unreadable(io.Error)
+
+// Copies the batches, since later snapshots overwrite them. A failure is kept for the report that
+// needs that batch, if there is one.
+pub fn History.copy_batches(self, folder: Path) -> Source {
+  :memory(Map.of(@batches, batch => (batch, batch.try_fetch(folder))))
+}
+
+fn Batch.try_fetch(self, folder: Path) -> Fetched {
+  encoded = @fetch(folder) catch failure {
+    return match failure {
+      Damaged(e) => :damaged(e)
+      io.Error(e) => :unreadable(e)
+    }
+  }
+
+  :bytes(encoded)
+}
+
+fn Batch.read(self, source: Source) -> List<Change> {
+  match source {
+    :folder(folder) => @decode(@fetch(folder))
+    :memory(copies) => match copies[self] {
+      :bytes(encoded) => @decode(encoded)
+      :damaged(e) => fail e
+      :unreadable(e) => fail e
+    }
+  }
+}
+
+fn Batch.fetch(self, folder: Path) -> List<u8> {
   file = io.open("{folder}/{@half.file_name()}") catch io.Error { reason: :missing, .. } {
     fail @damaged("is missing")
   }
 
-  encoded = file.read_exact(@start, @size) else fail @damaged("has been cut short")
+  file.read_exact(@start, @size) else fail @damaged("has been cut short")
+}
+
+fn Batch.decode(self, encoded: [u8]) -> List<Change> {
   if crc.crc32c(0, encoded) != @checksum { fail @damaged("fails its checksum") }
   block = bytes.try_decode<Block>(encoded) else fail @damaged("can't be decoded")
   if block.changes.size != @count { fail @damaged("doesn't belong with its snapshot") }

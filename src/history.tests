@@ -6,13 +6,15 @@ fn change_of(number: Int) -> Change { Change { added: as_links([(0, u32(number))
 fn expect_latest_are_kept(history: History) {
   oldest = max(history.commit_number - 999, 1)
   if history.commit_number > 0 {
-    expect history.back_to("db", oldest).changes == List.filled_by(
+    expect history.back_to(:folder("db"), oldest).changes == List.filled_by(
       history.commit_number - oldest + 1,
       at => change_of(history.commit_number - at),
     )
   }
 
-  if oldest > 1 { expect history.back_to("db", oldest - 1) fails :not_kept(_) }
+  if oldest > 1 {
+    expect history.back_to(:folder("db"), oldest - 1) fails :not_kept(_)
+  }
 }
 
 // `is_listed` is false if the snapshot failed after its batch had been written.

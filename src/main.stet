@@ -16,26 +16,25 @@ import ./store
 data Options { command: Command }
 
 type Command =
-  | init(db: cli.File)                                         // make an empty database
-  | add(db: cli.File, from: Name, to: Name, CommitOptions)     // commit a new link
+  | init(db: cli.File)  // make an empty database
+  | add(db: cli.File, from: Name, to: Name, CommitOptions)  // commit a new link
   | remove(db: cli.File, from: Name, to: Name, CommitOptions)  // commit a link's removal
-  // commit a rule that FROM must reach TO
-  | require(db: cli.File, from: Name, to: Name, CommitOptions)
-  | forbid(db: cli.File, from: Name, to: Name, CommitOptions)  // commit a rule that it must not
-  // commit the removal of a pair's rule
-  | release(db: cli.File, from: Name, to: Name, CommitOptions)
-  | run(db: cli.File, script: cli.File?)       // carry out a script, or standard input
+  | require(db: cli.File, from: Name, to: Name, CommitOptions)  // commit a rule: FROM must reach TO
+  | forbid(db: cli.File, from: Name, to: Name, CommitOptions)  // commit a rule: it must not
+  | release(db: cli.File, from: Name, to: Name, CommitOptions)  // commit a rule's removal
+  | run(db: cli.File, script: cli.File?)  // carry out a script, or standard input
+  | try(db: cli.File, script: cli.File?)  // do what run would, but save nothing
   | route(db: cli.File, from: Name, to: Name)  // print a pair's supporting route
-  | from(db: cli.File, site: Name)             // list the sites that this one reaches
-  | to(db: cli.File, site: Name)               // list the sites that reach this one
-  | pairs(db: cli.File)                        // list every reachable pair
-  | links(db: cli.File)                        // list every link
-  | rules(db: cli.File)                        // list every rule, and mark those that are broken
-  | status(db: cli.File)                       // count the commits, sites, links and pairs
-  | report(db: cli.File, n: Int?)              // print commit N's report again, or the latest's
-  | checkpoint(db: cli.File)                   // save a snapshot of the pairs now
-  | verify(db: cli.File)                       // compare the stored pairs with a fresh traversal
-  | rebuild(db: cli.File)                      // replace the stored pairs with a fresh traversal's
+  | from(db: cli.File, site: Name)  // list the sites that this one reaches
+  | to(db: cli.File, site: Name)  // list the sites that reach this one
+  | pairs(db: cli.File)  // list every reachable pair
+  | links(db: cli.File)  // list every link
+  | rules(db: cli.File)  // list every rule, and mark those that are broken
+  | status(db: cli.File)  // count the commits, sites, links and pairs
+  | report(db: cli.File, n: Int?)  // print commit N's report again, or the latest's
+  | checkpoint(db: cli.File)  // save a snapshot of the pairs now
+  | verify(db: cli.File)  // compare the stored pairs with a fresh traversal
+  | rebuild(db: cli.File)  // replace the stored pairs with a fresh traversal's
 
 data CommitOptions {
   force: Bool,  // commit even if that breaks a rule
@@ -58,6 +57,7 @@ fn perform(command: Command) -> u8 {
     :forbid(db, from, to, options) => commit_one(db.path(), :set_rule(:forbid, from, to), options)
     :release(db, from, to, options) => commit_one(db.path(), :set_rule(none, from, to), options)
     :run(db, file) => run_file(db.path(), file?.path())
+    :try(db, file) => try_file(db.path(), file?.path())
     :route(db, from, to) => return ask(db.path(), :route(from, to))
     :from(db, site) => return ask(db.path(), :from(site))
     :to(db, site) => return ask(db.path(), :to(site))
@@ -81,9 +81,19 @@ fn commit_one(folder: Path, statement: Statement, options: CommitOptions) {
 }
 
 fn run_file(folder: Path, file: Path?) {
-  input = io.reader_or_stdin(file) catch e { fail session.BadScript { message: "{e}" } }
+  input = open_script(file)
   var current = Session.open(folder)
   current.run(input)
+}
+
+fn try_file(folder: Path, file: Path?) {
+  input = open_script(file)
+  var current = Session.rehearse(folder)
+  current.run(input)
+}
+
+fn open_script(file: Path?) -> io.Reader {
+  io.reader_or_stdin(file) catch e { fail session.BadScript { message: "{e}" } }
 }
 
 fn ask(folder: Path, question: Question) -> u8 {

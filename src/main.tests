@@ -21,6 +21,25 @@ fn run_script(script: Str) -> CommandResult {
   run_command("run db", input: script.replace(";", "\n"))
 }
 
+fn try_script(script: Str) -> CommandResult {
+  run_command("try db", input: script.replace(";", "\n"))
+}
+
+// Runs the script after a rehearsal, which has to do the same and change no file.
+fn try_and_run(script: Str) -> CommandResult {
+  before = every_file()
+  tried = try_script(script)
+  expect every_file() == before
+  ran = run_script(script)
+  expect tried == ran
+  ran
+}
+
+// The fake disk also lists files that were replaced and have no name, which aren't in the folder.
+fn every_file() -> Files {
+  main_host().edit_disk(disk => disk.files.filter((path, _) => path.starts_with("db/")))
+}
+
 fn printed(lines: [Str]) -> CommandResult {
   CommandResult { stdout: lines.map(line => "{line}\n").join("") }
 }
@@ -216,13 +235,17 @@ test "a report of what isn't a commit is a mistake" with scenarios {
 test "a wrong folder, site or script is refused" with scenarios {
   with_tool(() => {
     no_database = refused(2, "there's no database in that folder; `reach init` makes one")
-    for command in ["pairs bd", "report bd", "add bd a b", "pairs .", "add . a b"] {
+    for command in [
+      "pairs bd", "report bd", "add bd a b", "pairs .", "add . a b", "try bd", "try .",
+    ] {
       expect run_command(command) == no_database
     }
 
     expect run_command("from db a") == refused(2, "there's no site named a")
     expect run_command("add db 'a b' c").exit_code == 2
-    expect run_command("run db script") == refused(2, `"script": no such file or folder`)
+    for verb in ["run", "try"] {
+      expect run_command("{verb} db script") == refused(2, `"script": no such file or folder`)
+    }
   })
 }
 
@@ -656,7 +679,7 @@ test "a kept commit with any byte changed or missing stops verify, and the repor
       for spoiled in [changed, copy whole[..at]] {
         write_file(path, spoiled)
         expect is_refused_as_damaged("verify db") and is_refused_as_damaged("report db {number}")
-        expect run_script("report 1").exit_code == 4
+        expect try_and_run("report 1").exit_code == 4
       }
     }
   })
@@ -724,7 +747,7 @@ test "an older snapshot is refused" with scenarios {
 
 const every_use: List<Text> = [
   "status db", "verify db", "pairs db", "links db", "from db a", "to db a", "route db a b",
-  "report db", "add db x y", "run db", "checkpoint db", "rebuild db",
+  "report db", "add db x y", "run db", "checkpoint db", "rebuild db", "rules db", "try db",
 ]
 
 test "an older head is refused" with scenarios {
@@ -1096,10 +1119,57 @@ test "the latest 1,000 commits can be reported, whatever snapshots and rebuilds 
           expect run_command("report db {number}") == flap_report(number)
         }
 
-        expect run_script("report {latest - 1000}")
+        expect try_and_run("report {latest - 1000}")
           == refused(2, "line 1: the report of commit {latest - 1000} is no longer kept")
       }
     }
+  })
+}
+
+test "a rehearsal's own commits count toward the latest 1,000" with scenarios {
+  with_tool(() => {
+    flap(1000)
+    expect run_command("checkpoint db") == CommandResult {}
+    ran = try_and_run("add a b; commit; report 2; report 1")
+    expect ran.stdout.ends_with(flap_report(2).stdout)
+    expect ran.stderr == "reach: line 4: the report of commit 1 is no longer kept\n"
+  })
+}
+
+test "a rehearsal doesn't wait for a running script" with scenarios {
+  with_tool(() => {
+    script = running_script()
+    write_file("plan", "add c d\ncommit\nlinks\n")
+    expect run_command("try db plan").stdout.ends_with("\nb c\nc d\n")
+    expect finish(script, "links\n") == 0 and script.stdout().ends_with("rebuilt 1\nb c\n")
+  })
+}
+
+test "a rehearsal keeps no writer waiting, and sees nothing that they do" with scenarios {
+  with_loop(() => {
+    lines = "report 1\nremove a b\ncommit\nreport 2\nreport\nrules\npairs\nstatus\n"
+    alone = run_command("try db", input: lines)
+    rehearsal = start_command("try db")
+    expect rehearsal.wait_for_exit(1s) is none
+
+    // These snapshots overwrite the file that has commit 1.
+    first_batch = file_bytes("db/history-a")
+    expect run_command("require db b d").exit_code == 0
+    for command in ["rebuild db", "checkpoint db"] {
+      flap(1000)
+      expect run_command(command).exit_code == 0
+    }
+
+    expect not file_bytes("db/history-a").starts_with(first_batch)
+    expect finish(rehearsal, lines) == 0 and rehearsal.stdout() == alone.stdout
+  })
+}
+
+test "damage to a kept commit stops a rehearsal only at a report that needs it" with scenarios {
+  with_loop(() => {
+    put_back("history-a", Files())
+    ran = try_and_run("add d e; commit; report 2; report 1; status")
+    expect ran.exit_code == 4 and ran.stdout.ends_with("commit 2: links +2 -0, pairs +6 -0\n")
   })
 }
 
@@ -1120,7 +1190,7 @@ test "a commit that would be slow to replay is followed by a snapshot" with scen
 test "a script reports the commits on both sides of its own snapshots" with scenarios {
   with_tool(() => {
     flaps = "; remove s0 s1; commit; add s0 s1; commit".repeat(2)
-    ran = run_script(ring_script() + flaps + "; report 1; report 2; report 3; report 4; report")
+    ran = try_and_run(ring_script() + flaps + "; report 1; report 2; report 3; report 4; report")
     lines = without_doubts(ran.stdout)
     expect ran.exit_code == 0 and lines[..lines.size / 2] == lines[lines.size / 2..]
     expect read_file_bytes("db/history-b") is not none
@@ -1231,14 +1301,14 @@ fn same_site(from: SiteName, to: SiteName) -> Text? {
 
 // The script ends with an edit that has this mistake, so no commit after that takes place.
 fn compare_mistake(script: Str, expected: [Text], mistake: Str) {
-  ran = run_script("{script} commit")
+  ran = try_and_run("{script} commit")
   expect ran.exit_code == 2 and without_doubts(ran.stdout) == expected
   expect ran.stderr.ends_with("line {script.count(";")}: {mistake}\n")
 }
 
 // The script ends with a commit that's refused, so no line after that is carried out.
 fn compare_refusal(script: Str, expected: [Text]) {
-  ran = run_script("{script} status; commit force")
+  ran = try_and_run("{script} status; commit force")
   expect ran.exit_code == 5 and without_doubts(ran.stdout) == expected
 }
 
@@ -1252,7 +1322,7 @@ fn compare_script(model: Model, take script: Text, take expected: List<Text>) {
   ends = model.sites.keys().flat_map(from => model.sites.map(to => (from, to)))
   for (from, to) in ends { script.add("route {from} {to};") }
 
-  ran = run_script(script)
+  ran = try_and_run(script)
   lines = without_doubts(ran.stdout)
   expect ran.exit_code == 0 and lines.first_items(expected.size) == expected
   expect lines.size == expected.size + ends.size

@@ -1,20 +1,40 @@
 // Carries out statements.
 import io
 import ./database { Database, Draft, draft_takes_effect, is_net_effect }
-import ./history
+import ./history { Past }
 import ./output
 import ./questions
 import ./rules { Kind }
 import ./script { Statement }
 import ./sites { Name }
-import ./store { Writer }
+import ./store { Rehearsal, Writer }
 import ./view { is_report }
 
-pub type Session { writer: Writer, database: Database, draft: Draft = Draft {} }
+pub type Session { target: Target, database: Database, draft: Draft = Draft {} }
 
 pub fn Session.open(folder: Path) -> Session {
   (writer, saved) = store.open_to_write(folder)
-  Session { writer, database: saved.recover() }
+  Session { target: :files(writer), database: saved.recover() }
+}
+
+pub fn Session.rehearse(folder: Path) -> Session {
+  (rehearsal, saved) = store.open_to_rehearse(folder)
+  Session { target: :rehearsal(rehearsal), database: saved.recover() }
+}
+
+// Where the commits go.
+type Target = files(Writer) | rehearsal(Rehearsal)
+
+// A rehearsal stays with the database that it started from, whatever happens to the files.
+fn Target.check_files(edit self) {
+  if edit self is :files(writer) { writer.check_files() }
+}
+
+fn Target.back_to(edit self, number: Int?) -> Past {
+  match edit self {
+    :files(writer) => writer.read_back_to(number)
+    :rehearsal(rehearsal) => rehearsal.back_to(number)
+  }
 }
 
 // A disk that fails in the middle of a save may have kept it.
@@ -111,11 +131,11 @@ pub fn Session.execute(edit self, statement: Statement) {
     :commit(is_forced) => @commit(is_forced)
     :rollback => @draft = Draft {}
     :ask(question) => {
-      @writer.check_files()
+      @target.check_files()
       _ = questions.answer(@database, question)
     }
     :report(number) => {
-      past = @writer.read_back_to(number)
+      past = @target.back_to(number)
       questions.report(@database.sites, @database.view.links, copy @database.rules, past)
     }
   }
@@ -166,7 +186,10 @@ fn Session.set_rule(edit self, wanted: Kind?, from: Name, to: Name) {
 }
 
 fn Session.commit(edit self, is_forced: Bool) {
-  claim before output.commit(_, reported, _, _) { Writer.save(commit: reported) returned _ }
+  claim before output.commit(_, reported, _, _) {
+    old @target is :rehearsal(_) or Writer.save(commit: reported) returned _
+  }
+
   claim not @draft.has_edits() and @draft.named.is_empty()
   claim (old @database).sites.list().is_prefix_of(@database.sites.list())
   claim if succeeds {
@@ -199,7 +222,7 @@ fn Session.commit(edit self, is_forced: Bool) {
 
   draft = replace(edit @draft, Draft {})
   commit = @database.plan(draft) else {
-    @writer.check_files()
+    @target.check_files()
     return output.line("nothing to commit")
   }
 
@@ -207,17 +230,25 @@ fn Session.commit(edit self, is_forced: Bool) {
   (outcomes, verdict) = @database.apply_and_judge(commit)
   proof draft_takes_effect(old @database, draft, commit.change, @database)
   if not is_forced and not verdict.broken.is_empty() {
-    @writer.check_files()
+    @target.check_files()
     output.refusal(@database.sites, verdict.broken)
     fail Refused {}
   }
 
-  @writer.save(commit) catch io.Error(cause) {
-    fail CommitInDoubt { folder: @writer.folder, commit_number: commit.number, cause }
-  }
+  match edit @target {
+    :files(writer) => {
+      writer.save(commit) catch io.Error(cause) {
+        fail CommitInDoubt { folder: writer.folder, commit_number: commit.number, cause }
+      }
 
-  output.commit(@database.sites, commit, outcomes, verdict) catch cause {
-    fail ReportLost { folder: @writer.folder, commit_number: commit.number, cause }
+      output.commit(@database.sites, commit, outcomes, verdict) catch cause {
+        fail ReportLost { folder: writer.folder, commit_number: commit.number, cause }
+      }
+    }
+    :rehearsal(rehearsal) => {
+      rehearsal.add(commit)
+      output.commit(@database.sites, commit, outcomes, verdict)
+    }
   }
 
   // The commit is safe in the log, so it stands even if there's no room for a snapshot.
@@ -229,6 +260,6 @@ fn Session.commit(edit self, is_forced: Bool) {
 }
 
 pub fn Session.checkpoint(edit self) {
-  @writer.checkpoint(@database)
+  if edit @target is :files(writer) { writer.checkpoint(@database) }
   @database.note_checkpoint()
 }

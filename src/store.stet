@@ -8,7 +8,7 @@
 import io
 import system { Stat }
 import ./database { Commit, Database }
-import ./history { History, Past }
+import ./history { History, Past, Source }
 import ./log { Head, Version }
 import ./recovery { Saved }
 import ./sealed { Damaged }
@@ -101,9 +101,24 @@ pub fn read_and_check(folder: Path) -> Saved {
 pub fn read_back_to(folder: Path, number: Int?) -> (Saved, Past) {
   _turn = lock_folder(folder, shared: true)
   (_, saved) = sync_and_read(folder)
-  past = saved.history().back_to(folder, number)
+  past = saved.history().back_to(:folder(folder), number)
   (saved, past)
 }
+
+// Stands in for a Writer in `try`. It has no lock and no folder, and its commits stay in memory.
+pub type Rehearsal { history: History, batches: Source }
+
+// Takes a reader's turn. It syncs as `read_back_to` does, since the script may ask for a report.
+pub fn open_to_rehearse(folder: Path) -> (Rehearsal, Saved) {
+  _turn = lock_folder(folder, shared: true)
+  (_, saved) = sync_and_read(folder)
+  kept = saved.history()
+  (Rehearsal { batches: kept.copy_batches(folder), history: kept }, saved)
+}
+
+pub fn Rehearsal.add(edit self, commit: Commit) { @history.add(commit.change) }
+
+pub fn Rehearsal.back_to(self, number: Int?) -> Past { @history.back_to(@batches, number) }
 
 // `stats` are those of the files that `head` and `history` were last known to suit.
 pub type Writer {
@@ -170,7 +185,7 @@ pub fn Writer.check_files(edit self) {
 
 pub fn Writer.read_back_to(edit self, number: Int?) -> Past {
   _turn = @take_turn(shared: true)
-  @history.back_to(@folder, number)
+  @history.back_to(:folder(@folder), number)
 }
 
 pub fn Writer.save(edit self, commit: Commit) {

@@ -37,3 +37,9 @@ gained hub dc2
 commit 3: links +1 -0, pairs +2 -0
 END
 test "$("$PROGRAM" route net hub dc1)" = 'hub -> dc1'
+
+# A rehearsal whose output fails mustn't say that it saved anything.
+code=0
+printf 'add dc1 hub\ncommit\n' | "$PROGRAM" try net > /dev/full 2> err || code=$?
+test "$code" = 3
+test "$(grep -c saved err)" = 0
