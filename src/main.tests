@@ -422,8 +422,122 @@ test "a commit that's sent again is judged like any other" with scenarios {
   })
 }
 
+test "a team guards its pairs, rehearses a change and records an outage" with scenarios {
+  with_tool(() => {
+    var ran = run_script(
+      "add branch hub; add hub dc1; add dc1 dc2; add guest web; forbid guest dc1; require branch dc2; require branch dc1; rules; commit;"
+        + "rules"
+    )
+    expect ran.exit_code == 0
+      and ran.stdout.lines() == [
+        "gained branch dc1",
+        "gained branch dc2",
+        "gained branch hub",
+        "gained dc1 dc2",
+        "gained guest web",
+        "gained hub dc1",
+        "gained hub dc2",
+        "commit 1: links +4 -0, pairs +7 -0, rules +3 -0, pairs doubted 0, sources rebuilt 4",
+        "require branch dc1",
+        "require branch dc2",
+        "forbid guest dc1",
+      ]
+
+    ran = run_command("remove db hub dc1")
+    expect ran.exit_code == 5
+      and ran.stdout.lines() == ["would break require branch dc1", "would break require branch dc2"]
+
+    ran = try_script(
+      "remove hub dc1; add hub dc2; add dc2 dc1; commit;"
+        + "route branch dc1; report; add web hub; commit;"
+        + "status"
+    )
+    expect ran.exit_code == 5
+      and ran.stdout.lines() == [
+        "gained dc2 dc1",
+        "commit 2: links +2 -1, pairs +1 -0, pairs doubted 0, sources rebuilt 4",
+        "branch -> hub -> dc2 -> dc1",
+        "gained dc2 dc1",
+        "commit 2: links +2 -1, pairs +1 -0",
+        "would break forbid guest dc1",
+      ]
+
+    ran = run_command("remove db dc1 dc2 --force")
+    expect ran.exit_code == 0
+      and ran.stdout.lines() == [
+        "lost branch dc2",
+        "lost dc1 dc2",
+        "lost hub dc2",
+        "broken require branch dc2",
+        "commit 2: links +0 -1, pairs +0 -3, pairs doubted 2, sources rebuilt 1",
+      ]
+
+    ran = run_command("rules db")
+    expect ran.exit_code == 1
+      and ran.stdout.lines()
+        == ["require branch dc1", "require branch dc2 broken", "forbid guest dc1"]
+
+    ran = run_script(
+      "add atm guest; commit;"
+        + "forbid branch dc2; release guest dc1; commit;"
+        + "report 2; require guest web; rollback; require branch dc1; commit;"
+        + "require guest dc1; forbid atm web; require atm guest; commit;"
+        + "status"
+    )
+    expect ran.exit_code == 5
+      and ran.stdout.lines() == [
+        "gained atm guest",
+        "gained atm web",
+        "commit 3: links +1 -0, pairs +2 -0, pairs doubted 0, sources rebuilt 1",
+        "cleared require branch dc2",
+        "commit 4: links +0 -0, pairs +0 -0, rules +1 -2, pairs doubted 0, sources rebuilt 0",
+        "lost branch dc2",
+        "lost dc1 dc2",
+        "lost hub dc2",
+        "broken require branch dc2",
+        "commit 2: links +0 -1, pairs +0 -3",
+        "nothing to commit",
+        "would break forbid atm web",
+        "would break require guest dc1",
+      ]
+
+    ran = run_script(
+      "require hub dc2; add web hub; forbid guest dc1; commit force;"
+        + "add dc1 dc2; release branch dc2; commit;"
+        + "report 4; rules; forbid atm dc11; commit"
+    )
+    expect ran.exit_code == 2
+      and ran.stdout.lines() == [
+        "gained atm dc1",
+        "gained atm hub",
+        "gained guest dc1",
+        "gained guest hub",
+        "gained web dc1",
+        "gained web hub",
+        "broken forbid guest dc1",
+        "broken require hub dc2",
+        "commit 5: links +1 -0, pairs +6 -0, rules +2 -0, pairs doubted 0, sources rebuilt 1",
+        "gained atm dc2",
+        "gained branch dc2",
+        "gained dc1 dc2",
+        "gained guest dc2",
+        "gained hub dc2",
+        "gained web dc2",
+        "cleared require hub dc2",
+        "commit 6: links +1 -0, pairs +6 -0, rules +0 -1, pairs doubted 0, sources rebuilt 1",
+        "cleared require branch dc2",
+        "commit 4: links +0 -0, pairs +0 -0, rules +1 -2",
+        "require branch dc1",
+        "forbid guest dc1 broken",
+        "require hub dc2",
+      ]
+    expect ran.stderr.contains("dc11")
+  })
+}
+
 const state: List<Text> = [
-  "status db", "links db", "pairs db", "verify db", "report db 1", "report db 2", "report db 3",
+  "rules db", "status db", "links db", "pairs db", "verify db", "report db 1", "report db 2",
+  "report db 3",
 ]
 
 // Makes a loop of b, c and d, which a leads into. Part is in the snapshot, and part in the log.
@@ -701,6 +815,80 @@ test "a history file that's missing or another database's is refused, but commit
     // The damage no longer matters once those commits are too old.
     flap(1000)
     expect run_command("verify db").exit_code == 0
+  })
+}
+
+// Has rules in the snapshot, in a history file and in the log. `require a c` is broken.
+fn with_rules(scene: fn()) {
+  with_tool(() => {
+    expect run_script("add a b; add b c; require a c; forbid c a; commit").exit_code == 0
+    expect run_command("checkpoint db") == CommandResult {}
+    expect run_script("remove b c; require a b; commit force").exit_code == 0
+    scene()
+  })
+}
+
+test "whatever fails, rules are saved with their commit, and outlast a snapshot" with scenarios {
+  set_time_limit(120s)
+  with_rules(() => {
+    input = "add c a\nrelease a c\nforbid a b\ncommit force\n"
+    check_all_or_nothing(each("run db", "checkpoint db", "rebuild db"), input: input, reads: state)
+  })
+}
+
+test "damage to the rules is refused" with scenarios {
+  set_time_limit(120s)
+  with_rules(() => {
+    (path, command) =
+      each(("db/log", "rules db"), ("db/snapshot", "rules db"), ("db/history-a", "report db 1"))
+    whole = file_bytes(path)
+
+    // `rules` reads none of the snapshot's rows, and its last eight bytes say where they end.
+    start = if path == "db/snapshot" {
+      whole.le64(whole.size - 8) else panic("there's no trailer")
+    } else {
+      0
+    }
+
+    for at in Int(start)..whole.size - (if path == "db/log" { stamp_size } else { 0 }) {
+      var changed = copy whole
+      changed[at] ^= 1
+      write_file(path, changed)
+      expect is_refused_as_damaged(command) and is_refused_as_damaged("verify db")
+    }
+  })
+}
+
+test "a rule and a change that breaks it can't both get in at once" with scenarios {
+  with_rules(() => check_concurrent("forbid db b a", "add db b a", reads: state))
+}
+
+test "a rehearsal sees all of another's commit or snapshot, or none of it" with scenarios {
+  with_rules(() => {
+    write_file("plan", "add c a\ncommit force\nreport 1\nrules\n")
+    other = each("release db c a", "checkpoint db")
+    (first, second) = each(("try db plan", other), (other, "try db plan"))
+    check_concurrent(first, second, reads: state)
+  })
+}
+
+test "a script doesn't refuse a commit for a rule that's no longer in the files" with scenarios {
+  with_rules(() => {
+    script = running_script()
+    expect main_host().edit_disk(disk => disk.files.swap_remove("db/lock")) is not none
+    expect run_command("release db c a").exit_code == 0
+    expect finish(script, "add c a\ncommit\n") == 3 and not script.stdout().contains("would break")
+  })
+}
+
+test "many changes to the rules alone are followed by a snapshot" with scenarios {
+  with_tool(() => {
+    expect run_script(List.filled_by(100, i => "add a s{i};").join("") + "commit").exit_code == 0
+    rounds = ["require", "release"].map(
+      verb => List.filled_by(100, i => "{verb} a s{i};").join("") + "commit;"
+    )
+    expect run_script(rounds.join("").repeat(60)).exit_code == 0
+    expect read_file_bytes("db/snapshot") is not none
   })
 }
 
@@ -1087,6 +1275,32 @@ test "a database from before `report` opens, and keeps the commits that are in i
       expect run_command("report db 1") == refused(2, "the report of commit 1 is no longer kept")
       expect run_command("report db 3")
         == printed(["lost a b", "lost a c", "commit 3: links +0 -1, pairs +0 -2"])
+    }
+  })
+}
+
+// The last build without rules wrote these. It added a to b and b to c, saved a snapshot, and added
+// c to d.
+table BeforeRulesFile | hex: Str {
+  head                | "844632d244aecb65de1831031fad5dafbbcc26b6161b0857ec386c61f4c1"
+  log                 | "fffefdfc0200000000000000f0a785a24698742ec91bacbe83766b20738dfc0382c35d2cc0a102610ab815030260614164fffefdfc0300000000000000ad5dafbbcc26b616f2fd1d75"
+  snapshot            | "83bb1cd642bdbd430000014300010243000102b2ef0bc883bb1cd642bdbd420101420001420102ab37c3a683bb1cd642bdbd410241004102eba78d8186d24424736a9759c9aecb0fdd02a202610ab815010002016341614162416343172b3c1ff0a785a24698742ea1051a1ef46187ab45e4fcfac020cd001b95e0d89402181b70a1b0143c00000000000000"
+  history_a           | "8163eca202c35d2cc0a102610ab815010060a102610ab815020160"
+}
+
+test "a database from before rules opens, and can be given some" with scenarios {
+  with_tool(() => {
+    for file in BeforeRulesFile.all {
+      contents = codec.from_hex(file.hex) else panic("that isn't hex")
+      write_file("db/{file.name.replace("_", "-")}", contents)
+    }
+
+    expect run_command("rules db") == CommandResult {}
+    for command in ["require db a d", "checkpoint db", "verify db"] {
+      expect run_command(command).exit_code == 0
+      expect try_and_run("remove b c; commit") == would_break(["require a d"])
+      expect try_and_run("report 1")
+        == printed(["gained a b", "commit 1: links +1 -0, pairs +1 -0"])
     }
   })
 }
