@@ -4,7 +4,10 @@ part proofs/database
 import bytes { Bytes }
 import ./links { Change, Link, Links, Site, is_applied, is_same }
 import ./repair { Outcome }
-import ./rules { Kind, Rule, RuleChange, Verdict, broken_in, judge }
+import ./rules {
+  Kind, Rule, RuleChange, Verdict, broken_in, is_changed, is_real, is_verdict, judge,
+  judged_rightly,
+}
 import ./sites { Name, Sites }
 import ./view { View, is_report, same_report }
 
@@ -16,6 +19,7 @@ pub type Database {
   replay_work: Size = 0,  // Roughly how many pairs and rules the log's commits have visited.
 }
   claim @sites.count() == @view.trees.size
+  claim every rule in @rules { rule.is_within(@sites.count()) }
 
 pub fn Database.new(
   take sites: Sites,
@@ -24,6 +28,7 @@ pub fn Database.new(
   commit_number: Size,
 ) -> Database {
   require sites.count() == view.trees.size
+  require rules.all(rule => rule.is_within(sites.count()))
 
   Database { sites, view, rules, commit_number }
 }
@@ -80,8 +85,18 @@ pub fn Database.plan(self, draft: Draft) -> Commit? {
       and is_net_effect(self, draft, @sites.list() + commit.new_sites, commit.change)
   }
 
+  claim if result is some(commit) {
+    is_net_rule_effect(self, draft, @sites.list() + commit.new_sites, commit.change.rules)
+  }
+
   claim if result is none {
     every from: Name, to: Name { @would_have(draft, from, to) == @has_link(from, to) }
+  }
+
+  claim if result is none {
+    every kind: Kind, from: Name, to: Name {
+      @would_have_rule(draft, kind, from, to) == @has_rule(kind, from, to)
+    }
   }
 
   var new_sites = Set<Name>(), change = Change {}
@@ -111,15 +126,33 @@ pub fn Database.plan(self, draft: Draft) -> Commit? {
     )
   }
 
+  spec link_names = @sites.list() + new_sites.keys()
+  spec link_change = change
   change.rules = @plan_rules(draft, edit new_sites)
+  proof more_names(self, draft, link_names, link_change, @sites.list() + new_sites.keys(), change)
   if change.size() + change.rules.size() == 0 { return none }
   Commit { number: @commit_number + 1, new_sites: new_sites.keys(), change }
 }
 
 fn Database.plan_rules(self, draft: Draft, edit new_sites: Set<Name>) -> RuleChange {
+  claim (@sites.list() + (old new_sites).keys()).is_prefix_of(@sites.list() + new_sites.keys())
+  claim is_net_rule_effect(self, draft, @sites.list() + new_sites.keys(), result)
+
   var change = RuleChange {}
   for (kind, from, to), is_wanted in draft.is_rule_wanted {
+    invariant (@sites.list() + (old new_sites).keys()).is_prefix_of(
+      @sites.list() + new_sites.keys()
+    )
+    invariant has_only_rule_edits(self, draft, @sites.list() + new_sites.keys(), change)
+    invariant every other: Kind, start: Name, end: Name {
+      if not _rest.has((other, start, end)) {
+        covers_rule_edit(self, draft, @sites.list() + new_sites.keys(), change, other, start, end)
+      }
+    }
+
     if is_wanted == @has_rule(kind, from, to) { continue }
+    spec names_before = @sites.list() + new_sites.keys()
+    spec change_before = change
     rule = Rule {
       kind,
       from: @number_for(from, edit new_sites),
@@ -127,6 +160,17 @@ fn Database.plan_rules(self, draft: Draft, edit new_sites: Set<Name>) -> RuleCha
     }
 
     if is_wanted { change.added.push(rule) } else { change.removed.push(rule) }
+    proof one_more_rule_edit(
+      self,
+      draft,
+      names_before,
+      change_before,
+      @sites.list() + new_sites.keys(),
+      change,
+      rule,
+      from,
+      to,
+    )
   }
 
   change
@@ -185,6 +229,65 @@ spec fn lists(links: [Link], names: [Name], from: Name, to: Name) -> Bool {
   }
 }
 
+// These say the same of the rules.
+pub spec fn is_net_rule_effect(
+  database: Database,
+  draft: Draft,
+  names: [Name],
+  change: RuleChange,
+) -> Bool {
+  has_only_rule_edits(database, draft, names, change) and every kind: Kind, from: Name, to: Name {
+    covers_rule_edit(database, draft, names, change, kind, from, to)
+  }
+}
+
+spec fn has_only_rule_edits(
+  database: Database,
+  draft: Draft,
+  names: [Name],
+  change: RuleChange,
+) -> Bool {
+  (every rule in change.added { is_rule_edit(database, draft, names, rule, true) })
+    and every rule in change.removed { is_rule_edit(database, draft, names, rule, false) }
+}
+
+spec fn is_rule_edit(
+  database: Database,
+  draft: Draft,
+  names: [Name],
+  rule: Rule,
+  is_wanted: Bool,
+) -> Bool {
+  rule.from < names.size
+    and rule.to < names.size
+    and draft.is_rule_wanted.get((rule.kind, names[rule.from], names[rule.to])) == is_wanted
+    and database.has_rule(rule.kind, names[rule.from], names[rule.to]) != is_wanted
+}
+
+spec fn covers_rule_edit(
+  database: Database,
+  draft: Draft,
+  names: [Name],
+  change: RuleChange,
+  kind: Kind,
+  from: Name,
+  to: Name,
+) -> Bool {
+  match draft.is_rule_wanted.get((kind, from, to)) {
+    some(true) =>
+      database.has_rule(kind, from, to) or lists_rule(change.added, names, kind, from, to)
+    some(false) =>
+      not database.has_rule(kind, from, to) or lists_rule(change.removed, names, kind, from, to)
+    none => true
+  }
+}
+
+spec fn lists_rule(rules: [Rule], names: [Name], kind: Kind, from: Name, to: Name) -> Bool {
+  any rule in rules {
+    rule.kind == kind and is_named(names, rule.from, from) and is_named(names, rule.to, to)
+  }
+}
+
 spec fn is_named(names: [Name], site: Site, name: Name) -> Bool {
   site < names.size and names[site] == name
 }
@@ -192,6 +295,10 @@ spec fn is_named(names: [Name], site: Site, name: Name) -> Bool {
 // Returns the outcome for each source that reached a changed link.
 pub fn Database.apply(edit self, commit: Commit) -> Map<Site, Outcome> {
   require commit.number == @commit_number + 1
+  require commit.change.rules.added.all(
+    rule => rule.is_within(@sites.count() + commit.new_sites.size)
+  )
+  claim is_changed(old @rules, commit.change.rules, @rules)
   claim @commit_number == commit.number
   claim @sites.list() == old @sites.list() + commit.new_sites
   claim is_applied(old @view.links, commit.change, @view.links)
@@ -227,11 +334,36 @@ pub fn Database.apply(edit self, commit: Commit) -> Map<Site, Outcome> {
 
 // Recovery uses `apply`, since it has no use for the verdict.
 pub fn Database.apply_and_judge(edit self, commit: Commit) -> (Map<Site, Outcome>, Verdict) {
+  claim @commit_number == commit.number and commit.number == old @commit_number + 1
+  claim @sites.list() == old @sites.list() + commit.new_sites
+  claim is_applied(old @view.links, commit.change, @view.links)
+  claim is_changed(old @rules, commit.change.rules, @rules)
+  claim is_report(result.0, old @view.links, @view.links)
+  claim if is_real(commit.change.rules, old @rules) {
+    is_verdict(result.1, old @rules, old @view.links, @rules, @view.links)
+  }
+
   change = commit.change.rules
   cleared = broken_in(@view, change.removed)
   outcomes = @apply(commit)
   broken = broken_in(@view, change.added)
+  spec start = Verdict { broken, cleared }
   verdict = judge(@rules, change, outcomes, Verdict { broken, cleared })
+  prove if is_real(change, old @rules) {
+    is_verdict(verdict, old @rules, old @view.links, @rules, @view.links)
+  } by {
+    judged_rightly(
+      start,
+      verdict,
+      change,
+      outcomes,
+      old @rules,
+      old @view.links,
+      @rules,
+      @view.links,
+    )
+  }
+
   (outcomes, verdict)
 }
 

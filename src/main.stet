@@ -87,6 +87,16 @@ fn run_file(folder: Path, file: Path?) {
 }
 
 fn try_file(folder: Path, file: Path?) {
+  // Only a Writer's commits and snapshots could change a file, and it makes neither.
+  claim never uses files except [
+    files.read,
+    store.lock_folder,
+    io.sync,
+    store.Writer.save,
+    store.Writer.checkpoint,
+  ]
+  claim session.saves_nothing()
+
   input = open_script(file)
   var current = Session.rehearse(folder)
   current.run(input)

@@ -11,8 +11,14 @@ pub fn commit(sites: Sites, made: Commit, outcomes: Map<Site, Outcome>, verdict:
   // It prints the difference once, then the verdict, and then one line of counts.
   claim never uses Stdout except [difference, broken_and_cleared, line]
   claim before difference(named, listed) { identical(named, sites) and identical(listed, outcomes) }
-  claim before line(_) { difference returned _ }
-  claim if succeeds { difference.calls.size == 1 and line.calls.size == 1 }
+  claim before broken_and_cleared(named, listed) {
+    difference returned _ and identical(named, sites) and identical(listed, verdict)
+  }
+
+  claim before line(_) { difference returned _ and broken_and_cleared returned _ }
+  claim if succeeds {
+    difference.calls.size == 1 and broken_and_cleared.calls.size == 1 and line.calls.size == 1
+  }
 
   difference(sites, outcomes)
   broken_and_cleared(sites, verdict)
@@ -39,8 +45,14 @@ pub fn report(
 ) {
   claim never uses Stdout except [difference, broken_and_cleared, line]
   claim before difference(named, listed) { identical(named, sites) and identical(listed, outcomes) }
-  claim before line(_) { difference returned _ }
-  claim if succeeds { difference.calls.size == 1 and line.calls.size == 1 }
+  claim before broken_and_cleared(named, listed) {
+    difference returned _ and identical(named, sites) and identical(listed, verdict)
+  }
+
+  claim before line(_) { difference returned _ and broken_and_cleared returned _ }
+  claim if succeeds {
+    difference.calls.size == 1 and broken_and_cleared.calls.size == 1 and line.calls.size == 1
+  }
 
   difference(sites, outcomes)
   broken_and_cleared(sites, verdict)
@@ -108,35 +120,82 @@ pub fn links(sites: Sites, all: Links) {
 }
 
 pub fn refusal(sites: Sites, broken: Set<Rule>) {
+  claim if succeeds { io.printed() == listed_rules(sites, "would break ", broken) }
+
   io.write_stdout(rule_lines(sites, "would break ", broken))
 }
 
 fn broken_and_cleared(sites: Sites, verdict: Verdict) {
+  claim if succeeds {
+    io.printed()
+      == listed_rules(sites, "broken ", verdict.broken)
+        + listed_rules(sites, "cleared ", verdict.cleared)
+  }
+
   io.write_stdout(
     rule_lines(sites, "broken ", verdict.broken) + rule_lines(sites, "cleared ", verdict.cleared)
   )
 }
 
+spec fn listed_rules(sites: Sites, prefix: [u8], all: Set<Rule>) -> [u8] {
+  by_pair(sites, all.keys()).flat_map(rule => prefix + spelled(sites, rule) + "\n")
+}
+
+spec fn by_pair(sites: Sites, rules: [Rule]) -> [Rule] {
+  rules.sorted_by(rule => (name_of(sites, rule.from), name_of(sites, rule.to)))
+}
+
+spec fn spelled(sites: Sites, rule: Rule) -> [u8] {
+  verb: [u8] = if rule.kind is :require { "require " } else { "forbid " }
+  verb + name_of(sites, rule.from) + " " + name_of(sites, rule.to)
+}
+
 fn rule_lines(sites: Sites, prefix: Str, all: Set<Rule>) -> Text {
+  claim result == listed_rules(sites, prefix, all)
+
   var text = ""
   for rule in rules_in_order(sites, all) { text.add("{prefix}{rule_text(sites, rule)}\n") }
   text
 }
 
 pub fn rule_list(sites: Sites, all: Set<Rule>, broken: Set<Rule>) {
-  var text = ""
-  for rule in rules_in_order(sites, all) {
-    text.add("{rule_text(sites, rule)}{if broken.has(rule) { " broken" } else { "" }}\n")
+  claim if succeeds {
+    io.printed() == by_pair(sites, all.keys()).flat_map(rule => marked(sites, rule, broken))
   }
 
+  var text = ""
+  for rule in rules_in_order(sites, all) { text.add(marked_line(sites, rule, broken)) }
   io.write_stdout(text)
 }
 
+spec fn marked(sites: Sites, rule: Rule, broken: Set<Rule>) -> [u8] {
+  spelled(sites, rule) + if broken.has(rule) { " broken\n" } else { "\n" }
+}
+
+fn marked_line(sites: Sites, rule: Rule, broken: Set<Rule>) -> Text {
+  claim result == marked(sites, rule, broken)
+
+  rule_text(sites, rule) + if broken.has(rule) { " broken\n" } else { "\n" }
+}
+
 fn rules_in_order(sites: Sites, all: Set<Rule>) -> List<Rule> {
-  all.keys().sorted_by(rule => (sites.name(rule.from), sites.name(rule.to)))
+  require all.all(rule => rule.is_within(sites.count()))
+  claim result == by_pair(sites, all.keys())
+
+  sorted = all.keys().sorted_by(rule => (sites.name(rule.from), sites.name(rule.to)))
+  proof stable_sorts_agree(
+    sorted,
+    by_pair(sites, all.keys()),
+    all.keys(),
+    (a, b) => (name_of(sites, a.from), name_of(sites, a.to))
+      < (name_of(sites, b.from), name_of(sites, b.to)),
+  )
+  sorted
 }
 
 fn rule_text(sites: Sites, rule: Rule) -> Text {
+  claim result == spelled(sites, rule)
+
   "{rule.kind.name} {sites.name(rule.from)} {sites.name(rule.to)}"
 }
 

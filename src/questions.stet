@@ -2,10 +2,13 @@
 import io
 import ./database { Database }
 import ./history { Past }
-import ./links { Links, Site, can_reach, has_no_repeats, is_applied, is_route, is_undone }
+import ./links { Change, Links, Site, can_reach, has_no_repeats, is_applied, is_route, is_undone }
 import ./output
 import ./recovery { Saved }
-import ./rules { Rule, Verdict, broken_in, broken_over, judge, undo_rules }
+import ./rules {
+  Rule, Verdict, are_broken, are_undone, broken_in, broken_over, is_changed, is_real, is_verdict,
+  judge, judged_rightly, undo_rules,
+}
 import ./script { Question }
 import ./sites { Sites }
 import ./view { apply_to_links, is_report }
@@ -56,6 +59,12 @@ pub fn answer(database: Database, question: Question) -> Bool {
     identical(sites, database.sites) and is_right_list(question, sites, database.view.links, list)
   }
 
+  claim before output.rule_list(sites, all, broken) {
+    identical(sites, database.sites)
+      and identical(all, database.rules)
+      and are_broken(broken, all.keys(), database.view.links)
+  }
+
   claim if succeeds { is_answered(question, result) }
 
   sites = database.sites
@@ -95,6 +104,12 @@ pub fn answer_from_files(saved: Saved, question: Question) -> Bool {
     }
   }
 
+  claim before output.rule_list(sites, all, broken) {
+    sites.list() == saved.sites.list() and saved.has_rules(all) and any links: Links {
+      saved.has_links(links) and are_broken(broken, all.keys(), links)
+    }
+  }
+
   claim if succeeds { is_answered(question, result) }
 
   match question {
@@ -118,10 +133,26 @@ pub fn answer_from_files(saved: Saved, question: Question) -> Bool {
   true
 }
 
+// Whatever rules the change was really made to, if it left these, that's its verdict.
+spec fn is_verdict_of(
+  verdict: Verdict,
+  change: Change,
+  earlier: Links,
+  left: Set<Rule>,
+  later: Links,
+) -> Bool {
+  every found: Set<Rule> {
+    if is_real(change.rules, found) and is_changed(found, change.rules, left) {
+      is_verdict(verdict, found, earlier, left, later)
+    }
+  }
+}
+
 // Prints an earlier commit's report again. `links` and `rules` are today's.
 pub fn report(sites: Sites, take links: Links, take rules: Set<Rule>, past: Past) {
-  // It prints the difference in what could be reached just before that commit and just after it.
-  claim before output.report(named, number, made, outcomes) {
+  // It prints the difference in what could be reached just before that commit and just after it,
+  // and in which rules were broken.
+  claim before output.report(named, number, made, outcomes, verdict) {
     identical(named, sites)
       and number == past.number
       and past.changes.last() == made
@@ -129,6 +160,10 @@ pub fn report(sites: Sites, take links: Links, take rules: Set<Rule>, past: Past
         is_undone(earlier, past.changes, old links)
           and is_applied(earlier, made, later)
           and is_report(outcomes, earlier, later)
+          and any left: Set<Rule> {
+            are_undone(left, past.changes[..past.changes.size - 1], old rules)
+              and is_verdict_of(verdict, made, earlier, left, later)
+          }
       }
   }
 
@@ -137,11 +172,21 @@ pub fn report(sites: Sites, take links: Links, take rules: Set<Rule>, past: Past
 
   change = past.changes[past.changes.size - 1]
   links.undo(past.changes)
+  spec earlier = links
   cleared = broken_over(links, change.rules.removed)
   outcomes = apply_to_links(change, edit links)
   broken = broken_over(links, change.rules.added)
 
   undo_rules(edit rules, past.changes[..past.changes.size - 1])
+  spec start = Verdict { broken, cleared }
   verdict = judge(rules, change.rules, outcomes, Verdict { broken, cleared })
+  prove every found: Set<Rule> {
+    if is_real(change.rules, found) and is_changed(found, change.rules, rules) {
+      is_verdict(verdict, found, earlier, rules, links)
+    }
+  } by {
+    judged_rightly(start, verdict, change.rules, outcomes, found, earlier, rules, links)
+  }
+
   output.report(sites, past.number, change, outcomes, verdict)
 }

@@ -37,6 +37,22 @@ spec fn exists_after(base: Snapshot?, commits: [Commit], link: Link) -> Bool {
       and not latest.change.removed.has(link))
 }
 
+// The same, of the rules.
+pub spec fn Saved.has_rules(self, rules: Set<Rule>) -> Bool {
+  are_rules_after(@base, @commits, rules)
+}
+
+spec fn are_rules_after(base: Snapshot?, commits: [Commit], rules: Set<Rule>) -> Bool {
+  every rule: Rule { rules.has(rule) == is_rule_after(base, commits, rule) }
+}
+
+spec fn is_rule_after(base: Snapshot?, commits: [Commit], rule: Rule) -> Bool {
+  latest = commits.last() else return base is some(start) and start.rules().has(rule)
+  latest.change.rules.added.has(rule)
+    or (is_rule_after(base, commits[..commits.size - 1], rule)
+      and not latest.change.rules.removed.has(rule))
+}
+
 spec fn names_after(base: Snapshot?, commits: [Commit]) -> [Name] {
   latest = commits.last() else return if base is some(start) { start.names() } else { [] }
   names_after(base, commits[..commits.size - 1]) + latest.new_sites
@@ -78,6 +94,7 @@ pub fn Saved.recover(self) -> Database {
   var database = @first_database()
   for at, commit in @commits {
     invariant are_links_after(@base, @commits[..at], database.view.links)
+    invariant are_rules_after(@base, @commits[..at], database.rules)
     invariant database.sites.list() == names_after(@base, @commits[..at])
 
     _ = database.apply(commit)
@@ -88,6 +105,7 @@ pub fn Saved.recover(self) -> Database {
 
 pub spec fn Saved.is_recovered(self, database: Database) -> Bool {
   @has_links(database.view.links)
+    and @has_rules(database.rules)
     and database.sites.list() == @sites.list()
     and database.commit_number == @commit_number
 }
@@ -95,6 +113,7 @@ pub spec fn Saved.is_recovered(self, database: Database) -> Bool {
 fn Saved.first_database(self) -> Database {
   claim if succeeds {
     are_links_after(@base, [], result.view.links)
+      and are_rules_after(@base, [], result.rules)
       and result.sites.list() == names_after(@base, [])
       and result.commit_number == number_after(@base, [])
   }
@@ -133,8 +152,15 @@ pub fn Saved.recover_links(self) -> Links {
 }
 
 pub fn Saved.recover_rules(self) -> Set<Rule> {
+  claim @has_rules(result)
+
   var all = Set.of(@base?.rules() else [])
-  for commit in @commits { commit.change.rules.apply_to(edit all) }
+  for at, commit in @commits {
+    invariant are_rules_after(@base, @commits[..at], all)
+
+    commit.change.rules.apply_to(edit all)
+  }
+
   all
 }
 

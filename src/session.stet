@@ -1,10 +1,12 @@
 // Carries out statements.
 import io
-import ./database { Database, Draft, draft_takes_effect, is_net_effect }
+import ./database {
+  Database, Draft, draft_takes_effect, is_net_effect, is_net_rule_effect, rule_edits_take_effect,
+}
 import ./history { Past }
 import ./output
 import ./questions
-import ./rules { Kind }
+import ./rules { Kind, Rule, is_broken, is_verdict }
 import ./script { Statement }
 import ./sites { Name }
 import ./store { Rehearsal, Writer }
@@ -13,14 +15,22 @@ import ./view { is_report }
 pub type Session { target: Target, database: Database, draft: Draft = Draft {} }
 
 pub fn Session.open(folder: Path) -> Session {
+  claim if succeeds { not result.is_rehearsal() }
+
   (writer, saved) = store.open_to_write(folder)
   Session { target: :files(writer), database: saved.recover() }
 }
 
 pub fn Session.rehearse(folder: Path) -> Session {
+  claim if succeeds { result.is_rehearsal() }
+
   (rehearsal, saved) = store.open_to_rehearse(folder)
   Session { target: :rehearsal(rehearsal), database: saved.recover() }
 }
+
+pub spec fn Session.is_rehearsal(self) -> Bool { @target is :rehearsal(_) }
+
+pub spec fn saves_nothing() -> Bool { Writer.save never called and Writer.checkpoint never called }
 
 // Where the commits go.
 type Target = files(Writer) | rehearsal(Rehearsal)
@@ -56,6 +66,8 @@ SameSite is Shown {
 
 // Answers each line as it arrives, and stops at the first mistake or refused commit.
 pub fn Session.run(edit self, take input: io.Reader) {
+  claim if (old self).is_rehearsal() { saves_nothing() }
+
   var line_number = 0
   input.each_line(line => {
     line_number += 1
@@ -105,6 +117,36 @@ pub fn Session.execute(edit self, statement: Statement) {
     }
   }
 
+  // The same goes for the rules. An edit leaves its pair with just the rule that it names, if any.
+  claim if succeeds {
+    every kind: Kind, from: Name, to: Name {
+      @has_rule(kind, from, to)
+        == if statement is :commit(_) {
+          (old self).wants_rule(kind, from, to)
+        } else {
+          (old self).has_rule(kind, from, to)
+        }
+    }
+  }
+
+  claim if succeeds {
+    every kind: Kind, from: Name, to: Name {
+      @wants_rule(kind, from, to) == match statement {
+        :set_rule(wanted, start, end) if start == from and end == to => wanted == kind
+        :rollback => (old self).has_rule(kind, from, to)
+        else => (old self).wants_rule(kind, from, to)
+      }
+    }
+  }
+
+  claim if statement is :set_rule(_, from, to) {
+    succeeds == ((old self).knows(from) and (old self).knows(to) and from != to)
+      and (succeeds or identical(self, old self))
+  }
+
+  claim @is_rehearsal() == (old self).is_rehearsal()
+  claim if (old self).is_rehearsal() { saves_nothing() }
+
   // A removal is refused just if it names an unknown site, and then it changes nothing.
   claim if statement is :remove(from, to) {
     succeeds == ((old self).knows(from) and (old self).knows(to))
@@ -148,6 +190,14 @@ spec fn Session.wants(self, from: Name, to: Name) -> Bool {
   @draft.is_wanted.get((from, to)) else @has_link(from, to)
 }
 
+spec fn Session.has_rule(self, kind: Kind, from: Name, to: Name) -> Bool {
+  @database.has_rule(kind, from, to)
+}
+
+spec fn Session.wants_rule(self, kind: Kind, from: Name, to: Name) -> Bool {
+  @draft.is_rule_wanted.get((kind, from, to)) else @has_rule(kind, from, to)
+}
+
 // Whether a removal or a rule may name this site.
 fn Session.knows(self, name: Name) -> Bool {
   @database.sites.find(name) is not none or @draft.named.has(name)
@@ -185,15 +235,44 @@ fn Session.set_rule(edit self, wanted: Kind?, from: Name, to: Name) {
   @draft.is_rule_wanted[(:forbid, from, to)] = wanted == :forbid
 }
 
+spec fn breaks_a_rule(before: Database, after: Database) -> Bool {
+  any rule: Rule {
+    is_broken(rule, after.rules.keys(), after.view.links)
+      and not is_broken(rule, before.rules.keys(), before.view.links)
+  }
+}
+
 fn Session.commit(edit self, is_forced: Bool) {
   claim before output.commit(_, reported, _, _) {
-    old @target is :rehearsal(_) or Writer.save(commit: reported) returned _
+    (old self).is_rehearsal() or Writer.save(commit: reported) returned _
   }
 
   claim not @draft.has_edits() and @draft.named.is_empty()
   claim (old @database).sites.list().is_prefix_of(@database.sites.list())
-  claim if succeeds {
-    every from: Name, to: Name { @has_link(from, to) == (old self).wants(from, to) }
+  claim @is_rehearsal() == (old self).is_rehearsal()
+  claim if (old self).is_rehearsal() { saves_nothing() }
+
+  // Even if it's refused, what's judged is the links and the rules that the edits asked for.
+  claim every from: Name, to: Name { @has_link(from, to) == (old self).wants(from, to) }
+  claim every kind: Kind, from: Name, to: Name {
+    @has_rule(kind, from, to) == (old self).wants_rule(kind, from, to)
+  }
+
+  // It's refused only if it isn't forced and breaks a rule, and then it never succeeds or saves.
+  claim if fails Refused(_) {
+    not is_forced and breaks_a_rule(old @database, @database) and output.refusal.calls.size == 1
+  }
+
+  claim if not is_forced and breaks_a_rule(old @database, @database) {
+    fails and saves_nothing() and output.commit never called and output.line never called
+  }
+
+  claim every output.refusal(sites, listed) returned _ {
+    fails Refused(_) and identical(sites, @database.sites) and every rule: Rule {
+      listed.has(rule)
+        == (is_broken(rule, @database.rules.keys(), @database.view.links)
+          and not is_broken(rule, old @database.rules.keys(), old @database.view.links))
+    }
   }
 
   // What goes into the log is the edits' net effect too.
@@ -204,13 +283,27 @@ fn Session.commit(edit self, is_forced: Bool) {
       (old @database).sites.list() + saved.new_sites,
       saved.change,
     )
+      and is_net_rule_effect(
+        old @database,
+        old @draft,
+        (old @database).sites.list() + saved.new_sites,
+        saved.change.rules,
+      )
   }
 
-  // The report is the difference in what can be reached, and it's printed once if any link changed.
+  // The report is the difference in what can be reached and in which rules are broken, and it's
+  // printed once if anything changed.
   claim never uses Stdout except [output.commit, output.refusal, output.line]
-  claim every output.commit(sites, _, outcomes, _) returned _ {
+  claim every output.commit(sites, _, outcomes, verdict) returned _ {
     identical(sites, @database.sites)
       and is_report(outcomes, old @database.view.links, @database.view.links)
+      and is_verdict(
+        verdict,
+        old @database.rules,
+        old @database.view.links,
+        @database.rules,
+        @database.view.links,
+      )
   }
 
   claim if succeeds {
@@ -229,7 +322,9 @@ fn Session.commit(edit self, is_forced: Bool) {
   // It's applied first, so that a commit that's too large for memory never gets into the log.
   (outcomes, verdict) = @database.apply_and_judge(commit)
   proof draft_takes_effect(old @database, draft, commit.change, @database)
+  proof rule_edits_take_effect(old @database, draft, commit.change.rules, @database)
   if not is_forced and not verdict.broken.is_empty() {
+    prove verdict.broken.has(verdict.broken.key_at(0))
     @target.check_files()
     output.refusal(@database.sites, verdict.broken)
     fail Refused {}
@@ -259,6 +354,7 @@ fn Session.commit(edit self, is_forced: Bool) {
   }
 }
 
+// A rehearsal takes no snapshots.
 pub fn Session.checkpoint(edit self) {
   if edit @target is :files(writer) { writer.checkpoint(@database) }
   @database.note_checkpoint()

@@ -98,6 +98,7 @@ pub fn View.apply(edit self, change: Change) -> Map<Site, Outcome> {
 // Does what `View.apply` would, with no stored pairs and just one tree at a time.
 pub fn apply_to_links(change: Change, edit links: Links) -> Map<Site, Outcome> {
   claim is_applied(old links, change, links) and is_report(result, old links, links)
+  claim links.site_count() == old links.site_count()
 
   before = copy links
   origins = change.origins()
@@ -153,7 +154,13 @@ spec fn is_reported(outcome: Outcome, from: Site, before: Links, after: Links) -
   }
 }
 
-pub fn View.reaches(self, from: Site, to: Site) -> Bool { @trees[from].has(to) }
+pub fn View.reaches(self, from: Site, to: Site) -> Bool {
+  claim result == can_reach(@links, from, to)
+
+  tree = @trees[from]
+  proof has_what_is_reachable(tree, @links, to)
+  tree.has(to)
+}
 
 pub fn View.route(self, from: Site, to: Site) -> List<Site>? {
   claim (result is not none) == can_reach(@links, from, to)
