@@ -155,11 +155,7 @@ pub fn Saved.recover_rules(self) -> Set<Rule> {
   claim @has_rules(result)
 
   var all = Set.of(@base?.rules() else [])
-  for at, commit in @commits {
-    invariant are_rules_after(@base, @commits[..at], all)
-
-    commit.change.rules.apply_to(edit all)
-  }
+  for commit in @commits { commit.change.rules.apply_to(edit all) }
 
   all
 }

@@ -201,9 +201,7 @@ pub fn broken_in(view: View, rules: [Rule]) -> Set<Rule> {
   claim are_broken(result, rules, view.links)
 
   var broken = Set<Rule>()
-  for at, rule in rules {
-    invariant are_broken(broken, rules[..at], view.links)
-
+  for rule in rules {
     if rule.is_broken_if(view.reaches(rule.from, rule.to)) { broken.add(rule) }
   }
 
@@ -221,7 +219,6 @@ pub fn broken_over(links: Links, rules: [Rule]) -> Set<Rule> {
       broken.has(rule) == (not _rest.has(rule.from) and is_broken(rule, rules, links))
     }
 
-    prove every rule: Rule { group.has(rule) == (rules.has(rule) and rule.from == from) }
     spec earlier = broken
     reached = Tree.build(links, from)
     for at, rule in group {

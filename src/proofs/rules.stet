@@ -26,9 +26,5 @@ pub proof fn judged_rightly(
     if from >= links.site_count() {
       is_route(old_links, route, from, to) == is_route(links, route, from, to)
     }
-  } by {
-    prove if route.size > 1 and route[0] == from {
-      not links.has(route[0], route[1]) and not old_links.has(route[0], route[1])
-    }
   }
 }
