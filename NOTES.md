@@ -43,8 +43,8 @@
   it's newly broken, even if the old one was broken too.
 - A refused commit prints its `would break` lines and no other message, and makes no site exist.
 - `rules` in a script doesn't stop it or change its exit code, even if a rule is broken.
-- `try` waits only as a reader does, while it opens the files. It doesn't notice what happens to them
-  afterward, and a damaged kept commit stops it only at a `report` that needs that one.
+- `try` waits only as a reader does, while it opens the files. It doesn't notice what happens to
+  them afterward, and a damaged kept commit stops it only at a `report` that needs that one.
 - Adding a link that's there is fine. Removing a missing link between known sites gets a warning.
 - A pair is two different sites, so no site is listed as reaching itself, even on a loop. A link
   from a site to itself is stored, and gives no pair. `route A A` prints just A.
@@ -58,15 +58,16 @@
 - A script's questions see only what has been committed.
 - A script stops at its first mistake or refused commit, and its earlier commits stand. Edits that
   are left at the end of the input are dropped, and that's a mistake too.
-- Writers take turns, and `run` keeps its turn until it ends. A commit waits for the readers that are
-  already opening the files, and later readers wait until it has been saved.
+- Writers take turns, and `run` keeps its turn until it ends. A commit waits for the readers that
+  are already opening the files, and later readers wait until it has been saved.
 - If something else replaces or changes the files while a writer is running, its next commit,
   snapshot or question stops it, with nothing saved. It goes on if they still hold its last commit.
 - A crash or a failed write can leave a commit saved and unreported. Sending it again is safe, but
   only `report` prints its report again.
 - `report` refuses a commit that's older than the latest 1,000 as no longer kept, and also one that
   an earlier build had already put into a snapshot. A number that no commit has is a mistake too.
-- The folder doesn't grow with the length of the reports, their `broken` and `cleared` lines included.
+- The folder doesn't grow with the length of the reports, their `broken` and `cleared` lines
+  included.
 - If an automatic snapshot can't be saved, there's a warning, and the commit stands.
 - An older head is refused, and no command mends it. Put back the right head, or a whole backup.
 - The log's last stamp isn't synced. README.md says what goes unnoticed if it's lost.

@@ -2,6 +2,7 @@
 
 A storage engine that knows which sites can reach which, over one-way links. It keeps every
 reachable pair on disk with a supporting route, and each commit prints the pairs gained and lost.
+Rules guard the pairs that matter, and a change can be rehearsed first.
 
 Build it with `stet release --scripts -o out/reach`, and put `out` on your PATH.
 
@@ -46,20 +47,25 @@ in doubt, and it found another.
 |-|-|
 | `init DB` | Makes an empty database in the folder DB, unless one is there |
 | `add DB A B`, `remove DB A B` | Commits one change to the link from A to B |
+| `require DB A B`, `forbid DB A B` | Commits the rule that A must reach B, or must not |
+| `release DB A B` | Commits the removal of that pair's rule |
 | `run DB [SCRIPT]` | Carries out a script, or standard input, a line at a time |
+| `try DB [SCRIPT]` | Does what `run` would, but saves nothing |
 | `route DB A B` | Prints the stored route from A to B, or `no route` |
 | `from DB A`, `to DB B` | Lists the sites that A reaches, or that reach B |
 | `pairs DB`, `links DB`, `status DB` | Lists the pairs, lists the links, or counts them |
-| `report DB [N]` | Prints the pairs that commit N gained and lost again, or the latest commit's |
+| `rules DB` | Lists the rules, with ` broken` after each that doesn't hold |
+| `report DB [N]` | Prints commit N's report again, or the latest commit's |
 | `verify DB` | Compares the stored pairs with a fresh traversal, and checks what `report` needs |
 | `checkpoint DB` | Saves a snapshot now. That also happens by itself |
 | `rebuild DB` | Derives every pair again from the links, which mends damaged pairs |
 
-A script has `add A B` and `remove A B`, which wait for a `commit` or a `rollback`, and the
-questions from `route` to `report`, without DB. A line that starts with `#` is a comment.
+A script has the edits from `add` to `release`, which wait for a `commit`, a `commit force` or a
+`rollback`, and the questions from `route` to `report`, all without DB. A line that starts with `#`
+is a comment.
 
 A `remove` that names an unknown site is a mistake, and nothing of that commit is saved. A site is
-known once a commit has linked it, or an `add` that's waiting in the same commit has named it.
+known once a saved link or rule has named it, or an `add` that's waiting in the same commit has.
 Removing a missing link between two known sites only gets a warning, since that can't be told from
 a commit that's sent again. So a typo that spells another site's name still exits with 0, and the
 link that was meant stays.
@@ -69,9 +75,43 @@ up, ask `report` for each commit after the last one whose `commit N:` line you s
 that `status` gives. The latest 1,000 commits can be reported. An older one is refused with exit
 code 2, and so is one that a build without `report` had already put into a snapshot.
 
-The exit code is 1 if the `route` command finds no route, 2 for a mistake in the input, 3 if reading
-or writing failed, and 4 if the database is damaged. A closed pipe, as with `| head`, can end it
-with 141. That stops a script too, though the commit that it was reporting stands.
+The exit code is 1 if the `route` command finds no route or the `rules` command a broken rule, 2 for
+a mistake in the input, 3 if reading or writing failed, 4 if the database is damaged, and 5 if a
+commit was refused for its rules. A closed pipe, as with `| head`, can end it with 141. That stops a
+script too, though the commit that it was reporting stands.
+
+## Rules and rehearsals
+
+```console
+$ reach require net branch dc1
+commit 3: links +0 -0, pairs +0 -0, rules +1 -0, pairs doubted 0, sources rebuilt 0
+$ reach remove net dc2 dc1
+would break require branch dc1
+$ reach remove net dc2 dc1 --force
+lost branch dc1
+lost dc2 dc1
+broken require branch dc1
+commit 4: links +0 -1, pairs +0 -2, pairs doubted 1, sources rebuilt 1
+$ printf 'add hub dc1\ncommit\n' | reach try net
+gained branch dc1
+gained hub dc1
+gained hub dc2
+cleared require branch dc1
+commit 5: links +1 -0, pairs +3 -0, pairs doubted 0, sources rebuilt 1
+$ reach rules net
+require branch dc1 broken
+```
+
+A pair has one rule at most. Its sites have to differ, and be known as for `remove`.
+
+A commit is judged by the links and rules that it would leave. It's refused if a rule would be
+broken that isn't broken now, including a new one. It then saves nothing, takes no number and stops
+its script. To record a real outage, write `commit force`, or give `--force` to a command from `add`
+to `release`. A rule that's already broken blocks nothing, and is `cleared` by the commit that
+mends, releases or replaces it.
+
+`try` works from the database as it was when it started, and its questions see its own commits. It
+doesn't wait for a `run`, and once it has opened the files, no writer waits for it.
 
 ## How it works
 
@@ -81,24 +121,29 @@ whatever hung from a removed link, deletes all of that, and then looks for other
 half of the tree is in doubt, or that search would cost more, it rebuilds the tree instead
 (src/repair.stet).
 
-The folder has a `snapshot` of the pairs, a `log` of the commits since, and a `head` that says how
-much of the log counts. Replacing `head` is what commits (src/log.stet).
+A commit is judged by looking up the rules that it changes, and those of the pairs that it gains and
+loses (src/rules.stet). So it takes no longer for the rules that it leaves alone.
 
-Reports aren't stored. Each snapshot first adds the links that its commits changed to `history-a` or
-`history-b`, which take turns and together hold about 2,000 commits at most (src/history.stet).
-`report` undoes the later commits on today's links, and traverses from the sources that commit N
-affected. Builds without `report` can't read these snapshots.
+The folder has a `snapshot` of the pairs and rules, a `log` of the commits since, and a `head` that
+says how much of the log counts. Replacing `head` is what commits (src/log.stet).
+
+Reports aren't stored. Each snapshot first adds the links and rules that its commits changed to
+`history-a` or `history-b`, which take turns and together hold about 2,000 commits at most
+(src/history.stet). `report` undoes the later commits on today's links and rules, and traverses from
+the sources that commit N affected. `try` copies the kept commits into memory as it starts. Builds
+without rules can't read the commits and snapshots that this one writes.
 
 A file that's whole can still be the wrong one, so the files are matched with each other. Each has a
 checksum of every commit so far, and the log gets a stamp once a commit has taken effect. A file
 from another database is refused, and so is a head that's older than the log or the snapshot.
 
-`route` and `from` load the links and one source's pairs, and `links` and `report` no pairs. That
-takes milliseconds for thousands of sites, and 0.1 s for 250,000. A report's traversals then take at
-most about as long as two rebuilds. The other commands load every pair, at about 50 bytes of memory
-each: that took 0.6 s for 9 million pairs (3,000 sites that all reach each other), and 8 s and 5 GB
-for 104 million. `run` loads them once, so keep one going for a stream of changes and questions.
-Other writers wait until it ends.
+`route` and `from` load the links and one source's pairs, and `links`, `rules` and `report` no
+pairs. That takes milliseconds for thousands of sites, and 0.1 s for 250,000. The traversals of
+`rules` then take at most about as long as one rebuild, and a report's as two, or four if its commit
+changed rules. The other commands load every pair, at about 50 bytes of memory each: that took 0.6 s
+for 9 million pairs (3,000 sites that all reach each other), and 8 s and 5 GB for 104 million. `run`
+loads them once, so keep one going for a stream of changes and questions. Other writers wait until
+it ends.
 
 ## Wrong files that aren't noticed
 
@@ -114,10 +159,10 @@ These look just like a crash or a sound database, so even `verify` accepts them:
   load, but these checks only cover the commits that are made from now on. That build can't read
   what this one writes.
 
-Copy a database, or put one back, as a whole folder, while nothing is writing to it. Don't copy it by
-hard links, since the log and the history are changed in place. A `run` that finds other commits in
-its folder stops with exit code 3, but it can't guard against a copy that lands in the middle of a
-commit or a snapshot. The checksums are CRCs, which catch accidents and not forgery.
+Copy a database, or put one back, as a whole folder, while nothing is writing to it. Don't copy it
+by hard links, since the log and the history are changed in place. A `run` that finds other commits
+in its folder stops with exit code 3, but it can't guard against a copy that lands in the middle of
+a commit or a snapshot. The checksums are CRCs, which catch accidents and not forgery.
 
 ## What's proved, and what's tested
 
@@ -127,33 +172,42 @@ Proved of the engine in memory, for any links and any change:
 - The stored pairs are exactly those that have a route over the links.
 - No site outside a loop, or any other group, has a pair into it unless a link leads in.
 
-Proved of a script's statements, once they've been parsed, and so of `add` and `remove`:
+Proved of a script's statements, once they've been parsed, and so of the commands that commit:
 - The last edit of a link decides, a rollback drops the edits, and only a commit changes the links.
   After a commit, the links are just those that the edits asked for. The change that's handed to
-  the log is that net effect too.
+  the log is that net effect too. The same goes for rules, and an edit leaves its pair one at most.
 - A `remove` is refused, and changes nothing, just if it names a site that neither the database nor
-  an earlier `add` of its commit has. The database never forgets a site.
+  an earlier `add` of its commit has. So is a rule's edit, or if its two sites are the same. The
+  database never forgets a site.
+- A commit is refused for its rules only if it isn't forced and would leave one newly broken. Such a
+  commit always fails, with no commit or snapshot saved. Its `would break` lines are just those
+  rules, sorted.
+- A commit's `broken` and `cleared` lines are exactly the change in which rules are broken, sorted.
 - A commit's `gained` and `lost` lines are exactly the difference in what can be reached, by name,
   sorted, and with each pair once. So a pair that survives by another route is never printed as
   lost.
-- Those lines are printed only after the log has been written and then synced, and the call that
-  saves the head has succeeded. The log is stamped only after that call too.
+- Except in `try`, a report is printed only after the log has been written and then synced, and the
+  call that saves the head has succeeded. The log is stamped only after that call too.
+- `try` saves no commit and no snapshot. Otherwise it only reads, locks and syncs, and the call that
+  takes its locks is only tested to change nothing.
 
-Proved of `route`, `from` and `to`, both in a script and on the command line:
+Proved of `route`, `from`, `to` and `rules`, both in a script and on the command line:
 - `route` prints a route between the sites that were named exactly when there is one, and it uses
   only links that exist. `from` and `to` print exactly the right sites, sorted, and each once.
+- `rules` prints every rule, sorted, and marks just those that don't hold.
 
-Proved of `report`, given today's links and the changes of commit N and those since:
+Proved of `report`, given today's links and rules, and the changes of commit N and those since:
 - Its `gained` and `lost` lines are exactly the difference in what could be reached just before that
-  commit and just after it, sorted, and with each pair once. Finding the right changes is only
-  tested.
+  commit and just after it, sorted, and with each pair once. Its `broken` and `cleared` lines are
+  exactly the change in which rules were broken. Finding the right changes is only tested.
 - A snapshot is saved only after its new changes have been written and then synced. It lists at
   least 1,000 commits, or all that were kept, and the place that's chosen for the new ones is clear
   of all that the last snapshot lists.
 
 Proved of recovery, from the point where the files have been decoded:
-- It gives the snapshot's links with each later commit applied in turn, as of the commit number in
-  the head. That holds whether it loads every pair, one source's or none, and for `rebuild`.
+- It gives the snapshot's links and rules with each later commit applied in turn, as of the commit
+  number in the head. That holds whether it loads every pair, one source's or none, and for
+  `rebuild`.
 
 Checked on every load: the checksums of what's read, that the files belong together, and that the
 pairs read from the snapshot match its links. It's proved that only exact pairs pass that last
@@ -164,7 +218,10 @@ Only tested:
   commands that run at once, and that a flow of questions doesn't keep a commit waiting.
 - That the latest 1,000 commits can be reported after all of those, that an unsaved one can't, and
   that the folder doesn't grow with the reports' length.
-- That a saved commit can be sent again, and that a script saves nothing after a mistake.
+- That `try` prints what `run` would, doesn't wait for a `run`, keeps no writer waiting, and isn't
+  disturbed by later commits and snapshots.
+- That a saved commit can be sent again, and that a script saves nothing after a mistake or a
+  refusal.
 - That damaged files are refused. The tests change each byte, and try every mixture of head, log and
   snapshot from eight moments in each of two databases, with and without the log's last stamp.
 - That a running writer notices files that were changed under it. It goes by their sizes, times and
@@ -175,5 +232,6 @@ Only tested:
   doubts and rebuilds only have examples.
 - That `verify`'s own traversal notices wrong pairs. It's a second opinion, since the check on
   loading refuses them first.
-- When a tree is rebuilt and when a snapshot is taken, and how long a removal takes.
+- When a tree is rebuilt, when a snapshot is taken, how long a removal takes, and that 10,000
+  rules don't slow commits and questions.
 - That valid input is accepted, and that the program finishes and doesn't panic.
