@@ -166,7 +166,8 @@ a commit or a snapshot. The checksums are CRCs, which catch accidents and not fo
 
 ## What's proved, and what's tested
 
-The proofs are about the calls that succeed. They don't say that one does.
+Except for refusals and what `try` saves, the proofs are about the calls that succeed. They don't
+say that one does.
 
 Proved of the engine in memory, for any links and any change:
 - The stored pairs are exactly those that have a route over the links.
@@ -177,11 +178,11 @@ Proved of a script's statements, once they've been parsed, and so of the command
   After a commit, the links are just those that the edits asked for. The change that's handed to
   the log is that net effect too. The same goes for rules, and an edit leaves its pair one at most.
 - A `remove` is refused, and changes nothing, just if it names a site that neither the database nor
-  an earlier `add` of its commit has. So is a rule's edit, or if its two sites are the same. The
-  database never forgets a site.
-- A commit is refused for its rules only if it isn't forced and would leave one newly broken. Such a
-  commit always fails, with no commit or snapshot saved. Its `would break` lines are just those
-  rules, sorted.
+  an earlier `add` of its commit has. An edit of a rule is refused just then too, or if its two
+  sites are the same. The database never forgets a site.
+- A commit is refused for its rules only if it isn't forced and would leave one newly broken. Every
+  commit like that fails, and saves neither itself nor a snapshot. Its `would break` lines are just
+  those rules, sorted.
 - A commit's `broken` and `cleared` lines are exactly the change in which rules are broken, sorted.
 - A commit's `gained` and `lost` lines are exactly the difference in what can be reached, by name,
   sorted, and with each pair once. So a pair that survives by another route is never printed as
