@@ -1,9 +1,9 @@
 # Notes
 
 ## Open question
-- Is `run` "a command that commits", and so should it take `--force`? For now it doesn't, and nor
-  does `try`: one flag would switch off the refusal for a whole stream of commits. A script says
-  `commit force` for each commit that needs it.
+- Which names should the report of a commit from before a rename show? The ticket gives the new name
+  only to "new commits", and rules 8 and 12 want a report to be the same when it's printed again. So
+  for now it has the names that the sites had at that commit, and is sorted by those.
 
 ## Rules that must always hold
 1. The stored pairs are exactly those that a fresh traversal of the links finds, after every commit
@@ -27,6 +27,8 @@
 11. A refused commit, and anything in `try`, leaves the database as it was.
 12. The `broken` and `cleared` lines are exactly the change in which rules are broken, when first
     printed and when printed again.
+13. A rename changes nothing about which sites reach which, or which rules are broken.
+14. A name never means two sites, and never comes to mean another one.
 
 ## Other rules
 - A site's name is one word of UTF-8 with no control characters, and is compared byte by byte. Lists
@@ -36,12 +38,23 @@
 - A `remove` that names an unknown site is a mistake, and nothing of its commit is saved. A site
   that an earlier `add` of the same commit named is known, even if that link was removed again, but
   not after a rollback.
-- `require`, `forbid` and `release` need two different sites, which are known as for `remove`.
+- Each of a site's earlier names still means that site, in any edit, question or rename. So edits
+  under two of its names are edits of the same link or rule. Answers and warnings give today's name.
+- A rename is a commit of its own, is never refused for a rule, and takes no `--force`. OLD has to
+  be a saved site, and NEW a valid name that no other site has or has had. The message for a mistake
+  gives the name at fault, unless a script's line isn't UTF-8.
+- A site may take back an earlier name of its own. Renaming it to the name that it has prints
+  `nothing to commit`. So sending a rename again changes nothing, unless a later one came between.
+- In a script, a rename is a mistake while edits are waiting, even if they cancel out, or if the
+  rename would change nothing.
+- `require`, `forbid` and `release` need two different sites, which are known as for `remove`. Two
+  names of one site aren't enough.
 - A pair has one rule at most. Setting the rule that it has changes nothing, even if that's broken.
   `release` warns if the pair has no rule, counting the edits that are waiting.
 - `require A B` and `forbid A B` are different rules. So if one replaces the other and doesn't hold,
   it's newly broken, even if the old one was broken too.
 - A refused commit prints its `would break` lines and no other message, and makes no site exist.
+- `run` and `try` take no `--force`. A script says `commit force` for each commit that needs it.
 - `rules` in a script doesn't stop it or change its exit code, even if a rule is broken.
 - `try` waits only as a reader does, while it opens the files. It doesn't notice what happens to
   them afterward, and a damaged kept commit stops it only at a `report` that needs that one.
