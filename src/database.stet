@@ -49,7 +49,8 @@ pub fn Commit.can_follow(self, commit_number: Size, sites: Sites) -> Bool {
 
 // The edits that haven't been committed. For each link or rule that they name, the last edit
 // decides whether it's wanted. `named` has the sites that its additions named, even those that were
-// undone.
+// undone. It has no site's earlier name, and nor may the names that are passed to the methods
+// below.
 pub data Draft {
   is_wanted: Map<(Name, Name), Bool> = Map(),
   is_rule_wanted: Map<(Kind, Name, Name), Bool> = Map(),
@@ -64,7 +65,9 @@ pub fn Database.would_have(self, draft: Draft, from: Name, to: Name) -> Bool {
 }
 
 pub fn Database.has_link(self, from: Name, to: Name) -> Bool {
-  @sites.find(from) is some(start) and @sites.find(to) is some(end) and @view.links.has(start, end)
+  @sites.find_current(from) is some(start)
+    and @sites.find_current(to) is some(end)
+    and @view.links.has(start, end)
 }
 
 pub fn Database.would_have_rule(self, draft: Draft, kind: Kind, from: Name, to: Name) -> Bool {
@@ -72,8 +75,8 @@ pub fn Database.would_have_rule(self, draft: Draft, kind: Kind, from: Name, to: 
 }
 
 pub fn Database.has_rule(self, kind: Kind, from: Name, to: Name) -> Bool {
-  @sites.find(from) is some(start)
-    and @sites.find(to) is some(end)
+  @sites.find_current(from) is some(start)
+    and @sites.find_current(to) is some(end)
     and @rules.has(Rule { kind, from: start, to: end })
 }
 
@@ -180,7 +183,7 @@ fn Database.number_for(self, name: Name, edit new_sites: Set<Name>) -> Site {
   claim (@sites.list() + (old new_sites).keys()).is_prefix_of(@sites.list() + new_sites.keys())
   claim is_named(@sites.list() + new_sites.keys(), result, name)
 
-  if @sites.find(name) is some(site) { return site }
+  if @sites.find_current(name) is some(site) { return site }
   if new_sites.position(name) is some(at) { return Site(@sites.count() + at) }
   new_sites.add(name)
   Site(@sites.count() + new_sites.size - 1)

@@ -167,9 +167,9 @@ pub fn Session.execute(edit self, statement: Statement) {
   }
 
   match statement {
-    :add(from, to) => @add(from, to)
-    :remove(from, to) => @remove(from, to)
-    :set_rule(kind, from, to) => @set_rule(kind, from, to)
+    :add(from, to) => @add(@current(from), @current(to))
+    :remove(from, to) => @remove(@current(from), @current(to))
+    :set_rule(kind, from, to) => @set_rule(kind, @current(from), @current(to))
     :commit(is_forced) => @commit(is_forced)
     :rollback => @draft = Draft {}
     :ask(question) => {
@@ -182,6 +182,9 @@ pub fn Session.execute(edit self, statement: Statement) {
     }
   }
 }
+
+// Edits go by the current names, so that the last one decides whichever names they use.
+fn Session.current(self, name: Name) -> Name { @database.sites.current_name(name) }
 
 spec fn Session.has_link(self, from: Name, to: Name) -> Bool { @database.has_link(from, to) }
 

@@ -14,7 +14,14 @@ UnknownSite is Shown {
   fn text(self) -> Text { "there's no site named {@name}" }
 }
 
-pub type Sites { pub readonly names: Set<Name> = Set() }
+// `names` has each site's current name, at its number. A name that a site has given up stays its
+// own.
+pub type Sites {
+  pub readonly names: Set<Name> = Set(),
+  pub readonly earlier_names: Map<Name, Site> = Map(),
+}
+  // No name means two sites.
+  claim every name, site in @earlier_names { site < @names.size and not @names.has(name) }
 
 pub fn Sites.new() -> Sites { Sites {} }
 
@@ -26,7 +33,8 @@ pub fn Sites.numbers(self) -> List<Site> { List.filled_by(@names.size, i => Site
 
 pub fn Sites.name(self, site: Site) -> Str { @names.key_at(site) }
 
-pub fn Sites.find(self, name: Name) -> Site? {
+// The site that has this name now.
+pub fn Sites.find_current(self, name: Name) -> Site? {
   claim (result is not none) == @names.has(name)
   claim every site: Site {
     (result == site) == (site < @count() and @name(site) == name)
@@ -35,21 +43,68 @@ pub fn Sites.find(self, name: Name) -> Site? {
   Site(try @names.position(name))
 }
 
+// The site that has this name, or has had it.
+pub fn Sites.find(self, name: Name) -> Site? {
+  claim every site: Site {
+    (result == site)
+      == (site < @count() and (@name(site) == name or @earlier_names.get(name) == site))
+  }
+
+  @find_current(name) else @earlier_names.get(name)
+}
+
 pub fn Sites.number(self, name: Name) -> Site { @find(name) else fail UnknownSite { name } }
+
+// What the site is called now. A name that no site has had stays as it is.
+pub fn Sites.current_name(self, name: Name) -> Name {
+  claim @find_current(result) == @find(name) and not @earlier_names.has(result)
+  claim if @find(name) is none { result == name }
+
+  if @earlier_names.get(name) is some(site) { @names.key_at(site) } else { name }
+}
 
 // Whether the names are all new, and all different.
 pub fn Sites.can_add(self, names: [Name]) -> Bool {
-  claim result
-    == (names.all_distinct(name => name) and every name in names { not @names.has(name) })
+  claim result == (names.all_distinct(name => name) and every name in names { @find(name) is none })
 
-  Set.of(names).size == names.size and not names.any(name => @names.has(name))
+  Set.of(names).size == names.size and names.all(name => @find(name) is none)
 }
 
 pub fn Sites.add_all(edit self, names: [Name]) {
   require @can_add(names)
   claim @names.keys() == (old @names).keys() + names
+  claim keeps_meanings(old self, self)
 
   @names.extend(names)
+}
+
+// Every name means the site that it did before, and the only other names are the sites' current
+// ones.
+pub spec fn keeps_meanings(before: Sites, after: Sites) -> Bool {
+  every name: Name, site: Site {
+    (after.find(name) == site) == (before.find(name) == site or after.find_current(name) == site)
+  }
+}
+
+// Whether the site exists, and could change to this name: it's new, or an earlier one of its own.
+pub fn Sites.can_rename(self, site: Site, name: Name) -> Bool {
+  site < @count() and not @names.has(name) and (@earlier_names.get(name) else site) == site
+}
+
+pub fn Sites.rename(edit self, site: Site, name: Name) {
+  require @can_rename(site, name)
+  claim @count() == old @count()
+  claim every at in 0..@count() {
+    @list()[at] == if at == site { name } else { (old self).list()[at] }
+  }
+
+  claim keeps_meanings(old self, self)
+
+  given_up = copy @names.key_at(site)
+  @names.add(name)
+  @names.swap_remove(given_up)  // This moves the last name, which is the new one, into the gap.
+  @earlier_names.swap_remove(name)
+  @earlier_names[given_up] = site
 }
 
 pub fn Sites.in_order(self, sites: [Site]) -> List<Site> {
@@ -79,4 +134,25 @@ pub spec fn by_name(sites: Sites, list: [Site]) -> [Site] {
 test "a name is one printable word" {
   for text in ["hub-1", "Zürich", "#7", "add"] { expect Name.of(text) is not none }
   for text in ["", "a b", "a\tb", "a\n", "a\u{a0}b", "\u{1b}[2J"] { expect Name.of(text) is none }
+}
+
+test "a renamed site keeps its number, and all of its names" {
+  var sites = Sites()
+  sites.add_all(["a", "b", "c"])
+  site: Site = each(0, 1, 2)
+  first = copy sites.list()[site]
+  var expected = sites.list()
+  for name in ["x", "y", first, "x"] {
+    sites.rename(site, name)
+    expected[site] = name
+    expect sites.list() == expected and sites.current_name(first) == name
+  }
+
+  for name in [first, "x", "y"] {
+    expect sites.find(name) == site
+    expect not sites.can_add([name]) and not sites.can_rename((site + 1) % 3, name)
+  }
+
+  expect sites.find("z") is none and sites.current_name("z") == "z"
+  expect not sites.can_rename(3, "z")
 }
