@@ -8,7 +8,7 @@ import ./rules {
   Kind, Rule, RuleChange, Verdict, broken_in, is_changed, is_real, is_verdict, judge,
   judged_rightly,
 }
-import ./sites { Name, Sites }
+import ./sites { Name, NameTaken, Rename, Sites }
 import ./view { View, is_report, same_report }
 
 pub type Database {
@@ -16,7 +16,7 @@ pub type Database {
   pub readonly view: View,
   pub readonly rules: Set<Rule>,
   pub readonly commit_number: Size,
-  replay_work: Size = 0,  // Roughly how many pairs and rules the log's commits have visited.
+  replay_work: Size = 0,  // Roughly how many pairs, rules and names the log's commits have visited.
 }
   claim @sites.count() == @view.trees.size
   claim every rule in @rules { rule.is_within(@sites.count()) }
@@ -43,8 +43,18 @@ pub fn Commit.can_follow(self, commit_number: Size, sites: Sites) -> Bool {
   site_count = sites.count() + @new_sites.size
   @number - 1 == commit_number
     and sites.can_add(@new_sites)
+    and (if @change.rename is some(rename) {
+      @new_sites.is_empty() and sites.can_rename(rename.site, rename.to)
+    } else {
+      true
+    })
     and (@change.removed + @change.added).all(link => link.is_within(site_count))
     and (@change.rules.removed + @change.rules.added).all(rule => rule.is_within(site_count))
+}
+
+pub fn Commit.apply_names(self, edit sites: Sites) {
+  if @change.rename is some(rename) { sites.rename(rename.site, rename.to) }
+  sites.add_all(@new_sites)
 }
 
 // The edits that haven't been committed. For each link or rule that they name, the last edit
@@ -189,6 +199,19 @@ fn Database.number_for(self, name: Name, edit new_sites: Set<Name>) -> Site {
   Site(@sites.count() + new_sites.size - 1)
 }
 
+// Returns the commit that gives the site this name, or none if that's its name already.
+pub fn Database.plan_rename(self, old_name: Name, new_name: Name) -> Commit? {
+  site = @sites.number(old_name)
+  from = @sites.current_name(old_name)
+  if from == new_name { return none }
+  if not @sites.can_rename(site, new_name) {
+    fail NameTaken { name: new_name, owner: @sites.current_name(new_name) }
+  }
+
+  change = Change { rename: Rename { site, from, to: new_name } }
+  Commit { number: @commit_number + 1, new_sites: [], change }
+}
+
 // The change has a link for each edit that makes a difference, and no others. `names` says which
 // name each of its numbers stands for.
 pub spec fn is_net_effect(database: Database, draft: Draft, names: [Name], change: Change) -> Bool {
@@ -308,7 +331,7 @@ pub fn Database.apply(edit self, commit: Commit) -> Map<Site, Outcome> {
   claim is_report(result, old @view.links, @view.links)
 
   @commit_number = commit.number
-  @sites.add_all(commit.new_sites)
+  commit.apply_names(edit @sites)
   for at, _ in commit.new_sites {
     invariant @view.trees.size == old @view.trees.size + at
     invariant is_same(@view.links, old @view.links)
@@ -331,7 +354,7 @@ pub fn Database.apply(edit self, commit: Commit) -> Map<Site, Outcome> {
   }
 
   commit.change.rules.apply_to(edit @rules)
-  @replay_work += commit.change.rules.size()
+  @replay_work += commit.change.rules.size() + Int(commit.change.rename is not none)
   outcomes
 }
 
@@ -378,7 +401,8 @@ const negligible_work = 10_000
 
 // Whether replaying the log has come to cost more than loading a new snapshot would.
 pub fn Database.needs_checkpoint(self) -> Bool {
-  @replay_work > negligible_work + @sites.count() + @view.pair_count + @rules.size
+  name_count = @sites.count() + @sites.earlier_names.size
+  @replay_work > negligible_work + name_count + @view.pair_count + @rules.size
 }
 
 pub fn Database.note_checkpoint(edit self) { @replay_work = 0 }

@@ -1,16 +1,18 @@
 // The one-way links among numbered sites. Everything else is derived from these.
 import ./rules { RuleChange }
+import ./sites { Rename }
 
 pub type Site = u32
 pub data Link { from: Site, to: Site }
 
 pub fn Link.is_within(self, site_count: Int) -> Bool { max(@from, @to) < site_count }
 
-// What one commit does. The removals come first.
+// What one commit does. The removals come first. A commit that has a rename has nothing else.
 pub data Change {
   removed: List<Link> = [],
   added: List<Link> = [],
   rules: RuleChange = RuleChange {},
+  rename: Rename? = none,
 }
 
 // How many links it changes.

@@ -535,6 +535,94 @@ test "a team guards its pairs, rehearses a change and records an outage" with sc
   })
 }
 
+fn renamed(from: Str, to: Str, number: Int) -> CommandResult {
+  printed([
+    "renamed {from} {to}",
+    "commit {number}: links +0 -0, pairs +0 -0, pairs doubted 0, sources rebuilt 0",
+  ])
+}
+
+test "a renamed site keeps its links, pairs and rules, and is sorted by its new name"
+    with scenarios {
+  with_tool(() => {
+    expect run_script("add a b; add b c; require a c; forbid b c; commit force").exit_code == 0
+    expect run_command("rename db a z") == renamed("a", "z", 2)
+    for command in ["verify db", "checkpoint db", "rebuild db"] {
+      expect run_command(command).exit_code == 0
+      expect run_command("links db") == printed(["b c", "z b"])
+      expect run_command("pairs db") == printed(["b c", "z b", "z c"])
+      expect run_command("rules db").stdout == "forbid b c broken\nrequire z c\n"
+      expect run_command("to db c") == printed(["b", "z"])
+      expect run_command("route db {each("a", "z")} c") == printed(["z -> b -> c"])
+      expect run_command("status db") == printed(["commit 2: sites 3, links 2, pairs 3"])
+      expect run_command("report db")
+        == printed(["renamed a z", "commit 2: links +0 -0, pairs +0 -0"])
+    }
+  })
+}
+
+test "edits under two names of a site are edits of one link or rule" with scenarios {
+  with_tool(() => {
+    expect run_script("add a b; commit; rename a z").exit_code == 0
+    expect try_and_run("remove a b; add z b; add b a; remove b z; forbid z b; release a b; commit")
+      == printed(["nothing to commit"])
+    expect try_and_run("add b a; add b z; require b a; require b z; commit").stdout
+      .starts_with("gained b z\ncommit 3: links +1 -0, pairs +1 -0, rules +1 -0,")
+    expect run_command("require db a z")
+      == refused(2, "a rule needs two different sites, but both are z")
+  })
+}
+
+test "a site can take back an earlier name, and no other site can take it" with scenarios {
+  with_tool(() => {
+    expect run_script("add a b; commit; rename a x").exit_code == 0
+    expect run_command("rename db a y") == renamed("x", "y", 3)
+    if each(false, true) { expect run_command("checkpoint db") == CommandResult {} }
+    expect try_and_run("rename a y; rename y y")
+      == printed(["nothing to commit", "nothing to commit"])
+    expect try_and_run("rename x a") == renamed("y", "a", 4)
+
+    before = files_in("db")
+    (operands, mistake) = each(
+      ("b a", "another site is named a"),
+      ("b x", "x is an earlier name of another site, a"),
+      ("b y", "y is an earlier name of another site, a"),
+      ("c d", "there's no site named c"),
+      ("c c", "there's no site named c"),
+      ("c a", "there's no site named c"),
+    )
+
+    expect run_command("rename db {operands}") == refused(2, mistake)
+    expect try_and_run("rename {operands}; status") == refused(2, "line 1: {mistake}")
+    expect files_in("db") == before
+  })
+}
+
+test "a rename is a mistake while edits are waiting, and can't be forced" with scenarios {
+  with_tool(() => {
+    expect run_command("add db a b").exit_code == 0
+    for edits in ["add a b; add a b", "add c d; remove c d", "require a b; release a b"] {
+      expect try_and_run("{edits}; rename a {each("a", "z")}; commit") == refused(
+        2,
+        "line 3: a rename is a commit of its own, so commit or roll back the edits first",
+      )
+    }
+
+    expect run_command("rename db a z --force").exit_code == 2
+    expect run_script("rename a z force").exit_code == 2
+    expect try_and_run("add a z; rollback; rename a z; rollback") == renamed("a", "z", 2)
+    expect run_command("links db") == printed(["z b"])
+  })
+}
+
+test "many renames alone are followed by a snapshot" with scenarios {
+  set_time_limit(120s)
+  with_tool(() => {
+    expect run_script("add a b; commit;" + "rename a z; rename z a;".repeat(5010)).exit_code == 0
+    expect read_file_bytes("db/snapshot") is not none
+  })
+}
+
 const state: List<Text> = [
   "rules db", "status db", "links db", "pairs db", "verify db", "report db 1", "report db 2",
   "report db 3",

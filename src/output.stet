@@ -8,8 +8,8 @@ import ./sites { Sites, by_name, name_of }
 import ./view { View, outcome_of }
 
 pub fn commit(sites: Sites, made: Commit, outcomes: Map<Site, Outcome>, verdict: Verdict) {
-  // It prints the difference once, then the verdict, and then one line of counts.
-  claim never uses Stdout except [difference, broken_and_cleared, line]
+  // It prints any rename, the difference once, then the verdict, and then one line of counts.
+  claim never uses Stdout except [renamed, difference, broken_and_cleared, line]
   claim before difference(named, listed) { identical(named, sites) and identical(listed, outcomes) }
   claim before broken_and_cleared(named, listed) {
     difference returned _ and identical(named, sites) and identical(listed, verdict)
@@ -20,6 +20,7 @@ pub fn commit(sites: Sites, made: Commit, outcomes: Map<Site, Outcome>, verdict:
     difference.calls.size == 1 and broken_and_cleared.calls.size == 1 and line.calls.size == 1
   }
 
+  renamed(made.change)
   difference(sites, outcomes)
   broken_and_cleared(sites, verdict)
 
@@ -43,7 +44,7 @@ pub fn report(
   outcomes: Map<Site, Outcome>,
   verdict: Verdict,
 ) {
-  claim never uses Stdout except [difference, broken_and_cleared, line]
+  claim never uses Stdout except [renamed, difference, broken_and_cleared, line]
   claim before difference(named, listed) { identical(named, sites) and identical(listed, outcomes) }
   claim before broken_and_cleared(named, listed) {
     difference returned _ and identical(named, sites) and identical(listed, verdict)
@@ -54,9 +55,14 @@ pub fn report(
     difference.calls.size == 1 and broken_and_cleared.calls.size == 1 and line.calls.size == 1
   }
 
+  renamed(change)
   difference(sites, outcomes)
   broken_and_cleared(sites, verdict)
   line(summary(number, change, outcomes))
+}
+
+fn renamed(change: Change) {
+  if change.rename is some(rename) { io.write_stdout("renamed {rename.from} {rename.to}\n") }
 }
 
 fn summary(number: Size, change: Change, outcomes: Map<Site, Outcome>) -> Text {

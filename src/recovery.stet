@@ -11,7 +11,7 @@ import ./source_view { SourceView }
 import ./tree { Tree }
 import ./view { View }
 
-// What the files held at one moment. `sites` includes those that the commits add.
+// What the files held at one moment. `sites` is as of the last commit.
 pub type Saved {
   pub readonly sites: Sites,
   pub readonly commit_number: Size,
@@ -69,7 +69,7 @@ pub fn Saved.new(take base: Snapshot?, take commits: List<Commit>) -> Saved {
 
   var sites = Sites(), number = 0
   if base is some(start) {
-    sites.add_all(start.names())
+    sites = Sites.restore(start.names(), start.earlier_names())
     number = start.version().commit_number
   }
 
@@ -81,7 +81,7 @@ pub fn Saved.new(take base: Snapshot?, take commits: List<Commit>) -> Saved {
       fail log.damaged("has a commit that doesn't follow from the one before")
     }
 
-    sites.add_all(commit.new_sites)
+    commit.apply_names(edit sites)
     number = commit.number
   }
 
@@ -118,9 +118,8 @@ fn Saved.first_database(self) -> Database {
       and result.commit_number == number_after(@base, [])
   }
 
-  var sites = Sites()
-  base = @base else return Database(sites, View(), Set(), 0)
-  sites.add_all(base.names())
+  base = @base else return Database(Sites(), View(), Set(), 0)
+  sites = Sites.restore(base.names(), base.earlier_names())
   trees = List.filled_by(sites.count(), source => base.read_tree(Site(source)))
   view = View.restore(@first_links(sites.count()), trees) else fail mismatch()
   Database(sites, view, Set.of(base.rules()), base.version().commit_number)

@@ -8,6 +8,7 @@ pub type Statement =
   | add(Name, Name)
   | remove(Name, Name)
   | set_rule(Kind?, Name, Name)  // With no kind, it releases the pair.
+  | rename(Name, Name)
   | commit(is_forced: Bool)
   | rollback
   | ask(Question)
@@ -17,7 +18,7 @@ pub table SyntaxError | message: Str {
   not_utf8            | "the line isn't UTF-8"
   bad_name            | "a site's name has to be one word, with no control characters"
   bad_number          | "expected a commit's number after report"
-  not_a_statement     | "expected add A B, remove A B, require A B, forbid A B, release A B, commit [force], rollback, route A B, from A, to B, pairs, links, rules, status or report [N]"
+  not_a_statement     | "expected add A B, remove A B, require A B, forbid A B, release A B, commit [force], rollback, rename OLD NEW, route A B, from A, to B, pairs, links, rules, status or report [N]"
 }
 
 // Returns none for a blank line or a comment.
@@ -31,6 +32,7 @@ pub fn parse(line: [u8]) -> Statement? {
     ["require", from, to] => :set_rule(:require, name(from), name(to))
     ["forbid", from, to] => :set_rule(:forbid, name(from), name(to))
     ["release", from, to] => :set_rule(none, name(from), name(to))
+    ["rename", old_name, new_name] => :rename(name(old_name), name(new_name))
     ["commit"] => :commit(is_forced: false)
     ["commit", "force"] => :commit(is_forced: true)
     ["rollback"] => :rollback

@@ -1,12 +1,15 @@
 // Carries out statements.
 import io
 import ./database {
-  Database, Draft, draft_takes_effect, is_net_effect, is_net_rule_effect, rule_edits_take_effect,
+  Commit, Database, Draft, draft_takes_effect, is_net_effect, is_net_rule_effect,
+  rule_edits_take_effect,
 }
 import ./history { Past }
+import ./links { Site }
 import ./output
 import ./questions
-import ./rules { Kind, Rule, is_broken, is_verdict }
+import ./repair { Outcome }
+import ./rules { Kind, Rule, Verdict, is_broken, is_verdict }
 import ./script { Statement }
 import ./sites { Name }
 import ./store { Rehearsal, Writer }
@@ -64,6 +67,14 @@ SameSite is Shown {
   fn text(self) -> Text { "a rule needs two different sites, but both are {@name}" }
 }
 
+pub data EditsWaiting {}
+
+EditsWaiting is Shown {
+  fn text(self) -> Text {
+    "a rename is a commit of its own, so commit or roll back the edits first"
+  }
+}
+
 // Answers each line as it arrives, and stops at the first mistake or refused commit.
 pub fn Session.run(edit self, take input: io.Reader) {
   claim if (old self).is_rehearsal() { saves_nothing() }
@@ -79,7 +90,9 @@ pub fn Session.run(edit self, take input: io.Reader) {
     @execute(statement) catch failure {
       match failure {
         sites.UnknownSite(e) => fail BadScript { message: "line {line_number}: {e}" }
+        sites.NameTaken(e) => fail BadScript { message: "line {line_number}: {e}" }
         SameSite(e) => fail BadScript { message: "line {line_number}: {e}" }
+        EditsWaiting(e) => fail BadScript { message: "line {line_number}: {e}" }
         history.NoReport(e) => fail BadScript { message: "line {line_number}: {e}" }
         else => fail failure
       }
@@ -170,6 +183,7 @@ pub fn Session.execute(edit self, statement: Statement) {
     :add(from, to) => @add(@current(from), @current(to))
     :remove(from, to) => @remove(@current(from), @current(to))
     :set_rule(kind, from, to) => @set_rule(kind, @current(from), @current(to))
+    :rename(old_name, new_name) => @rename(old_name, new_name)
     :commit(is_forced) => @commit(is_forced)
     :rollback => @draft = Draft {}
     :ask(question) => {
@@ -317,10 +331,7 @@ fn Session.commit(edit self, is_forced: Bool) {
   claim if succeeds { output.commit never failed and output.line.calls.size == 1 }
 
   draft = replace(edit @draft, Draft {})
-  commit = @database.plan(draft) else {
-    @target.check_files()
-    return output.line("nothing to commit")
-  }
+  commit = @database.plan(draft) else return @commit_nothing()
 
   // It's applied first, so that a commit that's too large for memory never gets into the log.
   (outcomes, verdict) = @database.apply_and_judge(commit)
@@ -333,6 +344,28 @@ fn Session.commit(edit self, is_forced: Bool) {
     fail Refused {}
   }
 
+  @save_and_report(commit, outcomes, verdict)
+}
+
+fn Session.rename(edit self, old_name: Name, new_name: Name) {
+  if @draft.has_edits() { fail EditsWaiting {} }
+  commit = @database.plan_rename(old_name, new_name) else return @commit_nothing()
+  (outcomes, verdict) = @database.apply_and_judge(commit)
+  @save_and_report(commit, outcomes, verdict)
+}
+
+fn Session.commit_nothing(edit self) {
+  @target.check_files()
+  output.line("nothing to commit")
+}
+
+// The commit has just been applied in memory.
+fn Session.save_and_report(
+  edit self,
+  commit: Commit,
+  outcomes: Map<Site, Outcome>,
+  verdict: Verdict,
+) {
   match edit @target {
     :files(writer) => {
       writer.save(commit) catch io.Error(cause) {

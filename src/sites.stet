@@ -14,6 +14,19 @@ UnknownSite is Shown {
   fn text(self) -> Text { "there's no site named {@name}" }
 }
 
+// `owner` is the current name of the site that has it or has had it.
+pub data NameTaken { name: Name, owner: Name }
+
+NameTaken is Shown {
+  fn text(self) -> Text {
+    if @name == @owner { return "another site is named {@name}" }
+    "{@name} is an earlier name of another site, {@owner}"
+  }
+}
+
+// `from` is the name that the site had until then.
+pub data Rename { site: Site, from: Name, to: Name }
+
 // `names` has each site's current name, at its number. A name that a site has given up stays its
 // own.
 pub type Sites {
@@ -24,6 +37,20 @@ pub type Sites {
   claim every name, site in @earlier_names { site < @names.size and not @names.has(name) }
 
 pub fn Sites.new() -> Sites { Sites {} }
+
+pub fn Sites.restore(names: [Name], take earlier_names: Map<Name, Site>) -> Sites {
+  require Sites.can_restore(names, earlier_names)
+  claim result.list() == names and identical(result.earlier_names, old earlier_names)
+
+  Sites { names: Set.of(names), earlier_names }
+}
+
+// Checks names that were read from a file.
+pub fn Sites.can_restore(names: [Name], earlier_names: Map<Name, Site>) -> Bool {
+  current = Set.of(names)
+  current.size == names.size
+    and earlier_names.all((name, site) => site < names.size and not current.has(name))
+}
 
 pub fn Sites.count(self) -> Size { @names.size }
 

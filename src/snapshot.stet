@@ -21,6 +21,7 @@ data Catalog {
   history: u64 = 0,
   batches: List<Batch> = [],
   rules: List<Rule> = [],
+  earlier_names: Map<Name, Site> = Map(),
 }
 
 data Row { sites: List<Site>, vias: List<Site>, hops: List<u32> }
@@ -49,6 +50,7 @@ pub fn save(folder: Path, database: Database, history: u64, batches: [Batch]) {
       history,
       batches,
       rules: database.rules.keys(),
+      earlier_names: database.sites.earlier_names,
     }
 
     add(seal(bytes.encode(catalog)))
@@ -86,7 +88,7 @@ fn Catalog.is_consistent(self, rows_size: Size) -> Bool {
   @row_ends.size == @names.size
     and @row_ends.is_sorted()
     and @row_ends.all(end => end <= rows_size)
-    and Sites().can_add(@names)
+    and Sites.can_restore(@names, @earlier_names)
     and @links.all(link => link.is_within(@names.size))
     and @rules.all(rule => rule.is_within(@names.size))
 }
@@ -96,6 +98,8 @@ pub fn Snapshot.version(self) -> Version {
 }
 
 pub fn Snapshot.names(self) -> [Name] { @catalog.names }
+
+pub fn Snapshot.earlier_names(self) -> read Map<Name, Site> { @catalog.earlier_names }
 
 pub fn Snapshot.links(self) -> [Link] { @catalog.links }
 
