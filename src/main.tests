@@ -615,6 +615,31 @@ test "a rename is a mistake while edits are waiting, and can't be forced" with s
   })
 }
 
+test "a report keeps the names, and so the order, that it was first printed with" with scenarios {
+  with_tool(() => {
+    first = run_script(
+      "add a b; add b c; forbid a c; require b a; commit force; rename a z;"
+        + "remove a b; add b a; commit; rename b m; rename z y; rename y a"
+    )
+    reports = List.filled_by(6, at => "report {at + 1};").join("")
+    for command in ["verify db", "checkpoint db", "rename db c k", "rebuild db"] {
+      expect run_command(command).exit_code == 0
+      expect without_doubts(try_and_run(reports).stdout) == without_doubts(first.stdout)
+      expect run_command("report db 3") == printed([
+        "gained b z",
+        "lost z b",
+        "lost z c",
+        "cleared require b z",
+        "cleared forbid z c",
+        "commit 3: links +1 -1, pairs +1 -2",
+      ])
+    }
+
+    // Going back to those names doesn't change today's.
+    expect try_and_run("rename m n; report 1; links").stdout.ends_with("\nn a\nn k\n")
+  })
+}
+
 test "many renames alone are followed by a snapshot" with scenarios {
   set_time_limit(120s)
   with_tool(() => {

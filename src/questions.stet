@@ -148,8 +148,9 @@ spec fn is_verdict_of(
   }
 }
 
-// Prints an earlier commit's report again. `links` and `rules` are today's.
-pub fn report(sites: Sites, take links: Links, take rules: Set<Rule>, past: Past) {
+// Prints an earlier commit's report again, with the names that the sites had then. `sites`, `links`
+// and `rules` are today's.
+pub fn report(take sites: Sites, take links: Links, take rules: Set<Rule>, past: Past) {
   // It prints the difference in what could be reached just before that commit and just after it,
   // and in which rules were broken.
   claim before output.report(named, number, made, outcomes, verdict) {
@@ -188,5 +189,6 @@ pub fn report(sites: Sites, take links: Links, take rules: Set<Rule>, past: Past
     judged_rightly(start, verdict, change.rules, outcomes, found, earlier, rules, links)
   }
 
+  sites.undo(past.changes[..past.changes.size - 1])
   output.report(sites, past.number, change, outcomes, verdict)
 }

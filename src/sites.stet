@@ -1,5 +1,5 @@
 // The sites' names. The engine works with numbers, which are given out in order and never reused.
-import ./links { Site }
+import ./links { Change, Site }
 
 pub type Name = Text where is_name(it), "has to be one word, with no control characters"
 
@@ -132,6 +132,13 @@ pub fn Sites.rename(edit self, site: Site, name: Name) {
   @names.swap_remove(given_up)  // This moves the last name, which is the new one, into the gap.
   @earlier_names.swap_remove(name)
   @earlier_names[given_up] = site
+}
+
+// Takes back the changes' renames, given the latest first.
+pub fn Sites.undo(edit self, changes: [Change]) {
+  for change in changes {
+    if change.rename is some(rename) { @rename(rename.site, rename.from) }
+  }
 }
 
 pub fn Sites.in_order(self, sites: [Site]) -> List<Site> {
