@@ -22,7 +22,7 @@ type Command =
   | require(db: cli.File, from: Name, to: Name, CommitOptions)  // commit a rule: FROM must reach TO
   | forbid(db: cli.File, from: Name, to: Name, CommitOptions)  // commit a rule: it must not
   | release(db: cli.File, from: Name, to: Name, CommitOptions)  // commit a rule's removal
-  | rename(db: cli.File, old: Name, new: Name)  // commit a site's new name
+  | rename(db: cli.File, old: Text, new: Text)  // commit a site's new name
   | run(db: cli.File, script: cli.File?)  // carry out a script, or standard input
   | try(db: cli.File, script: cli.File?)  // do what run would, but save nothing
   | route(db: cli.File, from: Name, to: Name)  // print a pair's supporting route
@@ -57,7 +57,7 @@ fn perform(command: Command) -> u8 {
     :require(db, from, to, options) => commit_one(db.path(), :set_rule(:require, from, to), options)
     :forbid(db, from, to, options) => commit_one(db.path(), :set_rule(:forbid, from, to), options)
     :release(db, from, to, options) => commit_one(db.path(), :set_rule(none, from, to), options)
-    :rename(db, old_name, new_name) => rename(db.path(), old_name, new_name)
+    :rename(db, old_name, new_name) => execute_one(db.path(), script.rename(old_name, new_name))
     :run(db, file) => run_file(db.path(), file?.path())
     :try(db, file) => try_file(db.path(), file?.path())
     :route(db, from, to) => return ask(db.path(), :route(from, to))
@@ -82,9 +82,9 @@ fn commit_one(folder: Path, statement: Statement, options: CommitOptions) {
   current.execute(:commit(is_forced: options.force))
 }
 
-fn rename(folder: Path, old_name: Name, new_name: Name) {
+fn execute_one(folder: Path, statement: Statement) {
   var current = Session.open(folder)
-  current.execute(:rename(old_name, new_name))
+  current.execute(statement)
 }
 
 fn run_file(folder: Path, file: Path?) {
@@ -154,6 +154,7 @@ fn main() -> u8 {
   perform(options.command) catch failure {
     match failure {
       session.BadScript(e) => report(bad_input, e.message)
+      script.BadName(e) => report(bad_input, "{e}")
       sites.UnknownSite(e) => report(bad_input, "{e}")
       sites.NameTaken(e) => report(bad_input, "{e}")
       session.EditsWaiting(e) => report(bad_input, "{e}")

@@ -598,6 +598,16 @@ test "a site can take back an earlier name, and no other site can take it" with 
   })
 }
 
+test "a rename's message gives the word that isn't a name, safely" with scenarios {
+  with_tool(() => {
+    expect run_command("add db a b").exit_code == 0
+    why = "a site's name has to be one word, with no control characters"
+    expect run_command("rename db a 'x y'") == refused(2, "can't use \"x y\": {why}")
+    expect run_command("rename db '' x") == refused(2, "can't use \"\": {why}")
+    expect try_and_run("rename a x\u{1b}y") == refused(2, "line 1: can't use \"x\\x1by\": {why}")
+  })
+}
+
 test "a rename is a mistake while edits are waiting, and can't be forced" with scenarios {
   with_tool(() => {
     expect run_command("add db a b").exit_code == 0

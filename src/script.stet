@@ -32,7 +32,7 @@ pub fn parse(line: [u8]) -> Statement? {
     ["require", from, to] => :set_rule(:require, name(from), name(to))
     ["forbid", from, to] => :set_rule(:forbid, name(from), name(to))
     ["release", from, to] => :set_rule(none, name(from), name(to))
-    ["rename", old_name, new_name] => :rename(name(old_name), name(new_name))
+    ["rename", old_name, new_name] => rename(old_name, new_name)
     ["commit"] => :commit(is_forced: false)
     ["commit", "force"] => :commit(is_forced: true)
     ["rollback"] => :rollback
@@ -50,6 +50,19 @@ pub fn parse(line: [u8]) -> Statement? {
 }
 
 fn name(word: Str) -> Name { Name.of(word) else fail SyntaxError.bad_name }
+
+pub data BadName { word: Text }
+
+BadName is Shown {
+  fn text(self) -> Text { "can't use \"{@word}\": {SyntaxError.bad_name.message}" }
+}
+
+// Unlike the other statements, a rename says which word isn't a name.
+pub fn rename(old_name: Str, new_name: Str) -> Statement {
+  from = Name.of(old_name) else fail BadName { word: old_name }
+  to = Name.of(new_name) else fail BadName { word: new_name }
+  :rename(from, to)
+}
 
 expect parse("  add a\tb ") == :add("a", "b")
 expect parse("forbid a b") == :set_rule(:forbid, "a", "b")

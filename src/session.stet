@@ -83,7 +83,10 @@ pub fn Session.run(edit self, take input: io.Reader) {
   input.each_line(line => {
     line_number += 1
     parsed = script.parse(line) catch mistake {
-      fail BadScript { message: "line {line_number}: {mistake.message}" }
+      match mistake {
+        script.SyntaxError(e) => fail BadScript { message: "line {line_number}: {e.message}" }
+        script.BadName(e) => fail BadScript { message: "line {line_number}: {e}" }
+      }
     }
 
     statement = parsed else return
