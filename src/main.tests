@@ -1560,6 +1560,7 @@ type Step =
   | add(SiteName, SiteName)
   | remove(SiteName, SiteName)
   | rule(Verb, SiteName, SiteName)
+  | rename(SiteName, SiteName)
   | force
   | commit
   | rollback
@@ -1578,7 +1579,7 @@ fn compare_steps(edit model: Model, steps: [Step]) {
       }
       :remove(from, to) => {
         script.add("remove {from.text} {to.text};")
-        model.wanted.swap_remove((from.text, to.text))
+        model.remove(from.text, to.text)
         if unknown_site(model, from, to) is some(mistake) {
           compare_mistake(replace(edit script, ""), replace(edit reports, []), mistake)
           model.rollback()
@@ -1587,9 +1588,18 @@ fn compare_steps(edit model: Model, steps: [Step]) {
       :rule(verb, from, to) => {
         script.add("{verb.name} {from.text} {to.text};")
         model.edit_rule(verb.name, from.text, to.text)
-        if (unknown_site(model, from, to) else same_site(from, to)) is some(mistake) {
+        if (unknown_site(model, from, to) else same_site(model, from, to)) is some(mistake) {
           compare_mistake(replace(edit script, ""), replace(edit reports, []), mistake)
           model.rollback()
+        }
+      }
+      :rename(from, to) => {
+        script.add("rename {from.text} {to.text};")
+        if model.rename_mistake(from.text, to.text) is some(mistake) {
+          compare_mistake(replace(edit script, ""), replace(edit reports, []), mistake)
+          model.rollback()
+        } else {
+          reports.append(model.rename(from.text, to.text))
         }
       }
       :rollback => {
@@ -1632,8 +1642,10 @@ fn unknown_site(model: Model, from: SiteName, to: SiteName) -> Text? {
   "there's no site named {unknown.text}"
 }
 
-fn same_site(from: SiteName, to: SiteName) -> Text? {
-  if from == to { "a rule needs two different sites, but both are {from.text}" } else { none }
+fn same_site(model: Model, from: SiteName, to: SiteName) -> Text? {
+  name = model.today(from.text)
+  if name != model.today(to.text) { return none }
+  "a rule needs two different sites, but both are {name}"
 }
 
 // The script ends with an edit that has this mistake, so no commit after that takes place.
@@ -1684,7 +1696,7 @@ fn compare_commands(model: Model) {
     }
   }
 
-  for site in SiteName.all.filter(site => not model.sites.has(site.text)) {
+  for site in SiteName.all.filter(site => not model.knows(site.text)) {
     expect run_command("from db {site.text}") == refused(2, "there's no site named {site.text}")
   }
 }
@@ -1748,6 +1760,44 @@ test "in a long run, every report and every answer is the model's" with scenario
     }
 
     expect model.commit_number > 100
+  })
+}
+
+// Drawn steps seldom rename a site with success. Here four sites share the six names.
+test "among many renames, every report and every answer is the model's" with scenarios {
+  set_time_limit(120s)
+  with_tool(() => {
+    var rng = random.new(1), model = Model {}
+    compare_steps(edit model, [
+      :add(:hub, :dc2),
+      :commit,
+      :rename(:hub, :dc1),
+      :rename(:dc2, :zurich),
+    ])
+    for _ in 0..10 {
+      var steps = List<Step>()
+      for _ in 0..30 {
+        from = SiteName.all[rng.below(6)]
+        to = SiteName.all[rng.below(6)]
+        own = SiteName.all.filter(name => model.today(name.text) == model.today(from.text))
+        choices: List<List<Step>> = [
+          [:add(from, to)],
+          [:remove(from, to)],
+          [:remove(to, from), :commit],
+          [:rule(Verb.all[rng.below(3)], from, to)],
+          [:force, :rename(from, own[rng.below(own.size)])],
+          [:force, :rename(from, own[rng.below(own.size)])],
+          [:rename(from, to)],
+          [if rng.below(2) == 0 { :checkpoint } else { :rebuild }],
+        ]
+
+        steps.extend(choices[rng.below(choices.size)])
+      }
+
+      compare_steps(edit model, steps)
+    }
+
+    expect model.reports.count(report => report[0].starts_with("renamed ")) > 15
   })
 }
 

@@ -6,7 +6,7 @@ type Pairs = Set<(Text, Text)>
 type Rules = Map<(Text, Text), Text>
 
 // `wanted` and `wanted_rules` are what a commit would leave, and `added` has every `add` that's
-// waiting.
+// waiting. `now_called` leads from each name that has been given up to its site's name today.
 pub data Model {
   links: Pairs = Set(),
   wanted: Pairs = Set(),
@@ -14,31 +14,40 @@ pub data Model {
   rules: Rules = Map(),
   wanted_rules: Rules = Map(),
   sites: Set<Text> = Set(),
+  now_called: Map<Text, Text> = Map(),
+  has_edits: Bool = false,
   commit_number: Int = 0,
   reports: List<List<Text>> = [],
 }
 
+pub fn Model.today(self, name: Text) -> Text { @now_called.get(name) else name }
+
 pub fn Model.add(edit self, from: Text, to: Text) {
-  @wanted.add((from, to))
+  @has_edits = true
+  @wanted.add((@today(from), @today(to)))
   @added.add((from, to))
 }
 
+pub fn Model.remove(edit self, from: Text, to: Text) {
+  @has_edits = true
+  @wanted.swap_remove((@today(from), @today(to)))
+}
+
 pub fn Model.edit_rule(edit self, verb: Text, from: Text, to: Text) {
-  if verb == "release" {
-    @wanted_rules.swap_remove((from, to))
-  } else {
-    @wanted_rules[(from, to)] = verb
-  }
+  @has_edits = true
+  pair = (@today(from), @today(to))
+  if verb == "release" { @wanted_rules.swap_remove(pair) } else { @wanted_rules[pair] = verb }
 }
 
 pub fn Model.knows(self, site: Text) -> Bool {
-  @sites.has(site) or @added.any(((from, to)) => site == from or site == to)
+  @sites.has(@today(site)) or @added.any(((from, to)) => site == from or site == to)
 }
 
 pub fn Model.rollback(edit self) {
   @wanted = @links
   @wanted_rules = @rules
   @added = Set()
+  @has_edits = false
 }
 
 // Joins pairs with links until nothing is new.
@@ -81,6 +90,7 @@ pub fn Model.refusal(self) -> List<Text> {
 // Returns the report, without the counts of doubts and rebuilds, which depend on the routes.
 pub fn Model.commit(edit self) -> List<Text> {
   @added = Set()
+  @has_edits = false
   if @wanted == @links and @wanted_rules == @rules { return ["nothing to commit"] }
 
   before = copy self
@@ -103,6 +113,39 @@ pub fn Model.commit(edit self) -> List<Text> {
   }
 
   report = gained + lost + broken + cleared + ["commit {@commit_number}: {counts}"]
+  @reports.push(report)
+  report
+}
+
+pub fn Model.rename_mistake(self, old_name: Text, new_name: Text) -> Text? {
+  if @has_edits {
+    return "a rename is a commit of its own, so commit or roll back the edits first"
+  }
+
+  if not @knows(old_name) { return "there's no site named {old_name}" }
+  if @today(new_name) == @today(old_name) or not @knows(new_name) { return none }
+  if @sites.has(new_name) { return "another site is named {new_name}" }
+  "{new_name} is an earlier name of another site, {@today(new_name)}"
+}
+
+// Rewrites the name wherever it is, except in the reports so far.
+pub fn Model.rename(edit self, old_name: Text, to: Text) -> List<Text> {
+  from = @today(old_name)
+  if from == to { return ["nothing to commit"] }
+
+  for _, edit name in @now_called {
+    if name == from { name = to }
+  }
+
+  @now_called.swap_remove(to)
+  @now_called[from] = to
+  @sites = Set.of(@sites.map(site => @today(site)))
+  @links = Set.of(@links.map(((start, end)) => (@today(start), @today(end))))
+  @rules = Map.of_pairs(@rules.map(((start, end), verb) => ((@today(start), @today(end)), verb)))
+  @rollback()
+
+  @commit_number += 1
+  report: List<Text> = ["renamed {from} {to}", "commit {@commit_number}: links +0 -0, pairs +0 -0"]
   @reports.push(report)
   report
 }
@@ -133,16 +176,13 @@ pub fn Model.questions(self) -> List<Question> {
   }
 
   names = @sites.keys().sorted()
-  for site in names {
-    all.push(Question {
-      verb: "from",
-      operand: site,
-      answer: names.filter(to => pairs.has((site, to))),
-    })
+  for operand in names + @now_called.keys() {
+    site = @today(operand)
+    all.push(Question { verb: "from", operand, answer: names.filter(to => pairs.has((site, to))) })
 
     all.push(Question {
       verb: "to",
-      operand: site,
+      operand,
       answer: names.filter(from => pairs.has((from, site))),
     })
   }
