@@ -658,6 +658,97 @@ test "many renames alone are followed by a snapshot" with scenarios {
   })
 }
 
+test "a hub is renamed while other teams go on using its old name" with scenarios {
+  with_tool(() => {
+    var ran = run_script(
+      "add atm hub; add branch hub; add hub dc1; add guest web; require branch dc1;"
+        + "forbid guest dc1; commit"
+    )
+    expect ran.exit_code == 0
+      and ran.stdout.lines() == [
+        "gained atm dc1",
+        "gained atm hub",
+        "gained branch dc1",
+        "gained branch hub",
+        "gained guest web",
+        "gained hub dc1",
+        "commit 1: links +4 -0, pairs +6 -0, rules +2 -0, pairs doubted 0, sources rebuilt 4",
+      ]
+
+    ran = run_command("rename db hub access")
+    expect ran.exit_code == 0
+      and ran.stdout.lines() == [
+        "renamed hub access",
+        "commit 2: links +0 -0, pairs +0 -0, pairs doubted 0, sources rebuilt 0",
+      ]
+
+    ran = run_script(
+      "links; rename dc1 vault; report; route branch dc1; from hub; to vault; rules;"
+        + "rename hub access; status"
+    )
+    expect ran.exit_code == 0
+      and ran.stdout.lines() == [
+        "access dc1",
+        "atm access",
+        "branch access",
+        "guest web",
+        "renamed dc1 vault",
+        "commit 3: links +0 -0, pairs +0 -0, pairs doubted 0, sources rebuilt 0",
+        "renamed dc1 vault",
+        "commit 3: links +0 -0, pairs +0 -0",
+        "branch -> access -> vault",
+        "vault",
+        "access",
+        "atm",
+        "branch",
+        "require branch vault",
+        "forbid guest vault",
+        "nothing to commit",
+        "commit 3: sites 6, links 4, pairs 6",
+      ]
+
+    ran = run_command("remove db hub dc1")
+    expect ran.exit_code == 5 and ran.stdout.lines() == ["would break require branch vault"]
+
+    ran = run_command("rename db web hub")
+    expect ran.exit_code == 2 and ran.stdout == ""
+    expect ran.stderr.contains("hub")
+
+    ran = try_script(
+      "rename hub west; rename access hub; add web west; commit force; add atm web;"
+        + "rename web www; status"
+    )
+    expect ran.exit_code == 2
+      and ran.stdout.lines() == [
+        "renamed access west",
+        "commit 4: links +0 -0, pairs +0 -0, pairs doubted 0, sources rebuilt 0",
+        "renamed west hub",
+        "commit 5: links +0 -0, pairs +0 -0, pairs doubted 0, sources rebuilt 0",
+        "gained guest hub",
+        "gained guest vault",
+        "gained web hub",
+        "gained web vault",
+        "broken forbid guest vault",
+        "commit 6: links +1 -0, pairs +4 -0, pairs doubted 0, sources rebuilt 1",
+      ]
+
+    ran = run_script("add hub dc1; commit; add kiosk hub; commit; links; rename brnch leeds")
+    expect ran.exit_code == 2
+      and ran.stdout.lines() == [
+        "nothing to commit",
+        "gained kiosk access",
+        "gained kiosk vault",
+        "commit 4: links +1 -0, pairs +2 -0, pairs doubted 0, sources rebuilt 1",
+        "access vault",
+        "atm access",
+        "branch access",
+        "guest web",
+        "kiosk access",
+      ]
+    expect ran.stderr.contains("brnch")
+  })
+}
+
 const state: List<Text> = [
   "rules db", "status db", "links db", "pairs db", "verify db", "report db 1", "report db 2",
   "report db 3",
@@ -1015,6 +1106,78 @@ test "many changes to the rules alone are followed by a snapshot" with scenarios
   })
 }
 
+// Has renames in the snapshot, in a history file and in the log. Now a is x, and b is y.
+fn with_renames(scene: fn()) {
+  with_tool(() => {
+    expect run_script("add a b; forbid a b; commit force; rename a x").exit_code == 0
+    expect run_command("checkpoint db") == CommandResult {}
+    expect run_command("rename db b y").exit_code == 0
+    scene()
+  })
+}
+
+const state_and_names: List<Text> =
+  state + ["report db", "route db a b", "route db x y", "from db z"]
+
+test "whatever fails, a rename is all or nothing, and earlier names outlast a snapshot"
+    with scenarios {
+  set_time_limit(120s)
+  with_renames(
+    () => check_all_or_nothing(
+      each("rename db a z", "checkpoint db", "rebuild db"),
+      reads: state_and_names,
+    )
+  )
+}
+
+test "two commands at once can't give one name to two sites" with scenarios {
+  with_renames(
+    () => check_concurrent(
+      "rename db a z",
+      each("rename db b z", "add db z b", "rename db x w", "report db 1"),
+      reads: state_and_names,
+    )
+  )
+}
+
+test "a script doesn't rename by names that are no longer those in the files" with scenarios {
+  with_renames(() => {
+    script = running_script()
+    expect main_host().edit_disk(disk => disk.files.swap_remove("db/lock")) is not none
+    expect run_command("rename db a z").exit_code == 0
+    expect finish(script, each("rename b z\n", "rename a x\n")) == 3
+    expect run_command("links db") == printed(["y c", "z y"])
+  })
+}
+
+test "damage to a rename or an earlier name is refused" with scenarios {
+  set_time_limit(120s)
+  with_renames(() => {
+    (path, command) =
+      each(("db/log", "to db b"), ("db/snapshot", "to db a"), ("db/history-a", "report db 1"))
+    whole = file_bytes(path)
+    for at in 0..whole.size - (if path == "db/log" { stamp_size } else { 0 }) {
+      var changed = copy whole
+      changed[at] ^= 1
+      write_file(path, changed)
+      expect is_refused_as_damaged(command)
+    }
+  })
+}
+
+test "an earlier name outlasts the report of its rename" with scenarios {
+  with_renames(() => {
+    expect run_command("remove db a b").exit_code == 0
+    expect run_script("release a b; commit").exit_code == 0
+    flap(1000)
+    expect run_command("checkpoint db") == CommandResult {}
+    expect run_command("report db 3") == refused(2, "the report of commit 3 is no longer kept")
+    expect run_command("report db 6")
+      == printed(["gained x y", "commit 6: links +1 -0, pairs +1 -0"])
+    expect run_command("rename db y a") == refused(2, "a is an earlier name of another site, x")
+  })
+}
+
 test "a last stamp that a power cut has spoiled changes no answer" with scenarios {
   with_loop(() => {
     whole = file_bytes("db/log")
@@ -1059,6 +1222,7 @@ test "an older snapshot is refused" with scenarios {
 const every_use: List<Text> = [
   "status db", "verify db", "pairs db", "links db", "from db a", "to db a", "route db a b",
   "report db", "add db x y", "run db", "checkpoint db", "rebuild db", "rules db", "try db",
+  "rename db a z",
 ]
 
 test "an older head is refused" with scenarios {
@@ -1428,6 +1592,32 @@ test "a database from before rules opens, and can be given some" with scenarios 
   })
 }
 
+// The last build without `rename` wrote these. It added and required a to b, saved a snapshot, and
+// then added b to c and forbade a to c, by force.
+table BeforeRenamesFile | hex: Str {
+  head                  | "844632d244aecb65de1846021f60a9734e22dfaf871b888e1947977db0cf"
+  log                   | "fffefdfc0100000000000000cd5a6cc5e18664eb2cc310f383766b20738dfc02832f27c35d2cc082c35d2cc0a103610ab815503b0200c0a50260a102610ab815020160614163fffefdfc020000000000000060a9734e22dfaf87ad51cb90"
+  snapshot              | "83bb1cd642bdbd420000420001420001c70d0e8783bb1cd642bdbd410141004101ebe4eeda872f27d24424736a9759c9aecb0fdda103610ab815503b0100c0314501a102610ab815010062416141624214251fcd5a6cc5e18664eba1051a1ef46187ab45e4fcfac020cd001b11164a5d011827a2db24582500000000000000"
+  history_a             | "8163eca1032f27c35d2cc082c35d2cc0a103610ab815503b0100c0314560a102610ab815010060"
+}
+
+test "a database from before `rename` opens, and its sites can be renamed" with scenarios {
+  with_tool(() => {
+    for file in BeforeRenamesFile.all {
+      contents = codec.from_hex(file.hex) else panic("that isn't hex")
+      write_file("db/{file.name.replace("_", "-")}", contents)
+    }
+
+    expect run_command("links db") == printed(["a b", "b c"])
+    for command in ["rename db a z", "checkpoint db", "verify db"] {
+      expect run_command(command).exit_code == 0
+      expect try_and_run("rules") == printed(["require z b", "forbid z c broken"])
+      expect try_and_run("report 1")
+        == printed(["gained a b", "commit 1: links +1 -0, pairs +1 -0, rules +1 -0"])
+    }
+  })
+}
+
 // Each odd commit links a to b, and each even one removes that link. `count` has to be even.
 fn flap(count: Int) {
   expect run_script("add a b; commit; remove a b; commit;".repeat(count / 2)).exit_code == 0
@@ -1725,6 +1915,10 @@ test "a saved commit can always be sent again" (edits: List<Edit>) with scenario
     if run_script(script).exit_code == 0 {
       again = run_script(script)
       expect again.exit_code == 0 and again.stdout == "nothing to commit\n"
+
+      expect run_script("rename hub access; rename dc1 vault").exit_code == 0
+      renamed_since = run_script(script)
+      expect renamed_since.exit_code == 0 and renamed_since.stdout == "nothing to commit\n"
     }
   })
 }
