@@ -150,7 +150,7 @@ spec fn is_verdict_of(
 
 // Prints an earlier commit's report again, with the names that the sites had then. `sites`, `links`
 // and `rules` are today's.
-pub fn report(take sites: Sites, take links: Links, take rules: Set<Rule>, past: Past) {
+pub fn report(sites: Sites, take links: Links, take rules: Set<Rule>, past: Past) {
   // It prints the difference in what could be reached just before that commit and just after it,
   // and in which rules were broken.
   claim before output.report(named, number, made, outcomes, verdict) {
@@ -172,13 +172,14 @@ pub fn report(take sites: Sites, take links: Links, take rules: Set<Rule>, past:
   claim if succeeds { output.report.calls.size == 1 and output.report never failed }
 
   change = past.changes[past.changes.size - 1]
+  since = past.changes[..past.changes.size - 1]
   links.undo(past.changes)
   spec earlier = links
   cleared = broken_over(links, change.rules.removed)
   outcomes = apply_to_links(change, edit links)
   broken = broken_over(links, change.rules.added)
 
-  undo_rules(edit rules, past.changes[..past.changes.size - 1])
+  undo_rules(edit rules, since)
   spec start = Verdict { broken, cleared }
   verdict = judge(rules, change.rules, outcomes, Verdict { broken, cleared })
   prove every found: Set<Rule> {
@@ -189,6 +190,9 @@ pub fn report(take sites: Sites, take links: Links, take rules: Set<Rule>, past:
     judged_rightly(start, verdict, change.rules, outcomes, found, earlier, rules, links)
   }
 
-  sites.undo(past.changes[..past.changes.size - 1])
-  output.report(sites, past.number, change, outcomes, verdict)
+  if since.any(later => later.rename is not none) {
+    output.report(sites.before(since), past.number, change, outcomes, verdict)
+  } else {
+    output.report(sites, past.number, change, outcomes, verdict)
+  }
 }

@@ -134,11 +134,14 @@ pub fn Sites.rename(edit self, site: Site, name: Name) {
   @earlier_names[given_up] = site
 }
 
-// Takes back the changes' renames, given the latest first.
-pub fn Sites.undo(edit self, changes: [Change]) {
+// Returns a copy with the changes' renames taken back, given the latest first.
+pub fn Sites.before(self, changes: [Change]) -> Sites {
+  var sites = copy self
   for change in changes {
-    if change.rename is some(rename) { @rename(rename.site, rename.from) }
+    if change.rename is some(rename) { sites.rename(rename.site, rename.from) }
   }
+
+  sites
 }
 
 pub fn Sites.in_order(self, sites: [Site]) -> List<Site> {
