@@ -2,13 +2,13 @@
 part proofs/database
 
 import bytes { Bytes }
-import ./links { Change, Link, Links, Site, is_applied, is_same }
+import ./links { Change, Link, Links, Site, can_reach, is_applied, is_same }
 import ./repair { Outcome }
 import ./rules {
-  Kind, Rule, RuleChange, Verdict, broken_in, is_changed, is_real, is_verdict, judge,
+  Kind, Rule, RuleChange, Verdict, broken_in, is_broken, is_changed, is_real, is_verdict, judge,
   judged_rightly,
 }
-import ./sites { Name, NameTaken, Rename, Sites }
+import ./sites { Name, NameTaken, Rename, Sites, keeps_meanings, with_name }
 import ./view { View, is_report, same_report }
 
 pub type Database {
@@ -52,7 +52,20 @@ pub fn Commit.can_follow(self, commit_number: Size, sites: Sites) -> Bool {
     and (@change.rules.removed + @change.rules.added).all(rule => rule.is_within(site_count))
 }
 
+pub spec fn Commit.names_after(self, names: [Name]) -> [Name] {
+  rename = @change.rename else return names + @new_sites
+  with_name(names, rename.site, rename.to) + @new_sites
+}
+
+pub spec fn Commit.has_named(self, before: Sites, after: Sites) -> Bool {
+  after.list() == @names_after(before.list())
+    and keeps_meanings(before, after)
+    and (@change.rename is not none or identical(after.earlier_names, before.earlier_names))
+}
+
 pub fn Commit.apply_names(self, edit sites: Sites) {
+  claim @has_named(old sites, sites)
+
   if @change.rename is some(rename) { sites.rename(rename.site, rename.to) }
   sites.add_all(@new_sites)
 }
@@ -94,6 +107,7 @@ pub fn Database.has_rule(self, kind: Kind, from: Name, to: Name) -> Bool {
 pub fn Database.plan(self, draft: Draft) -> Commit? {
   claim if result is some(commit) {
     commit.number == @commit_number + 1
+      and commit.change.rename is none
       and commit.change.size() + commit.change.rules.size() > 0
       and is_net_effect(self, draft, @sites.list() + commit.new_sites, commit.change)
   }
@@ -114,6 +128,7 @@ pub fn Database.plan(self, draft: Draft) -> Commit? {
 
   var new_sites = Set<Name>(), change = Change {}
   for (from, to), is_wanted in draft.is_wanted {
+    invariant change.rename is none
     invariant has_only_edits(self, draft, @sites.list() + new_sites.keys(), change)
     invariant every start: Name, end: Name {
       if not _rest.has((start, end)) {
@@ -210,6 +225,16 @@ pub fn Database.plan_rename(self, old_name: Name, new_name: Name) -> Commit? {
 
   change = Change { rename: Rename { site, from, to: new_name } }
   Commit { number: @commit_number + 1, new_sites: [], change }
+}
+
+pub spec fn Database.is_rename(self, commit: Commit, old_name: Name, new_name: Name) -> Bool {
+  commit.number == @commit_number + 1
+    and commit.new_sites.is_empty()
+    and commit.change.size() + commit.change.rules.size() == 0
+    and commit.change.rename is some(rename)
+    and @sites.find(old_name) == rename.site
+    and is_named(@sites.list(), rename.site, rename.from)
+    and rename.to == new_name
 }
 
 // The change has a link for each edit that makes a difference, and no others. `names` says which
@@ -326,7 +351,7 @@ pub fn Database.apply(edit self, commit: Commit) -> Map<Site, Outcome> {
   )
   claim is_changed(old @rules, commit.change.rules, @rules)
   claim @commit_number == commit.number
-  claim @sites.list() == old @sites.list() + commit.new_sites
+  claim commit.has_named(old @sites, @sites)
   claim is_applied(old @view.links, commit.change, @view.links)
   claim is_report(result, old @view.links, @view.links)
 
@@ -361,7 +386,7 @@ pub fn Database.apply(edit self, commit: Commit) -> Map<Site, Outcome> {
 // Recovery uses `apply`, since it has no use for the verdict.
 pub fn Database.apply_and_judge(edit self, commit: Commit) -> (Map<Site, Outcome>, Verdict) {
   claim @commit_number == commit.number and commit.number == old @commit_number + 1
-  claim @sites.list() == old @sites.list() + commit.new_sites
+  claim commit.has_named(old @sites, @sites)
   claim is_applied(old @view.links, commit.change, @view.links)
   claim is_changed(old @rules, commit.change.rules, @rules)
   claim is_report(result.0, old @view.links, @view.links)

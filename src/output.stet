@@ -10,14 +10,21 @@ import ./view { View, outcome_of }
 pub fn commit(sites: Sites, made: Commit, outcomes: Map<Site, Outcome>, verdict: Verdict) {
   // It prints any rename, the difference once, then the verdict, and then one line of counts.
   claim never uses Stdout except [renamed, difference, broken_and_cleared, line]
-  claim before difference(named, listed) { identical(named, sites) and identical(listed, outcomes) }
+  claim before renamed(shown) { shown == made.change }
+  claim before difference(named, listed) {
+    renamed returned _ and identical(named, sites) and identical(listed, outcomes)
+  }
+
   claim before broken_and_cleared(named, listed) {
     difference returned _ and identical(named, sites) and identical(listed, verdict)
   }
 
   claim before line(_) { difference returned _ and broken_and_cleared returned _ }
   claim if succeeds {
-    difference.calls.size == 1 and broken_and_cleared.calls.size == 1 and line.calls.size == 1
+    renamed.calls.size == 1
+      and difference.calls.size == 1
+      and broken_and_cleared.calls.size == 1
+      and line.calls.size == 1
   }
 
   renamed(made.change)
@@ -45,14 +52,21 @@ pub fn report(
   verdict: Verdict,
 ) {
   claim never uses Stdout except [renamed, difference, broken_and_cleared, line]
-  claim before difference(named, listed) { identical(named, sites) and identical(listed, outcomes) }
+  claim before renamed(shown) { shown == change }
+  claim before difference(named, listed) {
+    renamed returned _ and identical(named, sites) and identical(listed, outcomes)
+  }
+
   claim before broken_and_cleared(named, listed) {
     difference returned _ and identical(named, sites) and identical(listed, verdict)
   }
 
   claim before line(_) { difference returned _ and broken_and_cleared returned _ }
   claim if succeeds {
-    difference.calls.size == 1 and broken_and_cleared.calls.size == 1 and line.calls.size == 1
+    renamed.calls.size == 1
+      and difference.calls.size == 1
+      and broken_and_cleared.calls.size == 1
+      and line.calls.size == 1
   }
 
   renamed(change)
@@ -62,6 +76,15 @@ pub fn report(
 }
 
 fn renamed(change: Change) {
+  claim if succeeds {
+    io.printed()
+      == if change.rename is some(rename) {
+        "renamed ".bytes + rename.from.bytes + " " + rename.to.bytes + "\n"
+      } else {
+        ""
+      }
+  }
+
   if change.rename is some(rename) { io.write_stdout("renamed {rename.from} {rename.to}\n") }
 }
 

@@ -10,7 +10,7 @@ import ./rules {
   judge, judged_rightly, undo_rules,
 }
 import ./script { Question }
-import ./sites { Sites }
+import ./sites { Sites, are_names_before }
 import ./view { apply_to_links, is_report }
 
 spec fn is_right_route(question: Question, sites: Sites, links: Links, found: List<Site>?) -> Bool {
@@ -93,19 +93,19 @@ pub fn answer(database: Database, question: Question) -> Bool {
 // Reads no more of the stored pairs than the question needs.
 pub fn answer_from_files(saved: Saved, question: Question) -> Bool {
   claim before output.route(sites, found) {
-    sites.list() == saved.sites.list() and any links: Links {
+    sites.is_same(saved.sites) and any links: Links {
       saved.has_links(links) and is_right_route(question, sites, links, found)
     }
   }
 
   claim before output.site_list(sites, list) {
-    sites.list() == saved.sites.list() and any links: Links {
+    sites.is_same(saved.sites) and any links: Links {
       saved.has_links(links) and is_right_list(question, sites, links, list)
     }
   }
 
   claim before output.rule_list(sites, all, broken) {
-    sites.list() == saved.sites.list() and saved.has_rules(all) and any links: Links {
+    sites.is_same(saved.sites) and saved.has_rules(all) and any links: Links {
       saved.has_links(links) and are_broken(broken, all.keys(), links)
     }
   }
@@ -154,7 +154,7 @@ pub fn report(sites: Sites, take links: Links, take rules: Set<Rule>, past: Past
   // It prints the difference in what could be reached just before that commit and just after it,
   // and in which rules were broken.
   claim before output.report(named, number, made, outcomes, verdict) {
-    identical(named, sites)
+    are_names_before(named, past.changes[..past.changes.size - 1], sites)
       and number == past.number
       and past.changes.last() == made
       and any earlier: Links, later: Links {

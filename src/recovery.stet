@@ -18,7 +18,7 @@ pub type Saved {
   base: Snapshot?,
   commits: List<Commit>,
 }
-  claim @sites.list() == names_after(@base, @commits)
+  claim are_sites_after(@base, @commits, @sites)
   claim @commit_number == number_after(@base, @commits)
 
 // Whether these are the snapshot's links, with each commit applied in turn.
@@ -55,7 +55,24 @@ spec fn is_rule_after(base: Snapshot?, commits: [Commit], rule: Rule) -> Bool {
 
 spec fn names_after(base: Snapshot?, commits: [Commit]) -> [Name] {
   latest = commits.last() else return if base is some(start) { start.names() } else { [] }
-  names_after(base, commits[..commits.size - 1]) + latest.new_sites
+  latest.names_after(names_after(base, commits[..commits.size - 1]))
+}
+
+// The sites have those names, and a name means a site just if that site has ever had it.
+spec fn are_sites_after(base: Snapshot?, commits: [Commit], sites: Sites) -> Bool {
+  sites.list() == names_after(base, commits) and every name: Name, site: Site {
+    (sites.find(name) == site) == has_had(base, commits, site, name)
+  }
+}
+
+spec fn has_had(base: Snapshot?, commits: [Commit], site: Site, name: Name) -> Bool {
+  names = names_after(base, commits)
+  if site < names.size and names[site] == name { return true }
+  if commits.is_empty() {
+    return base is some(start) and start.earlier_names().get(name) == site
+  }
+
+  has_had(base, commits[..commits.size - 1], site, name)
 }
 
 spec fn number_after(base: Snapshot?, commits: [Commit]) -> Int {
@@ -74,7 +91,7 @@ pub fn Saved.new(take base: Snapshot?, take commits: List<Commit>) -> Saved {
   }
 
   for at, commit in commits {
-    invariant sites.list() == names_after(base, commits[..at])
+    invariant are_sites_after(base, commits[..at], sites)
     invariant number == number_after(base, commits[..at])
 
     if not commit.can_follow(number, sites) {
@@ -95,7 +112,7 @@ pub fn Saved.recover(self) -> Database {
   for at, commit in @commits {
     invariant are_links_after(@base, @commits[..at], database.view.links)
     invariant are_rules_after(@base, @commits[..at], database.rules)
-    invariant database.sites.list() == names_after(@base, @commits[..at])
+    invariant are_sites_after(@base, @commits[..at], database.sites)
 
     _ = database.apply(commit)
   }
@@ -106,7 +123,7 @@ pub fn Saved.recover(self) -> Database {
 pub spec fn Saved.is_recovered(self, database: Database) -> Bool {
   @has_links(database.view.links)
     and @has_rules(database.rules)
-    and database.sites.list() == @sites.list()
+    and database.sites.is_same(@sites)
     and database.commit_number == @commit_number
 }
 
@@ -114,7 +131,7 @@ fn Saved.first_database(self) -> Database {
   claim if succeeds {
     are_links_after(@base, [], result.view.links)
       and are_rules_after(@base, [], result.rules)
-      and result.sites.list() == names_after(@base, [])
+      and are_sites_after(@base, [], result.sites)
       and result.commit_number == number_after(@base, [])
   }
 

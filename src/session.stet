@@ -2,16 +2,16 @@
 import io
 import ./database {
   Commit, Database, Draft, draft_takes_effect, is_net_effect, is_net_rule_effect,
-  rule_edits_take_effect,
+  nothing_else_changes, rule_edits_take_effect,
 }
 import ./history { Past }
-import ./links { Site }
+import ./links { Site, can_reach, is_same }
 import ./output
 import ./questions
 import ./repair { Outcome }
 import ./rules { Kind, Rule, Verdict, is_broken, is_verdict }
 import ./script { Statement }
-import ./sites { Name }
+import ./sites { Name, keeps_meanings, with_name }
 import ./store { Rehearsal, Writer }
 import ./view { is_report }
 
@@ -109,14 +109,18 @@ pub fn Session.run(edit self, take input: io.Reader) {
 }
 
 pub fn Session.execute(edit self, statement: Statement) {
-  // Only a commit changes the links, and it makes them what the edits have asked for.
+  // A name never comes to mean another site.
+  claim keeps_meanings(old @database.sites, @database.sites)
+
+  // Only a commit changes the links, and it makes them what the edits have asked for. These claims
+  // are about every name of a site.
   claim if succeeds {
     every from: Name, to: Name {
       @has_link(from, to)
         == if statement is :commit(_) {
           (old self).wants(from, to)
         } else {
-          (old self).has_link(from, to)
+          (old self).has_link(called_before(statement, from), called_before(statement, to))
         }
     }
   }
@@ -125,9 +129,10 @@ pub fn Session.execute(edit self, statement: Statement) {
   claim if succeeds {
     every from: Name, to: Name {
       @wants(from, to) == match statement {
-        :add(start, end) if start == from and end == to => true
-        :remove(start, end) if start == from and end == to => false
+        :add(start, end) if @means_same(start, from) and @means_same(end, to) => true
+        :remove(start, end) if @means_same(start, from) and @means_same(end, to) => false
         :rollback => (old self).has_link(from, to)
+        :rename(_, _) => @has_link(from, to)
         else => (old self).wants(from, to)
       }
     }
@@ -140,7 +145,7 @@ pub fn Session.execute(edit self, statement: Statement) {
         == if statement is :commit(_) {
           (old self).wants_rule(kind, from, to)
         } else {
-          (old self).has_rule(kind, from, to)
+          (old self).has_rule(kind, called_before(statement, from), called_before(statement, to))
         }
     }
   }
@@ -148,15 +153,17 @@ pub fn Session.execute(edit self, statement: Statement) {
   claim if succeeds {
     every kind: Kind, from: Name, to: Name {
       @wants_rule(kind, from, to) == match statement {
-        :set_rule(wanted, start, end) if start == from and end == to => wanted == kind
+        :set_rule(wanted, start, end) if @means_same(start, from) and @means_same(end, to) =>
+          wanted == kind
         :rollback => (old self).has_rule(kind, from, to)
+        :rename(_, _) => @has_rule(kind, from, to)
         else => (old self).wants_rule(kind, from, to)
       }
     }
   }
 
   claim if statement is :set_rule(_, from, to) {
-    succeeds == ((old self).knows(from) and (old self).knows(to) and from != to)
+    succeeds == ((old self).knows(from) and (old self).knows(to) and not @means_same(from, to))
       and (succeeds or identical(self, old self))
   }
 
@@ -171,11 +178,12 @@ pub fn Session.execute(edit self, statement: Statement) {
 
   // An addition makes its sites known until its commit ends, and a committed site stays known. So
   // the removals of a commit that has been saved are accepted if it's sent again.
-  claim (old @database).sites.list().is_prefix_of(@database.sites.list())
+  claim statement is :rename(_, _)
+    or (old @database).sites.list().is_prefix_of(@database.sites.list())
   claim if succeeds {
     every name: Name {
       @draft.named.has(name) == match statement {
-        :add(from, to) if name == from or name == to => true
+        :add(from, to) if name == @current(from) or name == @current(to) => true
         :commit(_) | :rollback => false
         else => (old @draft).named.has(name)
       }
@@ -203,19 +211,35 @@ pub fn Session.execute(edit self, statement: Statement) {
 // Edits go by the current names, so that the last one decides whichever names they use.
 fn Session.current(self, name: Name) -> Name { @database.sites.current_name(name) }
 
-spec fn Session.has_link(self, from: Name, to: Name) -> Bool { @database.has_link(from, to) }
+spec fn Session.means_same(self, name: Name, other: Name) -> Bool {
+  name == other
+    or (@database.sites.find(name) is some(site) and @database.sites.find(other) == site)
+}
+
+// A name that this site had just before the statement.
+spec fn called_before(statement: Statement, name: Name) -> Name {
+  if statement is :rename(old_name, new_name) and name == new_name { old_name } else { name }
+}
+
+spec fn Session.has_link(self, from: Name, to: Name) -> Bool {
+  @database.sites.find(from) is some(start)
+    and @database.sites.find(to) is some(end)
+    and @database.view.links.has(start, end)
+}
 
 // Whether the link would exist after a commit.
 spec fn Session.wants(self, from: Name, to: Name) -> Bool {
-  @draft.is_wanted.get((from, to)) else @has_link(from, to)
+  @draft.is_wanted.get((@current(from), @current(to))) else @has_link(from, to)
 }
 
 spec fn Session.has_rule(self, kind: Kind, from: Name, to: Name) -> Bool {
-  @database.has_rule(kind, from, to)
+  @database.sites.find(from) is some(start)
+    and @database.sites.find(to) is some(end)
+    and @database.rules.has(Rule { kind, from: start, to: end })
 }
 
 spec fn Session.wants_rule(self, kind: Kind, from: Name, to: Name) -> Bool {
-  @draft.is_rule_wanted.get((kind, from, to)) else @has_rule(kind, from, to)
+  @draft.is_rule_wanted.get((kind, @current(from), @current(to))) else @has_rule(kind, from, to)
 }
 
 // Whether a removal or a rule may name this site.
@@ -268,6 +292,8 @@ fn Session.commit(edit self, is_forced: Bool) {
   }
 
   claim not @draft.has_edits() and @draft.named.is_empty()
+  claim keeps_meanings(old @database.sites, @database.sites)
+  claim every name: Name { @current(name) == (old self).current(name) }
   claim (old @database).sites.list().is_prefix_of(@database.sites.list())
   claim @is_rehearsal() == (old self).is_rehearsal()
   claim if (old self).is_rehearsal() { saves_nothing() }
@@ -297,12 +323,13 @@ fn Session.commit(edit self, is_forced: Bool) {
 
   // What goes into the log is the edits' net effect too.
   claim every Writer.save(commit: saved) returned _ {
-    is_net_effect(
-      old @database,
-      old @draft,
-      (old @database).sites.list() + saved.new_sites,
-      saved.change,
-    )
+    saved.change.rename is none
+      and is_net_effect(
+        old @database,
+        old @draft,
+        (old @database).sites.list() + saved.new_sites,
+        saved.change,
+      )
       and is_net_rule_effect(
         old @database,
         old @draft,
@@ -314,8 +341,9 @@ fn Session.commit(edit self, is_forced: Bool) {
   // The report is the difference in what can be reached and in which rules are broken, and it's
   // printed once if anything changed.
   claim never uses Stdout except [output.commit, output.refusal, output.line]
-  claim every output.commit(sites, _, outcomes, verdict) returned _ {
+  claim every output.commit(sites, made, outcomes, verdict) returned _ {
     identical(sites, @database.sites)
+      and made.change.rename is none
       and is_report(outcomes, old @database.view.links, @database.view.links)
       and is_verdict(
         verdict,
@@ -350,10 +378,76 @@ fn Session.commit(edit self, is_forced: Bool) {
   @save_and_report(commit, outcomes, verdict)
 }
 
+spec fn Session.may_rename(self, old_name: Name, new_name: Name) -> Bool {
+  not @draft.has_edits()
+    and @database.sites.find(old_name) is some(site)
+    and (@database.sites.find(new_name) else site) == site
+}
+
 fn Session.rename(edit self, old_name: Name, new_name: Name) {
+  claim before output.commit(_, reported, _, _) {
+    (old self).is_rehearsal() or Writer.save(commit: reported) returned _
+  }
+
+  claim @is_rehearsal() == (old self).is_rehearsal() and identical(@draft, old @draft)
+  claim if (old self).is_rehearsal() { saves_nothing() }
+
+  // It changes nothing about which sites reach which, which rules are broken, or what a name means.
+  claim is_same(@database.view.links, old @database.view.links)
+  claim every rule: Rule { @database.rules.has(rule) == (old @database).rules.has(rule) }
+  claim every from: Site, to: Site {
+    can_reach(@database.view.links, from, to) == can_reach(old @database.view.links, from, to)
+  }
+
+  claim not breaks_a_rule(old @database, @database) and not breaks_a_rule(@database, old @database)
+  claim keeps_meanings(old @database.sites, @database.sites)
+
+  // Both names now mean the site that the old one did.
+  claim if succeeds {
+    every name: Name {
+      @database.sites.find(name)
+        == (old @database).sites.find(if name == new_name { old_name } else { name })
+    }
+  }
+
+  // It's refused as a mistake just if it is one, and then it changes nothing.
+  claim (fails EditsWaiting(_) or fails sites.UnknownSite(_) or fails sites.NameTaken(_))
+    == not (old self).may_rename(old_name, new_name)
+  claim if not (old self).may_rename(old_name, new_name) {
+    identical(self, old self) and saves_nothing()
+  }
+
+  // The site gets that name, and no other site's changes. It takes a number unless it had the name.
+  claim if succeeds {
+    (old @database).sites.find(old_name) is some(site)
+      and @database.sites.list() == with_name((old @database).sites.list(), site, new_name)
+  }
+
+  claim if succeeds {
+    output.commit.calls.size == Int((old self).current(old_name) != new_name)
+      and output.commit.calls.size == @database.commit_number - old @database.commit_number
+      and output.commit never failed
+      and output.line.calls.size == 1
+  }
+
+  // What's saved and reported is that rename, and nothing else.
+  claim never uses Stdout except [output.commit, output.line]
+  claim every Writer.save(commit: saved) returned _ {
+    (old @database).is_rename(saved, old_name, new_name)
+  }
+
+  claim every output.commit(_, made, outcomes, verdict) returned _ {
+    (old @database).is_rename(made, old_name, new_name)
+      and is_report(outcomes, @database.view.links, @database.view.links)
+      and every rule: Rule {
+        not verdict.broken.has(rule) and not verdict.cleared.has(rule)
+      }
+  }
+
   if @draft.has_edits() { fail EditsWaiting {} }
   commit = @database.plan_rename(old_name, new_name) else return @commit_nothing()
   (outcomes, verdict) = @database.apply_and_judge(commit)
+  proof nothing_else_changes(old @database, @database, outcomes, verdict)
   @save_and_report(commit, outcomes, verdict)
 }
 
@@ -369,6 +463,8 @@ fn Session.save_and_report(
   outcomes: Map<Site, Outcome>,
   verdict: Verdict,
 ) {
+  claim @is_rehearsal() == (old self).is_rehearsal()
+
   match edit @target {
     :files(writer) => {
       writer.save(commit) catch io.Error(cause) {

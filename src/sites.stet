@@ -100,6 +100,7 @@ pub fn Sites.can_add(self, names: [Name]) -> Bool {
 pub fn Sites.add_all(edit self, names: [Name]) {
   require @can_add(names)
   claim @names.keys() == (old @names).keys() + names
+  claim identical(@earlier_names, old @earlier_names)
   claim keeps_meanings(old self, self)
 
   @names.extend(names)
@@ -113,6 +114,21 @@ pub spec fn keeps_meanings(before: Sites, after: Sites) -> Bool {
   }
 }
 
+// They have the same current names, and the same earlier ones.
+pub spec fn Sites.is_same(self, other: Sites) -> Bool {
+  @list() == other.list()
+    and every name: Name, site: Site { (@find(name) == site) == (other.find(name) == site) }
+}
+
+pub spec fn with_name(names: [Name], site: Site, name: Name) -> [Name] {
+  claim result.size == names.size
+  claim every at in 0..names.size {
+    result[at] == if at == site { name } else { names[at] }
+  }
+
+  if site < names.size { names[..site] + [name] + names[site + 1..] } else { names }
+}
+
 // Whether the site exists, and could change to this name: it's new, or an earlier one of its own.
 pub fn Sites.can_rename(self, site: Site, name: Name) -> Bool {
   site < @count() and not @names.has(name) and (@earlier_names.get(name) else site) == site
@@ -120,11 +136,7 @@ pub fn Sites.can_rename(self, site: Site, name: Name) -> Bool {
 
 pub fn Sites.rename(edit self, site: Site, name: Name) {
   require @can_rename(site, name)
-  claim @count() == old @count()
-  claim every at in 0..@count() {
-    @list()[at] == if at == site { name } else { (old self).list()[at] }
-  }
-
+  claim @list() == with_name((old self).list(), site, name)
   claim keeps_meanings(old self, self)
 
   given_up = copy @names.key_at(site)
@@ -136,12 +148,31 @@ pub fn Sites.rename(edit self, site: Site, name: Name) {
 
 // Returns a copy with the changes' renames taken back, given the latest first.
 pub fn Sites.before(self, changes: [Change]) -> Sites {
+  claim are_names_before(result, changes, self)
+
   var sites = copy self
-  for change in changes {
+  for at, change in changes {
+    invariant are_names_before(sites, changes[..at], self)
+
     if change.rename is some(rename) { sites.rename(rename.site, rename.from) }
   }
 
   sites
+}
+
+// Each site has the name that it gave up at its earliest rename among the changes, or else today's.
+pub spec fn are_names_before(before: Sites, changes: [Change], now: Sites) -> Bool {
+  before.count() == now.count() and every site in 0..now.count() {
+    before.list()[site] == (first_given_up(site, changes) else now.list()[site])
+  }
+}
+
+spec fn first_given_up(site: Int, changes: [Change]) -> Name? {
+  claim if (every change in changes { change.rename is none }) { result is none }
+
+  earliest = try changes.last()
+  if earliest.rename is some(rename) and rename.site == site { return rename.from }
+  first_given_up(site, changes[..changes.size - 1])
 }
 
 pub fn Sites.in_order(self, sites: [Site]) -> List<Site> {

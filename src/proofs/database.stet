@@ -100,4 +100,35 @@ pub proof fn rule_edits_take_effect(
   claim every kind: Kind, from: Name, to: Name {
     after.has_rule(kind, from, to) == before.would_have_rule(draft, kind, from, to)
   }
+
+  prove every rule in change.removed + change.added {
+    (before.has_rule(rule.kind, after.sites.list()[rule.from], after.sites.list()[rule.to]))
+      == before.rules.has(rule)
+  }
+}
+
+// A commit that leaves the links and the rules alone has no pair and no rule to report.
+pub proof fn nothing_else_changes(
+  before: Database,
+  after: Database,
+  outcomes: Map<Site, Outcome>,
+  verdict: Verdict,
+) {
+  require is_same(before.view.links, after.view.links)
+  require every rule: Rule { before.rules.has(rule) == after.rules.has(rule) }
+  require is_report(outcomes, before.view.links, after.view.links)
+  require is_verdict(verdict, before.rules, before.view.links, after.rules, after.view.links)
+  claim is_report(outcomes, after.view.links, after.view.links)
+  claim every rule: Rule {
+    not verdict.broken.has(rule) and not verdict.cleared.has(rule)
+  }
+
+  prove every from: Site, to: Site {
+    can_reach(before.view.links, from, to) == can_reach(after.view.links, from, to)
+  }
+
+  prove every rule: Rule {
+    is_broken(rule, before.rules.keys(), before.view.links)
+      == is_broken(rule, after.rules.keys(), after.view.links)
+  }
 }
