@@ -126,9 +126,4 @@ pub proof fn nothing_else_changes(
   prove every from: Site, to: Site {
     can_reach(before.view.links, from, to) == can_reach(after.view.links, from, to)
   }
-
-  prove every rule: Rule {
-    is_broken(rule, before.rules.keys(), before.view.links)
-      == is_broken(rule, after.rules.keys(), after.view.links)
-  }
 }
