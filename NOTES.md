@@ -84,12 +84,13 @@
 - If an automatic snapshot can't be saved, there's a warning, and the commit stands.
 - An older head is refused, and no command mends it. Put back the right head, or a whole backup.
 - The log's last stamp isn't synced. README.md says what goes unnoticed if it's lost.
-- The links and the rules aren't kept twice. If the snapshot's end is damaged, only a backup brings
-  them back.
+- The names, the links and the rules aren't kept twice. If the snapshot's end is damaged, only a
+  backup brings them back.
 - Damage to the log's last stamp, or to anything else in it that recovery doesn't need, is ignored,
   as a crash can cause it. A missing log is refused once there has been a commit.
 - A command notices damage only in what it reads. `verify` reads all that recovery and `report`
-  need. `rebuild` can't mend the log, the head, the snapshot's links and rules, or the kept commits.
+  need. `rebuild` can't mend the log, the head, the snapshot's names, links and rules, or the kept
+  commits.
 - Damage to a kept commit stops `verify`, and `report` of every commit up to the snapshot that kept
   it, until those are too old to be reported. Other commands carry on, and new commits can be
   reported.

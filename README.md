@@ -49,6 +49,7 @@ in doubt, and it found another.
 | `add DB A B`, `remove DB A B` | Commits one change to the link from A to B |
 | `require DB A B`, `forbid DB A B` | Commits the rule that A must reach B, or must not |
 | `release DB A B` | Commits the removal of that pair's rule |
+| `rename DB OLD NEW` | Commits a site's new name. Its earlier names still mean it |
 | `run DB [SCRIPT]` | Carries out a script, or standard input, a line at a time |
 | `try DB [SCRIPT]` | Does what `run` would, but saves nothing |
 | `route DB A B` | Prints the stored route from A to B, or `no route` |
@@ -61,8 +62,8 @@ in doubt, and it found another.
 | `rebuild DB` | Derives every pair again from the links, which mends damaged pairs |
 
 A script has the edits from `add` to `release`, which wait for a `commit`, a `commit force` or a
-`rollback`, and the questions from `route` to `report`, all without DB. A line that starts with `#`
-is a comment.
+`rollback`, and also `rename` and the questions from `route` to `report`, all without DB. A line that
+starts with `#` is a comment.
 
 A `remove` that names an unknown site is a mistake, and nothing of that commit is saved. A site is
 known once a saved link or rule has named it, or an `add` that's waiting in the same commit has.
@@ -113,6 +114,27 @@ mends, releases or replaces it.
 `try` works from the database as it was when it started, and its questions see its own commits. It
 doesn't wait for a `run`, and once it has opened the files, no writer waits for it.
 
+## Renaming a site
+
+```console
+$ reach rename net hub access
+renamed hub access
+commit 5: links +0 -0, pairs +0 -0, pairs doubted 0, sources rebuilt 0
+$ reach route net branch hub
+branch -> access
+$ reach rename net dc1 hub
+reach: hub is an earlier name of another site, access
+```
+
+The site keeps its links, pairs and rules, so a rename is never refused for a rule. It's a commit of
+its own: in a script it commits at once, and is a mistake while edits are waiting.
+
+Lists, routes, rules and new commits show the new name, and sort by it. The `report` of an earlier
+commit keeps the names that it was first printed with.
+
+Each earlier name still means that site, in any edit, question or rename. The site can take it back,
+but no other site can ever have it, even if it was a typo.
+
 ## How it works
 
 Each site has a tree of the sites that it reaches, in which each hangs from the last link of its
@@ -124,14 +146,17 @@ half of the tree is in doubt, or that search would cost more, it rebuilds the tr
 A commit is judged by looking up the rules that it changes, and those of the pairs that it gains and
 loses (src/rules.stet). So it takes no longer for the rules that it leaves alone.
 
-The folder has a `snapshot` of the pairs and rules, a `log` of the commits since, and a `head` that
-says how much of the log counts. Replacing `head` is what commits (src/log.stet).
+Links, pairs and rules go by the sites' numbers, so a rename changes only the table of names
+(src/sites.stet).
 
-Reports aren't stored. Each snapshot first adds the links and rules that its commits changed to
-`history-a` or `history-b`, which take turns and together hold about 2,000 commits at most
-(src/history.stet). `report` undoes the later commits on today's links and rules, and traverses from
-the sources that commit N affected. `try` copies the kept commits into memory as it starts. Builds
-without rules can't read the commits and snapshots that this one writes.
+The folder has a `snapshot` of the names, pairs and rules, a `log` of the commits since, and a
+`head` that says how much of the log counts. Replacing `head` is what commits (src/log.stet).
+
+Reports aren't stored. Each snapshot first adds the links, rules and names that its commits changed
+to `history-a` or `history-b`, which take turns and together hold about 2,000 commits at most
+(src/history.stet). `report` undoes the later commits on today's links, rules and names, and
+traverses from the sources that commit N affected. `try` copies the kept commits into memory as it
+starts. Builds without `rename` can't read the commits and snapshots that this one writes.
 
 A file that's whole can still be the wrong one, so the files are matched with each other. Each has a
 checksum of every commit so far, and the log gets a stamp once a commit has taken effect. A file
@@ -174,9 +199,10 @@ Proved of the engine in memory, for any links and any change:
 - No site outside a loop, or any other group, has a pair into it unless a link leads in.
 
 Proved of a script's statements, once they've been parsed, and so of the commands that commit:
-- The last edit of a link decides, a rollback drops the edits, and only a commit changes the links.
-  After a commit, the links are just those that the edits asked for. The change that's handed to
-  the log is that net effect too. The same goes for rules, and an edit leaves its pair one at most.
+- The last edit of a link decides, whichever of its sites' names it uses. A rollback drops the
+  edits, and only a commit changes the links. After a commit, the links are just those that the
+  edits asked for. The change that's handed to the log is that net effect too. The same goes for
+  rules, and an edit leaves its pair one at most.
 - A `remove` is refused, and changes nothing, just if it names a site that neither the database nor
   an earlier `add` of its commit has. An edit of a rule is refused just then too, or if its two
   sites are the same. The database never forgets a site.
@@ -187,36 +213,46 @@ Proved of a script's statements, once they've been parsed, and so of the command
 - A commit's `gained` and `lost` lines are exactly the difference in what can be reached, by name,
   sorted, and with each pair once. So a pair that survives by another route is never printed as
   lost.
+- A rename changes nothing about which sites reach which, or which rules there are or are broken. It
+  gives its site the new name and changes no other's, and takes a number unless the site had that
+  name. What's handed to the log and the report is just that rename, with no pair or rule.
+- A rename is refused as a mistake, and changes nothing, just if edits are waiting, if OLD is no
+  site's name, or if another site has or has had NEW. Checking that they're valid is only tested.
+- A name never means two sites, and no statement makes it stop meaning its site.
 - Except in `try`, a report is printed only after the log has been written and then synced, and the
   call that saves the head has succeeded. The log is stamped only after that call too.
 - `try` saves no commit and no snapshot. Otherwise it only reads, locks and syncs, and the call that
   takes its locks is only tested to change nothing.
 
-Proved of `route`, `from`, `to` and `rules`, both in a script and on the command line:
+Proved of `route`, `from`, `to` and `rules`, in a script and on the command line, by any of a site's
+names:
 - `route` prints a route between the sites that were named exactly when there is one, and it uses
   only links that exist. `from` and `to` print exactly the right sites, sorted, and each once.
 - `rules` prints every rule, sorted, and marks just those that don't hold.
 
-Proved of `report`, given today's links and rules, and the changes of commit N and those since:
+Proved of `report`, given today's links, rules and names, and the changes of commit N and those
+since:
 - Its `gained` and `lost` lines are exactly the difference in what could be reached just before that
   commit and just after it, sorted, and with each pair once. Its `broken` and `cleared` lines are
   exactly the change in which rules were broken. Finding the right changes is only tested.
+- Each site is shown by the name that it gave up at its first rename since, or else by today's.
 - A snapshot is saved only after its new changes have been written and then synced. It lists at
   least 1,000 commits, or all that were kept, and the place that's chosen for the new ones is clear
   of all that the last snapshot lists.
 
 Proved of recovery, from the point where the files have been decoded:
-- It gives the snapshot's links and rules with each later commit applied in turn, as of the commit
-  number in the head. That holds whether it loads every pair, one source's or none, and for
-  `rebuild`.
+- It gives the snapshot's links, rules and names with each later commit applied in turn, as of the
+  commit number in the head. A name means a site just if that site has ever had it. That holds
+  whether it loads every pair, one source's or none, and for `rebuild`.
 
 Checked on every load: the checksums of what's read, that the files belong together, and that the
 pairs read from the snapshot match its links. It's proved that only exact pairs pass that last
 check, so the rules above hold after recovery too.
 
 Only tested:
-- That the files give back the commits that were made, through kills, power cuts, a failing disk and
-  commands that run at once, and that a flow of questions doesn't keep a commit waiting.
+- That the files give back the commits that were made and the earlier names, through kills, power
+  cuts, a failing disk and commands that run at once, and that a flow of questions doesn't keep a
+  commit waiting.
 - That the latest 1,000 commits can be reported after all of those, that an unsaved one can't, and
   that the folder doesn't grow with the reports' length.
 - That `try` prints what `run` would, doesn't wait for a `run`, keeps no writer waiting, and isn't
@@ -233,6 +269,6 @@ Only tested:
   doubts and rebuilds only have examples.
 - That `verify`'s own traversal notices wrong pairs. It's a second opinion, since the check on
   loading refuses them first.
-- When a tree is rebuilt, when a snapshot is taken, how long a removal takes, and that 10,000
-  rules don't slow commits and questions.
+- When a tree is rebuilt, when a snapshot is taken, how long a removal or a rename takes, and that
+  10,000 rules don't slow commits and questions.
 - That valid input is accepted, and that the program finishes and doesn't panic.
