@@ -62,8 +62,8 @@ in doubt, and it found another.
 | `rebuild DB` | Derives every pair again from the links, which mends damaged pairs |
 
 A script has the edits from `add` to `release`, which wait for a `commit`, a `commit force` or a
-`rollback`, and also `rename` and the questions from `route` to `report`, all without DB. A line that
-starts with `#` is a comment.
+`rollback`, and also `rename` and the questions from `route` to `report`, all without DB. A line
+that starts with `#` is a comment.
 
 A `remove` that names an unknown site is a mistake, and nothing of that commit is saved. A site is
 known once a saved link or rule has named it, or an `add` that's waiting in the same commit has.
