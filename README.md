@@ -191,21 +191,25 @@ a commit or a snapshot. The checksums are CRCs, which catch accidents and not fo
 
 ## What's proved, and what's tested
 
-Except for refusals and what `try` saves, the proofs are about the calls that succeed. They don't
-say that one does.
+Most of the proofs say what a command does if it succeeds. Three things that the rules below rely on
+are only tested:
+- That valid input is accepted, and that the program finishes and doesn't panic.
+- That scripts and the command line are read rightly, and that what they ask for is passed on to the
+  proved code. That includes whether a commit is forced.
+- That the right links, rules and names are written to the files, and read back from them.
 
 Proved of the engine in memory, for any links and any change:
 - The stored pairs are exactly those that have a route over the links.
-- No site outside a loop, or any other group, has a pair into it unless a link leads in.
+- A loop that's cut off from a site never keeps itself reachable through its own links.
 
-Proved of a script's statements, once they've been parsed, and so of the commands that commit:
+Proved of edits, commits and renames:
 - The last edit of a link decides, whichever of its sites' names it uses. A rollback drops the
   edits, and only a commit changes the links. After a commit, the links are just those that the
-  edits asked for. The change that's handed to the log is that net effect too. The same goes for
-  rules, and an edit leaves its pair one at most.
-- A `remove` is refused, and changes nothing, just if it names a site that neither the database nor
-  an earlier `add` of its commit has. An edit of a rule is refused just then too, or if its two
-  sites are the same. The database never forgets a site.
+  edits asked for, and just that change is sent to be saved. The same goes for rules, and an edit
+  leaves its pair with one rule at most.
+- A `remove` is refused exactly when it names an unknown site. So is an edit of a rule, which is
+  also refused if its two sites are the same. A refused edit changes nothing, and a saved site is
+  never forgotten. Telling whether a site is known is only tested.
 - A commit is refused for its rules only if it isn't forced and would leave one newly broken. Every
   commit like that fails, and saves neither itself nor a snapshot. Its `would break` lines are just
   those rules, sorted.
@@ -215,14 +219,14 @@ Proved of a script's statements, once they've been parsed, and so of the command
   lost.
 - A rename changes nothing about which sites reach which, or which rules there are or are broken. It
   gives its site the new name and changes no other's, and takes a number unless the site had that
-  name. What's handed to the log and the report is just that rename, with no pair or rule.
-- A rename is refused as a mistake, and changes nothing, just if edits are waiting, if OLD is no
-  site's name, or if another site has or has had NEW. Checking that they're valid is only tested.
+  name. Just that rename is reported and sent to be saved, with no pair or rule.
+- A rename with valid names is a mistake exactly when edits are waiting, OLD is no site's name, or
+  another site has or has had NEW. It then changes nothing.
 - A name never means two sites, and no statement makes it stop meaning its site.
-- Except in `try`, a report is printed only after the log has been written and then synced, and the
-  call that saves the head has succeeded. The log is stamped only after that call too.
-- `try` saves no commit and no snapshot. Otherwise it only reads, locks and syncs, and the call that
-  takes its locks is only tested to change nothing.
+- Except in `try`, a commit prints its report only after the log has been written and synced, and
+  the head saved. The log, too, is stamped only after that.
+- `try` saves no commit and no snapshot. It only reads, locks and syncs files. That locking them
+  changes nothing is only tested.
 
 Proved of `route`, `from`, `to` and `rules`, in a script and on the command line, by any of a site's
 names:
@@ -230,26 +234,25 @@ names:
   only links that exist. `from` and `to` print exactly the right sites, sorted, and each once.
 - `rules` prints every rule, sorted, and marks just those that don't hold.
 
-Proved of `report`, given today's links, rules and names, and the changes of commit N and those
-since:
+Proved of `report N`, if it's given the right changes for commit N and those since. Keeping those
+changes intact and finding them again is only tested.
 - Its `gained` and `lost` lines are exactly the difference in what could be reached just before that
   commit and just after it, sorted, and with each pair once. Its `broken` and `cleared` lines are
-  exactly the change in which rules were broken. Finding the right changes is only tested.
-- Each site is shown by the name that it gave up at its first rename since, or else by today's.
-- A snapshot is saved only after its new changes have been written and then synced. It lists at
-  least 1,000 commits, or all that were kept, and the place that's chosen for the new ones is clear
-  of all that the last snapshot lists.
+  exactly the change in which rules were broken.
+- Each site is shown by the name that it had just after that commit.
+- A snapshot is saved only after any new changes have been written to the history and synced. It
+  lists at least 1,000 commits for `report`, or all that were kept if there are fewer.
 
 Proved of recovery, from the point where the files have been decoded:
 - It gives the snapshot's links, rules and names with each later commit applied in turn, as of the
-  commit number in the head. A name means a site just if that site has ever had it. That holds
+  commit number in the head. Each name means the site that has it or has had it. That holds
   whether it loads every pair, one source's or none, and for `rebuild`.
 
 Checked on every load: the checksums of what's read, that the files belong together, and that the
 pairs read from the snapshot match its links. It's proved that only exact pairs pass that last
 check, so the rules above hold after recovery too.
 
-Only tested:
+Also only tested:
 - That the files give back the commits that were made and the earlier names, through kills, power
   cuts, a failing disk and commands that run at once, and that a flow of questions doesn't keep a
   commit waiting.
@@ -263,7 +266,7 @@ Only tested:
   snapshot from eight moments in each of two databases, with and without the log's last stamp.
 - That a running writer notices files that were changed under it. It goes by their sizes, times and
   inodes, and reads them again if those differ.
-- Parsing scripts and the command line, passing on what was parsed, and the exit codes.
+- Which names are valid, the messages, and the exit codes.
 - What `pairs`, `links` and `status` print, and the counts on a report's last line. These, every
   report and every other answer are compared with a slow model (src/model.tests). The counts of
   doubts and rebuilds only have examples.
@@ -271,4 +274,3 @@ Only tested:
   loading refuses them first.
 - When a tree is rebuilt, when a snapshot is taken, how long a removal or a rename takes, and that
   10,000 rules don't slow commits and questions.
-- That valid input is accepted, and that the program finishes and doesn't panic.
