@@ -69,3 +69,78 @@ I saw each of these. They could hurt a user, but an owner could have wanted them
 - A folder that's replaced under a `run` or reached by a link, a closed or full output, and piping
   `links` back into `run`.
 - A full mesh of 1,000 sites, which loads in 4 s.
+
+## 2027-01-07, a second review, of commit 790e428
+
+The code is the same as for the review above, so its bug is still open. I looked where it didn't,
+and found one more bug, of waiting. I saw no lost commit, and no wrong answer from the saved links.
+
+### Bug: a waiting commit is passed over for minutes by later ones
+
+A `remove` arrives while a `run` has the database. Just before that `run` ends, three feeds start to
+send one command after another. Each of those takes 0.4 s.
+
+```sh
+reach init net
+{ for i in $(seq 3000); do printf "add b$i hub\nadd hub b$i\n"; done; echo commit; } |
+  reach run net > /dev/null
+sleep 60 | reach run net & sleep 1
+{ time reach remove net b9 hub | tail -1; touch done; } &
+sleep 58
+for b in b1 b2 b3; do
+  until [ -e done ]; do reach add net $b b8; reach remove net $b b8; done > /dev/null &
+done; wait
+```
+
+**The right answer** is that the `remove` commits within a few seconds of the `run`'s end. It was
+first in line, and there were never more than three other writers. NOTES.md says that writers take
+turns, and README.md that other writers wait until the `run` ends.
+
+**The program** made it commit 592, four minutes after the `run` had ended, so 590 later commits
+went ahead of its 3,000 `lost` lines. The wait is a matter of chance. In the two other tries it was
+200 commits and 81 s, and with only two feeds, 185 commits and 74 s. Its one message said to "end
+the run that has" the lock, and spoke of WASI and of removing a file.
+
+It doesn't need a `run`. Beside eight such feeds, most of 82 `remove` commands took under 5 s, but
+three took 52 s, 60 s and 125 s. Beside four feeds, the worst of 100 took 53 s.
+
+### For the owner to decide
+
+I saw each of these. They could hurt a user, but an owner could have wanted them.
+- **Commands that wait can commit in the wrong order, and leave a live link recorded as down.**
+  While a `run` has the database, start `remove net hub dc` in the background, and 28 s later
+  `add net hub dc`. When the `run` ended 1 s after that, the `add` went first and printed
+  `nothing to commit`, the `remove` followed, and `route` then said `no route`. That happened 20
+  times out of 20, and 16 out of 20 with 5 s between them. No order is promised for commands that
+  overlap, but README.md advises keeping a `run` going. Should writers go in the order they came?
+- **Catching up by `report` is about 50 times as slow as the commits were.** With 3,000 branches on
+  two of 30 hubs each, 1,000 commits of one link took 5 s. A script of their 1,000 reports took
+  4 min 26 s, though none had a pair in it. README.md gives the cost of one report.
+- **A large full mesh takes a minute for most commands.** With 2,500 sites that all link to each
+  other, `status` and a `remove` each took 58 s. That's 6 million pairs, and README.md's 0.6 s for
+  9 million doesn't say that it needs few links. `route` took 0.5 s.
+- **A job that answers a `run`'s `lost` lines with `reach add` can hang.** With 20,000 such lines in
+  the pipe, the `run` waited for the job to read, and the `add` for the `run`, until I ended them.
+- **A script whose lines end in a bare CR is ignored if it starts with a comment.**
+  `printf '# c\radd q r\rcommit\r' | reach run net` prints nothing, saves nothing and exits with 0.
+- **`init` accepts a folder that has other files.** A file of mine named `history-a` was overwritten
+  by the first snapshot, and so was a `log` that I put there before the first commit.
+- **A new file's permissions don't follow the database's.** After `chmod 600 net/*`, the first
+  snapshot was readable by everyone. In a group's database, a first snapshot under `umask 077` was
+  readable only by its owner, though every question needs it.
+
+### What I tried that held
+
+- 2,537 faults in the built program's system calls, across 11 commands and scripts: I/O errors, a
+  full disk, interruptions and kills. None lost a reported commit, gave a wrong answer or
+  left a temporary file past the next snapshot.
+- 1,500 databases passed up through a random choice of four earlier builds, the first included, and
+  then this one. They had 11,636 commits, among snapshots, rebuilds and kills, and their pairs and
+  reports matched a fresh traversal.
+- 200 commits on each of eight shapes of network, such as a ring, a grid, many hubs and 200,000
+  branches. `status` took under 5 s afterward on all of them.
+- A `run` of 95,801 commits beside 38,592 questions and `verify`s. None failed or took over 11 ms,
+  the `run`'s memory didn't grow, and the folder ended at under 200 KB.
+- Folders with odd or non-UTF-8 names, `..` after a link, a link switched under a `run`, and one
+  database inside another. A database's file that links out of its folder is refused.
+- Closed and non-blocking standard streams, UTF-16 scripts, misspelled options and a name of 5 MB.
