@@ -2039,3 +2039,13 @@ test "rebuild mends damaged pairs from the links" with scenarios {
     expect run_command("verify db") == printed(["ok: the stored pairs (9) match a fresh traversal"])
   })
 }
+
+test "a rename whose line doesn't end in LF is a mistake" with scenarios {
+  with_tool(() => {
+    expect run_command("add db hub dc").exit_code == 0
+    line = each("rename hub acc", "rename hub access ", "rename hub access\r", "rename hub hub")
+    expect try_and_run("# new names;{line}")
+      == refused(2, "line 2: a rename's line has to end in LF, as it may have been cut off")
+    expect run_command("links db") == printed(["hub dc"])
+  })
+}
