@@ -2049,3 +2049,56 @@ test "a rename whose line doesn't end in LF is a mistake" with scenarios {
     expect run_command("links db") == printed(["hub dc"])
   })
 }
+
+// Runs the script on a new database of three sites. Returns its exit code, and the report of each
+// commit that was saved.
+fn saved_by(script: [u8]) -> (Int, List<Text>) {
+  for name in file_names { put_back(name, Files()) }
+  expect run_command("init db") == CommandResult {}
+  expect run_script("add hub dc2; add dc2 Évora; commit").exit_code == 0
+
+  exit_code = run_command("run db", input: script).exit_code
+  var reports = List<Text>()
+  loop {
+    ran = run_command("report db {reports.size + 1}")
+    if ran.exit_code != 0 { return (exit_code, reports) }
+    reports.push(ran.stdout)
+  }
+}
+
+// Draws lines of every kind, and keeps those with which the script is still valid.
+fn valid_lines(seed: Int) -> List<Text> {
+  var rng = random.new(u64(seed)), lines = List<Text>()
+  for _ in 0..20 {
+    pair = "{SiteName.all[rng.below(6)].text} {SiteName.all[rng.below(6)].text}"
+    choices: List<Text> = [
+      "{EditVerb.all[rng.below(5)].name} {pair}",
+      "  add {pair} ",
+      "rename {pair}",
+      "commit",
+      "commit force",
+      "rollback",
+      "route {pair}",
+      "# rename {pair}",
+    ]
+
+    longer = lines + [choices[rng.below(choices.size)]]
+    if saved_by(longer.join("\n") + "\nrollback").0 == 0 { lines = longer }
+  }
+
+  lines + ["commit force"]
+}
+
+test "a valid script that's cut off at any byte saves only commits that the whole one would"
+    with scenarios {
+  set_time_limit(120s)
+  with_tool(() => {
+    script = valid_lines(each(0..12)).join(each("\n", "\r\n"))
+    (exit_code, whole) = saved_by(script)
+    expect exit_code == 0
+    for size in 0..script.size {
+      (_, saved) = saved_by(script.bytes[..size])
+      expect saved == whole.first_items(saved.size)
+    }
+  })
+}
