@@ -29,6 +29,8 @@
     printed and when printed again.
 13. A rename changes nothing about which sites reach which, or which rules are broken.
 14. A name never means two sites, and never comes to mean another one.
+15. A valid script that's cut off at any byte saves only commits that the whole script would have
+    saved.
 
 ## Other rules
 - A site's name is one word of UTF-8 with no control characters, and is compared byte by byte. Lists

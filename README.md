@@ -65,6 +65,9 @@ A script has the edits from `add` to `release`, which wait for a `commit`, a `co
 `rollback`, and also `rename` and the questions from `route` to `report`, all without DB. A line
 that starts with `#` is a comment.
 
+Lines end in LF or CRLF. The last one needs no ending, unless it's a `rename`: without its LF, that
+may have been cut off, and is a mistake.
+
 A `remove` that names an unknown site is a mistake, and nothing of that commit is saved. A site is
 known once a saved link or rule has named it, or an `add` that's waiting in the same commit has.
 Removing a missing link between two known sites only gets a warning, since that can't be told from

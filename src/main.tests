@@ -563,7 +563,7 @@ test "a renamed site keeps its links, pairs and rules, and is sorted by its new 
 
 test "edits under two names of a site are edits of one link or rule" with scenarios {
   with_tool(() => {
-    expect run_script("add a b; commit; rename a z").exit_code == 0
+    expect run_script("add a b; commit; rename a z;").exit_code == 0
     expect try_and_run("remove a b; add z b; add b a; remove b z; forbid z b; release a b; commit")
       == printed(["nothing to commit"])
     expect try_and_run("add b a; add b z; require b a; require b z; commit").stdout
@@ -575,12 +575,12 @@ test "edits under two names of a site are edits of one link or rule" with scenar
 
 test "a site can take back an earlier name, and no other site can take it" with scenarios {
   with_tool(() => {
-    expect run_script("add a b; commit; rename a x").exit_code == 0
+    expect run_script("add a b; commit; rename a x;").exit_code == 0
     expect run_command("rename db a y") == renamed("x", "y", 3)
     if each(false, true) { expect run_command("checkpoint db") == CommandResult {} }
-    expect try_and_run("rename a y; rename y y")
+    expect try_and_run("rename a y; rename y y;")
       == printed(["nothing to commit", "nothing to commit"])
-    expect try_and_run("rename x a") == renamed("y", "a", 4)
+    expect try_and_run("rename x a;") == renamed("y", "a", 4)
 
     before = files_in("db")
     (operands, mistake) = each(
@@ -604,7 +604,7 @@ test "a rename's message gives the word that isn't a name, safely" with scenario
     why = "a site's name has to be one word, with no control characters"
     expect run_command("rename db a 'x y'") == refused(2, "can't use \"x y\": {why}")
     expect run_command("rename db '' x") == refused(2, "can't use \"\": {why}")
-    expect try_and_run("rename a x\u{1b}y") == refused(2, "line 1: can't use \"x\\x1by\": {why}")
+    expect try_and_run("rename a x\u{1b}y;") == refused(2, "line 1: can't use \"x\\x1by\": {why}")
   })
 }
 
@@ -629,7 +629,7 @@ test "a report keeps the names, and so the order, that it was first printed with
   with_tool(() => {
     first = run_script(
       "add a b; add b c; forbid a c; require b a; commit force; rename a z;"
-        + "remove a b; add b a; commit; rename b m; rename z y; rename y a"
+        + "remove a b; add b a; commit; rename b m; rename z y; rename y a;"
     )
     reports = List.filled_by(6, at => "report {at + 1};").join("")
     for command in ["verify db", "checkpoint db", "rename db c k", "rebuild db"] {
@@ -732,7 +732,7 @@ test "a hub is renamed while other teams go on using its old name" with scenario
         "commit 6: links +1 -0, pairs +4 -0, pairs doubted 0, sources rebuilt 1",
       ]
 
-    ran = run_script("add hub dc1; commit; add kiosk hub; commit; links; rename brnch leeds")
+    ran = run_script("add hub dc1; commit; add kiosk hub; commit; links; rename brnch leeds;")
     expect ran.exit_code == 2
       and ran.stdout.lines() == [
         "nothing to commit",
@@ -1109,7 +1109,7 @@ test "many changes to the rules alone are followed by a snapshot" with scenarios
 // Has renames in the snapshot, in a history file and in the log. Now a is x, and b is y.
 fn with_renames(scene: fn()) {
   with_tool(() => {
-    expect run_script("add a b; forbid a b; commit force; rename a x").exit_code == 0
+    expect run_script("add a b; forbid a b; commit force; rename a x;").exit_code == 0
     expect run_command("checkpoint db") == CommandResult {}
     expect run_command("rename db b y").exit_code == 0
     scene()
@@ -1916,7 +1916,7 @@ test "a saved commit can always be sent again" (edits: List<Edit>) with scenario
       again = run_script(script)
       expect again.exit_code == 0 and again.stdout == "nothing to commit\n"
 
-      expect run_script("rename hub access; rename dc1 vault").exit_code == 0
+      expect run_script("rename hub access; rename dc1 vault;").exit_code == 0
       renamed_since = run_script(script)
       expect renamed_since.exit_code == 0 and renamed_since.stdout == "nothing to commit\n"
     }
@@ -2100,5 +2100,12 @@ test "a valid script that's cut off at any byte saves only commits that the whol
       (_, saved) = saved_by(script.bytes[..size])
       expect saved == whole.first_items(saved.size)
     }
+  })
+}
+
+test "a byte-order mark is dropped only at the start of a script" with scenarios {
+  with_tool(() => {
+    ran = try_and_run("\u{feff}commit;\u{feff}commit;")
+    expect ran.stdout == "nothing to commit\n" and ran.stderr.starts_with("reach: line 2: expected")
   })
 }

@@ -1,4 +1,5 @@
 // The language that `run` reads, which has a statement on each line.
+import io
 import ./rules { Kind }
 import ./sites { Name }
 
@@ -18,10 +19,22 @@ pub table SyntaxError | message: Str {
   not_utf8            | "the line isn't UTF-8"
   bad_name            | "a site's name has to be one word, with no control characters"
   bad_number          | "expected a commit's number after report"
+  cut_off_rename      | "a rename's line has to end in LF, as it may have been cut off"
   not_a_statement     | "expected add A B, remove A B, require A B, forbid A B, release A B, commit [force], rollback, rename OLD NEW, route A B, from A, to B, pairs, links, rules, status or report [N]"
 }
 
-// Returns none for a blank line or a comment.
+const byte_order_mark = "\u{feff}"
+
+// Unlike the reader's own lines, these keep their endings, which show that they're whole.
+pub fn read_line(edit input: io.Reader) -> List<u8>? {
+  start = input.position()
+  var line = try input.read_until('\n')
+  if input.position() - start > line.size { line.push('\n') }
+  if start == 0 and line.starts_with(byte_order_mark) { line.remove_range(0, byte_order_mark.size) }
+  line
+}
+
+// Takes a line with its ending, if it has one. Returns none for a blank line or a comment.
 pub fn parse(line: [u8]) -> Statement? {
   text = line.utf8() else fail SyntaxError.not_utf8
   if text.is_blank() or text.trim_start().starts_with("#") { return none }
@@ -32,6 +45,8 @@ pub fn parse(line: [u8]) -> Statement? {
     ["require", from, to] => :set_rule(:require, name(from), name(to))
     ["forbid", from, to] => :set_rule(:forbid, name(from), name(to))
     ["release", from, to] => :set_rule(none, name(from), name(to))
+    // A rename commits at once, and the start of a name is a name too.
+    ["rename", _, _] if not text.ends_with("\n") => fail SyntaxError.cut_off_rename
     ["rename", old_name, new_name] => rename(old_name, new_name)
     ["commit"] => :commit(is_forced: false)
     ["commit", "force"] => :commit(is_forced: true)

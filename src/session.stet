@@ -80,7 +80,7 @@ pub fn Session.run(edit self, take input: io.Reader) {
   claim if (old self).is_rehearsal() { saves_nothing() }
 
   var line_number = 0
-  input.each_line(line => {
+  while script.read_line(edit input) is some(line) {
     line_number += 1
     parsed = script.parse(line) catch mistake {
       match mistake {
@@ -89,7 +89,7 @@ pub fn Session.run(edit self, take input: io.Reader) {
       }
     }
 
-    statement = parsed else return
+    statement = parsed else continue
     @execute(statement) catch failure {
       match failure {
         sites.UnknownSite(e) => fail BadScript { message: "line {line_number}: {e}" }
@@ -100,7 +100,7 @@ pub fn Session.run(edit self, take input: io.Reader) {
         else => fail failure
       }
     }
-  })
+  }
 
   // A pipe whose writer died looks finished, so the end of the input never commits.
   if @draft.has_edits() {
