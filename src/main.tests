@@ -2109,3 +2109,18 @@ test "a byte-order mark is dropped only at the start of a script" with scenarios
     expect ran.stdout == "nothing to commit\n" and ran.stderr.starts_with("reach: line 2: expected")
   })
 }
+
+test "a line that goes on after a CR is a mistake, even a comment" with scenarios {
+  with_tool(() => {
+    expect run_command("add db hub dc").exit_code == 0
+    line = each(
+      "# outage\rremove hub dc\rcommit\r",
+      "# outage\r  remove hub dc\r  commit\r",
+      "remove hub\rdc;commit",
+      "\rstatus",
+    )
+
+    expect try_and_run(line)
+      == refused(2, "line 1: the line goes on after a CR; lines have to end in LF or CRLF")
+  })
+}
