@@ -2124,3 +2124,27 @@ test "a line that goes on after a CR is a mistake, even a comment" with scenario
       == refused(2, "line 1: the line goes on after a CR; lines have to end in LF or CRLF")
   })
 }
+
+test "however its lines end, a script is carried out in full or stops at the first bad ending"
+    with scenarios {
+  with_tool(() => {
+    expect run_command("add db hub dc").exit_code == 0
+    lines: List<Text> = ["# outage", "remove hub dc", "  # confirmed", "\tcommit"]
+    expected = try_script(lines.join(";"))
+
+    var script = "", first_bad: Int? = none
+    for at, line in lines {
+      ending = each("\n", "\r\n", "\r \r\n", "\r", "\r\r")
+      script.add(line + ending)
+      if not ending.ends_with("\n") and at < lines.size - 1 { first_bad = first_bad else at }
+    }
+
+    ran = try_and_run(script)
+    if first_bad is some(at) {
+      expect ran.exit_code == 2 and ran.stderr.starts_with("reach: line {at + 1}: ")
+      expect run_command("links db") == printed(["hub dc"])
+    } else {
+      expect ran == expected and run_command("links db") == CommandResult {}
+    }
+  })
+}
