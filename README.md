@@ -66,7 +66,8 @@ A script has the edits from `add` to `release`, which wait for a `commit`, a `co
 that starts with `#` is a comment.
 
 Lines end in LF or CRLF. The last one needs no ending, unless it's a `rename`: without its LF, that
-may have been cut off, and is a mistake.
+may have been cut off, and is a mistake. So is a line with anything but white space after a CR, even
+if it's a comment.
 
 A `remove` that names an unknown site is a mistake, and nothing of that commit is saved. A site is
 known once a saved link or rule has named it, or an `add` that's waiting in the same commit has.

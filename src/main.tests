@@ -2148,3 +2148,55 @@ test "however its lines end, a script is carried out in full or stops at the fir
     }
   })
 }
+
+test "a feed's CRLF is accepted, and its cut-off renames and bare CRs are not" with scenarios {
+  with_tool(() => {
+    var ran = run_script("# first links\r\nadd branch hub\r\nadd hub dc\r\ncommit")
+    expect ran.exit_code == 0
+      and ran.stdout.lines() == [
+        "gained branch dc",
+        "gained branch hub",
+        "gained hub dc",
+        "commit 1: links +2 -0, pairs +3 -0, pairs doubted 0, sources rebuilt 2",
+      ]
+
+    ran = run_script("add atm hub\ncommit\nrename hub acc")
+    expect ran.exit_code == 2
+      and ran.stdout.lines() == [
+        "gained atm dc",
+        "gained atm hub",
+        "commit 2: links +1 -0, pairs +2 -0, pairs doubted 0, sources rebuilt 1",
+      ]
+    expect ran.stderr.starts_with("reach: line 3: ")
+
+    write_file("cut.txt", "status\r\nrename hub access\r")
+    ran = run_command("try db cut.txt")
+    expect ran.exit_code == 2 and ran.stdout.lines() == ["commit 2: sites 4, links 3, pairs 5"]
+    expect ran.stderr.starts_with("reach: line 2: ")
+
+    ran = run_script("rename dc acc\r\nrename hub access\nlinks")
+    expect ran.exit_code == 0
+      and ran.stdout.lines() == [
+        "renamed dc acc",
+        "commit 3: links +0 -0, pairs +0 -0, pairs doubted 0, sources rebuilt 0",
+        "renamed hub access",
+        "commit 4: links +0 -0, pairs +0 -0, pairs doubted 0, sources rebuilt 0",
+        "access acc",
+        "atm access",
+        "branch access",
+      ]
+
+    ran = run_script("# outage\rremove hub dc\rcommit\r")
+    expect ran.exit_code == 2 and ran.stdout.lines() == []
+    expect ran.stderr.starts_with("reach: line 1: ")
+
+    ran = run_script("status\nremove atm hub\n# and the uplink\rremove hub dc\ncommit\n")
+    expect ran.exit_code == 2 and ran.stdout.lines() == ["commit 4: sites 4, links 3, pairs 5"]
+    expect ran.stderr.starts_with("reach: line 3: ")
+
+    ran = run_script("# nothing was removed\r \r\nlinks\r\r\nstatus\r\n# done\r")
+    expect ran.exit_code == 0
+      and ran.stdout.lines()
+        == ["access acc", "atm access", "branch access", "commit 4: sites 4, links 3, pairs 5"]
+  })
+}

@@ -17,6 +17,7 @@ pub type Statement =
 
 pub table SyntaxError | message: Str {
   not_utf8            | "the line isn't UTF-8"
+  text_after_cr       | "the line goes on after a CR; lines have to end in LF or CRLF"
   bad_name            | "a site's name has to be one word, with no control characters"
   bad_number          | "expected a commit's number after report"
   cut_off_rename      | "a rename's line has to end in LF, as it may have been cut off"
@@ -37,6 +38,7 @@ pub fn read_line(edit input: io.Reader) -> List<u8>? {
 // Takes a line with its ending, if it has one. Returns none for a blank line or a comment.
 pub fn parse(line: [u8]) -> Statement? {
   text = line.utf8() else fail SyntaxError.not_utf8
+  if text.cut('\r').1 is some(rest) and not rest.is_blank() { fail SyntaxError.text_after_cr }
   if text.is_blank() or text.trim_start().starts_with("#") { return none }
 
   match text.words().list() {
