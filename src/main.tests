@@ -1,5 +1,6 @@
 // These tests run the real main on a simulated machine.
 import codec
+import file_details
 import random
 import sim
 import server/scenarios {
@@ -2198,5 +2199,37 @@ test "a feed's CRLF is accepted, and its cut-off renames and bare CRs are not" w
     expect ran.exit_code == 0
       and ran.stdout.lines()
         == ["access acc", "atm access", "branch access", "commit 4: sites 4, links 3, pairs 5"]
+  })
+}
+
+data Access { mode: Int, group: Int }
+
+fn access_to(name: Str) -> Access? {
+  found = try main_host().run_function(() => file_details.metadata("db/{name}", true) catch _ {
+    panic("couldn't look at the file")
+  })
+
+  Access { mode: found.mode, group: found.group }
+}
+
+fn set_access(name: Str, access: Access) {
+  main_host().run_function(() => {
+    file_details.chown("db/{name}", none, access.group) catch _ { panic("couldn't set the group") }
+    file_details.chmod("db/{name}", access.mode) catch _ { panic("couldn't set the mode") }
+  })
+}
+
+fn set_umask(mask: Int) {
+  main_host().edit_disk(disk => { disk.default_umask = mask })
+}
+
+test "the first snapshot gets the database's permissions, whatever the umask" with scenarios {
+  with_tool(() => {
+    expect run_command("add db a b").exit_code == 0
+    (mode, umask) = each((0o600, 0o022), (0o660, 0o077))
+    for name in ["head", "log", "lock"] { set_access(name, Access { mode, group: 0 }) }
+    set_umask(umask)
+    expect run_command("checkpoint db") == CommandResult {}
+    expect access_to("snapshot") == Access { mode, group: 0 }
   })
 }
