@@ -2233,3 +2233,67 @@ test "the first snapshot gets the database's permissions, whatever the umask" wi
     expect access_to("snapshot") == Access { mode, group: 0 }
   })
 }
+
+// Leaves out hidden files, which are the drafts that a kill can leave.
+fn access_by_name() -> Map<Text, Access?> {
+  names = every_file().keys().map(path => "{path.trim_prefix("db/")}")
+  Map.of(names.filter(name => not name.starts_with(".")), name => (name, access_to(name)))
+}
+
+type Bits = Int where 0 <= it <= 0o77  // These are for the group and for others.
+data Use { command: u8, head_bits: Bits, head_group: u8, umask: Bits }
+
+test "whatever adds a file gives it the head's permissions, and changes no other's" (all: List<Use>)
+    with scenarios {
+  with_tool(() => {
+    for use in all {
+      head = Access { mode: 0o600 | use.head_bits, group: use.head_group }
+      set_access("head", head)
+      set_umask(use.umask)
+      before = access_by_name()
+      _ = run_command(every_use[Int(use.command) % every_use.size])
+      for name, access in access_by_name() {
+        expect access == if before.has(name) { before[name] } else { head }
+      }
+    }
+  })
+}
+
+test "wherever a writer is killed, no file is left with the wrong permissions" with scenarios {
+  set_time_limit(120s)
+  with_tool(() => {
+    team = Access { mode: 0o660, group: 7 }
+    set_access("head", team)
+    set_umask(0o077)
+
+    // Among them, these add every file.
+    commands: List<Text> = ["add db a b", "checkpoint db", "add db b c", "rebuild db"]
+    victim = each(0..4)
+    operation = each(1..=200)
+    for at, command in commands {
+      if at == victim {
+        (_, killed) = sim.pause_at_file_operation(
+          operation,
+          2s,
+          () => run_command(command),
+          process => sim.kill(process),
+        )
+
+        if operation == 200 { expect killed is none }  // So no operation was left out.
+      }
+
+      expect run_command(command).exit_code == 0
+      for _, access in access_by_name() { expect access == team }
+    }
+
+    expect every_file().size == access_by_name().size  // No draft is left.
+  })
+}
+
+test "init follows the umask" with scenarios {
+  scenarios.run(main, autostart: false, () => {
+    set_umask(0o027)
+    expect run_command("init db") == CommandResult {}
+    expect access_to("head")?.mode == 0o640
+  })
+}
