@@ -84,6 +84,8 @@
 - The folder doesn't grow with the length of the reports, their `broken` and `cleared` lines
   included.
 - If an automatic snapshot can't be saved, there's a warning, and the commit stands.
+- A new file also gets the head's ACL, and its owner if root adds it. If the user may not set the
+  head's group, the file still gets the head's mode, with the group that any new file there would.
 - An older head is refused, and no command mends it. Put back the right head, or a whole backup.
 - The log's last stamp isn't synced. README.md says what goes unnoticed if it's lost.
 - The names, the links and the rules aren't kept twice. If the snapshot's end is damaged, only a

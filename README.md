@@ -162,6 +162,10 @@ to `history-a` or `history-b`, which take turns and together hold about 2,000 co
 traverses from the sources that commit N affected. `try` copies the kept commits into memory as it
 starts. Builds without `rename` can't read the commits and snapshots that this one writes.
 
+Each file that's added to the folder gets the permissions of `head`, whatever the umask, and its
+group if the user may set that (src/new_files.stet). `init` follows the umask, and files that exist
+keep what they have. So `chmod 600 net/*` or `chmod 660 net/*` lasts.
+
 A file that's whole can still be the wrong one, so the files are matched with each other. Each has a
 checksum of every commit so far, and the log gets a stamp once a commit has taken effect. A file
 from another database is refused, and so is a head that's older than the log or the snapshot.

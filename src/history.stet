@@ -8,6 +8,7 @@ import bytes { Bytes }
 import crc
 import io
 import ./links { Change }
+import ./new_files
 import ./sealed { Damaged }
 
 pub const kept_commits = 1000
@@ -142,7 +143,7 @@ fn Batch.damaged(self, problem: Str) -> Damaged { Damaged { file: @half.file_nam
 
 // Batches are written in place, so two writers mustn't save at once, even if `lock` was removed.
 pub fn lock(folder: Path) -> io.File {
-  file = io.open_to_write("{folder}/{Half.a.file_name()}", durable: false)
+  file = new_files.open_to_write(folder, Half.a.file_name(), durable: false)
   file.lock()
   file
 }
@@ -164,7 +165,7 @@ pub fn History.save(self, folder: Path) -> List<Batch> {
   changes = @logged.last_items(kept_commits)
   encoded = bytes.encode(Block { changes })
   (half, start) = free_place(@batches)
-  file = io.open_to_write("{folder}/{half.file_name()}")
+  file = new_files.open_to_write(folder, half.file_name())
 
   // What's there is too old, or from a snapshot that failed. As in the log, the disk may never save
   // the space that a failed sync had added, until that has been cut off.

@@ -22,7 +22,7 @@ data Round { commits: Int where 0 <= it <= 1100, is_listed: Bool }
 
 test "however the snapshots fall, just the latest 1,000 commits are kept" (rounds: List<Round>)
     with Fs, Disk, FileInfo, FileControl = FakeDisk.new() {
-  io.make_folders("db")
+  Fs.files["db/head"] = []
   var history = History { commit_number: 0, batches: [], logged: [] }
   for round in rounds {
     for _ in 0..round.commits { history.add(change_of(history.commit_number + 1)) }
@@ -34,7 +34,7 @@ test "however the snapshots fall, just the latest 1,000 commits are kept" (round
 }
 
 test "the files stop growing" with Fs, Disk, FileInfo, FileControl = FakeDisk.new() {
-  io.make_folders("db")
+  Fs.files["db/head"] = []
   per_snapshot = each(7, 333, 1000, 2500)
   var history = History { commit_number: 0, batches: [], logged: [] }
   for number in 1..=10_000 {

@@ -10,6 +10,7 @@ import bytes { Bytes }
 import crc
 import io
 import ./database { Commit }
+import ./new_files
 import ./sealed { Damaged, seal, unseal }
 
 // Names a database's state after a commit. `history` is a checksum of every commit so far, so it
@@ -126,7 +127,7 @@ pub fn append(folder: Path, head: Head, commit: Commit) -> Head {
 
   encoded = bytes.encode(commit)
   record = concat([stamp(head.version()), encoded])
-  file = io.open_to_write("{folder}/log")
+  file = new_files.open_to_write(folder, "log")
 
   // Anything after the last stamp is from a commit that failed. If its sync did, the disk may never
   // save the space that the log had just gained, the stamp's included, until that has been cut off.

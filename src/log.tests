@@ -6,6 +6,7 @@ fn numbered(number: Size) -> Commit { Commit { number, new_sites: [], change: Ch
 test "a commit of which nothing is written leaves the last one's stamp"
     with Fs, Disk, FileInfo, FileControl = FakeDisk.new() {
   io.make_folders("db")
+  save_head("db", Head {})
   older = append("db", Head {}, numbered(1))
   latest = append("db", older, numbered(2))
   Disk.write_at.answer_next(:failed(:full))

@@ -798,7 +798,7 @@ test "whatever fails, a database is made completely or not at all" with scenario
 
 test "a first commit that's sent again after a failed sync survives a power cut" with scenarios {
   with_tool(() => {
-    main_host().edit_disk(disk => { disk.syncs_before_failure = 2 })  // The third is the log's.
+    main_host().edit_disk(disk => { disk.syncs_before_failure = 3 })  // The fourth is the log's.
     failed = run_command("add db a b")
     expect failed.exit_code == 3 and failed.stderr.contains("`reach report db 1`")
     main_host().edit_disk(disk => { disk.syncs_before_failure = none })
@@ -2288,6 +2288,22 @@ test "wherever a writer is killed, no file is left with the wrong permissions" w
 
     expect every_file().size == access_by_name().size  // No draft is left.
   })
+}
+
+test "a user who may not set the head's group still gives new files its mode" with scenarios {
+  scenarios.run(main, autostart: false, () => {
+    main_host().edit_disk(disk => { disk.user = 5 })
+    for command in ["init db", "add db a b"] { expect run_command(command).exit_code == 0 }
+    main_host().edit_disk(disk => { disk.user = 0 })
+    set_access("head", Access { mode: 0o664, group: 7 })
+    main_host().edit_disk(disk => { disk.user = 5 })
+    expect run_command("checkpoint db") == CommandResult {}
+    expect access_to("snapshot") == Access { mode: 0o664, group: 0 }
+  })
+}
+
+test "two first commits at once can both add the files that they need" with scenarios {
+  with_tool(() => check_concurrent("add db a b", "add db b c", reads: state))
 }
 
 test "init follows the umask" with scenarios {

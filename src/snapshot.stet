@@ -8,6 +8,7 @@ import ./database { Database }
 import ./history { Batch }
 import ./links { Link, Site }
 import ./log { Version }
+import ./new_files
 import ./rules { Rule }
 import ./sealed { Damaged, seal, unseal }
 import ./sites { Name, Sites }
@@ -33,7 +34,7 @@ const trailer_size = 8
 
 // Replaces the file atomically.
 pub fn save(folder: Path, database: Database, history: u64, batches: [Batch]) {
-  io.save_with("{folder}/snapshot", add => {
+  new_files.save_with(folder, "snapshot", add => {
     var row_ends = List<Size>(), end: Size = 0
     for tree in database.view.trees {
       block = seal(bytes.encode(Row.of(tree)))

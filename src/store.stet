@@ -10,6 +10,7 @@ import system { Stat }
 import ./database { Commit, Database }
 import ./history { History, Past, Source }
 import ./log { Head, Version }
+import ./new_files
 import ./recovery { Saved }
 import ./sealed { Damaged }
 import ./snapshot
@@ -147,7 +148,7 @@ pub fn open_to_write(folder: Path) -> (Writer, Saved) {
   _ = read_head(folder)  // A folder that has no database shouldn't get a lock file.
 
   // `io.lock` would make a file that the rest of the team can't open.
-  lock = io.open_to_write("{folder}/lock", durable: false)
+  lock = new_files.open_to_write(folder, "lock", durable: false)
   lock.lock()
 
   _turn = lock_folder(folder, shared: true)
