@@ -2313,3 +2313,22 @@ test "init follows the umask" with scenarios {
     expect access_to("head")?.mode == 0o640
   })
 }
+
+test "a link that's removed and then added behind a running script ends up there" with scenarios {
+  with_tool(() => {
+    expect run_command("add db hub dc").exit_code == 0
+    script = running_script()
+    removal = start_command("remove db hub dc")
+    sim.sleep(5s)
+    addition = start_command("add db hub dc")
+    sim.sleep(6s + 10ms * each(0..10))
+
+    expect finish(script, "") == 0
+    expect removal.wait_for_exit(5s) == 0 and addition.wait_for_exit(5s) == 0
+    expect run_command("route db hub dc") == printed(["hub -> dc"])
+
+    // Only the first has waited for 10 s.
+    expect removal.stderr() == "reach: another writer has the database, so this one is waiting\n"
+    expect addition.stderr() == ""
+  })
+}
