@@ -2332,3 +2332,51 @@ test "a link that's removed and then added behind a running script ends up there
     expect addition.stderr() == ""
   })
 }
+
+// Writers arrive a second apart. `kill` picks any of them, whether waiting or running.
+type Event = arrive | arrive_twice | finish | kill(u8)
+
+test "whoever comes, ends or is killed, the earliest writer that's left has the database" (
+  events: List<Event>,
+) with scenarios {
+  set_time_limit(120s)
+  with_tool(() => {
+    var line = List<HostProcess>()
+    for event in [Event.arrive_twice, :arrive_twice] + events + [:finish, :finish] {
+      match event {
+        :arrive | :arrive_twice => for _ in 0..1 + Int(event is :arrive_twice) {
+          writer = start_command("run db")
+          writer.type_text("add a b\ncommit\nremove a b\ncommit\n")
+          line.push(writer)
+          sim.sleep(1s)
+        }
+        :finish => if not line.is_empty() { expect finish(line.remove(0), "") == 0 }
+        :kill(at) => if not line.is_empty() { line.remove(Int(at) % line.size).signal(:kill) }
+      }
+
+      if line.first() is some(first) {
+        expect becomes_true(1s, () => first.stdout().contains("lost a b"))
+      }
+
+      for at, writer in line { expect at == 0 or writer.stdout() == "" }
+      expect run_command("status db").exit_code == 0 and try_script("status").exit_code == 0
+    }
+
+    for writer in line { expect finish(writer, "") == 0 }
+  })
+}
+
+test "no kind of writer is passed by a later one" with scenarios {
+  with_loop(() => {
+    script = start_command("run db")
+    sim.sleep(1s)
+    early = start_command(
+      each("add db x y", "require db a b", "rename db a z", "checkpoint db", "rebuild db")
+    )
+
+    sim.sleep(each(1s, 30s))
+    late = start_command("run db")  // If this went first, it would keep the database.
+    sim.sleep(each(0s, 500ms))
+    expect finish(script, "") == 0 and early.wait_for_exit(1s) == 0 and finish(late, "") == 0
+  })
+}
