@@ -31,6 +31,7 @@
 14. A name never means two sites, and never comes to mean another one.
 15. A valid script that's cut off at any byte saves only commits that the whole script would have
     saved.
+16. A waiting writer is never passed by one that started a second or more after it.
 
 ## Other rules
 - A site's name is one word of UTF-8 with no control characters, and is compared byte by byte. Lists
@@ -75,6 +76,8 @@
   are left at the end of the input are dropped, and that's a mistake too.
 - Writers take turns, and `run` keeps its turn until it ends. A commit waits for the readers that
   are already opening the files, and later readers wait until it has been saved.
+- `checkpoint` and `rebuild` are writers too. One that's suspended, as by Ctrl-Z, keeps its place in
+  line, and so holds up those behind it until it's resumed or killed.
 - If something else replaces or changes the files while a writer is running, its next commit,
   snapshot or question stops it, with nothing saved. It goes on if they still hold its last commit.
 - A crash or a failed write can leave a commit saved and unreported. Sending it again is safe, but

@@ -80,6 +80,11 @@ up, ask `report` for each commit after the last one whose `commit N:` line you s
 that `status` gives. The latest 1,000 commits can be reported. An older one is refused with exit
 code 2, and so is one that a build without `report` had already put into a snapshot.
 
+Writers take their turns in the order that they came, though two that start under a second apart may
+go in either order. A `run` keeps its turn until it ends, and a writer that has waited for 10 s says
+why. One that's killed holds nobody up, and needs no cleaning up after. Questions and `try` don't
+wait in that line.
+
 The exit code is 1 if the `route` command finds no route or the `rules` command a broken rule, 2 for
 a mistake in the input, 3 if reading or writing failed, 4 if the database is damaged, and 5 if a
 commit was refused for its rules. A closed pipe, as with `| head`, can end it with 141. That stops a
@@ -155,6 +160,7 @@ Links, pairs and rules go by the sites' numbers, so a rename changes only the ta
 
 The folder has a `snapshot` of the names, pairs and rules, a `log` of the commits since, and a
 `head` that says how much of the log counts. Replacing `head` is what commits (src/log.stet).
+Writers take turns by locks on two empty files, `lock` and `queue` (src/writers.stet).
 
 Reports aren't stored. Each snapshot first adds the links, rules and names that its commits changed
 to `history-a` or `history-b`, which take turns and together hold about 2,000 commits at most

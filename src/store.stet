@@ -10,10 +10,10 @@ import system { Stat }
 import ./database { Commit, Database }
 import ./history { History, Past, Source }
 import ./log { Head, Version }
-import ./new_files
 import ./recovery { Saved }
 import ./sealed { Damaged }
 import ./snapshot
+import ./writers
 
 pub data NoDatabase {}
 
@@ -143,13 +143,10 @@ fn Stats.of(folder: Path) -> Stats {
 // The files are sound, but they no longer hold the state that the writer has in memory.
 pub data Replaced {}
 
-// Waits until no other writer is running.
+// Waits until every earlier writer has ended.
 pub fn open_to_write(folder: Path) -> (Writer, Saved) {
   _ = read_head(folder)  // A folder that has no database shouldn't get a lock file.
-
-  // `io.lock` would make a file that the rest of the team can't open.
-  lock = new_files.open_to_write(folder, "lock", durable: false)
-  lock.lock()
+  lock = writers.wait_for_turn(folder)
 
   _turn = lock_folder(folder, shared: true)
   stats = Stats.of(folder)
