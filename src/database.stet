@@ -2,6 +2,7 @@
 part proofs/database
 
 import bytes { Bytes }
+import ./effort
 import ./links { Change, Link, Links, Site, can_reach, is_applied, is_same }
 import ./repair { Outcome }
 import ./rules {
@@ -16,7 +17,8 @@ pub type Database {
   pub readonly view: View,
   pub readonly rules: Set<Rule>,
   pub readonly commit_number: Size,
-  replay_work: Size = 0,  // Roughly how many pairs, rules and names the log's commits have visited.
+  check_work: Size,       // What it takes to check the last snapshot.
+  replay_work: Size = 0,  // What the commits since then add to the work of opening.
 }
   claim @sites.count() == @view.trees.size
   claim every rule in @rules { rule.is_within(@sites.count()) }
@@ -30,7 +32,7 @@ pub fn Database.new(
   require sites.count() == view.trees.size
   require rules.all(rule => rule.is_within(sites.count()))
 
-  Database { sites, view, rules, commit_number }
+  Database { check_work: effort.of_checks(sites, view), sites, view, rules, commit_number }
 }
 
 // Its change has only links and rules that really come or go. The new sites take the next numbers.
@@ -367,19 +369,13 @@ pub fn Database.apply(edit self, commit: Commit) -> Map<Site, Outcome> {
   spec grown = @view.links
   outcomes = @view.apply(commit.change)
   proof same_report(outcomes, grown, old @view.links, @view.links)
-  for source, outcome in outcomes {
-    size = @view.trees[source].supports.size
-    visited = if outcome.was_rebuilt {
-      size
-    } else {
-      min(size, commit.change.size()) + outcome.doubted + outcome.candidates / candidates_per_pair
-    }
+  commit.change.rules.apply_to(edit @rules)
 
-    @replay_work += visited + outcome.gained.size + outcome.lost.size
+  @replay_work += effort.of_commit(commit)
+  for source, outcome in outcomes {
+    @replay_work += effort.of_repair(@view.trees[source], @view.links, commit.change, outcome)
   }
 
-  commit.change.rules.apply_to(edit @rules)
-  @replay_work += commit.change.rules.size() + Int(commit.change.rename is not none)
   outcomes
 }
 
@@ -418,16 +414,16 @@ pub fn Database.apply_and_judge(edit self, commit: Commit) -> (Map<Site, Outcome
   (outcomes, verdict)
 }
 
-// Trying this many links for support takes about as long as loading one pair.
-const candidates_per_pair = 8
-
-// Replaying less than this takes less time than a snapshot's syncs do.
-const negligible_work = 10_000
-
 // Whether replaying the log has come to cost more than loading a new snapshot would.
 pub fn Database.needs_checkpoint(self) -> Bool {
   name_count = @sites.count() + @sites.earlier_names.size
-  @replay_work > negligible_work + name_count + @view.pair_count + @rules.size
+
+  // A new snapshot may need fewer checks than the last one did, but those that it's spared count as
+  // replay. So it's due well before most of them have gone.
+  @replay_work > effort.negligible + name_count + @view.pair_count + @rules.size + @check_work / 4
 }
 
-pub fn Database.note_checkpoint(edit self) { @replay_work = 0 }
+pub fn Database.note_checkpoint(edit self) {
+  @check_work = effort.of_checks(@sites, @view)
+  @replay_work = 0
+}

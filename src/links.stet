@@ -52,6 +52,8 @@ pub fn Links.has(self, from: Site, to: Site) -> Bool {
   from < @outgoing.size and @outgoing[from].has(to)
 }
 
+pub fn Links.count_from(self, sites: [Site]) -> Size { sites.sum(site => @outgoing[site].size) }
+
 pub fn Links.list(self) -> List<Link> {
   claim every link: Link { result.has(link) == @has(link.from, link.to) }
 

@@ -4,13 +4,13 @@ import ./links { Change, Link, Links, Site, has_no_repeats, has_origins, is_appl
 import ./tree { Tree, is_exact, is_extended, is_found_once, is_supported }
 
 // What a change did to one source's pairs. `doubted` counts the pairs that were deleted to be
-// derived again, which a rebuild doesn't do, and `candidates` the links that might have supported
-// them.
+// derived again, which a rebuild doesn't do. `links_visited` is roughly how many links the repair
+// may have followed, and includes those that the source no longer reaches.
 pub data Outcome {
   gained: List<Site> = [],
   lost: List<Site> = [],
   doubted: Size = 0,
-  candidates: Size = 0,
+  links_visited: Size = 0,
   was_rebuilt: Bool = false,
 }
 
@@ -42,8 +42,10 @@ pub fn update(
 
   // Going through a large change for each of many small trees would take quadratic time.
   if change.size() > tree.pair_count() {
-    is_touched = tree.supports.any((site, _) => origins.has(site))
-    return if is_touched { rebuild(edit tree, links) } else { Outcome {} }
+    touched = tree.supports.count((site, _) => origins.has(site))
+    if touched == 0 { return Outcome {} }
+    most_removed = min(change.removed.size, touched * tree.supports.size)
+    return rebuild(edit tree, links).with_visits(most_removed)
   }
 
   // A doubtful pair is marked, deleted and derived, which costs at least twice what building it
@@ -60,7 +62,12 @@ pub fn update(
     return rebuild(edit tree, links)
   }
 
-  Outcome { ..rederive(edit tree, links, change, doubtful, before), candidates }
+  rederive(edit tree, links, change, doubtful, before).with_visits(candidates)
+}
+
+fn Outcome.with_visits(take self, more_links: Size) -> Outcome {
+  @links_visited += more_links
+  self
 }
 
 fn rebuild(edit tree: Tree, links: Links) -> Outcome {
@@ -72,7 +79,8 @@ fn rebuild(edit tree: Tree, links: Links) -> Outcome {
   gained = fresh.supports.keys().filter(site => not tree.has(site))
   lost = tree.supports.keys().filter(site => not fresh.has(site))
   tree = fresh
-  Outcome { gained, lost, was_rebuilt: true }
+  links_visited = tree.link_count(links) + links.count_from(lost)
+  Outcome { gained, lost, links_visited, was_rebuilt: true }
 }
 
 // The sites that aren't doubtful hang from each other by links that still exist.
@@ -111,6 +119,7 @@ fn rederive(
     gained: found.filter(site => not doubtful.has(site)),
     lost: doubtful.keys().filter(site => not tree.has(site)),
     doubted: doubtful.size,
+    links_visited: links.count_from(doubtful.keys()) + links.count_from(found),
   }
 }
 

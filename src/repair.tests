@@ -19,21 +19,22 @@ const branches: List<(Site, Site)> = [(0, 4), (0, 5), (0, 6), (0, 7)]
 
 test "a loop that's cut off doesn't keep itself reachable" {
   start = branches + [(0, 1), (1, 2), (2, 3), (3, 1)]
-  expect outcome_of(start, [(0, 1)]) == Outcome { lost: [1, 2, 3], doubted: 3, candidates: 3 }
+  expect outcome_of(start, [(0, 1)]) == Outcome { lost: [1, 2, 3], doubted: 3, links_visited: 6 }
 }
 
 test "pairs that survive by another route are doubted, and not lost" {
   start = branches + [(0, 1), (1, 2), (2, 3), (3, 1), (4, 5), (5, 2)]
-  expect outcome_of(start + [(0, 2)], [(0, 2)]) == Outcome { doubted: 2, candidates: 3 }
+  expect outcome_of(start + [(0, 2)], [(0, 2)]) == Outcome { doubted: 2, links_visited: 7 }
 }
 
 test "a pair that's moved to a new link in the same change is neither lost nor gained" {
   expect outcome_of(branches + [(0, 1), (1, 2)], [(0, 1)], [(4, 3), (3, 1)])
-    == Outcome { gained: [3], doubted: 2, candidates: 2 }
+    == Outcome { gained: [3], doubted: 2, links_visited: 5 }
 }
 
 test "a new link from a site that's lost gains nothing" {
-  expect outcome_of(branches + [(0, 1)], [(0, 1)], [(1, 2)]) == Outcome { lost: [1], doubted: 1 }
+  expect outcome_of(branches + [(0, 1)], [(0, 1)], [(1, 2)])
+    == Outcome { lost: [1], doubted: 1, links_visited: 1 }
 }
 
 test "removing a link that supports no pair puts nothing in doubt" {
@@ -42,17 +43,25 @@ test "removing a link that supports no pair puts nothing in doubt" {
 
 test "a tree is rebuilt once over half of its pairs are in doubt" {
   start: List<(Site, Site)> = [(0, 1), (1, 2), (0, 3), (0, 4), (4, 2)]
-  expect outcome_of(start, [(0, 1)]) == Outcome { lost: [1], doubted: 2, candidates: 2 }
-  expect outcome_of(start + [(1, 5)], [(0, 1)]) == Outcome { lost: [1, 5], was_rebuilt: true }
+  expect outcome_of(start, [(0, 1)]) == Outcome { lost: [1], doubted: 2, links_visited: 3 }
+  expect outcome_of(start + [(1, 5)], [(0, 1)])
+    == Outcome { lost: [1, 5], links_visited: 5, was_rebuilt: true }
 }
 
 test "a tree is rebuilt if the search for other support would try more links than it has" {
   start: List<(Site, Site)> = [(0, 1), (0, 2), (3, 1), (4, 1), (5, 1)]
-  expect outcome_of(start, [(0, 1)]) == Outcome { lost: [1], doubted: 1, candidates: 3 }
-  expect outcome_of(start + [(6, 1)], [(0, 1)]) == Outcome { lost: [1], was_rebuilt: true }
+  expect outcome_of(start, [(0, 1)]) == Outcome { lost: [1], doubted: 1, links_visited: 3 }
+  expect outcome_of(start + [(6, 1)], [(0, 1)])
+    == Outcome { lost: [1], links_visited: 1, was_rebuilt: true }
 }
 
 test "a change that's larger than a tree rebuilds it only if it touches it" {
-  expect outcome_of([(0, 1)], [], [(1, 2), (2, 3)]) == Outcome { gained: [2, 3], was_rebuilt: true }
+  expect outcome_of([(0, 1)], [], [(1, 2), (2, 3)])
+    == Outcome { gained: [2, 3], links_visited: 3, was_rebuilt: true }
   expect outcome_of([(0, 1)], [], [(2, 1), (2, 3)]) == Outcome {}
+}
+
+test "the links that a large change removes count as visited, even if no pair is lost" {
+  spare: List<(Site, Site)> = [(0, 0), (1, 0), (1, 1)]
+  expect outcome_of(spare + [(0, 1)], spare) == Outcome { links_visited: 4, was_rebuilt: true }
 }
