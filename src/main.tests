@@ -1715,6 +1715,28 @@ test "a commit that would be slow to replay is followed by a snapshot" with scen
   })
 }
 
+test "a commit whose report can't be printed is still followed by its snapshot" with scenarios {
+  with_tool(() => {
+    script = start_command("run db")
+    script.close_output()
+    expect finish(script, ring_script().replace(";", "\n")) == 141
+    expect read_file_bytes("db/snapshot") is not none
+  })
+}
+
+test "a saved commit is reported, even if its snapshot finds that the files have changed"
+    with scenarios {
+  with_loop(() => {
+    expect main_host().edit_disk(disk => disk.stall("db/history-a"))
+    script = start_command("run db")
+    script.type_text(ring_script().replace(";", "\n") + "\n")
+    expect script.wait_for_exit(1s) is none
+    write_file("db/head", "spoiled")
+    _ = main_host().edit_disk(disk => disk.stall(none))
+    expect finish(script, "") == 4 and script.stdout().contains("commit 3:")
+  })
+}
+
 test "a script reports the commits on both sides of its own snapshots" with scenarios {
   with_tool(() => {
     flaps = "; remove s0 s1; commit; add s0 s1; commit".repeat(2)

@@ -466,22 +466,30 @@ fn Session.save_and_report(
   claim @is_rehearsal() == (old self).is_rehearsal()
 
   match edit @target {
-    :files(writer) => {
-      writer.save(commit) catch io.Error(cause) {
-        fail CommitInDoubt { folder: writer.folder, commit_number: commit.number, cause }
-      }
-
-      output.commit(@database.sites, commit, outcomes, verdict) catch cause {
-        fail ReportLost { folder: writer.folder, commit_number: commit.number, cause }
-      }
+    :files(writer) => writer.save(commit) catch io.Error(cause) {
+      fail CommitInDoubt { folder: writer.folder, commit_number: commit.number, cause }
     }
-    :rehearsal(rehearsal) => {
-      rehearsal.add(commit)
-      output.commit(@database.sites, commit, outcomes, verdict)
-    }
+    :rehearsal(rehearsal) => rehearsal.add(commit)
   }
 
-  // The commit is safe in the log, so it stands even if there's no room for a snapshot.
+  // This comes first, since a closed pipe or a kill may end the program during every report.
+  @checkpoint_if_due() catch failure {
+    @report(commit, outcomes, verdict)
+    fail failure
+  }
+
+  @report(commit, outcomes, verdict)
+}
+
+fn Session.report(self, commit: Commit, outcomes: Map<Site, Outcome>, verdict: Verdict) {
+  output.commit(@database.sites, commit, outcomes, verdict) catch cause {
+    :files(writer) = @target else fail cause
+    fail ReportLost { folder: writer.folder, commit_number: commit.number, cause }
+  }
+}
+
+// The commits are safe in the log, so they stand even if there's no room for a snapshot.
+fn Session.checkpoint_if_due(edit self) {
   if @database.needs_checkpoint() {
     @checkpoint() catch io.Error(e) {
       io.print_error("reach: warning: couldn't save a snapshot: {e}")
