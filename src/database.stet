@@ -19,6 +19,7 @@ pub type Database {
   pub readonly commit_number: Size,
   check_work: Size,       // What it takes to check the last snapshot.
   replay_work: Size = 0,  // What the commits since then add to the work of opening.
+  logged_commits: Size = 0,
 }
   claim @sites.count() == @view.trees.size
   claim every rule in @rules { rule.is_within(@sites.count()) }
@@ -371,6 +372,7 @@ pub fn Database.apply(edit self, commit: Commit) -> Map<Site, Outcome> {
   proof same_report(outcomes, grown, old @view.links, @view.links)
   commit.change.rules.apply_to(edit @rules)
 
+  @logged_commits += 1
   @replay_work += effort.of_commit(commit)
   for source, outcome in outcomes {
     @replay_work += effort.of_repair(@view.trees[source], @view.links, commit.change, outcome)
@@ -418,12 +420,14 @@ pub fn Database.apply_and_judge(edit self, commit: Commit) -> (Map<Site, Outcome
 pub fn Database.needs_checkpoint(self) -> Bool {
   name_count = @sites.count() + @sites.earlier_names.size
 
-  // A new snapshot may need fewer checks than the last one did, but those that it's spared count as
-  // replay. So it's due well before most of them have gone.
-  @replay_work > effort.negligible + name_count + @view.pair_count + @rules.size + @check_work / 4
+  // The last snapshot's checks include links that have gone since. Those count as replay too, so
+  // allowing for only a quarter of the checks makes a snapshot due before most of them are wasted.
+  load_work = name_count + @view.pair_count + @rules.size + @check_work / 4
+  @replay_work > effort.negligible + load_work or @logged_commits > effort.max_commits(load_work)
 }
 
 pub fn Database.note_checkpoint(edit self) {
   @check_work = effort.of_checks(@sites, @view)
   @replay_work = 0
+  @logged_commits = 0
 }

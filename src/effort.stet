@@ -39,3 +39,10 @@ pub fn of_checks(sites: Sites, view: View) -> Size {
   for stored in view.trees { steps += stored.link_count(view.links) }
   steps / steps_per_pair
 }
+
+// Every command reads the whole log, even one that loads no pairs, so it's kept short however cheap
+// its commits are. Saving this many still takes far longer than the snapshot does.
+pub fn max_commits(load_work: Int) -> Int { 2000 + load_work / 1000 }
+
+// A question about one source may replay for a few milliseconds, and about one traversal's worth.
+pub fn max_for_one_source(site_count: Size) -> Int { 50_000 + site_count }

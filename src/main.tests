@@ -2026,6 +2026,18 @@ test "a question about one source works for sites older and newer than the snaps
   })
 }
 
+test "a question about one source sees the last of many commits that rebuilt it" with scenarios {
+  with_tool(() => {
+    ring = List.filled_by(300, i => "add s{i} s{(i + 1) % 300};").join("")
+    expect run_script("{ring} add atm s0; commit").exit_code == 0
+    snapshot = file_bytes("db/snapshot")
+    moves = List.filled_by(250, i => "remove atm s{i}; add atm s{i + 1}; commit;")
+    expect run_script(moves.join("")).exit_code == 0 and file_bytes("db/snapshot") == snapshot
+    expect run_command("route db atm s251") == printed(["atm -> s250 -> s251"])
+    expect run_command("from db atm") == run_script("from atm")
+  })
+}
+
 test "pairs that don't match the links are refused, though every checksum is right" with scenarios {
   with_tool(() => {
     expect run_script("add a a; add b b; add c c; add a b; commit").exit_code == 0

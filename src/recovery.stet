@@ -1,5 +1,6 @@
 // Works out the current state from a snapshot and the commits after it.
 import ./database { Commit, Database }
+import ./effort
 import ./history { History, kept_commits }
 import ./links { Change, Link, Links, Site }
 import ./log
@@ -155,7 +156,18 @@ pub fn Saved.recover_source(self, source: Site) -> SourceView {
   }
 
   var view = SourceView.restore(links, first_tree) else fail mismatch()
-  for commit in @commits { view.apply(commit.change) }
+
+  // The log may hold as much work as loading every source takes. If much of that is for this
+  // source, a fresh traversal is quicker.
+  var work = 0
+  for commit in @commits {
+    if work > effort.max_for_one_source(@sites.count()) {
+      return SourceView(@recover_links(), source)
+    }
+
+    work += view.apply(commit.change)
+  }
+
   view
 }
 

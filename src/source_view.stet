@@ -1,11 +1,17 @@
 // One source's part of the view. Each tree depends only on the links, so a question about one
 // source needs no other's pairs.
+import ./effort
 import ./links { Change, Links, Site, can_reach, has_no_repeats, is_applied, is_route }
 import ./repair
 import ./tree { Tree, has_what_is_reachable, is_exact }
 
 pub type SourceView { pub readonly links: Links, pub readonly tree: Tree }
   claim is_exact(@tree, @links)
+
+// Derives the pairs afresh.
+pub fn SourceView.new(take links: Links, source: Site) -> SourceView {
+  SourceView { tree: Tree.build(links, source), links }
+}
 
 // Takes back stored pairs, unless they differ from what the links give.
 pub fn SourceView.restore(take links: Links, take stored: Tree) -> SourceView? {
@@ -16,12 +22,14 @@ pub fn SourceView.restore(take links: Links, take stored: Tree) -> SourceView? {
   if stored.matches(links) { SourceView { links, tree: stored } } else { none }
 }
 
-pub fn SourceView.apply(edit self, change: Change) {
+// Returns the work that it took.
+pub fn SourceView.apply(edit self, change: Change) -> Size {
   claim is_applied(old @links, change, @links) and @tree.source == old @tree.source
 
   spec before = @links
   @links.apply(change)
-  _ = repair.update(edit @tree, @links, change, change.origins(), proof_only(before))
+  outcome = repair.update(edit @tree, @links, change, change.origins(), proof_only(before))
+  effort.of_repair(@tree, @links, change, outcome)
 }
 
 pub fn SourceView.route(self, to: Site) -> List<Site>? {
