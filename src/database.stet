@@ -2,7 +2,7 @@
 part proofs/database
 
 import bytes { Bytes }
-import ./effort
+import ./effort { Backlog }
 import ./links { Change, Link, Links, Site, can_reach, is_applied, is_same }
 import ./repair { Outcome }
 import ./rules {
@@ -17,9 +17,7 @@ pub type Database {
   pub readonly view: View,
   pub readonly rules: Set<Rule>,
   pub readonly commit_number: Size,
-  check_work: Size,       // What it takes to check the last snapshot.
-  replay_work: Size = 0,  // What the commits since then add to the work of opening.
-  logged_commits: Size = 0,
+  backlog: Backlog,
 }
   claim @sites.count() == @view.trees.size
   claim every rule in @rules { rule.is_within(@sites.count()) }
@@ -33,7 +31,7 @@ pub fn Database.new(
   require sites.count() == view.trees.size
   require rules.all(rule => rule.is_within(sites.count()))
 
-  Database { check_work: effort.of_checks(sites, view), sites, view, rules, commit_number }
+  Database { backlog: Backlog(view.links), sites, view, rules, commit_number }
 }
 
 // Its change has only links and rules that really come or go. The new sites take the next numbers.
@@ -371,13 +369,7 @@ pub fn Database.apply(edit self, commit: Commit) -> Map<Site, Outcome> {
   outcomes = @view.apply(commit.change)
   proof same_report(outcomes, grown, old @view.links, @view.links)
   commit.change.rules.apply_to(edit @rules)
-
-  @logged_commits += 1
-  @replay_work += effort.of_commit(commit)
-  for source, outcome in outcomes {
-    @replay_work += effort.of_repair(@view.trees[source], @view.links, commit.change, outcome)
-  }
-
+  @backlog.add(commit, outcomes, @view)
   outcomes
 }
 
@@ -416,18 +408,8 @@ pub fn Database.apply_and_judge(edit self, commit: Commit) -> (Map<Site, Outcome
   (outcomes, verdict)
 }
 
-// Whether replaying the log has come to cost more than loading a new snapshot would.
-pub fn Database.needs_checkpoint(self) -> Bool {
-  name_count = @sites.count() + @sites.earlier_names.size
-
-  // The last snapshot's checks include links that have gone since. Those count as replay too, so
-  // allowing for only a quarter of the checks makes a snapshot due before most of them are wasted.
-  load_work = name_count + @view.pair_count + @rules.size + @check_work / 4
-  @replay_work > effort.negligible + load_work or @logged_commits > effort.max_commits(load_work)
+pub fn Database.needs_checkpoint(edit self) -> Bool {
+  @backlog.is_too_large(@sites, @view, @rules.size)
 }
 
-pub fn Database.note_checkpoint(edit self) {
-  @check_work = effort.of_checks(@sites, @view)
-  @replay_work = 0
-  @logged_commits = 0
-}
+pub fn Database.note_checkpoint(edit self) { @backlog = Backlog(@view.links) }

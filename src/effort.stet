@@ -1,26 +1,77 @@
 // Estimates how long a database takes to open, which decides when a snapshot is due. The unit of
 // work is the time that it takes to load one pair.
 import ./database { Commit }
-import ./links { Change, Links }
+import ./links { Change, Links, Site }
 import ./repair { Outcome }
 import ./sites { Sites }
 import ./tree { Tree }
 import ./view { View }
 
 // Replaying less than this takes less time than a snapshot's syncs do.
-pub const negligible = 10_000
+const negligible_work = 10_000
+
+const site_work = 8   // To load a site.
+const link_work = 2   // To load or change a link, or to change a rule.
+const visit_work = 2  // To start on a source's repair.
 
 // Following this many links, or checking this many bytes of a name, is one unit.
-const steps_per_pair = 8
+const steps_per_unit = 8
 
-// Each change to a link or a rule takes this many, and so does each source that a commit visits.
-const overhead = 2
+// What the commits since the last snapshot add to the work of opening.
+pub type Backlog {
+  commits: Size = 0,
+  work: Size = 0,
+  link_count: Int,           // How many there are after those commits.
+  check_work: Size? = none,  // Finding this takes a pass over the pairs, so it's put off.
+}
 
-// The work of reading a commit, and of changing the names, links and rules.
-pub fn of_commit(commit: Commit) -> Size {
+pub fn Backlog.new(links: Links) -> Backlog {
+  Backlog { link_count: links.outgoing.sum(targets => targets.size) }
+}
+
+// The view already has the commit.
+pub fn Backlog.add(edit self, commit: Commit, outcomes: Map<Site, Outcome>, view: View) {
+  change = commit.change
   var name_bytes = commit.new_sites.sum(name => name.size)
-  if commit.change.rename is some(rename) { name_bytes += rename.from.size + rename.to.size }
-  1 + overhead * (commit.change.size() + commit.change.rules.size()) + name_bytes / steps_per_pair
+  if change.rename is some(rename) { name_bytes += rename.from.size + rename.to.size }
+
+  @commits += 1
+  @link_count += change.added.size - change.removed.size
+  @work += link_work * (change.size() + change.rules.size()) + name_bytes / steps_per_unit
+  for source, outcome in outcomes {
+    @work += of_repair(view.trees[source], view.links, change, outcome)
+  }
+}
+
+// Whether replaying the log has come to cost more than loading a new snapshot would.
+pub fn Backlog.is_too_large(edit self, sites: Sites, view: View, rule_count: Size) -> Bool {
+  load_work = view.pair_count
+    + site_work * sites.count()
+    + link_work * @link_count
+    + sites.earlier_names.size
+    + rule_count
+
+  // Every command reads the whole log, even one that loads no pairs, so it's kept short however
+  // cheap its commits are. Saving this many still takes far longer than the snapshot does.
+  if @commits > 2000 + load_work / 1000 { return true }
+
+  excess = @work - negligible_work - load_work
+  if excess <= 0 { return false }
+
+  // Links that go after this was measured count as backlog too. So allowing for only a quarter of
+  // it brings a snapshot before most of the checks are wasted.
+  check_work = @check_work else of_checks(sites, view)
+  @check_work = check_work
+  excess > check_work / 4
+}
+
+// The work of checking a snapshot's names, and each of its trees against the links that it reaches.
+fn of_checks(sites: Sites, view: View) -> Size {
+  var steps: Size = 0
+  for name in sites.names { steps += name.size }
+  for name, _ in sites.earlier_names { steps += name.size }
+  for stored in view.trees { steps += stored.link_count(view.links) }
+  steps / steps_per_unit
 }
 
 // The work of finding that a change affects this tree, and of repairing it.
@@ -28,21 +79,8 @@ pub fn of_repair(repaired: Tree, links: Links, change: Change, outcome: Outcome)
   size = repaired.supports.size
   visited = if outcome.was_rebuilt { size } else { min(size, change.size()) + outcome.doubted }
   followed = links.incoming[repaired.source].size + outcome.links_visited
-  overhead + max(visited, followed / steps_per_pair) + outcome.gained.size + outcome.lost.size
+  visit_work + max(visited, followed / steps_per_unit) + outcome.gained.size + outcome.lost.size
 }
-
-// The work of checking a snapshot's names, and each of its trees against the links that it reaches.
-pub fn of_checks(sites: Sites, view: View) -> Size {
-  var steps: Size = 0
-  for name in sites.names { steps += name.size }
-  for name, _ in sites.earlier_names { steps += name.size }
-  for stored in view.trees { steps += stored.link_count(view.links) }
-  steps / steps_per_pair
-}
-
-// Every command reads the whole log, even one that loads no pairs, so it's kept short however cheap
-// its commits are. Saving this many still takes far longer than the snapshot does.
-pub fn max_commits(load_work: Int) -> Int { 2000 + load_work / 1000 }
 
 // A question about one source may replay for a few milliseconds, and about one traversal's worth.
 pub fn max_for_one_source(site_count: Size) -> Int { 50_000 + site_count }
