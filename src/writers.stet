@@ -5,7 +5,6 @@
 // `queue`. Nothing is written, and locks end with their programs, so a kill leaves nothing behind.
 import io
 import system { Disk }
-import tasks
 import ./new_files
 
 // The turn lasts until the result is dropped.
@@ -24,7 +23,7 @@ pub fn wait_for_turn(folder: Path) -> io.File {
     }
 
     pause = if waited < 1s { 1ms } else { 10ms }
-    if tasks.sleep(pause) is not :woke { fail lock.error(:canceled) }
+    if Timer.sleep(pause) is not :woke { fail lock.error(:canceled) }
   }
 
   lock
