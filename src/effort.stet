@@ -15,7 +15,7 @@ const link_work = 2   // To load or change a link, or to change a rule.
 const visit_work = 2  // To start on a source's repair.
 
 // Following this many links, or checking this many bytes of a name, is one unit.
-const steps_per_unit = 8
+const steps_per_unit = 6
 
 // What the commits since the last snapshot add to the work of opening.
 pub type Backlog {
