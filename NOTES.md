@@ -1,9 +1,8 @@
 # Notes
 
 ## Open question
-- Which names should the report of a commit from before a rename show? The ticket gives the new name
-  only to "new commits", and rules 8 and 12 want a report to be the same when it's printed again. So
-  for now it has the names that the sites had at that commit, and is sorted by those.
+- Is a CR a mistake if a space follows it, and then more text? For now it is, as otherwise an
+  indented script with bare CRs would still be dropped in silence.
 
 ## Rules that must always hold
 1. The stored pairs are exactly those that a fresh traversal of the links finds, after every commit
@@ -32,6 +31,8 @@
 15. A valid script that's cut off at any byte saves only commits that the whole script would have
     saved.
 16. A waiting writer is never passed by one that started a second or more after it.
+17. No series of commits leaves a database much slower to open than after a `rebuild`, so long as
+    the snapshots that are due get saved.
 
 ## Other rules
 - A site's name is one word of UTF-8 with no control characters, and is compared byte by byte. Lists
@@ -86,7 +87,8 @@
   an earlier build had already put into a snapshot. A number that no commit has is a mistake too.
 - The folder doesn't grow with the length of the reports, their `broken` and `cleared` lines
   included.
-- If an automatic snapshot can't be saved, there's a warning, and the commit stands.
+- An automatic snapshot comes between its commit and that commit's report. If it can't be saved,
+  there's a warning, and the commit stands. After that or a kill, the next commit tries again.
 - A new file also gets the head's ACL, and its owner if root adds it. If the user may not set the
   head's group, the file still gets the head's mode, with the group that any new file there would.
 - An older head is refused, and no command mends it. Put back the right head, or a whole backup.

@@ -162,6 +162,10 @@ The folder has a `snapshot` of the names, pairs and rules, a `log` of the commit
 `head` that says how much of the log counts. Replacing `head` is what commits (src/log.stet).
 Writers take turns by locks on two empty files, `lock` and `queue` (src/writers.stet).
 
+Opening a database loads the snapshot and replays the log. Once the replay would take about as long
+as the loading, a commit saves a new snapshot before it prints its report (src/effort.stet). So
+opening takes at most a few times what it does after a `rebuild`, or some tens of milliseconds more.
+
 Reports aren't stored. Each snapshot first adds the links, rules and names that its commits changed
 to `history-a` or `history-b`, which take turns and together hold about 2,000 commits at most
 (src/history.stet). `report` undoes the later commits on today's links, rules and names, and
@@ -180,9 +184,26 @@ from another database is refused, and so is a head that's older than the log or 
 pairs. That takes milliseconds for thousands of sites, and 0.1 s for 250,000. The traversals of
 `rules` then take at most about as long as one rebuild, and a report's as two, or four if its commit
 changed rules. The other commands load every pair, at about 50 bytes of memory each: that took 0.6 s
-for 9 million pairs (3,000 sites that all reach each other), and 8 s and 5 GB for 104 million. `run`
-loads them once, so keep one going for a stream of changes and questions. Other writers wait until
-it ends.
+for 9 million pairs (3,000 sites that all reach each other, over few links), and 8 s and 5 GB for
+104 million. `run` loads them once, so keep one going for a stream of changes and questions. Other
+writers wait until it ends.
+
+## Limits
+
+- Using a new name before its rename blocks that rename. After `add atm access`, `access` is another
+  site for good, and `rename hub access` is refused.
+- Resending an old rename undoes a later one, since it can't be told from taking a name back.
+- Names may have invisible characters, so two sites can look the same. They may also begin with `#`:
+  `add x #todo` links x to a new site.
+- A database needs a folder of its own. Other files there can be overwritten.
+- Many reports in a row are slow, since each is worked out afresh. Among 3,000 branches, 1,000 took
+  over four minutes, where their commits had taken 5 s.
+- A large full mesh is slow. With 2,500 sites that all link to each other, a command that loads
+  every pair takes a minute.
+- A job that reads a `run`'s output mustn't wait for another writer, as by calling `reach add`. That
+  writer waits for the `run`, which may be waiting for the job to read.
+- If a kill or a full disk stops a snapshot, the database can be slow to open until a later commit
+  saves one.
 
 ## Wrong files that aren't noticed
 
@@ -276,6 +297,10 @@ Also only tested:
   disturbed by later commits and snapshots.
 - That a saved commit can be sent again, and that a script saves nothing after a mistake or a
   refusal.
+- That a valid script that's cut off at any byte saves only commits that the whole one would, and
+  that a bare CR never hides a statement.
+- That writers go in the order that they came, whichever of them are killed.
+- That new files get the head's permissions and group, wherever a writer is killed.
 - That damaged files are refused. The tests change each byte, and try every mixture of head, log and
   snapshot from eight moments in each of two databases, with and without the log's last stamp.
 - That a running writer notices files that were changed under it. It goes by their sizes, times and
@@ -286,5 +311,5 @@ Also only tested:
   doubts and rebuilds only have examples.
 - That `verify`'s own traversal notices wrong pairs. It's a second opinion, since the check on
   loading refuses them first.
-- When a tree is rebuilt, when a snapshot is taken, how long a removal or a rename takes, and that
-  10,000 rules don't slow commits and questions.
+- When a tree is rebuilt, when a snapshot is taken, how long opening, a removal or a rename takes,
+  and that 10,000 rules don't slow commits and questions.
