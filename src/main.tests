@@ -2369,9 +2369,10 @@ test "a link that's removed and then added behind a running script ends up there
 
 // Writers arrive a second apart. `kill` picks any of them, whether waiting or running.
 type Event = arrive | arrive_twice | finish | kill(u8)
+type Events = List<Event> where it.size <= 30  // Every poll of every waiting writer is simulated.
 
 test "whoever comes, ends or is killed, the earliest writer that's left has the database" (
-  events: List<Event>,
+  events: Events,
 ) with scenarios {
   set_time_limit(120s)
   with_tool(() => {
