@@ -1,6 +1,9 @@
 # Notes
 
-## Open question
+## Open questions
+- May rule 17 lapse if a kill or a full disk stops the snapshot itself? For now it does, until a
+  later commit saves one. Readers could mend it only by writing, and rule 11 keeps a writer from
+  saving anything before its commit has been accepted.
 - Is a CR a mistake if a space follows it, and then more text? For now it is, as otherwise an
   indented script with bare CRs would still be dropped in silence.
 
@@ -31,8 +34,7 @@
 15. A valid script that's cut off at any byte saves only commits that the whole script would have
     saved.
 16. A waiting writer is never passed by one that started a second or more after it.
-17. No series of commits leaves a database much slower to open than after a `rebuild`, so long as
-    the snapshots that are due get saved.
+17. No series of commits leaves a database much slower to open than after a `rebuild`.
 
 ## Other rules
 - A site's name is one word of UTF-8 with no control characters, and is compared byte by byte. Lists
