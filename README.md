@@ -63,11 +63,15 @@ in doubt, and it found another.
 
 A script has the edits from `add` to `release`, which wait for a `commit`, a `commit force` or a
 `rollback`, and also `rename` and the questions from `route` to `report`, all without DB. A line
-that starts with `#` is a comment.
+that starts with `#` is a comment. Within a commit, the last edit of a link or of a pair's rule
+decides, and questions see only what has been committed.
+
+A script stops at its first mistake or refused commit, and its earlier commits stand. Edits that are
+left at the end of the input are dropped, and that's a mistake too.
 
 Lines end in LF or CRLF. The last one needs no ending, unless it's a `rename`: without its LF, that
-may have been cut off, and is a mistake. So is a line with anything but white space after a CR, even
-if it's a comment.
+may have been cut off, and is a mistake. So is a line with more text anywhere after a CR, even if a
+space comes between them or the line is a comment.
 
 A `remove` that names an unknown site is a mistake, and nothing of that commit is saved. A site is
 known once a saved link or rule has named it, or an `add` that's waiting in the same commit has.
