@@ -981,17 +981,46 @@ fn is_refused_as_damaged(command: Str) -> Bool {
 // The log ends with a stamp of this size, which is past what the head counts.
 const stamp_size = 24
 
+// How much of the file counts, which is all but the log's last stamp.
+fn counted_size(path: Str) -> Int {
+  file_bytes(path).size - (if path == "db/log" { stamp_size } else { 0 })
+}
+
+fn lose_last_stamp() {
+  write_file("db/log", file_bytes("db/log")[..counted_size("db/log")])
+}
+
+// The snapshot's last eight bytes say where its rows end.
+fn rows_size(snapshot: [u8]) -> Int {
+  Int(snapshot.le64(snapshot.size - 8) else panic("there's no trailer"))
+}
+
+type Damage = changed_byte | cut_short
+
+// Does that damage at each place in `from..to` in turn, and calls `check` each time.
+fn spoil_each_byte(path: Str, damage: Damage, from: Int, to: Int, check: fn()) {
+  whole = file_bytes(path)
+  for at in from..to {
+    var spoiled = copy whole
+    match damage {
+      :changed_byte => spoiled[at] ^= 1
+      :cut_short => spoiled.truncate(at)
+    }
+
+    write_file(path, spoiled)
+    check()
+  }
+
+  write_file(path, whole)
+}
+
 test "a file with any byte changed, or cut short anywhere, is refused" with scenarios {
   with_loop(() => {
     path = each("db/head", "db/log", "db/snapshot")
-    whole = file_bytes(path)
-    for at in 0..whole.size - (if path == "db/log" { stamp_size } else { 0 }) {
-      var changed = copy whole
-      changed[at] ^= 1
-      write_file(path, changed)
-      expect is_refused_as_damaged("pairs db")
-      write_file(path, whole[..at])
-      expect is_refused_as_damaged("add db x y")
+    for (damage, command) in [(Damage.changed_byte, "pairs db"), (:cut_short, "add db x y")] {
+      spoil_each_byte(path, damage, 0, counted_size(path), () => {
+        expect is_refused_as_damaged(command)
+      })
     }
   })
 }
@@ -1001,15 +1030,11 @@ test "a kept commit with any byte changed or missing stops verify, and the repor
   with_loop(() => {
     expect run_command("checkpoint db") == CommandResult {}
     (path, number) = each(("db/history-a", 1), ("db/history-b", 2))
-    whole = file_bytes(path)
-    for at in 0..whole.size {
-      var changed = copy whole
-      changed[at] ^= 1
-      for spoiled in [changed, copy whole[..at]] {
-        write_file(path, spoiled)
+    for damage in Damage.all {
+      spoil_each_byte(path, damage, 0, counted_size(path), () => {
         expect is_refused_as_damaged("verify db") and is_refused_as_damaged("report db {number}")
         expect try_and_run("report 1").exit_code == 4
-      }
+      })
     }
   })
 }
@@ -1056,21 +1081,12 @@ test "damage to the rules is refused" with scenarios {
   with_rules(() => {
     (path, command) =
       each(("db/log", "rules db"), ("db/snapshot", "rules db"), ("db/history-a", "report db 1"))
-    whole = file_bytes(path)
 
-    // `rules` reads none of the snapshot's rows, and its last eight bytes say where they end.
-    start = if path == "db/snapshot" {
-      whole.le64(whole.size - 8) else panic("there's no trailer")
-    } else {
-      0
-    }
-
-    for at in Int(start)..whole.size - (if path == "db/log" { stamp_size } else { 0 }) {
-      var changed = copy whole
-      changed[at] ^= 1
-      write_file(path, changed)
+    // `rules` reads none of the snapshot's rows.
+    start = if path == "db/snapshot" { rows_size(file_bytes(path)) } else { 0 }
+    spoil_each_byte(path, :changed_byte, start, counted_size(path), () => {
       expect is_refused_as_damaged(command) and is_refused_as_damaged("verify db")
-    }
+    })
   })
 }
 
@@ -1156,13 +1172,9 @@ test "damage to a rename or an earlier name is refused" with scenarios {
   with_renames(() => {
     (path, command) =
       each(("db/log", "to db b"), ("db/snapshot", "to db a"), ("db/history-a", "report db 1"))
-    whole = file_bytes(path)
-    for at in 0..whole.size - (if path == "db/log" { stamp_size } else { 0 }) {
-      var changed = copy whole
-      changed[at] ^= 1
-      write_file(path, changed)
+    spoil_each_byte(path, :changed_byte, 0, counted_size(path), () => {
       expect is_refused_as_damaged(command)
-    }
+    })
   })
 }
 
@@ -1181,14 +1193,11 @@ test "an earlier name outlasts the report of its rename" with scenarios {
 
 test "a last stamp that a power cut has spoiled changes no answer" with scenarios {
   with_loop(() => {
-    whole = file_bytes("db/log")
-    for at in whole.size - stamp_size..whole.size {
-      var changed = copy whole
-      changed[at] ^= 1
-      for spoiled in [changed, copy whole[..at]] {
-        write_file("db/log", spoiled)
+    start = counted_size("db/log")
+    for damage in Damage.all {
+      spoil_each_byte("db/log", damage, start, start + stamp_size, () => {
         expect run_command("status db") == printed(["commit 2: sites 4, links 4, pairs 9"])
-      }
+      })
     }
   })
 }
@@ -1241,8 +1250,7 @@ test "a head that's two commits old is refused, even if the last stamp was lost"
   with_loop(() => {
     older = file_bytes("db/head")
     expect run_script("add a c; commit; add a d; commit").exit_code == 0
-    whole = file_bytes("db/log")
-    write_file("db/log", whole[..whole.size - stamp_size])
+    lose_last_stamp()
     write_file("db/head", older)
     expect is_refused_as_damaged("status db")
   })
@@ -1281,8 +1289,7 @@ test "a whole commit past the head, with no stamp, is taken for a crash" with sc
   with_loop(() => {
     older = file_bytes("db/head")
     expect run_command("add db d e").exit_code == 0
-    whole = file_bytes("db/log")
-    write_file("db/log", whole[..whole.size - stamp_size])
+    lose_last_stamp()
     write_file("db/head", older)
     expect run_command("remove db a b").exit_code == 0
     expect run_command("status db") == printed(["commit 3: sites 4, links 3, pairs 6"])
@@ -1313,8 +1320,8 @@ test "another database's log and snapshot are refused, even if the last stamp wa
       expect run_command(command).exit_code == 0
     }
 
-    whole = file_bytes("other/log")
-    write_file("db/log", whole[..whole.size - stamp_size])
+    write_file("db/log", file_bytes("other/log"))
+    lose_last_stamp()
     write_file("db/snapshot", file_bytes("other/snapshot"))
     for command in every_use { expect is_refused_as_damaged(command) }
   })
@@ -1371,53 +1378,42 @@ fn put_back(name: Str, files: Files, folder: Str = "db") {
   }
 }
 
-test "a mixture of whole files is refused, unless it gives the newest one's answer" with scenarios {
-  set_time_limit(120s)
-  with_tool(() => {
-    all = backups("ours", "b c") + backups("theirs", "a c")
-    with_head = all[each(0..16)]
-    put_back("head", with_head.files)
-    for with_log in all {
-      put_back("log", with_log.files)
-      for with_snapshot in all {
-        put_back("snapshot", with_snapshot.files)
-        ran = run_command("pairs db")
-        if ran.exit_code == 0 {
-          expect ran == CommandResult { stdout: with_head.pairs }
+// Tries every mixture of head, log and snapshot from eight moments in each of two databases.
+fn check_mixtures(is_stamp_lost: Bool) {
+  all = backups("ours", "b c") + backups("theirs", "a c")
+  with_head = all[each(0..16)]
+  put_back("head", with_head.files)
+  for with_log in all {
+    put_back("log", with_log.files)
+    if is_stamp_lost and with_log.files.has("log") { lose_last_stamp() }
+    for with_snapshot in all {
+      put_back("snapshot", with_snapshot.files)
+      ran = run_command("pairs db")
+      if ran.exit_code == 0 {
+        expect ran == CommandResult { stdout: with_head.pairs }
+
+        // Without that stamp an older head can pass, as README.md says.
+        if not is_stamp_lost {
           expect with_log.commit_number <= with_head.commit_number
           expect with_snapshot.snapshot_number <= with_head.commit_number
-        } else {
-          expect ran.exit_code == 4 and ran.stdout == ""
-          expect with_log != with_head or with_snapshot != with_head
         }
+      } else {
+        expect ran.exit_code == 4 and ran.stdout == ""
+        expect with_log != with_head or with_snapshot != with_head
       }
     }
-  })
+  }
 }
 
-// Without that stamp an older head can pass, as README.md says. It's still that head's answer.
+test "a mixture of whole files is refused, unless it gives the newest one's answer" with scenarios {
+  set_time_limit(120s)
+  with_tool(() => check_mixtures(is_stamp_lost: false))
+}
+
 test "if the last stamp was lost, a mixture is refused unless it gives the head's answer"
     with scenarios {
   set_time_limit(120s)
-  with_tool(() => {
-    all = backups("ours", "b c") + backups("theirs", "a c")
-    with_head = all[each(0..16)]
-    put_back("head", with_head.files)
-    for with_log in all {
-      whole = with_log.files.get("log") else continue
-      write_file("db/log", whole[..whole.size - stamp_size])
-      for with_snapshot in all {
-        put_back("snapshot", with_snapshot.files)
-        ran = run_command("pairs db")
-        if ran.exit_code == 0 {
-          expect ran == CommandResult { stdout: with_head.pairs }
-        } else {
-          expect ran.exit_code == 4 and ran.stdout == ""
-          expect with_log != with_head or with_snapshot != with_head
-        }
-      }
-    }
-  })
+  with_tool(() => check_mixtures(is_stamp_lost: true))
 }
 
 // Starts a script on the files of `loaded`, and changes them to `changed` before it gets the lines.
@@ -2048,13 +2044,9 @@ test "pairs that don't match the links are refused, though every checksum is rig
       expect run_command("checkpoint {folder}") == CommandResult {}
     }
 
-    // The rows have the same sizes in both, and the last eight bytes say where they end.
-    ours = file_bytes("db/snapshot")
-    rows_size = Int(ours.le64(ours.size - 8) else panic("there's no trailer"))
-    write_file("db/snapshot", concat([
-      file_bytes("other/snapshot")[..rows_size],
-      ours[rows_size..],
-    ]))
+    // The rows have the same sizes in both.
+    (ours, theirs) = (file_bytes("db/snapshot"), file_bytes("other/snapshot"))
+    write_file("db/snapshot", concat([theirs[..rows_size(ours)], ours[rows_size(ours)..]]))
     for command in ["verify db", "pairs db", "from db a", "route db a c", "add db b c"] {
       expect run_command(command)
         == refused(4, "the database is damaged: its snapshot has pairs that don't match its links")
