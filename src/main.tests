@@ -808,20 +808,29 @@ test "a first commit that's sent again after a failed sync survives a power cut"
   })
 }
 
+// Runs the command, and calls `interrupt` with its process just before one of its file operations.
+// The test is run for each of those, and also with no interruption.
+fn interrupt_anywhere<T>(
+  command: Str,
+  interrupt: concurrent fn(Int) -> T,
+  max_operations: Int = 120,
+) -> (CommandResult, T?) {
+  operation = each(1..=max_operations)
+  results = sim.pause_at_file_operation(operation, 2s, () => run_command(command), interrupt)
+  if operation == max_operations { expect results.1 is none }  // So no operation was left out.
+  results
+}
+
+fn kill_anywhere(command: Str, max_operations: Int = 120) {
+  _ = interrupt_anywhere(command, process => sim.kill(process), max_operations)
+}
+
 test "wherever a commit is killed, it's reported just if it was saved, and then it stays saved"
     with scenarios {
   set_time_limit(120s)
   with_tool(() => {
     expect run_command("add db a b").exit_code == 0
-    operation = each(1..=120)
-    (_, killed) = sim.pause_at_file_operation(
-      operation,
-      2s,
-      () => run_command("remove db a b"),
-      process => sim.kill(process),
-    )
-
-    if operation == 120 { expect killed is none }  // So no operation was left out.
+    kill_anywhere("remove db a b")
     ran = run_command("report db 2")
     if run_command("links db") == printed(["a b"]) {
       expect ran == refused(2, "there's no commit 2")
@@ -946,7 +955,7 @@ fn finish(script: HostProcess, lines: Str) -> Int? {
 test "if the lock file is removed, a running script doesn't undo another's commit" with scenarios {
   with_tool(() => {
     script = running_script()
-    expect main_host().edit_disk(disk => disk.files.swap_remove("db/lock")) is not none
+    expect remove_file("db/lock")
     expect run_command("add db x y").exit_code == 0
     exit_code = finish(script, "add c d\ncommit\n")
     expect run_command("links db") == printed(["b c", "x y"])
@@ -970,6 +979,11 @@ test "a running script doesn't ruin a backup that's put back" with scenarios {
 }
 
 fn file_bytes(path: Str) -> List<u8> { read_file_bytes(path) else panic("the file is missing") }
+
+// Returns false if there was no such file.
+fn remove_file(path: Str) -> Bool {
+  main_host().edit_disk(disk => disk.files.swap_remove(path)) is not none
+}
 
 fn is_refused_as_damaged(command: Str) -> Bool {
   ran = run_command(command)
@@ -1106,7 +1120,7 @@ test "a rehearsal sees all of another's commit or snapshot, or none of it" with 
 test "a script doesn't refuse a commit for a rule that's no longer in the files" with scenarios {
   with_rules(() => {
     script = running_script()
-    expect main_host().edit_disk(disk => disk.files.swap_remove("db/lock")) is not none
+    expect remove_file("db/lock")
     expect run_command("release db c a").exit_code == 0
     expect finish(script, "add c a\ncommit\n") == 3 and not script.stdout().contains("would break")
   })
@@ -1160,7 +1174,7 @@ test "two commands at once can't give one name to two sites" with scenarios {
 test "a script doesn't rename by names that are no longer those in the files" with scenarios {
   with_renames(() => {
     script = running_script()
-    expect main_host().edit_disk(disk => disk.files.swap_remove("db/lock")) is not none
+    expect remove_file("db/lock")
     expect run_command("rename db a z").exit_code == 0
     expect finish(script, each("rename b z\n", "rename a x\n")) == 3
     expect run_command("links db") == printed(["y c", "z y"])
@@ -1213,7 +1227,7 @@ test "what a crash left past the head is ignored, and then overwritten" with sce
 test "a missing file is refused, and init doesn't hide it" with scenarios {
   with_loop(() => {
     path = each("db/head", "db/log", "db/snapshot")
-    expect main_host().edit_disk(disk => disk.files.swap_remove(path)) is not none
+    expect remove_file(path)
     _ = run_command("init db")
     expect is_refused_as_damaged("pairs db")
   })
@@ -1280,7 +1294,7 @@ test "removing the log doesn't hide an older head, even one that the snapshot ma
     older = file_bytes("db/head")
     expect run_command("remove db a b").exit_code == 0
     write_file("db/head", older)
-    expect main_host().edit_disk(disk => disk.files.swap_remove("db/log")) is not none
+    expect remove_file("db/log")
     expect is_refused_as_damaged("status db")
   })
 }
@@ -1374,7 +1388,7 @@ fn put_back(name: Str, files: Files, folder: Str = "db") {
   if files.get(name) is some(contents) {
     write_file("{folder}/{name}", contents)
   } else {
-    _ = main_host().edit_disk(disk => disk.files.swap_remove("{folder}/{name}"))
+    _ = remove_file("{folder}/{name}")
   }
 }
 
@@ -1463,19 +1477,11 @@ test "whatever is put back under a script, it does what a new one would, or stop
 test "whenever the lock file is removed, no writer loses another's commit" with scenarios {
   set_time_limit(120s)
   with_loop(() => {
-    command = each("add db a x", "checkpoint db", "rebuild db")
-    operation = each(1..=120)
-    (first, second) = sim.pause_at_file_operation(
-      operation,
-      2s,
-      () => run_command(command),
-      _ => {
-        _ = main_host().edit_disk(disk => disk.files.swap_remove("db/lock"))
-        ["add db a y", "checkpoint db", "add db a z"].map(other => run_command(other))
-      },
-    )
+    (first, second) = interrupt_anywhere(each("add db a x", "checkpoint db", "rebuild db"), _ => {
+      _ = remove_file("db/lock")
+      ["add db a y", "checkpoint db", "add db a z"].map(other => run_command(other))
+    })
 
-    if operation == 120 { expect second is none }  // So no operation was left out.
     links = run_command("links db")
     expect links.exit_code == 0
     for ran in [first] + (second else []) {
@@ -1490,41 +1496,49 @@ test "whenever the lock file is removed, a snapshot that fails doesn't spoil ano
     with scenarios {
   set_time_limit(120s)
   with_loop(() => {
-    operation = each(1..=120)
     changes_before_failure = each(0..4)
-    (_, second) = sim.pause_at_file_operation(
-      operation,
-      2s,
-      () => run_command("checkpoint db"),
-      _ => {
-        _ = main_host().edit_disk(disk => disk.files.swap_remove("db/lock"))
-        other = start_command("checkpoint db")
-        _ = other.wait_for_exit(1s)
-        main_host().edit_disk(disk => { disk.failing_changes = [changes_before_failure] })
-        other
-      },
-    )
+    (_, second) = interrupt_anywhere("checkpoint db", _ => {
+      _ = remove_file("db/lock")
+      other = start_command("checkpoint db")
+      _ = other.wait_for_exit(1s)
+      main_host().edit_disk(disk => { disk.failing_changes = [changes_before_failure] })
+      other
+    })
 
-    if operation == 120 { expect second is none }  // So no operation was left out.
     if second is some(other) { expect other.wait_for_exit(5s) is not none }
     main_host().power_loss()
     expect run_command("verify db").exit_code == 0
   })
 }
 
-// The first build wrote these, for the same loop as `with_loop`'s, in three commits.
-table FirstBuildFile | hex: Str {
-  head               | "834632d24465de1830031bf0f34c18ae6d5aa3"
-  log                | "83766b20738dfc0282c35d2cc0a102610ab81503026061416483766b20738dfc0382c35d2cc0a102610ab81501036060"
-  snapshot           | "83bb1cd642bdbd430000014300010243000102b2ef0bc883bb1cd642bdbd420101420001420102ab37c3a683bb1cd642bdbd410241004102eba78d8184d24424736a9759c901a202610ab815010002016341614162416343172b3cf4bfeec83c00000000000000"
-}
+// Each file's name, and its bytes in hex.
+type HexFiles = List<(Text, Text)>
 
-test "a database from the first build can be read and changed" with scenarios {
+fn with_files(files: HexFiles, scene: fn()) {
   with_tool(() => {
-    for file in FirstBuildFile.all {
-      write_file("db/{file.name}", codec.from_hex(file.hex) else panic("that isn't hex"))
+    for (name, hex) in files {
+      write_file("db/{name}", codec.from_hex(hex) else panic("that isn't hex"))
     }
 
+    scene()
+  })
+}
+
+// The first build wrote these, for the same loop as `with_loop`'s, in three commits.
+const first_build: HexFiles = [
+  ("head", "834632d24465de1830031bf0f34c18ae6d5aa3"),
+  (
+    "log",
+    "83766b20738dfc0282c35d2cc0a102610ab81503026061416483766b20738dfc0382c35d2cc0a102610ab81501036060",
+  ),
+  (
+    "snapshot",
+    "83bb1cd642bdbd430000014300010243000102b2ef0bc883bb1cd642bdbd420101420001420102ab37c3a683bb1cd642bdbd410241004102eba78d8184d24424736a9759c901a202610ab815010002016341614162416343172b3cf4bfeec83c00000000000000",
+  ),
+]
+
+test "a database from the first build can be read and changed" with scenarios {
+  with_files(first_build, () => {
     expect run_command("route db a d") == printed(["a -> b -> c -> d"])
     expect run_command("remove db a b").exit_code == 0
     expect run_command("status db") == printed(["commit 4: sites 4, links 3, pairs 6"])
@@ -1541,19 +1555,21 @@ test "a database from the first build can be read and changed" with scenarios {
 
 // The last build without `report` wrote these. It added a to b, saved a snapshot, added b to c and
 // removed a to b.
-table BeforeReportsFile | hex: Str {
-  head                  | "844632d244aecb65de1860031f39cec3cf2c2176141b7fff2be70799b787"
-  log                   | "fffefdfc0100000000000000a757ea2bc25df7dba3c42d4e83766b20738dfc0282c35d2cc0a102610ab815020160614163fffefdfc0200000000000000f0a785a24698742ec91bacbe83766b20738dfc0382c35d2cc060a102610ab815010060fffefdfc030000000000000039cec3cf2c217614e1a9e690"
-  snapshot              | "83bb1cd642bdbd420000420001420001c70d0e8783bb1cd642bdbd410141004101ebe4eeda85d24424736a9759c9aecb01a102610ab815010062416141624214251fa757ea2bc25df7dbc2c61f632500000000000000"
-}
+const before_reports: HexFiles = [
+  ("head", "844632d244aecb65de1860031f39cec3cf2c2176141b7fff2be70799b787"),
+  (
+    "log",
+    "fffefdfc0100000000000000a757ea2bc25df7dba3c42d4e83766b20738dfc0282c35d2cc0a102610ab815020160614163fffefdfc0200000000000000f0a785a24698742ec91bacbe83766b20738dfc0382c35d2cc060a102610ab815010060fffefdfc030000000000000039cec3cf2c217614e1a9e690",
+  ),
+  (
+    "snapshot",
+    "83bb1cd642bdbd420000420001420001c70d0e8783bb1cd642bdbd410141004101ebe4eeda85d24424736a9759c9aecb01a102610ab815010062416141624214251fa757ea2bc25df7dbc2c61f632500000000000000",
+  ),
+]
 
 test "a database from before `report` opens, and keeps the commits that are in its log"
     with scenarios {
-  with_tool(() => {
-    for file in BeforeReportsFile.all {
-      write_file("db/{file.name}", codec.from_hex(file.hex) else panic("that isn't hex"))
-    }
-
+  with_files(before_reports, () => {
     for command in ["verify db", "add db c a", "rebuild db", "add db a b", "verify db"] {
       expect run_command(command).exit_code == 0
       expect run_command("report db 1") == refused(2, "the report of commit 1 is no longer kept")
@@ -1565,20 +1581,21 @@ test "a database from before `report` opens, and keeps the commits that are in i
 
 // The last build without rules wrote these. It added a to b and b to c, saved a snapshot, and added
 // c to d.
-table BeforeRulesFile | hex: Str {
-  head                | "844632d244aecb65de1831031fad5dafbbcc26b6161b0857ec386c61f4c1"
-  log                 | "fffefdfc0200000000000000f0a785a24698742ec91bacbe83766b20738dfc0382c35d2cc0a102610ab815030260614164fffefdfc0300000000000000ad5dafbbcc26b616f2fd1d75"
-  snapshot            | "83bb1cd642bdbd430000014300010243000102b2ef0bc883bb1cd642bdbd420101420001420102ab37c3a683bb1cd642bdbd410241004102eba78d8186d24424736a9759c9aecb0fdd02a202610ab815010002016341614162416343172b3c1ff0a785a24698742ea1051a1ef46187ab45e4fcfac020cd001b95e0d89402181b70a1b0143c00000000000000"
-  history_a           | "8163eca202c35d2cc0a102610ab815010060a102610ab815020160"
-}
+const before_rules: HexFiles = [
+  ("head", "844632d244aecb65de1831031fad5dafbbcc26b6161b0857ec386c61f4c1"),
+  (
+    "log",
+    "fffefdfc0200000000000000f0a785a24698742ec91bacbe83766b20738dfc0382c35d2cc0a102610ab815030260614164fffefdfc0300000000000000ad5dafbbcc26b616f2fd1d75",
+  ),
+  (
+    "snapshot",
+    "83bb1cd642bdbd430000014300010243000102b2ef0bc883bb1cd642bdbd420101420001420102ab37c3a683bb1cd642bdbd410241004102eba78d8186d24424736a9759c9aecb0fdd02a202610ab815010002016341614162416343172b3c1ff0a785a24698742ea1051a1ef46187ab45e4fcfac020cd001b95e0d89402181b70a1b0143c00000000000000",
+  ),
+  ("history-a", "8163eca202c35d2cc0a102610ab815010060a102610ab815020160"),
+]
 
 test "a database from before rules opens, and can be given some" with scenarios {
-  with_tool(() => {
-    for file in BeforeRulesFile.all {
-      contents = codec.from_hex(file.hex) else panic("that isn't hex")
-      write_file("db/{file.name.replace("_", "-")}", contents)
-    }
-
+  with_files(before_rules, () => {
     expect run_command("rules db") == CommandResult {}
     for command in ["require db a d", "checkpoint db", "verify db"] {
       expect run_command(command).exit_code == 0
@@ -1591,20 +1608,21 @@ test "a database from before rules opens, and can be given some" with scenarios 
 
 // The last build without `rename` wrote these. It added and required a to b, saved a snapshot, and
 // then added b to c and forbade a to c, by force.
-table BeforeRenamesFile | hex: Str {
-  head                  | "844632d244aecb65de1846021f60a9734e22dfaf871b888e1947977db0cf"
-  log                   | "fffefdfc0100000000000000cd5a6cc5e18664eb2cc310f383766b20738dfc02832f27c35d2cc082c35d2cc0a103610ab815503b0200c0a50260a102610ab815020160614163fffefdfc020000000000000060a9734e22dfaf87ad51cb90"
-  snapshot              | "83bb1cd642bdbd420000420001420001c70d0e8783bb1cd642bdbd410141004101ebe4eeda872f27d24424736a9759c9aecb0fdda103610ab815503b0100c0314501a102610ab815010062416141624214251fcd5a6cc5e18664eba1051a1ef46187ab45e4fcfac020cd001b11164a5d011827a2db24582500000000000000"
-  history_a             | "8163eca1032f27c35d2cc082c35d2cc0a103610ab815503b0100c0314560a102610ab815010060"
-}
+const before_renames: HexFiles = [
+  ("head", "844632d244aecb65de1846021f60a9734e22dfaf871b888e1947977db0cf"),
+  (
+    "log",
+    "fffefdfc0100000000000000cd5a6cc5e18664eb2cc310f383766b20738dfc02832f27c35d2cc082c35d2cc0a103610ab815503b0200c0a50260a102610ab815020160614163fffefdfc020000000000000060a9734e22dfaf87ad51cb90",
+  ),
+  (
+    "snapshot",
+    "83bb1cd642bdbd420000420001420001c70d0e8783bb1cd642bdbd410141004101ebe4eeda872f27d24424736a9759c9aecb0fdda103610ab815503b0100c0314501a102610ab815010062416141624214251fcd5a6cc5e18664eba1051a1ef46187ab45e4fcfac020cd001b11164a5d011827a2db24582500000000000000",
+  ),
+  ("history-a", "8163eca1032f27c35d2cc082c35d2cc0a103610ab815503b0100c0314560a102610ab815010060"),
+]
 
 test "a database from before `rename` opens, and its sites can be renamed" with scenarios {
-  with_tool(() => {
-    for file in BeforeRenamesFile.all {
-      contents = codec.from_hex(file.hex) else panic("that isn't hex")
-      write_file("db/{file.name.replace("_", "-")}", contents)
-    }
-
+  with_files(before_renames, () => {
     expect run_command("links db") == printed(["a b", "b c"])
     for command in ["rename db a z", "checkpoint db", "verify db"] {
       expect run_command(command).exit_code == 0
@@ -2295,19 +2313,8 @@ test "wherever a writer is killed, no file is left with the wrong permissions" w
     // Among them, these add every file.
     commands: List<Text> = ["add db a b", "checkpoint db", "add db b c", "rebuild db"]
     victim = each(0..4)
-    operation = each(1..=200)
     for at, command in commands {
-      if at == victim {
-        (_, killed) = sim.pause_at_file_operation(
-          operation,
-          2s,
-          () => run_command(command),
-          process => sim.kill(process),
-        )
-
-        if operation == 200 { expect killed is none }  // So no operation was left out.
-      }
-
+      if at == victim { kill_anywhere(command, max_operations: 200) }
       expect run_command(command).exit_code == 0
       for _, access in access_by_name() { expect access == team }
     }
