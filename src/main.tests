@@ -8,46 +8,15 @@ import server/scenarios {
   read_file_bytes, run_command, start_command, write_file,
 }
 import ./model { Model }
-
-// Runs the scene on a machine that has an empty database in `db`.
-fn with_tool(scene: fn()) {
-  scenarios.run(main, autostart: false, () => {
-    expect run_command("init db") == CommandResult {}
-    scene()
-  })
+import ./scenarios/helpers {
+  EditVerb, Files, SiteName, backups, every_file, every_use, file_bytes, file_names, files_in,
+  finish, flap, flap_report, interrupt_anywhere, kill_anywhere, printed, put_back, refused,
+  remove_file, run_script, running_script, state, try_and_run, try_script, with_loop, with_renames,
+  with_rules, with_tool, without_doubts, would_break,
 }
 
-// Here a semicolon stands for the end of a line.
-fn run_script(script: Str) -> CommandResult {
-  run_command("run db", input: script.replace(";", "\n"))
-}
-
-fn try_script(script: Str) -> CommandResult {
-  run_command("try db", input: script.replace(";", "\n"))
-}
-
-// Runs the script after a rehearsal, which has to do the same and change no file.
-fn try_and_run(script: Str) -> CommandResult {
-  before = every_file()
-  tried = try_script(script)
-  expect every_file() == before
-  ran = run_script(script)
-  expect tried == ran
-  ran
-}
-
-// The fake disk also lists files that were replaced and have no name, which aren't in the folder.
-fn every_file() -> Files {
-  main_host().edit_disk(disk => disk.files.filter((path, _) => path.starts_with("db/")))
-}
-
-fn printed(lines: [Str]) -> CommandResult {
-  CommandResult { stdout: lines.map(line => "{line}\n").join("") }
-}
-
-fn refused(exit_code: Int, message: Str) -> CommandResult {
-  CommandResult { exit_code, stderr: "reach: {message}\n" }
-}
+// Runs the scene on a simulated machine that has the real program.
+pub fn with_machine(scene: fn()) { scenarios.run(main, autostart: false, scene: scene) }
 
 test "each commit prints the pairs gained and lost, by name" with scenarios {
   with_tool(() => {
@@ -354,10 +323,6 @@ test "a commit says which rules it broke and cleared, and so does its report eve
         and run_script("report 2") == printed(lines)
     }
   })
-}
-
-fn would_break(rules: [Str]) -> CommandResult {
-  CommandResult { exit_code: 5, stdout: rules.map(rule => "would break {rule}\n").join("") }
 }
 
 test "a commit that would break a rule is refused, unless it's forced" with scenarios {
@@ -750,21 +715,6 @@ test "a hub is renamed while other teams go on using its old name" with scenario
   })
 }
 
-const state: List<Text> = [
-  "rules db", "status db", "links db", "pairs db", "verify db", "report db 1", "report db 2",
-  "report db 3",
-]
-
-// Makes a loop of b, c and d, which a leads into. Part is in the snapshot, and part in the log.
-fn with_loop(scene: fn()) {
-  with_tool(() => {
-    expect run_script("add a b; add b c; commit").exit_code == 0
-    expect run_command("checkpoint db") == CommandResult {}
-    expect run_script("add c d; add d b; commit").exit_code == 0
-    scene()
-  })
-}
-
 test "whatever fails, a commit happens completely or not at all" with scenarios {
   with_loop(
     () => check_all_or_nothing("run db", input: "remove a b\nadd d e\ncommit\n", reads: state)
@@ -793,7 +743,7 @@ test "whatever fails, the commit that starts the log again is all or nothing" wi
 }
 
 test "whatever fails, a database is made completely or not at all" with scenarios {
-  scenarios.run(main, autostart: false, () => check_all_or_nothing("init db", reads: state))
+  with_machine(() => check_all_or_nothing("init db", reads: state))
 }
 
 test "a first commit that's sent again after a failed sync survives a power cut" with scenarios {
@@ -806,23 +756,6 @@ test "a first commit that's sent again after a failed sync survives a power cut"
     main_host().power_loss()
     expect run_command("links db") == printed(["a b"])
   })
-}
-
-// Runs the command, and calls `interrupt` with its process just before one of its file operations.
-// The test is run for each of those, and also with no interruption.
-fn interrupt_anywhere<T>(
-  command: Str,
-  interrupt: concurrent fn(Int) -> T,
-  max_operations: Int = 120,
-) -> (CommandResult, T?) {
-  operation = each(1..=max_operations)
-  results = sim.pause_at_file_operation(operation, 2s, () => run_command(command), interrupt)
-  if operation == max_operations { expect results.1 is none }  // So no operation was left out.
-  results
-}
-
-fn kill_anywhere(command: Str, max_operations: Int = 120) {
-  _ = interrupt_anywhere(command, process => sim.kill(process), max_operations)
 }
 
 test "wherever a commit is killed, it's reported just if it was saved, and then it stays saved"
@@ -938,20 +871,6 @@ test "a command that comes after a waiting commit doesn't get ahead of it" with 
   })
 }
 
-// Starts a script, and waits until it has committed a link from b to c.
-fn running_script() -> HostProcess {
-  script = start_command("run db")
-  script.type_text("add b c\ncommit\n")
-  expect becomes_true(1s, () => script.stdout().contains("commit "))
-  script
-}
-
-fn finish(script: HostProcess, lines: Str) -> Int? {
-  script.type_text(lines)
-  script.close_input()
-  script.wait_for_exit(5s)
-}
-
 test "if the lock file is removed, a running script doesn't undo another's commit" with scenarios {
   with_tool(() => {
     script = running_script()
@@ -976,13 +895,6 @@ test "a running script doesn't ruin a backup that's put back" with scenarios {
     expect run_command("links db") == printed(["a b"])
     expect exit_code == 3
   })
-}
-
-fn file_bytes(path: Str) -> List<u8> { read_file_bytes(path) else panic("the file is missing") }
-
-// Returns false if there was no such file.
-fn remove_file(path: Str) -> Bool {
-  main_host().edit_disk(disk => disk.files.swap_remove(path)) is not none
 }
 
 fn is_refused_as_damaged(command: Str) -> Bool {
@@ -1072,16 +984,6 @@ test "a history file that's missing or another database's is refused, but commit
   })
 }
 
-// Has rules in the snapshot, in a history file and in the log. `require a c` is broken.
-fn with_rules(scene: fn()) {
-  with_tool(() => {
-    expect run_script("add a b; add b c; require a c; forbid c a; commit").exit_code == 0
-    expect run_command("checkpoint db") == CommandResult {}
-    expect run_script("remove b c; require a b; commit force").exit_code == 0
-    scene()
-  })
-}
-
 test "whatever fails, rules are saved with their commit, and outlast a snapshot" with scenarios {
   set_time_limit(120s)
   with_rules(() => {
@@ -1134,16 +1036,6 @@ test "many changes to the rules alone are followed by a snapshot" with scenarios
     )
     expect run_script(rounds.join("").repeat(60)).exit_code == 0
     expect read_file_bytes("db/snapshot") is not none
-  })
-}
-
-// Has renames in the snapshot, in a history file and in the log. Now a is x, and b is y.
-fn with_renames(scene: fn()) {
-  with_tool(() => {
-    expect run_script("add a b; forbid a b; commit force; rename a x;").exit_code == 0
-    expect run_command("checkpoint db") == CommandResult {}
-    expect run_command("rename db b y").exit_code == 0
-    scene()
   })
 }
 
@@ -1243,12 +1135,6 @@ test "an older snapshot is refused" with scenarios {
   })
 }
 
-const every_use: List<Text> = [
-  "status db", "verify db", "pairs db", "links db", "from db a", "to db a", "route db a b",
-  "report db", "add db x y", "run db", "checkpoint db", "rebuild db", "rules db", "try db",
-  "rename db a z",
-]
-
 test "an older head is refused" with scenarios {
   with_tool(() => {
     expect run_command("add db a b").exit_code == 0
@@ -1339,57 +1225,6 @@ test "another database's log and snapshot are refused, even if the last stamp wa
     write_file("db/snapshot", file_bytes("other/snapshot"))
     for command in every_use { expect is_refused_as_damaged(command) }
   })
-}
-
-type Files = Map<Text, List<u8>>
-
-// A database's files at one moment, and what it answered then.
-data Backup { files: Files, commit_number: Int, snapshot_number: Int, pairs: Text }
-
-const file_names: List<Text> = ["head", "log", "snapshot", "history-a", "history-b"]
-
-fn files_in(folder: Str) -> Files {
-  var files = Files()
-  for name in file_names {
-    if read_file_bytes("{folder}/{name}") is some(contents) { files[name] = contents }
-  }
-
-  files
-}
-
-// Builds a database, and copies it after each command. Only the second commit varies.
-fn backups(folder: Str, second_link: Str) -> List<Backup> {
-  commands: List<Text> = [
-    "init DB",
-    "add DB a b",
-    "checkpoint DB",
-    "add DB {second_link}",
-    "checkpoint DB",
-    "add DB c d",
-    "remove DB a b",
-    "checkpoint DB",
-  ]
-
-  var all = List<Backup>(), commit_number = 0, snapshot_number = 0
-  for command in commands {
-    ran = run_command(command.replace("DB", folder))
-    expect ran.exit_code == 0
-    if ran.stdout.contains("commit") { commit_number += 1 }
-    if command.starts_with("checkpoint") { snapshot_number = commit_number }
-
-    pairs = run_command("pairs {folder}").stdout
-    all.push(Backup { files: files_in(folder), commit_number, snapshot_number, pairs })
-  }
-
-  all
-}
-
-fn put_back(name: Str, files: Files, folder: Str = "db") {
-  if files.get(name) is some(contents) {
-    write_file("{folder}/{name}", contents)
-  } else {
-    _ = remove_file("{folder}/{name}")
-  }
 }
 
 // Tries every mixture of head, log and snapshot from eight moments in each of two databases.
@@ -1633,19 +1468,6 @@ test "a database from before `rename` opens, and its sites can be renamed" with 
   })
 }
 
-// Each odd commit links a to b, and each even one removes that link. `count` has to be even.
-fn flap(count: Int) {
-  expect run_script("add a b; commit; remove a b; commit;".repeat(count / 2)).exit_code == 0
-}
-
-fn flap_report(number: Int) -> CommandResult {
-  if number % 2 == 1 {
-    printed(["gained a b", "commit {number}: links +1 -0, pairs +1 -0"])
-  } else {
-    printed(["lost a b", "commit {number}: links +0 -1, pairs +0 -1"])
-  }
-}
-
 test "the latest 1,000 commits can be reported, whatever snapshots and rebuilds came since"
     with scenarios {
   set_time_limit(120s)
@@ -1770,16 +1592,6 @@ test "commits stand if there's no room for a snapshot" with scenarios {
   })
 }
 
-// These differ in case, in length and in bytes beyond ASCII, and one is the start of another.
-table SiteName | text: Str {
-  hub          | "hub"
-  dc2          | "dc2"
-  dc10         | "dc10"
-  dc1          | "dc1"
-  evora        | "Évora"
-  zurich       | "Zürich"
-}
-
 type Verb = require | forbid | release
 
 // The last three end the running script, which first commits.
@@ -1860,10 +1672,6 @@ fn compare_steps(edit model: Model, steps: [Step]) {
   compare_commands(model)
 }
 
-fn without_doubts(output: Str) -> List<Text> {
-  output.lines().map(line => "{line.cut_text(", pairs doubted").0}")
-}
-
 fn unknown_site(model: Model, from: SiteName, to: SiteName) -> Text? {
   unknown = try [from, to].first_where(site => not model.knows(site.text))
   "there's no site named {unknown.text}"
@@ -1936,8 +1744,6 @@ test "after any steps, every report and every answer is the model's" (steps: Lis
     compare_steps(edit model, steps)
   })
 }
-
-type EditVerb = add | remove | require | forbid | release
 
 data Edit { verb: EditVerb, from: SiteName, to: SiteName }
 
@@ -2324,7 +2130,7 @@ test "wherever a writer is killed, no file is left with the wrong permissions" w
 }
 
 test "a user who may not set the head's group still gives new files its mode" with scenarios {
-  scenarios.run(main, autostart: false, () => {
+  with_machine(() => {
     main_host().edit_disk(disk => { disk.user = 5 })
     for command in ["init db", "add db a b"] { expect run_command(command).exit_code == 0 }
     main_host().edit_disk(disk => { disk.user = 0 })
@@ -2340,7 +2146,7 @@ test "two first commits at once can both add the files that they need" with scen
 }
 
 test "init follows the umask" with scenarios {
-  scenarios.run(main, autostart: false, () => {
+  with_machine(() => {
     set_umask(0o027)
     expect run_command("init db") == CommandResult {}
     expect access_to("head")?.mode == 0o640
