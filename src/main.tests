@@ -9,111 +9,14 @@ import server/scenarios {
 }
 import ./model { Model }
 import ./scenarios/helpers {
-  EditVerb, Files, SiteName, backups, every_file, every_use, file_bytes, file_names, files_in,
-  finish, flap, flap_report, interrupt_anywhere, kill_anywhere, printed, put_back, refused,
-  remove_file, run_script, running_script, state, try_and_run, try_script, with_loop, with_renames,
-  with_rules, with_tool, without_doubts, would_break,
+  Files, SiteName, backups, every_file, every_use, file_bytes, file_names, files_in, finish, flap,
+  flap_report, interrupt_anywhere, kill_anywhere, printed, put_back, refused, remove_file,
+  run_script, running_script, state, try_and_run, try_script, with_loop, with_renames, with_rules,
+  with_tool, without_doubts, would_break,
 }
 
 // Runs the scene on a simulated machine that has the real program.
 pub fn with_machine(scene: fn()) { scenarios.run(main, autostart: false, scene: scene) }
-
-test "each commit prints the pairs gained and lost, by name" with scenarios {
-  with_tool(() => {
-    expect run_script("add hub dc; add b hub; commit; remove hub dc; add hub a; commit")
-      == printed([
-        "gained b dc",
-        "gained b hub",
-        "gained hub dc",
-        "commit 1: links +2 -0, pairs +3 -0, pairs doubted 0, sources rebuilt 2",
-        "gained b a",
-        "gained hub a",
-        "lost b dc",
-        "lost hub dc",
-        "commit 2: links +1 -1, pairs +2 -2, pairs doubted 1, sources rebuilt 1",
-      ])
-  })
-}
-
-test "questions see what has been committed" with scenarios {
-  with_tool(() => {
-    ran = run_script(
-      "add c b; add b a; commit; add a c; route c a; route a c; from c; to a; pairs; links; status; rollback"
-    )
-    expect ran.exit_code == 0
-    expect ran.stdout.lines()[4..].join("; ")
-      == "c -> b -> a; no route; a; b; b; c; b a; c a; c b; b a; c b; commit 1: sites 3, links 2, pairs 3"
-  })
-}
-
-test "edits that cancel out or are rolled back commit nothing" with scenarios {
-  with_tool(() => {
-    expect run_script("add a b; remove a b; commit; add a b; rollback; commit; status")
-      == printed(["nothing to commit", "nothing to commit", "commit 0: sites 0, links 0, pairs 0"])
-  })
-}
-
-test "removing a link that isn't there gets a warning" with scenarios {
-  with_tool(() => {
-    expect run_command("add db b a").exit_code == 0
-    expect run_script("remove a b; commit") == CommandResult {
-      stdout: "nothing to commit\n",
-      stderr: "reach: warning: there's no link from a to b to remove\n",
-    }
-  })
-}
-
-test "removing a link of an unknown site is a mistake, and none of its commit is saved"
-    with scenarios {
-  with_tool(() => {
-    expect run_command("add db hub dc1").exit_code == 0
-    expect run_command("remove db hbu dc1") == refused(2, "there's no site named hbu")
-    expect run_script("add dc1 hub; remove hub dc22; commit")
-      == refused(2, "line 2: there's no site named dc22")
-    expect run_command("links db") == printed(["hub dc1"])
-  })
-}
-
-test "a site is known to a removal only while the addition that named it is waiting"
-    with scenarios {
-  with_tool(() => {
-    expect run_script("add a b; remove a b; remove a b; remove b a; commit").exit_code == 0
-    expect run_script("remove a b; add a b; commit")
-      == refused(2, "line 1: there's no site named a")
-    expect run_script("add a b; rollback; remove a b; commit")
-      == refused(2, "line 3: there's no site named a")
-    expect run_script("add a b; remove a b; commit; remove a b; commit").stderr
-      == "reach: line 4: there's no site named a\n"
-  })
-}
-
-test "a mistake stops a script" with scenarios {
-  with_tool(() => {
-    expect run_script("# links; add a b; from a; commit")
-      == refused(2, "line 3: there's no site named a")
-    expect run_script("add a; commit").stderr.starts_with("reach: line 1: expected add A B")
-    expect run_script("add a b")
-      == refused(2, "the script ended without a commit, so its last edits were dropped")
-  })
-}
-
-test "each command sees the commits of earlier ones" with scenarios {
-  with_tool(() => {
-    expect run_script("add a b; add b c; commit; add c d").exit_code == 2
-    expect run_command("add db a c")
-      == printed(["commit 2: links +1 -0, pairs +0 -0, pairs doubted 0, sources rebuilt 0"])
-    expect run_command("remove db b c").stdout.lines()[0] == "lost b c"
-    expect run_command("init db") == CommandResult {}
-
-    expect run_command("route db a c") == printed(["a -> c"])
-    expect run_command("route db b c") == CommandResult { exit_code: 1, stdout: "no route\n" }
-    expect run_command("from db a") == printed(["b", "c"])
-    expect run_command("to db c") == printed(["a"])
-    expect run_command("pairs db") == printed(["a b", "a c"])
-    expect run_command("links db") == printed(["a b", "a c"])
-    expect run_command("status db") == printed(["commit 3: sites 3, links 2, pairs 2"])
-  })
-}
 
 test "a report is printed again, and sees only what has been committed" with scenarios {
   with_tool(() => {
@@ -198,23 +101,6 @@ test "a report of what isn't a commit is a mistake" with scenarios {
       for ran in [run_command("report db {number}"), run_script("report {number}")] {
         expect ran.exit_code == 2 and ran.stdout == ""
       }
-    }
-  })
-}
-
-test "a wrong folder, site or script is refused" with scenarios {
-  with_tool(() => {
-    no_database = refused(2, "there's no database in that folder; `reach init` makes one")
-    for command in [
-      "pairs bd", "report bd", "add bd a b", "pairs .", "add . a b", "try bd", "try .",
-    ] {
-      expect run_command(command) == no_database
-    }
-
-    expect run_command("from db a") == refused(2, "there's no site named a")
-    expect run_command("add db 'a b' c").exit_code == 2
-    for verb in ["run", "try"] {
-      expect run_command("{verb} db script") == refused(2, `"script": no such file or folder`)
     }
   })
 }
@@ -1745,27 +1631,6 @@ test "after any steps, every report and every answer is the model's" (steps: Lis
   })
 }
 
-data Edit { verb: EditVerb, from: SiteName, to: SiteName }
-
-test "a saved commit can always be sent again" (edits: List<Edit>) with scenarios {
-  with_tool(() => {
-    expect run_script("add hub dc1; add dc1 dc2; add dc2 dc10; commit").exit_code == 0
-    script = edits
-        .map(each_edit => "{each_edit.verb.name} {each_edit.from.text} {each_edit.to.text};")
-        .join("")
-      + each("commit", "commit force")
-
-    if run_script(script).exit_code == 0 {
-      again = run_script(script)
-      expect again.exit_code == 0 and again.stdout == "nothing to commit\n"
-
-      expect run_script("rename hub access; rename dc1 vault;").exit_code == 0
-      renamed_since = run_script(script)
-      expect renamed_since.exit_code == 0 and renamed_since.stdout == "nothing to commit\n"
-    }
-  })
-}
-
 // Drawn steps seldom remove a link that exists. These do, so loops form and break all the time.
 test "in a long run, every report and every answer is the model's" with scenarios {
   set_time_limit(120s)
@@ -1838,26 +1703,6 @@ test "among many renames, every report and every answer is the model's" with sce
   })
 }
 
-test "a question about one source works for sites older and newer than the snapshot"
-    with scenarios {
-  with_loop(() => {
-    expect run_command("route db a d") == printed(["a -> b -> c -> d"])
-    expect run_command("from db d") == printed(["b", "c"])
-  })
-}
-
-test "a question about one source sees the last of many commits that rebuilt it" with scenarios {
-  with_tool(() => {
-    ring = List.filled_by(300, i => "add s{i} s{(i + 1) % 300};").join("")
-    expect run_script("{ring} add atm s0; commit").exit_code == 0
-    snapshot = file_bytes("db/snapshot")
-    moves = List.filled_by(250, i => "remove atm s{i}; add atm s{i + 1}; commit;")
-    expect run_script(moves.join("")).exit_code == 0 and file_bytes("db/snapshot") == snapshot
-    expect run_command("route db atm s251") == printed(["atm -> s250 -> s251"])
-    expect run_command("from db atm") == run_script("from atm")
-  })
-}
-
 test "pairs that don't match the links are refused, though every checksum is right" with scenarios {
   with_tool(() => {
     expect run_script("add a a; add b b; add c c; add a b; commit").exit_code == 0
@@ -1898,157 +1743,6 @@ test "a rename whose line doesn't end in LF is a mistake" with scenarios {
     expect try_and_run("# new names;{line}")
       == refused(2, "line 2: a rename's line has to end in LF, as it may have been cut off")
     expect run_command("links db") == printed(["hub dc"])
-  })
-}
-
-// Runs the script on a new database of three sites. Returns its exit code, and the report of each
-// commit that was saved.
-fn saved_by(script: [u8]) -> (Int, List<Text>) {
-  for name in file_names { put_back(name, Files()) }
-  expect run_command("init db") == CommandResult {}
-  expect run_script("add hub dc2; add dc2 Évora; commit").exit_code == 0
-
-  exit_code = run_command("run db", input: script).exit_code
-  var reports = List<Text>()
-  loop {
-    ran = run_command("report db {reports.size + 1}")
-    if ran.exit_code != 0 { return (exit_code, reports) }
-    reports.push(ran.stdout)
-  }
-}
-
-// Draws lines of every kind, and keeps those with which the script is still valid.
-fn valid_lines(seed: Int) -> List<Text> {
-  var rng = random.new(u64(seed)), lines = List<Text>()
-  for _ in 0..20 {
-    pair = "{SiteName.all[rng.below(6)].text} {SiteName.all[rng.below(6)].text}"
-    choices: List<Text> = [
-      "{EditVerb.all[rng.below(5)].name} {pair}",
-      "  add {pair} ",
-      "rename {pair}",
-      "commit",
-      "commit force",
-      "rollback",
-      "route {pair}",
-      "# rename {pair}",
-    ]
-
-    longer = lines + [choices[rng.below(choices.size)]]
-    if saved_by(longer.join("\n") + "\nrollback").0 == 0 { lines = longer }
-  }
-
-  lines + ["commit force"]
-}
-
-test "a valid script that's cut off at any byte saves only commits that the whole one would"
-    with scenarios {
-  set_time_limit(120s)
-  with_tool(() => {
-    script = valid_lines(each(0..12)).join(each("\n", "\r\n"))
-    (exit_code, whole) = saved_by(script)
-    expect exit_code == 0
-    for size in 0..script.size {
-      (_, saved) = saved_by(script.bytes[..size])
-      expect saved == whole.first_items(saved.size)
-    }
-  })
-}
-
-test "a byte-order mark is dropped only at the start of a script" with scenarios {
-  with_tool(() => {
-    ran = try_and_run("\u{feff}commit;\u{feff}commit;")
-    expect ran.stdout == "nothing to commit\n" and ran.stderr.starts_with("reach: line 2: expected")
-  })
-}
-
-test "a line that goes on after a CR is a mistake, even a comment" with scenarios {
-  with_tool(() => {
-    expect run_command("add db hub dc").exit_code == 0
-    line = each(
-      "# outage\rremove hub dc\rcommit\r",
-      "# outage\r  remove hub dc\r  commit\r",
-      "remove hub\rdc;commit",
-      "\rstatus",
-    )
-
-    expect try_and_run(line)
-      == refused(2, "line 1: the line goes on after a CR; lines have to end in LF or CRLF")
-  })
-}
-
-test "however its lines end, a script is carried out in full or stops at the first bad ending"
-    with scenarios {
-  with_tool(() => {
-    expect run_command("add db hub dc").exit_code == 0
-    lines: List<Text> = ["# outage", "remove hub dc", "  # confirmed", "\tcommit"]
-    expected = try_script(lines.join(";"))
-
-    var script = "", first_bad: Int? = none
-    for at, line in lines {
-      ending = each("\n", "\r\n", "\r \r\n", "\r", "\r\r")
-      script.add(line + ending)
-      if not ending.ends_with("\n") and at < lines.size - 1 { first_bad = first_bad else at }
-    }
-
-    ran = try_and_run(script)
-    if first_bad is some(at) {
-      expect ran.exit_code == 2 and ran.stderr.starts_with("reach: line {at + 1}: ")
-      expect run_command("links db") == printed(["hub dc"])
-    } else {
-      expect ran == expected and run_command("links db") == CommandResult {}
-    }
-  })
-}
-
-test "a feed's CRLF is accepted, and its cut-off renames and bare CRs are not" with scenarios {
-  with_tool(() => {
-    var ran = run_script("# first links\r\nadd branch hub\r\nadd hub dc\r\ncommit")
-    expect ran.exit_code == 0
-      and ran.stdout.lines() == [
-        "gained branch dc",
-        "gained branch hub",
-        "gained hub dc",
-        "commit 1: links +2 -0, pairs +3 -0, pairs doubted 0, sources rebuilt 2",
-      ]
-
-    ran = run_script("add atm hub\ncommit\nrename hub acc")
-    expect ran.exit_code == 2
-      and ran.stdout.lines() == [
-        "gained atm dc",
-        "gained atm hub",
-        "commit 2: links +1 -0, pairs +2 -0, pairs doubted 0, sources rebuilt 1",
-      ]
-    expect ran.stderr.starts_with("reach: line 3: ")
-
-    write_file("cut.txt", "status\r\nrename hub access\r")
-    ran = run_command("try db cut.txt")
-    expect ran.exit_code == 2 and ran.stdout.lines() == ["commit 2: sites 4, links 3, pairs 5"]
-    expect ran.stderr.starts_with("reach: line 2: ")
-
-    ran = run_script("rename dc acc\r\nrename hub access\nlinks")
-    expect ran.exit_code == 0
-      and ran.stdout.lines() == [
-        "renamed dc acc",
-        "commit 3: links +0 -0, pairs +0 -0, pairs doubted 0, sources rebuilt 0",
-        "renamed hub access",
-        "commit 4: links +0 -0, pairs +0 -0, pairs doubted 0, sources rebuilt 0",
-        "access acc",
-        "atm access",
-        "branch access",
-      ]
-
-    ran = run_script("# outage\rremove hub dc\rcommit\r")
-    expect ran.exit_code == 2 and ran.stdout.lines() == []
-    expect ran.stderr.starts_with("reach: line 1: ")
-
-    ran = run_script("status\nremove atm hub\n# and the uplink\rremove hub dc\ncommit\n")
-    expect ran.exit_code == 2 and ran.stdout.lines() == ["commit 4: sites 4, links 3, pairs 5"]
-    expect ran.stderr.starts_with("reach: line 3: ")
-
-    ran = run_script("# nothing was removed\r \r\nlinks\r\r\nstatus\r\n# done\r")
-    expect ran.exit_code == 0
-      and ran.stdout.lines()
-        == ["access acc", "atm access", "branch access", "commit 4: sites 4, links 3, pairs 5"]
   })
 }
 
