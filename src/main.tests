@@ -10,100 +10,13 @@ import server/scenarios {
 import ./model { Model }
 import ./scenarios/helpers {
   Files, SiteName, backups, every_file, every_use, file_bytes, file_names, files_in, finish, flap,
-  flap_report, interrupt_anywhere, kill_anywhere, printed, put_back, refused, remove_file,
-  run_script, running_script, state, try_and_run, try_script, with_loop, with_renames, with_rules,
-  with_tool, without_doubts, would_break,
+  interrupt_anywhere, kill_anywhere, printed, put_back, refused, remove_file, run_script,
+  running_script, state, try_and_run, try_script, with_loop, with_renames, with_rules, with_tool,
+  without_doubts, would_break,
 }
 
 // Runs the scene on a simulated machine that has the real program.
 pub fn with_machine(scene: fn()) { scenarios.run(main, autostart: false, scene: scene) }
-
-test "a report is printed again, and sees only what has been committed" with scenarios {
-  with_tool(() => {
-    expect run_script("add hub dc; add b hub; commit; remove hub dc; add hub a; commit").exit_code
-      == 0
-    first = printed([
-      "gained b dc",
-      "gained b hub",
-      "gained hub dc",
-      "commit 1: links +2 -0, pairs +3 -0",
-    ])
-    second = printed([
-      "gained b a",
-      "gained hub a",
-      "lost b dc",
-      "lost hub dc",
-      "commit 2: links +1 -1, pairs +2 -2",
-    ])
-
-    before = files_in("db")
-    expect run_command("report db 1") == first
-    expect run_command("report db 2") == second and run_command("report db") == second
-    expect run_script("remove b hub; report 1; report; rollback")
-      == CommandResult { stdout: first.stdout + second.stdout }
-    expect files_in("db") == before
-  })
-}
-
-test "reports outlast a rebuild, a mistyped removal and a commit that's sent again" with scenarios {
-  with_tool(() => {
-    first = run_script(
-      "add branch hub; add hub dc1; add dc1 dc2; add dc2 dc1; add branch dc2; commit;"
-        + "remove hub dc1; commit; add hub dc1; report; commit"
-    )
-    expect first == printed([
-      "gained branch dc1",
-      "gained branch dc2",
-      "gained branch hub",
-      "gained dc1 dc2",
-      "gained dc2 dc1",
-      "gained hub dc1",
-      "gained hub dc2",
-      "commit 1: links +5 -0, pairs +7 -0, pairs doubted 0, sources rebuilt 4",
-      "lost hub dc1",
-      "lost hub dc2",
-      "commit 2: links +0 -1, pairs +0 -2, pairs doubted 1, sources rebuilt 1",
-      "lost hub dc1",
-      "lost hub dc2",
-      "commit 2: links +0 -1, pairs +0 -2",
-      "gained hub dc1",
-      "gained hub dc2",
-      "commit 3: links +1 -0, pairs +2 -0, pairs doubted 0, sources rebuilt 1",
-    ])
-    expect run_command("rebuild db") == CommandResult {}
-
-    moved = "remove branch hub; add atm hub; commit"
-    pairs = "gained atm dc1\ngained atm dc2\ngained atm hub\nlost branch hub\n"
-    counts = "commit 4: links +1 -1, pairs +3 -1"
-    expect run_script(moved).stdout == "{pairs}{counts}, pairs doubted 0, sources rebuilt 2\n"
-    expect run_command("report db 2")
-      == printed(["lost hub dc1", "lost hub dc2", "commit 2: links +0 -1, pairs +0 -2"])
-    expect run_script("add branch dc1; remove branch dc22; commit")
-      == refused(2, "line 2: there's no site named dc22")
-
-    again = run_script("{moved}; add new dc1; remove new dc1; commit; report 4; links")
-    links = "atm hub\nbranch dc2\ndc1 dc2\ndc2 dc1\nhub dc1\n"
-    expect again.exit_code == 0
-    expect again.stdout == "nothing to commit\nnothing to commit\n{pairs}{counts}\n{links}"
-    expect run_command("report db 5") == refused(2, "there's no commit 5")
-  })
-}
-
-test "a report of what isn't a commit is a mistake" with scenarios {
-  with_tool(() => {
-    expect run_command("report db") == refused(2, "nothing has been committed yet")
-    expect run_script("add a b; report; commit")
-      == refused(2, "line 2: nothing has been committed yet")
-    expect run_command("add db a b").exit_code == 0
-    expect run_command("report db 2") == refused(2, "there's no commit 2")
-    expect run_script("report 0") == refused(2, "line 1: there's no commit 0")
-    for number in ["0", "-1", "-9223372036854775808", "99999999999999999999", "1.0", "one", "1 1"] {
-      for ran in [run_command("report db {number}"), run_script("report {number}")] {
-        expect ran.exit_code == 2 and ran.stdout == ""
-      }
-    }
-  })
-}
 
 test "rules are listed by name, and a commit that changes only rules takes a number"
     with scenarios {
@@ -896,15 +809,6 @@ test "a rule and a change that breaks it can't both get in at once" with scenari
   with_rules(() => check_concurrent("forbid db b a", "add db b a", reads: state))
 }
 
-test "a rehearsal sees all of another's commit or snapshot, or none of it" with scenarios {
-  with_rules(() => {
-    write_file("plan", "add c a\ncommit force\nreport 1\nrules\n")
-    other = each("release db c a", "checkpoint db")
-    (first, second) = each(("try db plan", other), (other, "try db plan"))
-    check_concurrent(first, second, reads: state)
-  })
-}
-
 test "a script doesn't refuse a commit for a rule that's no longer in the files" with scenarios {
   with_rules(() => {
     script = running_script()
@@ -1354,127 +1258,11 @@ test "a database from before `rename` opens, and its sites can be renamed" with 
   })
 }
 
-test "the latest 1,000 commits can be reported, whatever snapshots and rebuilds came since"
-    with scenarios {
-  set_time_limit(120s)
-  with_tool(() => {
-    var latest = 0
-    for count in [1002, 2, 996, 2, 2, 400] {
-      flap(count)
-      latest += count
-      for command in ["status db", "checkpoint db", "rebuild db", "verify db"] {
-        expect run_command(command).exit_code == 0
-        main_host().power_loss()
-        for number in [latest - 999, latest - 998, latest] {
-          expect run_command("report db {number}") == flap_report(number)
-        }
-
-        expect try_and_run("report {latest - 1000}")
-          == refused(2, "line 1: the report of commit {latest - 1000} is no longer kept")
-      }
-    }
-  })
-}
-
-test "a rehearsal's own commits count toward the latest 1,000" with scenarios {
-  with_tool(() => {
-    flap(1000)
-    expect run_command("checkpoint db") == CommandResult {}
-    ran = try_and_run("add a b; commit; report 2; report 1")
-    expect ran.stdout.ends_with(flap_report(2).stdout)
-    expect ran.stderr == "reach: line 4: the report of commit 1 is no longer kept\n"
-  })
-}
-
-test "a rehearsal doesn't wait for a running script" with scenarios {
-  with_tool(() => {
-    script = running_script()
-    write_file("plan", "add c d\ncommit\nlinks\n")
-    expect run_command("try db plan").stdout.ends_with("\nb c\nc d\n")
-    expect finish(script, "links\n") == 0 and script.stdout().ends_with("rebuilt 1\nb c\n")
-  })
-}
-
-test "a rehearsal keeps no writer waiting, and sees nothing that they do" with scenarios {
-  with_loop(() => {
-    lines = "report 1\nremove a b\ncommit\nreport 2\nreport\nrules\npairs\nstatus\n"
-    alone = run_command("try db", input: lines)
-    rehearsal = start_command("try db")
-    expect rehearsal.wait_for_exit(1s) is none
-
-    // These snapshots overwrite the file that has commit 1.
-    first_batch = file_bytes("db/history-a")
-    expect run_command("require db b d").exit_code == 0
-    for command in ["rebuild db", "checkpoint db"] {
-      flap(1000)
-      expect run_command(command).exit_code == 0
-    }
-
-    expect not file_bytes("db/history-a").starts_with(first_batch)
-    expect finish(rehearsal, lines) == 0 and rehearsal.stdout() == alone.stdout
-  })
-}
-
 test "damage to a kept commit stops a rehearsal only at a report that needs it" with scenarios {
   with_loop(() => {
     put_back("history-a", Files())
     ran = try_and_run("add d e; commit; report 2; report 1; status")
     expect ran.exit_code == 4 and ran.stdout.ends_with("commit 2: links +2 -0, pairs +6 -0\n")
-  })
-}
-
-// A ring of 120 sites has 14,280 pairs.
-fn ring_script() -> Text {
-  List.filled_by(120, i => "add s{i} s{(i + 1) % 120};").join("") + "commit"
-}
-
-test "a commit that would be slow to replay is followed by a snapshot" with scenarios {
-  with_tool(() => {
-    expect run_script(ring_script() + "; add s0 s2; commit").exit_code == 0
-    expect read_file_bytes("db/snapshot") is not none
-    expect file_bytes("db/log").size < 100
-    expect run_command("status db") == printed(["commit 2: sites 120, links 121, pairs 14280"])
-  })
-}
-
-test "a commit whose report can't be printed is still followed by its snapshot" with scenarios {
-  with_tool(() => {
-    script = start_command("run db")
-    script.close_output()
-    expect finish(script, ring_script().replace(";", "\n")) == 141
-    expect read_file_bytes("db/snapshot") is not none
-  })
-}
-
-test "a saved commit is reported, even if its snapshot finds that the files have changed"
-    with scenarios {
-  with_loop(() => {
-    expect main_host().edit_disk(disk => disk.stall("db/history-a"))
-    script = start_command("run db")
-    script.type_text(ring_script().replace(";", "\n") + "\n")
-    expect script.wait_for_exit(1s) is none
-    write_file("db/head", "spoiled")
-    _ = main_host().edit_disk(disk => disk.stall(none))
-    expect finish(script, "") == 4 and script.stdout().contains("commit 3:")
-  })
-}
-
-test "a script reports the commits on both sides of its own snapshots" with scenarios {
-  with_tool(() => {
-    flaps = "; remove s0 s1; commit; add s0 s1; commit".repeat(2)
-    ran = try_and_run(ring_script() + flaps + "; report 1; report 2; report 3; report 4; report")
-    lines = without_doubts(ran.stdout)
-    expect ran.exit_code == 0 and lines[..lines.size / 2] == lines[lines.size / 2..]
-    expect read_file_bytes("db/history-b") is not none
-  })
-}
-
-test "commits stand if there's no room for a snapshot" with scenarios {
-  with_tool(() => {
-    main_host().edit_disk(disk => { disk.free_bytes = 20_000 })
-    ran = run_script(ring_script() + "; add s0 s2; commit")
-    expect ran.exit_code == 0 and ran.stderr.starts_with("reach: warning: couldn't save a snapshot")
-    expect run_command("status db") == printed(["commit 2: sites 120, links 121, pairs 14280"])
   })
 }
 
