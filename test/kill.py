@@ -5,12 +5,9 @@ import os
 import random
 import subprocess
 
-PROGRAM = os.environ["PROGRAM"]
+from helpers import PROGRAM, reach
+
 SITES = 80
-
-
-def reach(command, *operands):
-    return subprocess.check_output([PROGRAM, command, "db", *operands], text=True).splitlines()
 
 
 def traverse(links):
@@ -35,7 +32,7 @@ def difference(links_before, links_after):
 
 
 def check_report(history, number):
-    *lines, last = reach("report", str(number))
+    *lines, last = reach("report", "db", str(number)).splitlines()
     assert [f"{line}\n" for line in lines] == difference(history[number - 1], history[number]), number
     assert last.startswith(f"commit {number}: "), number
 
@@ -57,7 +54,7 @@ def write_script(rng, history):
 
 rng = random.Random(1)
 history = [frozenset()]
-reach("init")
+reach("init", "db")
 for _ in range(20):
     kill_after = len(history) + rng.randrange(60)
     write_script(rng, history)
@@ -75,14 +72,13 @@ for _ in range(20):
     for number, lines in reports.items():
         assert lines == difference(history[number - 1], history[number]), number
 
-    recovered = int(reach("status")[0].split()[1].rstrip(":"))
+    recovered = int(reach("status", "db").split()[1].rstrip(":"))
     assert kill_after <= reported <= recovered <= reported + 1, (kill_after, reported, recovered)
     del history[recovered + 1 :]
-    assert reach("links") == sorted(f"s{start} s{end}" for start, end in history[-1])
-    assert reach("pairs") == traverse(history[-1])
+    assert reach("links", "db").splitlines() == sorted(f"s{start} s{end}" for start, end in history[-1])
+    assert reach("pairs", "db").splitlines() == traverse(history[-1])
     check_report(history, recovered)
-    unsaved = subprocess.run([PROGRAM, "report", "db", str(recovered + 1)], capture_output=True)
-    assert (unsaved.returncode, unsaved.stdout) == (2, b"")
+    assert reach("report", "db", str(recovered + 1), code=2) == ""
 
 assert os.path.exists("db/snapshot")
 for number in range(1, len(history))[-1000:]:

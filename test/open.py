@@ -2,21 +2,12 @@
 """Whatever commits came before, a database opens almost as fast as it does after a `rebuild`."""
 import os
 import random
-import resource
 import select
 import shutil
 import subprocess
 import time
 
-PROGRAM = os.environ["PROGRAM"]
-
-
-def cpu_seconds(*arguments, script=None):
-    before = sum(resource.getrusage(resource.RUSAGE_CHILDREN)[:2])
-    subprocess.run(
-        [PROGRAM, *arguments], input=script, text=True, check=True, stdout=subprocess.DEVNULL
-    )
-    return sum(resource.getrusage(resource.RUSAGE_CHILDREN)[:2]) - before
+from helpers import PROGRAM, cpu_seconds
 
 
 def create(db, links):

@@ -1,10 +1,10 @@
 #!/usr/bin/env python3
 """Real writers take their turns in order, though some are killed and many come at once."""
-import os
 import subprocess
 import time
 
-PROGRAM = os.environ["PROGRAM"]
+from helpers import PROGRAM, reach
+
 CROWD = 100
 
 
@@ -20,7 +20,7 @@ def last_line(process):
     return output.splitlines()[-1]
 
 
-subprocess.check_call([PROGRAM, "init", "db"])
+reach("init", "db")
 with start("run") as run:
     run.stdin.write("add hub dc\ncommit\n")
     run.stdin.flush()

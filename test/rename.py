@@ -1,23 +1,10 @@
 #!/usr/bin/env python3
 """Renaming a hub among 2,047 sites raises no alarm and changes only names. A rename takes no longer
 for a site that has many pairs, or many earlier names."""
-import os
-import resource
-import subprocess
+from helpers import cpu_seconds, reach
 
-PROGRAM = os.environ["PROGRAM"]
 HUBS, BRANCHES, RENAMES = 20, 2026, 200_000
 NO_CHANGE = "links +0 -0, pairs +0 -0, pairs doubted 0, sources rebuilt 0"
-
-
-def reach(*arguments, script=None):
-    return subprocess.check_output([PROGRAM, *arguments], input=script, text=True)
-
-
-def cpu_seconds(*arguments, script=None):
-    before = sum(resource.getrusage(resource.RUSAGE_CHILDREN)[:2])
-    reach(*arguments, script=script)
-    return sum(resource.getrusage(resource.RUSAGE_CHILDREN)[:2]) - before
 
 
 def network(hub):

@@ -3,24 +3,11 @@
 the verdicts, and commits and questions take about as long as they do with no rules."""
 import os
 import random
-import resource
 import shutil
-import subprocess
 
-PROGRAM = os.environ["PROGRAM"]
+from helpers import cpu_seconds, reach
+
 HUBS, BRANCHES, RULES = 40, 2000, 10_000
-
-
-def reach(*arguments, script=None, code=0):
-    ran = subprocess.run([PROGRAM, *arguments], input=script, text=True, stdout=subprocess.PIPE)
-    assert ran.returncode == code, (arguments, ran.returncode)
-    return ran.stdout
-
-
-def cpu_seconds(*arguments, script=None):
-    before = sum(resource.getrusage(resource.RUSAGE_CHILDREN)[:2])
-    reach(*arguments, script=script)
-    return sum(resource.getrusage(resource.RUSAGE_CHILDREN)[:2]) - before
 
 
 def verdict(output):

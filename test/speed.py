@@ -1,20 +1,9 @@
 #!/usr/bin/env python3
 """Whatever the network's shape, removing a link takes no longer than a few fresh traversals do,
 and neither does loading the database afterward."""
-import os
-import resource
-import subprocess
 from itertools import product
 
-PROGRAM = os.environ["PROGRAM"]
-
-
-def cpu_seconds(*arguments, script=None):
-    before = sum(resource.getrusage(resource.RUSAGE_CHILDREN)[:2])
-    subprocess.run(
-        [PROGRAM, *arguments], input=script, text=True, check=True, stdout=subprocess.DEVNULL
-    )
-    return sum(resource.getrusage(resource.RUSAGE_CHILDREN)[:2]) - before
+from helpers import cpu_seconds
 
 
 def network(sources, doubted, outsiders, kept):
