@@ -148,3 +148,39 @@ test "a saved commit can always be sent again" (edits: List<Edit>) with scenario
     }
   })
 }
+
+test "a day's work with self-links, mixed names, a forced rule and two bad scripts" with scenarios {
+  with_tool(() => {
+    var ran = run_script(
+      "\u{feff}add Zürich hub;add atm hub;add hub dc10;add hub dc2;add dc2 dc2;add Lab Lab;commit;"
+        + "pairs;route dc2 dc2;from Lab;remove hub atm;commit;add dc2 hub;"
+    )
+    expect ran.exit_code == 2 and ran.stderr.contains("dropped")
+    pairs = "Zürich dc10\nZürich dc2\nZürich hub\natm dc10\natm dc2\natm hub\nhub dc10\nhub dc2\n"
+    gained = pairs.lines().map(pair => "gained {pair}\n").join("")
+    counts = "commit 1: links +6 -0, pairs +8 -0, pairs doubted 0, sources rebuilt 5"
+    expect ran.stdout == "{gained}{counts}\n{pairs}dc2\nnothing to commit\n"
+
+    expect run_command("checkpoint db") == CommandResult {}
+    expect run_command("require db dc10 atm --force") == printed([
+      "broken require dc10 atm",
+      "commit 2: links +0 -0, pairs +0 -0, rules +1 -0, pairs doubted 0, sources rebuilt 0",
+    ])
+    expect run_command("route db dc10 atm") == CommandResult { exit_code: 1, stdout: "no route\n" }
+    expect run_command("add db dc10 atm") == printed([
+      "gained Zürich atm",
+      "gained dc10 atm",
+      "gained dc10 dc2",
+      "gained dc10 hub",
+      "gained hub atm",
+      "cleared require dc10 atm",
+      "commit 3: links +1 -0, pairs +5 -0, pairs doubted 0, sources rebuilt 1",
+    ])
+
+    ran = run_script("status\n# outage\r remove hub dc2\r commit\r")
+    expect ran.exit_code == 2 and ran.stderr.contains("CR")
+    expect ran.stdout == "commit 3: sites 6, links 7, pairs 13\n"
+    expect run_command("verify db")
+      == printed(["ok: the stored pairs (13) match a fresh traversal"])
+  })
+}
