@@ -1,15 +1,15 @@
 // The whole state in memory, and the commits that change it.
 part proofs/database
 
-import bytes { Bytes }
+import ./changes { Change, Commit }
 import ./effort { Backlog }
-import ./links { Change, Link, Links, Site, can_reach, is_applied, is_same }
+import ./links { Link, Site, can_reach, is_applied, is_same }
 import ./repair { Outcome }
 import ./rules {
-  Kind, Rule, RuleChange, Verdict, broken_in, is_broken, is_changed, is_real, is_verdict, judge,
+  Kind, Rule, RuleChange, Verdict, broken_in, is_changed, is_real, is_verdict, judge,
   judged_rightly,
 }
-import ./sites { Name, NameTaken, Rename, Sites, keeps_meanings, with_name }
+import ./sites { Name, NameTaken, Rename, Sites }
 import ./view { View, is_report, same_report }
 
 pub type Database {
@@ -32,43 +32,6 @@ pub fn Database.new(
   require rules.all(rule => rule.is_within(sites.count()))
 
   Database { backlog: Backlog(view.links), sites, view, rules, commit_number }
-}
-
-// Its change has only links and rules that really come or go. The new sites take the next numbers.
-pub data Commit { number: Size, new_sites: List<Name>, change: Change }
-
-pub Commit is Bytes { is_saved = true }
-
-// Checks a commit that was read from a file.
-pub fn Commit.can_follow(self, commit_number: Size, sites: Sites) -> Bool {
-  site_count = sites.count() + @new_sites.size
-  @number - 1 == commit_number
-    and sites.can_add(@new_sites)
-    and (if @change.rename is some(rename) {
-      @new_sites.is_empty() and sites.can_rename(rename.site, rename.to)
-    } else {
-      true
-    })
-    and (@change.removed + @change.added).all(link => link.is_within(site_count))
-    and (@change.rules.removed + @change.rules.added).all(rule => rule.is_within(site_count))
-}
-
-pub spec fn Commit.names_after(self, names: [Name]) -> [Name] {
-  rename = @change.rename else return names + @new_sites
-  with_name(names, rename.site, rename.to) + @new_sites
-}
-
-pub spec fn Commit.has_named(self, before: Sites, after: Sites) -> Bool {
-  after.list() == @names_after(before.list())
-    and keeps_meanings(before, after)
-    and (@change.rename is not none or identical(after.earlier_names, before.earlier_names))
-}
-
-pub fn Commit.apply_names(self, edit sites: Sites) {
-  claim @has_named(old sites, sites)
-
-  if @change.rename is some(rename) { sites.rename(rename.site, rename.to) }
-  sites.add_all(@new_sites)
 }
 
 // The edits that haven't been committed. For each link or rule that they name, the last edit
@@ -109,7 +72,7 @@ pub fn Database.plan(self, draft: Draft) -> Commit? {
   claim if result is some(commit) {
     commit.number == @commit_number + 1
       and commit.change.rename is none
-      and commit.change.size() + commit.change.rules.size() > 0
+      and commit.change.edit_count() > 0
       and is_net_effect(self, draft, @sites.list() + commit.new_sites, commit.change)
   }
 
@@ -159,7 +122,7 @@ pub fn Database.plan(self, draft: Draft) -> Commit? {
   spec link_change = change
   change.rules = @plan_rules(draft, edit new_sites)
   proof more_names(self, draft, link_names, link_change, @sites.list() + new_sites.keys(), change)
-  if change.size() + change.rules.size() == 0 { return none }
+  if change.edit_count() == 0 { return none }
   Commit { number: @commit_number + 1, new_sites: new_sites.keys(), change }
 }
 
@@ -231,7 +194,7 @@ pub fn Database.plan_rename(self, old_name: Name, new_name: Name) -> Commit? {
 pub spec fn Database.is_rename(self, commit: Commit, old_name: Name, new_name: Name) -> Bool {
   commit.number == @commit_number + 1
     and commit.new_sites.is_empty()
-    and commit.change.size() + commit.change.rules.size() == 0
+    and commit.change.edit_count() == 0
     and commit.change.rename is some(rename)
     and @sites.find(old_name) == rename.site
     and is_named(@sites.list(), rename.site, rename.from)

@@ -1,7 +1,7 @@
 // Estimates how long a database takes to open, which decides when a snapshot is due. The unit of
 // work is the time that it takes to load one pair.
-import ./database { Commit }
-import ./links { Change, Links, Site }
+import ./changes { Change, Commit }
+import ./links { Links, Site }
 import ./repair { Outcome }
 import ./sites { Sites }
 import ./tree { Tree }
@@ -37,7 +37,7 @@ pub fn Backlog.add(edit self, commit: Commit, outcomes: Map<Site, Outcome>, view
 
   @commits += 1
   @link_count += change.added.size - change.removed.size
-  @work += link_work * (change.size() + change.rules.size()) + name_bytes / steps_per_unit
+  @work += link_work * change.edit_count() + name_bytes / steps_per_unit
   for source, outcome in outcomes {
     @work += of_repair(view.trees[source], view.links, change, outcome)
   }
@@ -77,7 +77,12 @@ fn of_checks(sites: Sites, view: View) -> Size {
 // The work of finding that a change affects this tree, and of repairing it.
 pub fn of_repair(repaired: Tree, links: Links, change: Change, outcome: Outcome) -> Size {
   size = repaired.supports.size
-  visited = if outcome.was_rebuilt { size } else { min(size, change.size()) + outcome.doubted }
+  visited = if outcome.was_rebuilt {
+    size
+  } else {
+    min(size, change.link_edit_count()) + outcome.doubted
+  }
+
   followed = links.incoming[repaired.source].size + outcome.links_visited
   visit_work + max(visited, followed / steps_per_unit) + outcome.gained.size + outcome.lost.size
 }

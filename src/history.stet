@@ -7,7 +7,7 @@
 import bytes { Bytes }
 import crc
 import io
-import ./links { Change }
+import ./changes { Change }
 import ./new_files
 import ./sealed { Damaged }
 

@@ -1,37 +1,10 @@
-// The one-way links among numbered sites. Everything else is derived from these.
-import ./rules { RuleChange }
-import ./sites { Rename }
+// The one-way links among numbered sites. The pairs are derived from these.
+import ./changes { Change }
 
 pub type Site = u32
 pub data Link { from: Site, to: Site }
 
 pub fn Link.is_within(self, site_count: Int) -> Bool { max(@from, @to) < site_count }
-
-// What one commit does. The removals come first. A commit that has a rename has nothing else.
-pub data Change {
-  removed: List<Link> = [],
-  added: List<Link> = [],
-  rules: RuleChange = RuleChange {},
-  rename: Rename? = none,
-}
-
-// How many links it changes.
-pub fn Change.size(self) -> Int { @removed.size + @added.size }
-
-// The sites that the changed links start from. A source that reaches none of them is unaffected.
-pub fn Change.origins(self) -> Set<Site> {
-  claim has_origins(result, self)
-
-  var origins = Set<Site>()
-  for link in @removed { origins.add(link.from) }
-  for link in @added { origins.add(link.from) }
-  origins
-}
-
-pub spec fn has_origins(origins: Set<Site>, change: Change) -> Bool {
-  (every link in change.removed { origins.has(link.from) })
-    and every link in change.added { origins.has(link.from) }
-}
 
 // Each link is kept at both of its ends, because a repair searches backward for other support.
 pub type Links {

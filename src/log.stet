@@ -9,7 +9,7 @@
 import bytes { Bytes }
 import crc
 import io
-import ./database { Commit }
+import ./changes { Commit }
 import ./new_files
 import ./sealed { Damaged, seal, unseal }
 

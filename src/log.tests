@@ -1,5 +1,5 @@
 import system { FakeDisk }
-import ./links { Change }
+import ./changes { Change }
 
 fn numbered(number: Size) -> Commit { Commit { number, new_sites: [], change: Change {} } }
 

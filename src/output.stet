@@ -1,7 +1,8 @@
 // What the commands print. Every list is sorted by name.
 import io
-import ./database { Commit, Database }
-import ./links { Change, Links, Site }
+import ./changes { Change, Commit }
+import ./database { Database }
+import ./links { Links, Site }
 import ./repair { Outcome }
 import ./rules { Rule, Verdict }
 import ./sites { Sites, by_name, name_of }

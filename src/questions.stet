@@ -1,8 +1,9 @@
 // Answers questions. Those that return a Bool return false for no route, or for a broken rule.
 import io
+import ./changes { Change }
 import ./database { Database }
 import ./history { Past }
-import ./links { Change, Links, Site, can_reach, has_no_repeats, is_applied, is_route, is_undone }
+import ./links { Links, Site, can_reach, has_no_repeats, is_applied, is_route, is_undone }
 import ./output
 import ./recovery { Saved }
 import ./rules {

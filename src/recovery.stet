@@ -1,8 +1,9 @@
 // Works out the current state from a snapshot and the commits after it.
-import ./database { Commit, Database }
+import ./changes { Change, Commit }
+import ./database { Database }
 import ./effort
 import ./history { History, kept_commits }
-import ./links { Change, Link, Links, Site }
+import ./links { Link, Links, Site }
 import ./log
 import ./rules { Rule }
 import ./sealed { Damaged }

@@ -1,6 +1,7 @@
 // Brings one source's tree up to date after a change, by deleting doubtful pairs and deriving the
 // survivors again, or by rebuilding the tree if too much of it is affected.
-import ./links { Change, Link, Links, Site, has_no_repeats, has_origins, is_applied }
+import ./changes { Change, has_origins }
+import ./links { Link, Links, Site, has_no_repeats, is_applied }
 import ./tree { Tree, is_exact, is_extended, is_found_once, is_supported }
 
 // What a change did to one source's pairs. `doubted` counts the pairs that were deleted to be
@@ -41,7 +42,7 @@ pub fn update(
   claim result.has_no_repeats()
 
   // Going through a large change for each of many small trees would take quadratic time.
-  if change.size() > tree.pair_count() {
+  if change.link_edit_count() > tree.pair_count() {
     touched = tree.supports.count((site, _) => origins.has(site))
     if touched == 0 { return Outcome {} }
     most_removed = min(change.removed.size, touched * tree.supports.size)

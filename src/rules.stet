@@ -1,7 +1,8 @@
 // The rules that guard pairs, and which of them are broken.
 part proofs/rules
 
-import ./links { Change, Links, Site, can_reach, is_route }
+import ./changes { Change }
+import ./links { Links, Site, can_reach, is_route }
 import ./repair { Outcome }
 import ./tree { Tree, has_what_is_reachable }
 import ./view { View, is_report, outcome_of }

@@ -1,5 +1,6 @@
 // Small networks for the tests.
-import ./links { Change, Link, Links, Site }
+import ./changes { Change }
+import ./links { Link, Links, Site }
 
 pub fn as_links(ends: [(Site, Site)]) -> List<Link> { ends.map(((from, to)) => Link { from, to }) }
 

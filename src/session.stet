@@ -1,8 +1,9 @@
 // Carries out statements.
 import io
+import ./changes { Commit }
 import ./database {
-  Commit, Database, Draft, draft_takes_effect, is_net_effect, is_net_rule_effect,
-  nothing_else_changes, rule_edits_take_effect,
+  Database, Draft, draft_takes_effect, is_net_effect, is_net_rule_effect, nothing_else_changes,
+  rule_edits_take_effect,
 }
 import ./history { Past }
 import ./links { Site, can_reach, is_same }

@@ -1,5 +1,6 @@
 // The sites' names. The engine works with numbers, which are given out in order and never reused.
-import ./links { Change, Site }
+import ./changes { Change }
+import ./links { Site }
 
 pub type Name = Text where is_name(it), "has to be one word, with no control characters"
 

@@ -1,7 +1,8 @@
 // One source's part of the view. Each tree depends only on the links, so a question about one
 // source needs no other's pairs.
+import ./changes { Change }
 import ./effort
-import ./links { Change, Links, Site, can_reach, has_no_repeats, is_applied, is_route }
+import ./links { Links, Site, can_reach, has_no_repeats, is_applied, is_route }
 import ./repair
 import ./tree { Tree, has_what_is_reachable, is_exact }
 

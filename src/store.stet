@@ -7,7 +7,8 @@
 // the files before it relies on what it remembers of them.
 import io
 import system { Stat }
-import ./database { Commit, Database }
+import ./changes { Commit }
+import ./database { Database }
 import ./history { History, Past, Source }
 import ./log { Head, Version }
 import ./recovery { Saved }

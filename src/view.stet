@@ -1,10 +1,8 @@
 // The maintained view: the links, and every reachable pair with a supporting route.
 part proofs/view
 
-import ./links {
-  Change, Links, Site, can_reach, has_no_repeats, has_origins, is_applied, is_cut_off, is_route,
-  is_same,
-}
+import ./changes { Change, has_origins }
+import ./links { Links, Site, can_reach, has_no_repeats, is_applied, is_cut_off, is_route, is_same }
 import ./repair { Outcome, is_difference }
 import ./tree { Tree, has_what_is_reachable, is_exact }
 
