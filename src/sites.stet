@@ -98,13 +98,26 @@ pub fn Sites.can_add(self, names: [Name]) -> Bool {
   Set.of(names).size == names.size and names.all(name => @find(name) is none)
 }
 
+// The names have to pass `can_add`.
 pub fn Sites.add_all(edit self, names: [Name]) {
-  require @can_add(names)
   claim @names.keys() == (old @names).keys() + names
   claim identical(@earlier_names, old @earlier_names)
   claim keeps_meanings(old self, self)
 
-  @names.extend(names)
+  for at, name in names {
+    invariant @names.keys() == (old @names).keys() + names[..at]
+    invariant identical(@earlier_names, old @earlier_names)
+
+    @add(name)
+  }
+}
+
+fn Sites.add(edit self, name: Name) {
+  require @find(name) is none
+  claim @names.keys() == (old @names).keys() + [name]
+  claim identical(@earlier_names, old @earlier_names)
+
+  @names.add(name)
 }
 
 // Every name means the site that it did before, and the only other names are the sites' current
