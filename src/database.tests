@@ -1,3 +1,4 @@
+import ./plan
 import ./samples { network }
 
 // A ring of 1,000 sites has about a million pairs.
@@ -11,7 +12,7 @@ fn renames_until_snapshot(edit database: Database, name_size: Size) -> Int {
   var count = 0
   while not database.needs_checkpoint() {
     name = Name("{database.commit_number % 2}".repeat(name_size))
-    _ = database.apply(database.plan_rename("s0", name) else panic("the name is another"))
+    _ = database.apply(plan.rename(database, "s0", name) else panic("the name is another"))
     count += 1
   }
 

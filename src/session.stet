@@ -1,13 +1,14 @@
 // Carries out statements.
 import io
 import ./changes { Commit }
-import ./database {
-  Database, Draft, draft_takes_effect, is_net_effect, is_net_rule_effect, nothing_else_changes,
-  rule_edits_take_effect,
-}
+import ./database { Database, nothing_else_changes }
+import ./draft { Draft }
 import ./history { Past }
 import ./links { Site, can_reach, is_same }
 import ./output
+import ./plan {
+  draft_takes_effect, is_net_effect, is_net_rule_effect, is_rename, rule_edits_take_effect,
+}
 import ./questions
 import ./repair { Outcome }
 import ./rules { Kind, Rule, Verdict, is_broken, is_verdict }
@@ -259,7 +260,7 @@ fn Session.remove(edit self, from: Name, to: Name) {
   if not @knows(to) { fail sites.UnknownSite { name: to } }
 
   // This can't be told from a commit that's being sent again.
-  if not @database.would_have(@draft, from, to) {
+  if not @draft.would_have_link(@database, from, to) {
     io.print_error("reach: warning: there's no link from {from} to {to} to remove")
   }
 
@@ -272,7 +273,7 @@ fn Session.set_rule(edit self, wanted: Kind?, from: Name, to: Name) {
   if from == to { fail SameSite { name: from } }
 
   if wanted is none
-      and not Kind.all.any(kind => @database.would_have_rule(@draft, kind, from, to)) {
+      and not Kind.all.any(kind => @draft.would_have_rule(@database, kind, from, to)) {
     io.print_error("reach: warning: there's no rule from {from} to {to} to release")
   }
 
@@ -363,7 +364,7 @@ fn Session.commit(edit self, is_forced: Bool) {
   claim if succeeds { output.commit never failed and output.line.calls.size == 1 }
 
   draft = replace(edit @draft, Draft {})
-  commit = @database.plan(draft) else return @commit_nothing()
+  commit = plan.edits(@database, draft) else return @commit_nothing()
 
   // It's applied first, so that a commit that's too large for memory never gets into the log.
   (outcomes, verdict) = @database.apply_and_judge(commit)
@@ -434,11 +435,11 @@ fn Session.rename(edit self, old_name: Name, new_name: Name) {
   // What's saved and reported is that rename, and nothing else.
   claim never uses Stdout except [output.commit, output.line]
   claim every Writer.save(commit: saved) returned _ {
-    (old @database).is_rename(saved, old_name, new_name)
+    is_rename(old @database, saved, old_name, new_name)
   }
 
   claim every output.commit(_, made, outcomes, verdict) returned _ {
-    (old @database).is_rename(made, old_name, new_name)
+    is_rename(old @database, made, old_name, new_name)
       and is_report(outcomes, @database.view.links, @database.view.links)
       and every rule: Rule {
         not verdict.broken.has(rule) and not verdict.cleared.has(rule)
@@ -446,7 +447,7 @@ fn Session.rename(edit self, old_name: Name, new_name: Name) {
   }
 
   if @draft.has_edits() { fail EditsWaiting {} }
-  commit = @database.plan_rename(old_name, new_name) else return @commit_nothing()
+  commit = plan.rename(@database, old_name, new_name) else return @commit_nothing()
   (outcomes, verdict) = @database.apply_and_judge(commit)
   proof nothing_else_changes(old @database, @database, outcomes, verdict)
   @save_and_report(commit, outcomes, verdict)
