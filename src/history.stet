@@ -8,6 +8,7 @@ import bytes { Bytes }
 import crc
 import io
 import ./changes { Change }
+import ./mistakes { Mistake }
 import ./new_files
 import ./sealed { Damaged }
 
@@ -40,18 +41,6 @@ fn History.depth(self) -> Size {
 
 spec fn commits_in(batches: [Batch]) -> Int { batches.sum(batch => batch.count) }
 
-pub type NoReport = no_commits | no_such_commit(Int) | not_kept(Int)
-
-NoReport is Shown {
-  fn text(self) -> Text {
-    match self {
-      :no_commits => "nothing has been committed yet"
-      :no_such_commit(number) => "there's no commit {number}"
-      :not_kept(number) => "the report of commit {number} is no longer kept"
-    }
-  }
-}
-
 // The changes of commit `number` and of each one since, with the latest first.
 pub data Past { number: Size, changes: List<Change> }
 
@@ -63,11 +52,11 @@ pub fn History.back_to(self, source: Source, wanted: Int?) -> Past {
       and result.changes.size == @commit_number - result.number + 1
   }
 
-  if @commit_number == 0 { fail NoReport.no_commits }
+  if @commit_number == 0 { fail Mistake.no_commits }
   number = wanted else @commit_number
-  if not 1 <= number <= @commit_number { fail NoReport.no_such_commit(number) }
+  if not 1 <= number <= @commit_number { fail Mistake.no_such_commit(number) }
   count = @commit_number - number + 1
-  if count > @depth() { fail NoReport.not_kept(number) }
+  if count > @depth() { fail Mistake.not_kept(number) }
   Past { number, changes: @latest(source, count) }
 }
 

@@ -3,12 +3,13 @@ import cli
 import io
 import system
 import ./audit
-import ./history
+import ./mistakes { Mistake }
 import ./output
 import ./questions
+import ./runner
 import ./script { Question, Statement }
 import ./sealed
-import ./session { Session }
+import ./session { Session, saves_nothing }
 import ./sites { Name }
 import ./store
 
@@ -90,7 +91,7 @@ fn execute_one(folder: Path, statement: Statement) {
 fn run_file(folder: Path, file: Path?) {
   input = open_script(file)
   var current = Session.open(folder)
-  current.run(input)
+  runner.run(edit current, input)
 }
 
 fn try_file(folder: Path, file: Path?) {
@@ -102,15 +103,15 @@ fn try_file(folder: Path, file: Path?) {
     store.Writer.save,
     store.Writer.checkpoint,
   ]
-  claim session.saves_nothing()
+  claim saves_nothing()
 
   input = open_script(file)
   var current = Session.rehearse(folder)
-  current.run(input)
+  runner.run(edit current, input)
 }
 
 fn open_script(file: Path?) -> io.Reader {
-  io.reader_or_stdin(file) catch e { fail session.BadScript { message: "{e}" } }
+  io.reader_or_stdin(file) catch e { fail Mistake.unreadable_script(e) }
 }
 
 fn ask(folder: Path, question: Question) -> u8 {
@@ -145,7 +146,8 @@ fn rebuild(folder: Path) {
   writer.checkpoint(saved.rebuild())
 }
 
-fn report(exit_code: u8, message: Str) -> u8 {
+// Returns the exit code.
+fn print_failure(exit_code: u8, message: Str) -> u8 {
   io.report(exit_code, "reach: {system.unquoted_line(message)}")
 }
 
@@ -153,30 +155,25 @@ fn main() -> u8 {
   options = cli.read<Options>("reach") catch e { return cli.report(e) }
   perform(options.command) catch failure {
     match failure {
-      session.BadScript(e) => report(bad_input, e.message)
-      script.BadName(e) => report(bad_input, "{e}")
-      sites.UnknownSite(e) => report(bad_input, "{e}")
-      sites.NameTaken(e) => report(bad_input, "{e}")
-      session.EditsWaiting(e) => report(bad_input, "{e}")
+      Mistake(e) => print_failure(bad_input, "{e}")
       session.Refused(_) => commit_refused
-      session.SameSite(e) => report(bad_input, "{e}")
-      history.NoReport(e) => report(bad_input, "{e}")
       store.NoDatabase(_) =>
-        report(bad_input, "there's no database in that folder; `reach init` makes one")
+        print_failure(bad_input, "there's no database in that folder; `reach init` makes one")
       store.Replaced(_) =>
-        report(io_failed, "something else has changed the database, so this run has stopped")
-      session.CommitInDoubt(e) => report(
+        print_failure(io_failed, "something else has changed the database, so this run has stopped")
+      session.CommitInDoubt(e) => print_failure(
         io_failed,
         "the commit may not have been saved, so send it again: {e.cause}; "
           + "if it was saved, `reach report {e.folder} {e.commit_number}` prints its report",
       )
-      session.ReportLost(e) => report(
+      session.ReportLost(e) => print_failure(
         io_failed,
         "commit {e.commit_number} was saved, but its report wasn't printed in full: {e.cause}; "
           + "`reach report {e.folder} {e.commit_number}` prints it again",
       )
-      io.Error(e) => report(io_failed, "{e}")
-      sealed.Damaged(e) => report(damaged, "the database is damaged: its {e.file} {e.problem}")
+      io.Error(e) => print_failure(io_failed, "{e}")
+      sealed.Damaged(e) =>
+        print_failure(damaged, "the database is damaged: its {e.file} {e.problem}")
     }
   }
 }

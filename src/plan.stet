@@ -5,8 +5,9 @@ import ./changes { Change, Commit }
 import ./database { Database }
 import ./draft { Draft }
 import ./links { Link, Site, is_applied }
+import ./mistakes { Mistake }
 import ./rules { Kind, Rule, RuleChange, is_changed, is_real }
-import ./sites { Name, NameTaken, Rename }
+import ./sites { Name, Rename }
 
 // Returns the commit that has the draft's net effect, or none if it has no effect.
 pub fn edits(database: Database, draft: Draft) -> Commit? {
@@ -145,7 +146,7 @@ pub fn rename(database: Database, old_name: Name, new_name: Name) -> Commit? {
   from = database.sites.current_name(old_name)
   if from == new_name { return none }
   if not database.sites.can_rename(site, new_name) {
-    fail NameTaken { name: new_name, owner: database.sites.current_name(new_name) }
+    fail Mistake.name_taken(new_name, owner: database.sites.current_name(new_name))
   }
 
   change = Change { rename: Rename { site, from, to: new_name } }

@@ -1,5 +1,6 @@
 // The language that `run` reads, which has a statement on each line.
 import io
+import ./mistakes { Mistake }
 import ./rules { Kind }
 import ./sites { Name }
 
@@ -15,15 +16,6 @@ pub type Statement =
   | ask(Question)
   | report(Int?)
 
-pub table SyntaxError | message: Str {
-  not_utf8            | "the line isn't UTF-8"
-  text_after_cr       | "the line goes on after a CR; lines have to end in LF or CRLF"
-  bad_name            | "a site's name has to be one word, with no control characters"
-  bad_number          | "expected a commit's number after report"
-  cut_off_rename      | "a rename's line has to end in LF, as it may have been cut off"
-  not_a_statement     | "expected add A B, remove A B, require A B, forbid A B, release A B, commit [force], rollback, rename OLD NEW, route A B, from A, to B, pairs, links, rules, status or report [N]"
-}
-
 const byte_order_mark = "\u{feff}"
 
 // Unlike the reader's own lines, these keep their endings, which show that they're whole.
@@ -37,8 +29,8 @@ pub fn read_line(edit input: io.Reader) -> List<u8>? {
 
 // Takes a line with its ending, if it has one. Returns none for a blank line or a comment.
 pub fn parse(line: [u8]) -> Statement? {
-  text = line.utf8() else fail SyntaxError.not_utf8
-  if text.cut('\r').1 is some(rest) and not rest.is_blank() { fail SyntaxError.text_after_cr }
+  text = line.utf8() else fail Mistake.not_utf8
+  if text.cut('\r').1 is some(rest) and not rest.is_blank() { fail Mistake.text_after_cr }
   if text.is_blank() or text.trim_start().starts_with("#") { return none }
 
   match text.words().list() {
@@ -48,7 +40,7 @@ pub fn parse(line: [u8]) -> Statement? {
     ["forbid", from, to] => :set_rule(:forbid, name(from), name(to))
     ["release", from, to] => :set_rule(none, name(from), name(to))
     // A rename commits at once, and the start of a name is a name too.
-    ["rename", _, _] if not text.ends_with("\n") => fail SyntaxError.cut_off_rename
+    ["rename", _, _] if not text.ends_with("\n") => fail Mistake.cut_off_rename
     ["rename", old_name, new_name] => rename(old_name, new_name)
     ["commit"] => :commit(is_forced: false)
     ["commit", "force"] => :commit(is_forced: true)
@@ -61,23 +53,17 @@ pub fn parse(line: [u8]) -> Statement? {
     ["rules"] => :ask(:rules)
     ["status"] => :ask(:status)
     ["report"] => :report(none)
-    ["report", digits] => :report(digits.to_int() else fail SyntaxError.bad_number)
-    else => fail SyntaxError.not_a_statement
+    ["report", digits] => :report(digits.to_int() else fail Mistake.bad_number)
+    else => fail Mistake.not_a_statement
   }
 }
 
-fn name(word: Str) -> Name { Name.of(word) else fail SyntaxError.bad_name }
-
-pub data BadName { word: Text }
-
-BadName is Shown {
-  fn text(self) -> Text { "can't use \"{@word}\": {SyntaxError.bad_name.message}" }
-}
+fn name(word: Str) -> Name { Name.of(word) else fail Mistake.bad_name(none) }
 
 // Unlike the other statements, a rename says which word isn't a name.
 pub fn rename(old_name: Str, new_name: Str) -> Statement {
-  from = Name.of(old_name) else fail BadName { word: old_name }
-  to = Name.of(new_name) else fail BadName { word: new_name }
+  from = Name.of(old_name) else fail Mistake.bad_name(old_name)
+  to = Name.of(new_name) else fail Mistake.bad_name(new_name)
   :rename(from, to)
 }
 
@@ -89,5 +75,5 @@ expect parse("report") == :report(none) and parse("report 12") == :report(12)
 expect parse("report last") fails :bad_number
 expect parse("add a") fails :not_a_statement
 expect parse("commit now") fails :not_a_statement
-expect parse("from a\u{7}") fails :bad_name
+expect parse("from a\u{7}") fails :bad_name(none)
 expect parse([0xff]) fails :not_utf8

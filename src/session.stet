@@ -5,6 +5,7 @@ import ./database { Database, nothing_else_changes }
 import ./draft { Draft }
 import ./history { Past }
 import ./links { Site, can_reach, is_same }
+import ./mistakes { Mistake }
 import ./output
 import ./plan {
   draft_takes_effect, is_net_effect, is_net_rule_effect, is_rename, rule_edits_take_effect,
@@ -60,55 +61,7 @@ pub data ReportLost { folder: Path, commit_number: Size, cause: io.Error }
 // The commit would have broken a rule. It's in memory but not on disk, so the session has to end.
 pub data Refused {}
 
-// The script itself is at fault.
-pub data BadScript { message: Text }
-
-pub data SameSite { name: Name }
-
-SameSite is Shown {
-  fn text(self) -> Text { "a rule needs two different sites, but both are {@name}" }
-}
-
-pub data EditsWaiting {}
-
-EditsWaiting is Shown {
-  fn text(self) -> Text {
-    "a rename is a commit of its own, so commit or roll back the edits first"
-  }
-}
-
-// Answers each line as it arrives, and stops at the first mistake or refused commit.
-pub fn Session.run(edit self, take input: io.Reader) {
-  claim if (old self).is_rehearsal() { saves_nothing() }
-
-  var line_number = 0
-  while script.read_line(edit input) is some(line) {
-    line_number += 1
-    parsed = script.parse(line) catch mistake {
-      match mistake {
-        script.SyntaxError(e) => fail BadScript { message: "line {line_number}: {e.message}" }
-        script.BadName(e) => fail BadScript { message: "line {line_number}: {e}" }
-      }
-    }
-
-    statement = parsed else continue
-    @execute(statement) catch failure {
-      match failure {
-        sites.UnknownSite(e) => fail BadScript { message: "line {line_number}: {e}" }
-        sites.NameTaken(e) => fail BadScript { message: "line {line_number}: {e}" }
-        SameSite(e) => fail BadScript { message: "line {line_number}: {e}" }
-        EditsWaiting(e) => fail BadScript { message: "line {line_number}: {e}" }
-        history.NoReport(e) => fail BadScript { message: "line {line_number}: {e}" }
-        else => fail failure
-      }
-    }
-  }
-
-  // A pipe whose writer died looks finished, so the end of the input never commits.
-  if @draft.has_edits() {
-    fail BadScript { message: "the script ended without a commit, so its last edits were dropped" }
-  }
-}
+pub fn Session.has_edits(self) -> Bool { @draft.has_edits() }
 
 pub fn Session.execute(edit self, statement: Statement) {
   // A name never comes to mean another site.
@@ -256,8 +209,8 @@ fn Session.add(edit self, from: Name, to: Name) {
 }
 
 fn Session.remove(edit self, from: Name, to: Name) {
-  if not @knows(from) { fail sites.UnknownSite { name: from } }
-  if not @knows(to) { fail sites.UnknownSite { name: to } }
+  if not @knows(from) { fail Mistake.unknown_site(from) }
+  if not @knows(to) { fail Mistake.unknown_site(to) }
 
   // This can't be told from a commit that's being sent again.
   if not @draft.would_have_link(@database, from, to) {
@@ -268,9 +221,9 @@ fn Session.remove(edit self, from: Name, to: Name) {
 }
 
 fn Session.set_rule(edit self, wanted: Kind?, from: Name, to: Name) {
-  if not @knows(from) { fail sites.UnknownSite { name: from } }
-  if not @knows(to) { fail sites.UnknownSite { name: to } }
-  if from == to { fail SameSite { name: from } }
+  if not @knows(from) { fail Mistake.unknown_site(from) }
+  if not @knows(to) { fail Mistake.unknown_site(to) }
+  if from == to { fail Mistake.same_site(from) }
 
   if wanted is none
       and not Kind.all.any(kind => @draft.would_have_rule(@database, kind, from, to)) {
@@ -413,7 +366,7 @@ fn Session.rename(edit self, old_name: Name, new_name: Name) {
   }
 
   // It's refused as a mistake just if it is one, and then it changes nothing.
-  claim (fails EditsWaiting(_) or fails sites.UnknownSite(_) or fails sites.NameTaken(_))
+  claim (fails :edits_waiting | :unknown_site(_) | :name_taken(_, _))
     == not (old self).may_rename(old_name, new_name)
   claim if not (old self).may_rename(old_name, new_name) {
     identical(self, old self) and saves_nothing()
@@ -446,7 +399,7 @@ fn Session.rename(edit self, old_name: Name, new_name: Name) {
       }
   }
 
-  if @draft.has_edits() { fail EditsWaiting {} }
+  if @draft.has_edits() { fail Mistake.edits_waiting }
   commit = plan.rename(@database, old_name, new_name) else return @commit_nothing()
   (outcomes, verdict) = @database.apply_and_judge(commit)
   proof nothing_else_changes(old @database, @database, outcomes, verdict)

@@ -1,28 +1,13 @@
 // The sites' names. The engine works with numbers, which are given out in order and never reused.
 import ./changes { Change }
 import ./links { Site }
+import ./mistakes { Mistake }
 
 pub type Name = Text where is_name(it), "has to be one word, with no control characters"
 
 // Names are printed as they are, between spaces.
 fn is_name(text: Str) -> Bool {
   not text.is_empty() and text.chars.all(c => not c.is_space() and not c.is_unsafe_to_print())
-}
-
-pub data UnknownSite { name: Name }
-
-UnknownSite is Shown {
-  fn text(self) -> Text { "there's no site named {@name}" }
-}
-
-// `owner` is the current name of the site that has it or has had it.
-pub data NameTaken { name: Name, owner: Name }
-
-NameTaken is Shown {
-  fn text(self) -> Text {
-    if @name == @owner { return "another site is named {@name}" }
-    "{@name} is an earlier name of another site, {@owner}"
-  }
 }
 
 // `from` is the name that the site had until then.
@@ -81,7 +66,7 @@ pub fn Sites.find(self, name: Name) -> Site? {
   @find_current(name) else @earlier_names.get(name)
 }
 
-pub fn Sites.number(self, name: Name) -> Site { @find(name) else fail UnknownSite { name } }
+pub fn Sites.number(self, name: Name) -> Site { @find(name) else fail Mistake.unknown_site(name) }
 
 // What the site is called now. A name that no site has had stays as it is.
 pub fn Sites.current_name(self, name: Name) -> Name {
