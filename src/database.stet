@@ -5,9 +5,7 @@ import ./changes { Commit }
 import ./effort { Backlog }
 import ./links { Site, can_reach, is_applied, is_same }
 import ./repair { Outcome }
-import ./rules {
-  Kind, Rule, Verdict, broken_in, is_changed, is_real, is_verdict, judge, judged_rightly,
-}
+import ./rules { Kind, Rule, Verdict, broken_in, is_changed, is_real, is_verdict, judge }
 import ./sites { Name, Sites }
 import ./view { View, is_report, same_report }
 
@@ -87,26 +85,19 @@ pub fn Database.apply_and_judge(edit self, commit: Commit) -> (Map<Site, Outcome
   }
 
   change = commit.change.rules
-  cleared = broken_in(@view, change.removed)
+  spec before = @view.links
+  removed_broken = broken_in(@view, change.removed)
   outcomes = @apply(commit)
-  broken = broken_in(@view, change.added)
-  spec start = Verdict { broken, cleared }
-  verdict = judge(@rules, change, outcomes, Verdict { broken, cleared })
-  prove if is_real(change, old @rules) {
-    is_verdict(verdict, old @rules, old @view.links, @rules, @view.links)
-  } by {
-    judged_rightly(
-      start,
-      verdict,
-      change,
-      outcomes,
-      old @rules,
-      old @view.links,
-      @rules,
-      @view.links,
-    )
-  }
-
+  added_broken = broken_in(@view, change.added)
+  verdict = judge(
+    @rules,
+    change,
+    outcomes,
+    removed_broken,
+    added_broken,
+    proof_only(before),
+    proof_only(@view.links),
+  )
   (outcomes, verdict)
 }
 

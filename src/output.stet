@@ -1,6 +1,6 @@
 // What the commands print. Every list is sorted by name.
 import io
-import ./changes { Change, Commit }
+import ./changes { Change }
 import ./database { Database }
 import ./links { Links, Site }
 import ./repair { Outcome }
@@ -8,50 +8,17 @@ import ./rules { Rule, Verdict }
 import ./sites { Sites, by_name, name_of }
 import ./view { View, outcome_of }
 
-pub fn commit(sites: Sites, made: Commit, outcomes: Map<Site, Outcome>, verdict: Verdict) {
-  // It prints any rename, the difference once, then the verdict, and then one line of counts.
-  claim never uses Stdout except [renamed, difference, broken_and_cleared, line]
-  claim before renamed(shown) { shown == made.change }
-  claim before difference(named, listed) {
-    renamed returned _ and identical(named, sites) and identical(listed, outcomes)
-  }
-
-  claim before broken_and_cleared(named, listed) {
-    difference returned _ and identical(named, sites) and identical(listed, verdict)
-  }
-
-  claim before line(_) { difference returned _ and broken_and_cleared returned _ }
-  claim if succeeds {
-    renamed.calls.size == 1
-      and difference.calls.size == 1
-      and broken_and_cleared.calls.size == 1
-      and line.calls.size == 1
-  }
-
-  renamed(made.change)
-  difference(sites, outcomes)
-  broken_and_cleared(sites, verdict)
-
-  var doubted = 0, rebuilt = 0
-  for _, outcome in outcomes {
-    doubted += outcome.doubted
-    rebuilt += Int(outcome.was_rebuilt)
-  }
-
-  line(
-    summary(made.number, made.change, outcomes)
-      + ", pairs doubted {doubted}, sources rebuilt {rebuilt}"
-  )
-}
-
-// The counts of doubts and rebuilds are left out, since they depended on the routes of the time.
+// A commit's report. One that's printed again doesn't show the work, since the counts of doubts and
+// rebuilds depended on the routes of the time.
 pub fn report(
   sites: Sites,
   number: Size,
   change: Change,
   outcomes: Map<Site, Outcome>,
   verdict: Verdict,
+  shows_work: Bool,
 ) {
+  // It prints any rename, the difference once, then the verdict, and then one line of counts.
   claim never uses Stdout except [renamed, difference, broken_and_cleared, line]
   claim before renamed(shown) { shown == change }
   claim before difference(named, listed) {
@@ -73,7 +40,7 @@ pub fn report(
   renamed(change)
   difference(sites, outcomes)
   broken_and_cleared(sites, verdict)
-  line(summary(number, change, outcomes))
+  line(summary(number, change, outcomes) + if shows_work { work_done(outcomes) } else { "" })
 }
 
 fn renamed(change: Change) {
@@ -100,6 +67,16 @@ fn summary(number: Size, change: Change, outcomes: Map<Site, Outcome>) -> Text {
     "commit {number}: links +{change.added.size} -{change.removed.size}, pairs +{gained} -{lost}"
   if change.rules.size() == 0 { return counts }
   "{counts}, rules +{change.rules.added.size} -{change.rules.removed.size}"
+}
+
+fn work_done(outcomes: Map<Site, Outcome>) -> Text {
+  var doubted = 0, rebuilt = 0
+  for _, outcome in outcomes {
+    doubted += outcome.doubted
+    rebuilt += Int(outcome.was_rebuilt)
+  }
+
+  ", pairs doubted {doubted}, sources rebuilt {rebuilt}"
 }
 
 fn difference(sites: Sites, outcomes: Map<Site, Outcome>) {

@@ -1,14 +1,12 @@
 // Answers questions. Those that return a Bool return false for no route, or for a broken rule.
 import io
-import ./changes { Change }
 import ./database { Database }
 import ./history { Past }
 import ./links { Links, Site, can_reach, has_no_repeats, is_applied, is_route, is_undone }
 import ./output
 import ./recovery { Saved }
 import ./rules {
-  Rule, Verdict, are_broken, are_undone, broken_in, broken_over, is_changed, is_real, is_verdict,
-  judge, judged_rightly, undo_rules,
+  Rule, are_broken, are_undone, broken_in, broken_over, is_verdict_of, judge, undo_rules,
 }
 import ./script { Question }
 import ./sites { Sites, are_names_before }
@@ -134,21 +132,6 @@ pub fn answer_from_files(saved: Saved, question: Question) -> Bool {
   true
 }
 
-// Whatever rules the change was really made to, if it left these, that's its verdict.
-spec fn is_verdict_of(
-  verdict: Verdict,
-  change: Change,
-  earlier: Links,
-  left: Set<Rule>,
-  later: Links,
-) -> Bool {
-  every found: Set<Rule> {
-    if is_real(change.rules, found) and is_changed(found, change.rules, left) {
-      is_verdict(verdict, found, earlier, left, later)
-    }
-  }
-}
-
 // Prints an earlier commit's report again, with the names that the sites had then. `sites`, `links`
 // and `rules` are today's.
 pub fn report(sites: Sites, take links: Links, take rules: Set<Rule>, past: Past) {
@@ -164,7 +147,7 @@ pub fn report(sites: Sites, take links: Links, take rules: Set<Rule>, past: Past
           and is_report(outcomes, earlier, later)
           and any left: Set<Rule> {
             are_undone(left, past.changes[..past.changes.size - 1], old rules)
-              and is_verdict_of(verdict, made, earlier, left, later)
+              and is_verdict_of(verdict, made.rules, earlier, left, later)
           }
       }
   }
@@ -176,24 +159,25 @@ pub fn report(sites: Sites, take links: Links, take rules: Set<Rule>, past: Past
   since = past.changes[..past.changes.size - 1]
   links.undo(past.changes)
   spec earlier = links
-  cleared = broken_over(links, change.rules.removed)
+  removed_broken = broken_over(links, change.rules.removed)
   outcomes = apply_to_links(change, edit links)
-  broken = broken_over(links, change.rules.added)
-
+  added_broken = broken_over(links, change.rules.added)
   undo_rules(edit rules, since)
-  spec start = Verdict { broken, cleared }
-  verdict = judge(rules, change.rules, outcomes, Verdict { broken, cleared })
-  prove every found: Set<Rule> {
-    if is_real(change.rules, found) and is_changed(found, change.rules, rules) {
-      is_verdict(verdict, found, earlier, rules, links)
-    }
-  } by {
-    judged_rightly(start, verdict, change.rules, outcomes, found, earlier, rules, links)
-  }
+  verdict = judge(
+    rules,
+    change.rules,
+    outcomes,
+    removed_broken,
+    added_broken,
+    proof_only(earlier),
+    proof_only(links),
+  )
 
+  // `before` is always right, but it copies every name. Among many sites that's slow, so today's
+  // names are used as they are unless one has changed since.
   if since.any(later => later.rename is not none) {
-    output.report(sites.before(since), past.number, change, outcomes, verdict)
+    output.report(sites.before(since), past.number, change, outcomes, verdict, shows_work: false)
   } else {
-    output.report(sites, past.number, change, outcomes, verdict)
+    output.report(sites, past.number, change, outcomes, verdict, shows_work: false)
   }
 }

@@ -106,10 +106,56 @@ pub spec fn is_verdict(
   }
 }
 
-// `rules` already has the change, and `verdict` starts with the rules that were added or removed
-// while broken. Any other rule breaks or clears only if its pair is gained or lost, so this goes
-// through those pairs, and takes no longer with more rules.
+// Whatever rules the change was really made to, if it left these, that's its verdict.
+pub spec fn is_verdict_of(
+  verdict: Verdict,
+  change: RuleChange,
+  old_links: Links,
+  rules: Set<Rule>,
+  links: Links,
+) -> Bool {
+  every old_rules: Set<Rule> {
+    if is_real(change, old_rules) and is_changed(old_rules, change, rules) {
+      is_verdict(verdict, old_rules, old_links, rules, links)
+    }
+  }
+}
+
+// Returns a commit's verdict. `rules` already has the change. The caller says which of the removed
+// rules were broken before it and which of the added ones are broken now, since it knows whether
+// there are stored pairs to look those up in.
 pub fn judge(
+  rules: Set<Rule>,
+  change: RuleChange,
+  outcomes: Map<Site, Outcome>,
+  take removed_broken: Set<Rule>,
+  take added_broken: Set<Rule>,
+  old_links: ProofOnly<Links>,
+  links: ProofOnly<Links>,
+) -> Verdict {
+  proved require is_report(outcomes, old_links, links)
+  proved require old_links.site_count() <= links.site_count()
+  proved require are_broken(removed_broken, change.removed, old_links)
+  proved require are_broken(added_broken, change.added, links)
+  claim is_verdict_of(result, change, old_links, rules, links)
+
+  start = Verdict { broken: added_broken, cleared: removed_broken }
+  spec started = start
+  verdict = judge_pairs(rules, change, outcomes, start)
+  prove every old_rules: Set<Rule> {
+    if is_real(change, old_rules) and is_changed(old_rules, change, rules) {
+      is_verdict(verdict, old_rules, old_links, rules, links)
+    }
+  } by {
+    judged_rightly(started, verdict, change, outcomes, old_rules, old_links, rules, links)
+  }
+
+  verdict
+}
+
+// A rule that stays breaks or clears only if its pair is gained or lost. So this goes through those
+// pairs, and takes no longer with more rules.
+fn judge_pairs(
   rules: Set<Rule>,
   change: RuleChange,
   outcomes: Map<Site, Outcome>,
@@ -139,7 +185,7 @@ pub fn judge(
   verdict
 }
 
-pub spec fn is_judged(
+spec fn is_judged(
   rule: Rule,
   start: Verdict,
   end: Verdict,

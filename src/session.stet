@@ -242,8 +242,11 @@ spec fn breaks_a_rule(before: Database, after: Database) -> Bool {
 }
 
 fn Session.commit(edit self, is_forced: Bool) {
-  claim before output.commit(_, reported, _, _) {
-    (old self).is_rehearsal() or Writer.save(commit: reported) returned _
+  claim before output.report(_, number, change) {
+    (old self).is_rehearsal()
+      or any Writer.save(commit: saved) returned _ {
+        saved.number == number and saved.change == change
+      }
   }
 
   claim not @draft.has_edits() and @draft.named.is_empty()
@@ -265,7 +268,7 @@ fn Session.commit(edit self, is_forced: Bool) {
   }
 
   claim if not is_forced and breaks_a_rule(old @database, @database) {
-    fails and saves_nothing() and output.commit never called and output.line never called
+    fails and saves_nothing() and output.report never called and output.line never called
   }
 
   claim every output.refusal(sites, listed) returned _ {
@@ -295,10 +298,10 @@ fn Session.commit(edit self, is_forced: Bool) {
 
   // The report is the difference in what can be reached and in which rules are broken, and it's
   // printed once if anything changed.
-  claim never uses Stdout except [output.commit, output.refusal, output.line]
-  claim every output.commit(sites, made, outcomes, verdict) returned _ {
+  claim never uses Stdout except [output.report, output.refusal, output.line]
+  claim every output.report(sites, _, change, outcomes, verdict) returned _ {
     identical(sites, @database.sites)
-      and made.change.rename is none
+      and change.rename is none
       and is_report(outcomes, old @database.view.links, @database.view.links)
       and is_verdict(
         verdict,
@@ -310,11 +313,11 @@ fn Session.commit(edit self, is_forced: Bool) {
   }
 
   claim if succeeds {
-    output.commit.calls.size == @database.commit_number - old @database.commit_number
-      and (output.commit called or identical(@database, old @database))
+    output.report.calls.size == @database.commit_number - old @database.commit_number
+      and (output.report called or identical(@database, old @database))
   }
 
-  claim if succeeds { output.commit never failed and output.line.calls.size == 1 }
+  claim if succeeds { output.report never failed and output.line.calls.size == 1 }
 
   draft = replace(edit @draft, Draft {})
   commit = plan.edits(@database, draft) else return @commit_nothing()
@@ -340,8 +343,11 @@ spec fn Session.may_rename(self, old_name: Name, new_name: Name) -> Bool {
 }
 
 fn Session.rename(edit self, old_name: Name, new_name: Name) {
-  claim before output.commit(_, reported, _, _) {
-    (old self).is_rehearsal() or Writer.save(commit: reported) returned _
+  claim before output.report(_, number, change) {
+    (old self).is_rehearsal()
+      or any Writer.save(commit: saved) returned _ {
+        saved.number == number and saved.change == change
+      }
   }
 
   claim @is_rehearsal() == (old self).is_rehearsal() and identical(@draft, old @draft)
@@ -379,20 +385,20 @@ fn Session.rename(edit self, old_name: Name, new_name: Name) {
   }
 
   claim if succeeds {
-    output.commit.calls.size == Int((old self).current(old_name) != new_name)
-      and output.commit.calls.size == @database.commit_number - old @database.commit_number
-      and output.commit never failed
+    output.report.calls.size == Int((old self).current(old_name) != new_name)
+      and output.report.calls.size == @database.commit_number - old @database.commit_number
+      and output.report never failed
       and output.line.calls.size == 1
   }
 
   // What's saved and reported is that rename, and nothing else.
-  claim never uses Stdout except [output.commit, output.line]
+  claim never uses Stdout except [output.report, output.line]
   claim every Writer.save(commit: saved) returned _ {
     is_rename(old @database, saved, old_name, new_name)
   }
 
-  claim every output.commit(_, made, outcomes, verdict) returned _ {
-    is_rename(old @database, made, old_name, new_name)
+  claim every output.report(_, number, change, outcomes, verdict) returned _ {
+    is_rename(old @database, Commit { number, new_sites: [], change }, old_name, new_name)
       and is_report(outcomes, @database.view.links, @database.view.links)
       and every rule: Rule {
         not verdict.broken.has(rule) and not verdict.cleared.has(rule)
@@ -437,7 +443,14 @@ fn Session.save_and_report(
 }
 
 fn Session.report(self, commit: Commit, outcomes: Map<Site, Outcome>, verdict: Verdict) {
-  output.commit(@database.sites, commit, outcomes, verdict) catch cause {
+  output.report(
+    @database.sites,
+    commit.number,
+    commit.change,
+    outcomes,
+    verdict,
+    shows_work: true,
+  ) catch cause {
     :files(writer) = @target else fail cause
     fail ReportLost { folder: writer.folder, commit_number: commit.number, cause }
   }

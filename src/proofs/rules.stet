@@ -1,7 +1,8 @@
 part of rules
 
-// If `judge` starts with the broken rules that were added or removed, it ends with the verdict.
-pub proof fn judged_rightly(
+// If `judge_pairs` starts with the broken rules that were added or removed, it ends with the
+// verdict.
+proof fn judged_rightly(
   start: Verdict,
   end: Verdict,
   change: RuleChange,
