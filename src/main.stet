@@ -9,9 +9,10 @@ import ./questions
 import ./runner
 import ./script { Question, Statement }
 import ./sealed
-import ./session { Session, saves_nothing }
+import ./session { Session }
 import ./sites { Name }
 import ./store
+import ./target { saves_nothing }
 
 // Keeps track of which sites can reach which, over one-way links. DB is the database's folder.
 data Options { command: Command }
@@ -128,8 +129,8 @@ fn report_again(folder: Path, number: Int?) {
 }
 
 fn checkpoint(folder: Path) {
-  var current = Session.open(folder)
-  current.checkpoint()
+  var (writer, saved) = store.open_to_write(folder)
+  writer.checkpoint(saved.recover())
 }
 
 fn verify(folder: Path) {
@@ -161,12 +162,12 @@ fn main() -> u8 {
         print_failure(bad_input, "there's no database in that folder; `reach init` makes one")
       store.Replaced(_) =>
         print_failure(io_failed, "something else has changed the database, so this run has stopped")
-      session.CommitInDoubt(e) => print_failure(
+      target.CommitInDoubt(e) => print_failure(
         io_failed,
         "the commit may not have been saved, so send it again: {e.cause}; "
           + "if it was saved, `reach report {e.folder} {e.commit_number}` prints its report",
       )
-      session.ReportLost(e) => print_failure(
+      target.ReportLost(e) => print_failure(
         io_failed,
         "commit {e.commit_number} was saved, but its report wasn't printed in full: {e.cause}; "
           + "`reach report {e.folder} {e.commit_number}` prints it again",

@@ -2,7 +2,8 @@
 import io
 import ./mistakes { Mistake }
 import ./script
-import ./session { Session, saves_nothing }
+import ./session { Session }
+import ./target { saves_nothing }
 
 // Answers each line as it arrives, and stops at the first mistake or refused commit.
 pub fn run(edit current: Session, take input: io.Reader) {

@@ -3,7 +3,6 @@ import io
 import ./changes { Commit }
 import ./database { Database, nothing_else_changes }
 import ./draft { Draft }
-import ./history { Past }
 import ./links { Site, can_reach, is_same }
 import ./mistakes { Mistake }
 import ./output
@@ -11,11 +10,11 @@ import ./plan {
   draft_takes_effect, is_net_effect, is_net_rule_effect, is_rename, rule_edits_take_effect,
 }
 import ./questions
-import ./repair { Outcome }
-import ./rules { Kind, Rule, Verdict, is_broken, is_verdict }
+import ./rules { Kind, Rule, is_broken, is_verdict }
 import ./script { Statement }
 import ./sites { Name, keeps_meanings, with_name }
-import ./store { Rehearsal, Writer }
+import ./store { Writer }
+import ./target { Target, saves_nothing }
 import ./view { is_report }
 
 pub type Session { target: Target, database: Database, draft: Draft = Draft {} }
@@ -35,28 +34,6 @@ pub fn Session.rehearse(folder: Path) -> Session {
 }
 
 pub spec fn Session.is_rehearsal(self) -> Bool { @target is :rehearsal(_) }
-
-pub spec fn saves_nothing() -> Bool { Writer.save never called and Writer.checkpoint never called }
-
-// Where the commits go.
-type Target = files(Writer) | rehearsal(Rehearsal)
-
-// A rehearsal stays with the database that it started from, whatever happens to the files.
-fn Target.check_files(edit self) {
-  if edit self is :files(writer) { writer.check_files() }
-}
-
-fn Target.back_to(edit self, number: Int?) -> Past {
-  match edit self {
-    :files(writer) => writer.read_back_to(number)
-    :rehearsal(rehearsal) => rehearsal.back_to(number)
-  }
-}
-
-// A disk that fails in the middle of a save may have kept it.
-pub data CommitInDoubt { folder: Path, commit_number: Size, cause: io.Error }
-
-pub data ReportLost { folder: Path, commit_number: Size, cause: io.Error }
 
 // The commit would have broken a rule. It's in memory but not on disk, so the session has to end.
 pub data Refused {}
@@ -333,7 +310,7 @@ fn Session.commit(edit self, is_forced: Bool) {
     fail Refused {}
   }
 
-  @save_and_report(commit, outcomes, verdict)
+  @target.save_and_report(edit @database, commit, outcomes, verdict)
 }
 
 spec fn Session.may_rename(self, old_name: Name, new_name: Name) -> Bool {
@@ -409,64 +386,10 @@ fn Session.rename(edit self, old_name: Name, new_name: Name) {
   commit = plan.rename(@database, old_name, new_name) else return @commit_nothing()
   (outcomes, verdict) = @database.apply_and_judge(commit)
   proof nothing_else_changes(old @database, @database, outcomes, verdict)
-  @save_and_report(commit, outcomes, verdict)
+  @target.save_and_report(edit @database, commit, outcomes, verdict)
 }
 
 fn Session.commit_nothing(edit self) {
   @target.check_files()
   output.line("nothing to commit")
-}
-
-// The commit has just been applied in memory.
-fn Session.save_and_report(
-  edit self,
-  commit: Commit,
-  outcomes: Map<Site, Outcome>,
-  verdict: Verdict,
-) {
-  claim @is_rehearsal() == (old self).is_rehearsal()
-
-  match edit @target {
-    :files(writer) => writer.save(commit) catch io.Error(cause) {
-      fail CommitInDoubt { folder: writer.folder, commit_number: commit.number, cause }
-    }
-    :rehearsal(rehearsal) => rehearsal.add(commit)
-  }
-
-  // This comes first, since a closed pipe or a kill may end the program during every report.
-  @checkpoint_if_due() catch failure {
-    @report(commit, outcomes, verdict)
-    fail failure
-  }
-
-  @report(commit, outcomes, verdict)
-}
-
-fn Session.report(self, commit: Commit, outcomes: Map<Site, Outcome>, verdict: Verdict) {
-  output.report(
-    @database.sites,
-    commit.number,
-    commit.change,
-    outcomes,
-    verdict,
-    shows_work: true,
-  ) catch cause {
-    :files(writer) = @target else fail cause
-    fail ReportLost { folder: writer.folder, commit_number: commit.number, cause }
-  }
-}
-
-// The commits are safe in the log, so they stand even if there's no room for a snapshot.
-fn Session.checkpoint_if_due(edit self) {
-  if @database.needs_checkpoint() {
-    @checkpoint() catch io.Error(e) {
-      io.print_error("reach: warning: couldn't save a snapshot: {e}")
-    }
-  }
-}
-
-// A rehearsal takes no snapshots.
-pub fn Session.checkpoint(edit self) {
-  if edit @target is :files(writer) { writer.checkpoint(@database) }
-  @database.note_checkpoint()
 }
