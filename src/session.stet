@@ -1,5 +1,4 @@
 // Carries out statements.
-import io
 import ./changes { Commit }
 import ./database { Database, nothing_else_changes }
 import ./draft { Draft }
@@ -48,11 +47,14 @@ pub fn Session.execute(edit self, statement: Statement) {
   // are about every name of a site.
   claim if succeeds {
     every from: Name, to: Name {
-      @has_link(from, to)
+      @has_link_by_any_names(from, to)
         == if statement is :commit(_) {
           (old self).wants(from, to)
         } else {
-          (old self).has_link(called_before(statement, from), called_before(statement, to))
+          (old self).has_link_by_any_names(
+            called_before(statement, from),
+            called_before(statement, to),
+          )
         }
     }
   }
@@ -63,8 +65,8 @@ pub fn Session.execute(edit self, statement: Statement) {
       @wants(from, to) == match statement {
         :add(start, end) if @means_same(start, from) and @means_same(end, to) => true
         :remove(start, end) if @means_same(start, from) and @means_same(end, to) => false
-        :rollback => (old self).has_link(from, to)
-        :rename(_, _) => @has_link(from, to)
+        :rollback => (old self).has_link_by_any_names(from, to)
+        :rename(_, _) => @has_link_by_any_names(from, to)
         else => (old self).wants(from, to)
       }
     }
@@ -73,11 +75,15 @@ pub fn Session.execute(edit self, statement: Statement) {
   // The same goes for the rules. An edit leaves its pair with just the rule that it names, if any.
   claim if succeeds {
     every kind: Kind, from: Name, to: Name {
-      @has_rule(kind, from, to)
+      @has_rule_by_any_names(kind, from, to)
         == if statement is :commit(_) {
           (old self).wants_rule(kind, from, to)
         } else {
-          (old self).has_rule(kind, called_before(statement, from), called_before(statement, to))
+          (old self).has_rule_by_any_names(
+            kind,
+            called_before(statement, from),
+            called_before(statement, to),
+          )
         }
     }
   }
@@ -87,15 +93,18 @@ pub fn Session.execute(edit self, statement: Statement) {
       @wants_rule(kind, from, to) == match statement {
         :set_rule(wanted, start, end) if @means_same(start, from) and @means_same(end, to) =>
           wanted == kind
-        :rollback => (old self).has_rule(kind, from, to)
-        :rename(_, _) => @has_rule(kind, from, to)
+        :rollback => (old self).has_rule_by_any_names(kind, from, to)
+        :rename(_, _) => @has_rule_by_any_names(kind, from, to)
         else => (old self).wants_rule(kind, from, to)
       }
     }
   }
 
   claim if statement is :set_rule(_, from, to) {
-    succeeds == ((old self).knows(from) and (old self).knows(to) and not @means_same(from, to))
+    succeeds
+        == ((old @draft).knows(old @database, from)
+          and (old @draft).knows(old @database, to)
+          and not @means_same(from, to))
       and (succeeds or identical(self, old self))
   }
 
@@ -104,7 +113,7 @@ pub fn Session.execute(edit self, statement: Statement) {
 
   // A removal is refused just if it names an unknown site, and then it changes nothing.
   claim if statement is :remove(from, to) {
-    succeeds == ((old self).knows(from) and (old self).knows(to))
+    succeeds == ((old @draft).knows(old @database, from) and (old @draft).knows(old @database, to))
       and (succeeds or identical(self, old self))
   }
 
@@ -123,9 +132,9 @@ pub fn Session.execute(edit self, statement: Statement) {
   }
 
   match statement {
-    :add(from, to) => @add(@current(from), @current(to))
-    :remove(from, to) => @remove(@current(from), @current(to))
-    :set_rule(kind, from, to) => @set_rule(kind, @current(from), @current(to))
+    :add(from, to) => @draft.add(@current(from), @current(to))
+    :remove(from, to) => @draft.remove(@database, @current(from), @current(to))
+    :set_rule(kind, from, to) => @draft.set_rule(@database, kind, @current(from), @current(to))
     :rename(old_name, new_name) => @rename(old_name, new_name)
     :commit(is_forced) => @commit(is_forced)
     :rollback => @draft = Draft {}
@@ -153,7 +162,7 @@ spec fn called_before(statement: Statement, name: Name) -> Name {
   if statement is :rename(old_name, new_name) and name == new_name { old_name } else { name }
 }
 
-spec fn Session.has_link(self, from: Name, to: Name) -> Bool {
+spec fn Session.has_link_by_any_names(self, from: Name, to: Name) -> Bool {
   @database.sites.find(from) is some(start)
     and @database.sites.find(to) is some(end)
     and @database.view.links.has(start, end)
@@ -161,54 +170,18 @@ spec fn Session.has_link(self, from: Name, to: Name) -> Bool {
 
 // Whether the link would exist after a commit.
 spec fn Session.wants(self, from: Name, to: Name) -> Bool {
-  @draft.is_wanted.get((@current(from), @current(to))) else @has_link(from, to)
+  @draft.is_wanted.get((@current(from), @current(to))) else @has_link_by_any_names(from, to)
 }
 
-spec fn Session.has_rule(self, kind: Kind, from: Name, to: Name) -> Bool {
+spec fn Session.has_rule_by_any_names(self, kind: Kind, from: Name, to: Name) -> Bool {
   @database.sites.find(from) is some(start)
     and @database.sites.find(to) is some(end)
     and @database.rules.has(Rule { kind, from: start, to: end })
 }
 
 spec fn Session.wants_rule(self, kind: Kind, from: Name, to: Name) -> Bool {
-  @draft.is_rule_wanted.get((kind, @current(from), @current(to))) else @has_rule(kind, from, to)
-}
-
-// Whether a removal or a rule may name this site.
-fn Session.knows(self, name: Name) -> Bool {
-  @database.sites.find(name) is not none or @draft.named.has(name)
-}
-
-fn Session.add(edit self, from: Name, to: Name) {
-  @draft.is_wanted[(from, to)] = true
-  @draft.named.add(from)
-  @draft.named.add(to)
-}
-
-fn Session.remove(edit self, from: Name, to: Name) {
-  if not @knows(from) { fail Mistake.unknown_site(from) }
-  if not @knows(to) { fail Mistake.unknown_site(to) }
-
-  // This can't be told from a commit that's being sent again.
-  if not @draft.would_have_link(@database, from, to) {
-    io.print_error("reach: warning: there's no link from {from} to {to} to remove")
-  }
-
-  @draft.is_wanted[(from, to)] = false
-}
-
-fn Session.set_rule(edit self, wanted: Kind?, from: Name, to: Name) {
-  if not @knows(from) { fail Mistake.unknown_site(from) }
-  if not @knows(to) { fail Mistake.unknown_site(to) }
-  if from == to { fail Mistake.same_site(from) }
-
-  if wanted is none
-      and not Kind.all.any(kind => @draft.would_have_rule(@database, kind, from, to)) {
-    io.print_error("reach: warning: there's no rule from {from} to {to} to release")
-  }
-
-  @draft.is_rule_wanted[(:require, from, to)] = wanted == :require
-  @draft.is_rule_wanted[(:forbid, from, to)] = wanted == :forbid
+  @draft.is_rule_wanted.get((kind, @current(from), @current(to)))
+    else @has_rule_by_any_names(kind, from, to)
 }
 
 spec fn breaks_a_rule(before: Database, after: Database) -> Bool {
@@ -234,9 +207,12 @@ fn Session.commit(edit self, is_forced: Bool) {
   claim if (old self).is_rehearsal() { saves_nothing() }
 
   // Even if it's refused, what's judged is the links and the rules that the edits asked for.
-  claim every from: Name, to: Name { @has_link(from, to) == (old self).wants(from, to) }
+  claim every from: Name, to: Name {
+    @has_link_by_any_names(from, to) == (old self).wants(from, to)
+  }
+
   claim every kind: Kind, from: Name, to: Name {
-    @has_rule(kind, from, to) == (old self).wants_rule(kind, from, to)
+    @has_rule_by_any_names(kind, from, to) == (old self).wants_rule(kind, from, to)
   }
 
   // It's refused only if it isn't forced and breaks a rule, and then it never succeeds or saves.
