@@ -45,7 +45,7 @@ spec fn commits_in(batches: [Batch]) -> Int { batches.sum(batch => batch.count) 
 pub data Past { number: Size, changes: List<Change> }
 
 // Goes back to the latest commit if no number is given.
-pub fn History.back_to(self, source: Source, wanted: Int?) -> Past {
+pub fn History.back_to(self, batch_store: BatchStore, wanted: Int?) -> Past {
   claim if succeeds {
     result.number == (wanted else @commit_number)
       and 1 <= result.number <= @commit_number
@@ -57,14 +57,14 @@ pub fn History.back_to(self, source: Source, wanted: Int?) -> Past {
   if not 1 <= number <= @commit_number { fail Mistake.no_such_commit(number) }
   count = @commit_number - number + 1
   if count > @depth() { fail Mistake.not_kept(number) }
-  Past { number, changes: @latest(source, count) }
+  Past { number, changes: @latest(batch_store, count) }
 }
 
 // Fails if anything that a report could need is damaged.
 pub fn History.check(self, folder: Path) { _ = @latest(:folder(folder), @depth()) }
 
 // Returns this many changes, with the latest first. It reads no batch that it doesn't need.
-fn History.latest(self, source: Source, count: Size) -> List<Change> {
+fn History.latest(self, batch_store: BatchStore, count: Size) -> List<Change> {
   claim if succeeds {
     result.size == min(count, commits_in(@batches) + @logged.size)
   }
@@ -74,20 +74,20 @@ fn History.latest(self, source: Source, count: Size) -> List<Change> {
     invariant changes.size == min(count, commits_in(@batches[at..]) + @logged.size)
 
     if changes.size == count { break }
-    changes.append(batch.read(source).last_items(count - changes.size).reversed())
+    changes.append(batch.read(batch_store).last_items(count - changes.size).reversed())
   }
 
   changes
 }
 
 // Where the batches' bytes are.
-pub type Source = folder(Path) | memory(Map<Batch, Fetched>)
+pub type BatchStore = folder(Path) | memory(Map<Batch, Fetched>)
 
 pub type Fetched = bytes(List<u8>) | damaged(Damaged) | unreadable(io.Error)
 
 // Copies the batches, since later snapshots overwrite them. A failure is kept for the report that
 // needs that batch, if there is one.
-pub fn History.copy_batches(self, folder: Path) -> Source {
+pub fn History.copy_batches(self, folder: Path) -> BatchStore {
   :memory(Map.of(@batches, batch => (batch, batch.try_fetch(folder))))
 }
 
@@ -102,8 +102,8 @@ fn Batch.try_fetch(self, folder: Path) -> Fetched {
   :bytes(encoded)
 }
 
-fn Batch.read(self, source: Source) -> List<Change> {
-  match source {
+fn Batch.read(self, batch_store: BatchStore) -> List<Change> {
+  match batch_store {
     :folder(folder) => @decode(@fetch(folder))
     :memory(copies) => match copies[self] {
       :bytes(encoded) => @decode(encoded)
@@ -130,7 +130,8 @@ fn Batch.decode(self, encoded: [u8]) -> List<Change> {
 
 fn Batch.damaged(self, problem: Str) -> Damaged { Damaged { file: @half.file_name(), problem } }
 
-// Batches are written in place, so two writers mustn't save at once, even if `lock` was removed.
+// Batches are written in place, so two writers mustn't save at once, even if the file `lock` was
+// removed. store.stet has the order of the locks.
 pub fn lock(folder: Path) -> io.File {
   file = new_files.open_to_write(folder, Half.a.file_name(), durable: false)
   file.lock()

@@ -13,21 +13,24 @@ import ./changes { Commit }
 import ./new_files
 import ./sealed { Damaged, seal, unseal }
 
-// Names a database's state after a commit. `history` is a checksum of every commit so far, so it
+// Names a database's state after a commit. `commits_checksum` covers every commit so far, so it
 // tells two databases apart, and also two copies of one that have had different commits.
-pub data Version { commit_number: Size = 0, history: u64 = 0 }
+pub data Version { commit_number: Size = 0, commits_checksum: u64 = 0 }
 
 pub data Head {
   commit_number: Size = 0,
   log_size: Size = 0,
   log_checksum: u32 = 0,
-  history: u64 = 0,
+  commits_checksum: u64 = 0,
 }
 
-pub Head is Bytes { is_saved = true }
+pub Head is Bytes {
+  is_saved = true
+  commits_checksum as "history"
+}
 
 pub fn Head.version(self) -> Version {
-  Version { commit_number: @commit_number, history: @history }
+  Version { commit_number: @commit_number, commits_checksum: @commits_checksum }
 }
 
 pub fn Head.with_empty_log(self) -> Head { Head { ..self, log_size: 0, log_checksum: 0 } }
@@ -61,10 +64,15 @@ pub fn read_entries(folder: Path, head: Head) -> List<Entry> {
     commit = bytes.try_decode_at<Commit>(records, edit at) else fail damaged("can't be decoded")
     previous = Size.of(commit.number - 1) else fail damaged("can't be decoded")
 
-    // The first build wrote no stamps, and kept no history.
+    // The first build wrote no stamps, and no checksum of the commits.
     follows = reached else stamped else Version { commit_number: previous }
-    history = if stamped is none { 0 } else { crc.crc64(follows.history, records[start..at]) }
-    reached = Version { commit_number: commit.number, history }
+    checksum = if stamped is none {
+      0
+    } else {
+      crc.crc64(follows.commits_checksum, records[start..at])
+    }
+
+    reached = Version { commit_number: commit.number, commits_checksum: checksum }
     entries.push(Entry { follows, commit })
   }
 
@@ -90,13 +98,17 @@ const stamp_start: [u8] = [0xff, 0xfe, 0xfd, 0xfc]
 const stamp_size = 24
 
 fn stamp(version: Version) -> List<u8> {
-  seal(concat([stamp_start, u64(version.commit_number).le_bytes(), version.history.le_bytes()]))
+  seal(concat([
+    stamp_start,
+    u64(version.commit_number).le_bytes(),
+    version.commits_checksum.le_bytes(),
+  ]))
 }
 
 fn read_stamp(input: [u8]) -> Version? {
   if not input.starts_with(stamp_start) { return none }
   fields = (try unseal(try input.slice(0, stamp_size)))[stamp_start.size..]
-  Version { commit_number: try Size.of(try fields.le64(0)), history: try fields.le64(8) }
+  Version { commit_number: try Size.of(try fields.le64(0)), commits_checksum: try fields.le64(8) }
 }
 
 // A crash may have left anything around them.
@@ -139,7 +151,7 @@ pub fn append(folder: Path, head: Head, commit: Commit) -> Head {
     commit_number: commit.number,
     log_size: head.log_size + record.size,
     log_checksum: crc.crc32c(head.log_checksum, record),
-    history: crc.crc64(head.history, encoded),
+    commits_checksum: crc.crc64(head.commits_checksum, encoded),
   }
 
   save_head(folder, next)

@@ -19,7 +19,7 @@ data Catalog {
   names: List<Name>,
   links: List<Link>,
   row_ends: List<Size>,
-  history: u64 = 0,
+  commits_checksum: u64 = 0,
   batches: List<Batch> = [],
   rules: List<Rule> = [],
   earlier_names: Map<Name, Site> = Map(),
@@ -27,13 +27,17 @@ data Catalog {
 
 data Row { sites: List<Site>, vias: List<Site>, hops: List<u32> }
 
-Catalog is Bytes { is_saved = true }
+Catalog is Bytes {
+  is_saved = true
+  commits_checksum as "history"
+}
+
 Row is Bytes { is_saved = true }
 
 const trailer_size = 8
 
 // Replaces the file atomically.
-pub fn save(folder: Path, database: Database, history: u64, batches: [Batch]) {
+pub fn save(folder: Path, database: Database, commits_checksum: u64, batches: [Batch]) {
   new_files.save_with(folder, "snapshot", add => {
     var row_ends = List<Size>(), end: Size = 0
     for tree in database.view.trees {
@@ -48,7 +52,7 @@ pub fn save(folder: Path, database: Database, history: u64, batches: [Batch]) {
       names: database.sites.list(),
       links: database.view.links.list(),
       row_ends,
-      history,
+      commits_checksum,
       batches,
       rules: database.rules.keys(),
       earlier_names: database.sites.earlier_names,
@@ -95,7 +99,7 @@ fn Catalog.is_consistent(self, rows_size: Size) -> Bool {
 }
 
 pub fn Snapshot.version(self) -> Version {
-  Version { commit_number: @catalog.commit_number, history: @catalog.history }
+  Version { commit_number: @catalog.commit_number, commits_checksum: @catalog.commits_checksum }
 }
 
 pub fn Snapshot.names(self) -> [Name] { @catalog.names }

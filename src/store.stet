@@ -1,7 +1,18 @@
-// A database's folder: creating it, reading its files, and taking turns at it.
+// A database's folder: creating it, locking it, and reading and writing its files.
 //
-// A writer holds the file `lock` for as long as it runs. It keeps others out of the folder only
-// while it saves a commit, so readers, who share that lock, don't wait for a long script to end.
+// There are five locks. Whoever takes several takes them in this order, so there's no deadlock.
+//
+// 1. `queue` keeps the waiting writers in line. Each locks one byte of it until its turn comes
+//    (writers.stet).
+// 2. `lock` is a writer's turn. It keeps other writers out for as long as that one runs.
+// 3. `history-a` guards both history files and the snapshot. A writer holds it while it saves a
+//    snapshot, in case the file `lock` was removed and a second writer got in.
+// 4. `log` is the gate to the folder's lock, and is held only while waiting for that. It keeps a
+//    flow of readers from holding up a commit for good.
+// 5. The folder's own lock keeps the head and the log in step. It's exclusive while a commit is
+//    saved or a database is made, and shared while the files are opened or a snapshot is saved.
+//
+// Readers and rehearsals take only the last two, so they don't wait for a long script to end.
 //
 // Nothing stops someone from removing `lock` or putting back a backup meanwhile, so a writer checks
 // the files before it relies on what it remembers of them.
@@ -9,7 +20,7 @@ import io
 import system { Stat }
 import ./changes { Commit }
 import ./database { Database }
-import ./history { History, Past, Source }
+import ./history { BatchStore, History, Past }
 import ./log { Head, Version }
 import ./recovery { Saved }
 import ./sealed { Damaged }
@@ -21,7 +32,7 @@ pub data NoDatabase {}
 // Leaves a database that's already there as it is.
 pub fn create(folder: Path) {
   io.make_folders(folder)
-  _turn = lock_folder(folder, shared: false)
+  _folder_lock = lock_folder(folder, shared: false)
   _ = read_head(folder) catch NoDatabase(_) { return log.save_head(folder, Head {}) }
   io.sync(folder)
 }
@@ -38,14 +49,14 @@ fn read_head(folder: Path) -> Head {
 // Shared locks that keep overlapping would keep a commit out for good. So whoever is waiting for
 // the folder holds the same kind of lock on the log, and those who come later wait behind that.
 fn lock_folder(folder: Path, shared: Bool) -> io.Lock {
-  _place = join_line(folder, shared)
+  _gate = lock_gate(folder, shared)
   io.lock("{folder}/", shared: shared) catch io.Error { reason: :missing, .. } {
     fail NoDatabase {}
   }
 }
 
 // There's no log until the first commit, and no reader takes long until then.
-fn join_line(folder: Path, shared: Bool) -> io.File? {
+fn lock_gate(folder: Path, shared: Bool) -> io.File? {
   file = open_to_lock("{folder}/log", shared) catch io.Error { reason: :missing, .. } {
     return none
   }
@@ -87,13 +98,13 @@ fn read_saved(folder: Path) -> (Head, Saved) {
 }
 
 pub fn read(folder: Path) -> Saved {
-  _turn = lock_folder(folder, shared: true)
+  _folder_lock = lock_folder(folder, shared: true)
   read_saved(folder).1
 }
 
 // Also checks what only reports need.
 pub fn read_and_check(folder: Path) -> Saved {
-  _turn = lock_folder(folder, shared: true)
+  _folder_lock = lock_folder(folder, shared: true)
   (_, saved) = read_saved(folder)
   saved.history().check(folder)
   saved
@@ -101,33 +112,34 @@ pub fn read_and_check(folder: Path) -> Saved {
 
 // No crash may lose a commit that has been reported, so this syncs as a writer does.
 pub fn read_back_to(folder: Path, number: Int?) -> (Saved, Past) {
-  _turn = lock_folder(folder, shared: true)
+  _folder_lock = lock_folder(folder, shared: true)
   (_, saved) = sync_and_read(folder)
   past = saved.history().back_to(:folder(folder), number)
   (saved, past)
 }
 
 // Stands in for a Writer in `try`. It has no lock and no folder, and its commits stay in memory.
-pub type Rehearsal { history: History, batches: Source }
+pub type Rehearsal { history: History, batch_store: BatchStore }
 
-// Takes a reader's turn. It syncs as `read_back_to` does, since the script may ask for a report.
+// Locks the folder as a reader does. It syncs as `read_back_to` does, since the script may ask for
+// a report.
 pub fn open_to_rehearse(folder: Path) -> (Rehearsal, Saved) {
-  _turn = lock_folder(folder, shared: true)
+  _folder_lock = lock_folder(folder, shared: true)
   (_, saved) = sync_and_read(folder)
   kept = saved.history()
-  (Rehearsal { batches: kept.copy_batches(folder), history: kept }, saved)
+  (Rehearsal { batch_store: kept.copy_batches(folder), history: kept }, saved)
 }
 
 pub fn Rehearsal.add(edit self, commit: Commit) { @history.add(commit.change) }
 
-pub fn Rehearsal.back_to(self, number: Int?) -> Past { @history.back_to(@batches, number) }
+pub fn Rehearsal.back_to(self, number: Int?) -> Past { @history.back_to(@batch_store, number) }
 
 // `stats` are those of the files that `head` and `history` were last known to suit.
 pub type Writer {
   pub readonly folder: Path,
   head: Head,
   history: History,
-  lock: io.File,
+  turn: io.File,
   stats: Stats,
 }
 
@@ -147,12 +159,12 @@ pub data Replaced {}
 // Waits until every earlier writer has ended.
 pub fn open_to_write(folder: Path) -> (Writer, Saved) {
   _ = read_head(folder)  // A folder that has no database shouldn't get a lock file.
-  lock = writers.wait_for_turn(folder)
+  turn = writers.wait_for_turn(folder)
 
-  _turn = lock_folder(folder, shared: true)
+  _folder_lock = lock_folder(folder, shared: true)
   stats = Stats.of(folder)
   (head, saved) = sync_and_read(folder)
-  (Writer { folder, head, history: saved.history(), lock, stats }, saved)
+  (Writer { folder, head, history: saved.history(), turn, stats }, saved)
 }
 
 fn sync_and_read(folder: Path) -> (Head, Saved) {
@@ -161,10 +173,10 @@ fn sync_and_read(folder: Path) -> (Head, Saved) {
 }
 
 // Locks the folder, and fails unless its files still hold this writer's last commit.
-fn Writer.take_turn(edit self, shared: Bool) -> io.Lock {
+fn Writer.lock_and_check(edit self, shared: Bool) -> io.Lock {
   claim @head.version() == old @head.version()
 
-  turn = lock_folder(@folder, shared)
+  folder_lock = lock_folder(@folder, shared)
   stats = Stats.of(@folder)
   if stats != @stats {
     (head, saved) = sync_and_read(@folder)
@@ -174,23 +186,23 @@ fn Writer.take_turn(edit self, shared: Bool) -> io.Lock {
     @stats = stats
   }
 
-  turn
+  folder_lock
 }
 
 // Fails if an answer from memory would be out of date.
 pub fn Writer.check_files(edit self) {
-  if Stats.of(@folder) != @stats { _ = @take_turn(shared: true) }
+  if Stats.of(@folder) != @stats { _ = @lock_and_check(shared: true) }
 }
 
 pub fn Writer.read_back_to(edit self, number: Int?) -> Past {
-  _turn = @take_turn(shared: true)
+  _folder_lock = @lock_and_check(shared: true)
   @history.back_to(:folder(@folder), number)
 }
 
 pub fn Writer.save(edit self, commit: Commit) {
   claim if succeeds { log.append(commit: commit) returned _ }
 
-  _turn = @take_turn(shared: false)
+  _folder_lock = @lock_and_check(shared: false)
   @head = log.append(@folder, @head, commit)
   @history.add(commit.change)
   @stats = Stats.of(@folder)
@@ -205,8 +217,8 @@ pub fn Writer.checkpoint(edit self, database: Database) {
     any History.save returned saved { saved == listed }
   }
 
-  _alone = history.lock(@folder)
-  _turn = @take_turn(shared: true)
+  _history_lock = history.lock(@folder)
+  _folder_lock = @lock_and_check(shared: true)
   batches = @history.save(@folder)
-  snapshot.save(@folder, database, @head.history, batches)
+  snapshot.save(@folder, database, @head.commits_checksum, batches)
 }

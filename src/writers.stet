@@ -3,6 +3,7 @@
 // The one whose turn it is locks the file `lock`. Those who wait for a lock aren't served in order,
 // so only the first in line asks for it. A place in line is a lock on one byte of the empty file
 // `queue`. Nothing is written, and locks end with their programs, so a kill leaves nothing behind.
+// store.stet lists the other locks.
 import io
 import system { Disk }
 import ./new_files

@@ -62,7 +62,7 @@ test "a command that comes after a waiting commit doesn't get ahead of it" with 
     expect becomes_true(1s, () => script.stdout() == "nothing to commit\n")
     before = run_command(command)
 
-    // The first reader gets stuck in the middle of its turn, and so holds up the commit.
+    // The first reader gets stuck while it has the folder locked, and so holds up the commit.
     expect main_host().edit_disk(disk => disk.stall("db/snapshot"))
     early = start_command(command)
     expect early.wait_for_exit(1s) is none
