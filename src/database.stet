@@ -28,7 +28,7 @@ pub fn Database.new(
   require sites.count() == view.trees.size
   require rules.all(rule => rule.is_within(sites.count()))
 
-  Database { backlog: Backlog(view.links), sites, view, rules, commit_number }
+  Database { backlog: Backlog(), sites, view, rules, commit_number }
 }
 
 // These two don't know a site by its earlier names.
@@ -105,4 +105,4 @@ pub fn Database.needs_checkpoint(edit self) -> Bool {
   @backlog.is_too_large(@sites, @view, @rules.size)
 }
 
-pub fn Database.note_checkpoint(edit self) { @backlog = Backlog(@view.links) }
+pub fn Database.note_checkpoint(edit self) { @backlog = Backlog() }

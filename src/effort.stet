@@ -17,17 +17,27 @@ const visit_work = 2  // To start on a source's repair.
 // Following this many links, or checking this many bytes of a name, is one unit.
 const steps_per_unit = 6
 
+// Every command reads the whole log, even one that loads no pairs, so it's kept short however cheap
+// its commits are. It may have this many, and one more for each `load_work_per_commit` that loading
+// a snapshot takes. Saving that many commits still takes far longer than the snapshot does.
+const base_log_commits = 2000
+const load_work_per_commit = 1000
+
+// Only one part in this many of a snapshot's checks is allowed for. Links that go after those were
+// measured count as backlog too, so that brings a snapshot before most of the checks are wasted.
+const check_work_divisor = 4
+
+// Replaying this much takes a few milliseconds.
+const base_source_work = 50_000
+
 // What the commits since the last snapshot add to the work of opening.
 pub type Backlog {
   commits: Size = 0,
   work: Size = 0,
-  link_count: Int,           // How many there are after those commits.
   check_work: Size? = none,  // Finding this takes a pass over the pairs, so it's put off.
 }
 
-pub fn Backlog.new(links: Links) -> Backlog {
-  Backlog { link_count: links.outgoing.sum(targets => targets.size) }
-}
+pub fn Backlog.new() -> Backlog { Backlog {} }
 
 // The view already has the commit.
 pub fn Backlog.add(edit self, commit: Commit, outcomes: Map<Site, Outcome>, view: View) {
@@ -36,7 +46,6 @@ pub fn Backlog.add(edit self, commit: Commit, outcomes: Map<Site, Outcome>, view
   if change.rename is some(rename) { name_bytes += rename.from.size + rename.to.size }
 
   @commits += 1
-  @link_count += change.added.size - change.removed.size
   @work += link_work * change.edit_count() + name_bytes / steps_per_unit
   for source, outcome in outcomes {
     @work += of_repair(view.trees[source], view.links, change, outcome)
@@ -47,22 +56,18 @@ pub fn Backlog.add(edit self, commit: Commit, outcomes: Map<Site, Outcome>, view
 pub fn Backlog.is_too_large(edit self, sites: Sites, view: View, rule_count: Size) -> Bool {
   load_work = view.pair_count
     + site_work * sites.count()
-    + link_work * @link_count
+    + link_work * view.links.count
     + sites.earlier_names.size
     + rule_count
 
-  // Every command reads the whole log, even one that loads no pairs, so it's kept short however
-  // cheap its commits are. Saving this many still takes far longer than the snapshot does.
-  if @commits > 2000 + load_work / 1000 { return true }
+  if @commits > base_log_commits + load_work / load_work_per_commit { return true }
 
   excess = @work - negligible_work - load_work
   if excess <= 0 { return false }
 
-  // Links that go after this was measured count as backlog too. So allowing for only a quarter of
-  // it brings a snapshot before most of the checks are wasted.
   check_work = @check_work else of_checks(sites, view)
   @check_work = check_work
-  excess > check_work / 4
+  excess > check_work / check_work_divisor
 }
 
 // The work of checking a snapshot's names, and each of its trees against the links that it reaches.
@@ -70,7 +75,7 @@ fn of_checks(sites: Sites, view: View) -> Size {
   var steps: Size = 0
   for name in sites.names { steps += name.size }
   for name, _ in sites.earlier_names { steps += name.size }
-  for stored in view.trees { steps += stored.link_count(view.links) }
+  for stored in view.trees { steps += view.links.count_from(stored.supports.keys()) }
   steps / steps_per_unit
 }
 
@@ -87,5 +92,5 @@ pub fn of_repair(repaired: Tree, links: Links, change: Change, outcome: Outcome)
   visit_work + max(visited, followed / steps_per_unit) + outcome.gained.size + outcome.lost.size
 }
 
-// A question about one source may replay for a few milliseconds, and about one traversal's worth.
-pub fn max_for_one_source(site_count: Size) -> Int { 50_000 + site_count }
+// How much a question about one source may replay: a fixed amount, and about one traversal's worth.
+pub fn max_for_one_source(site_count: Size) -> Int { base_source_work + site_count }

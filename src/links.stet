@@ -10,8 +10,10 @@ pub fn Link.is_within(self, site_count: Int) -> Bool { max(@from, @to) < site_co
 pub type Links {
   pub readonly outgoing: List<Set<Site>> = [],
   pub readonly incoming: List<Set<Site>> = [],
+  pub readonly count: Int = 0,
 }
   claim @incoming.size == @outgoing.size
+  claim @count == @outgoing.sum(targets => targets.size)
   claim every from: Site, to: Site {
     (from < @outgoing.size and @outgoing[from].has(to))
       == (to < @incoming.size and @incoming[to].has(from))
@@ -25,7 +27,10 @@ pub fn Links.has(self, from: Site, to: Site) -> Bool {
   from < @outgoing.size and @outgoing[from].has(to)
 }
 
+// How many links start from these sites, and how many lead into them.
 pub fn Links.count_from(self, sites: [Site]) -> Size { sites.sum(site => @outgoing[site].size) }
+
+pub fn Links.count_into(self, sites: [Site]) -> Size { sites.sum(site => @incoming[site].size) }
 
 pub fn Links.list(self) -> List<Link> {
   claim every link: Link { result.has(link) == @has(link.from, link.to) }
@@ -169,7 +174,7 @@ fn Links.add(edit self, link: Link) {
     @has(from, to) == ((old self).has(from, to) or link == Link { from, to })
   }
 
-  @outgoing[link.from].add(link.to)
+  if @outgoing[link.from].add(link.to) { @count += 1 }
   @incoming[link.to].add(link.from)
 }
 
@@ -179,7 +184,7 @@ fn Links.remove(edit self, link: Link) {
     @has(from, to) == ((old self).has(from, to) and link != Link { from, to })
   }
 
-  @outgoing[link.from].swap_remove(link.to)
+  if @outgoing[link.from].swap_remove(link.to) { @count -= 1 }
   @incoming[link.to].swap_remove(link.from)
 }
 

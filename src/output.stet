@@ -238,7 +238,7 @@ pub fn status(database: Database) {
   view = database.view
   line(
     "commit {database.commit_number}: sites {database.sites.count()}, "
-      + "links {view.links.list().size}, pairs {view.pair_count}"
+      + "links {view.links.count}, pairs {view.pair_count}"
   )
 }
 

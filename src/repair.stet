@@ -45,8 +45,12 @@ pub fn update(
   if change.link_edit_count() > tree.pair_count() {
     touched = tree.supports.count((site, _) => origins.has(site))
     if touched == 0 { return Outcome {} }
-    most_removed = min(change.removed.size, touched * tree.supports.size)
-    return rebuild(edit tree, links).with_visits(most_removed)
+
+    // A rebuild counts only the links that are left, but the old tree is checked against the
+    // removed ones too whenever it's loaded. Finding how many were its own would take that same
+    // pass over the change. So this is a bound: each touched site linked only to sites in the tree.
+    max_removed_links = min(change.removed.size, touched * tree.supports.size)
+    return rebuild(edit tree, links).with_visits(max_removed_links)
   }
 
   // A doubtful pair is marked, deleted and derived, which costs at least twice what building it
@@ -57,9 +61,8 @@ pub fn update(
 
   // The search for other support may try every link into a doubtful site, even from outside the
   // tree, while a rebuild follows only the tree's own links. Counting those takes a pass over it.
-  candidates = doubtful.keys().sum(site => links.incoming[site].size)
-  if candidates > tree.supports.size
-      and candidates > tree.supports.keys().sum(site => links.outgoing[site].size) {
+  candidates = links.count_into(doubtful.keys())
+  if candidates > tree.supports.size and candidates > links.count_from(tree.supports.keys()) {
     return rebuild(edit tree, links)
   }
 
@@ -77,10 +80,11 @@ fn rebuild(edit tree: Tree, links: Links) -> Outcome {
   claim result.has_no_repeats()
 
   fresh = Tree.build(links, tree.source)
-  gained = fresh.supports.keys().filter(site => not tree.has(site))
+  reached = fresh.supports.keys()
+  gained = reached.filter(site => not tree.has(site))
   lost = tree.supports.keys().filter(site => not fresh.has(site))
   tree = fresh
-  links_visited = tree.link_count(links) + links.count_from(lost)
+  links_visited = links.count_from(reached) + links.count_from(lost)
   Outcome { gained, lost, links_visited, was_rebuilt: true }
 }
 

@@ -19,13 +19,6 @@ pub fn Tree.depends_on(self, from: Site, to: Site) -> Bool {
 
 pub fn Tree.pair_count(self) -> Int { @supports.size - 1 }
 
-// How many links start from its sites.
-pub fn Tree.link_count(self, links: Links) -> Size {
-  var count: Size = 0
-  for site, _ in @supports { count += links.outgoing[site].size }
-  count
-}
-
 // The other sites that the source reaches.
 pub fn Tree.targets(self) -> List<Site> {
   claim every site: Site { result.has(site) == (@has(site) and site != @source) }
