@@ -15,7 +15,7 @@ import ./plan {
 import ./questions
 import ./rules { Kind, Rule, is_broken, is_verdict }
 import ./script { Statement }
-import ./sites { Name, Sites, keeps_meanings, with_name }
+import ./sites { Name, Sites, both_names_agree, keeps_meanings, with_name }
 import ./store { Writer }
 import ./target { Target, saves_nothing }
 import ./view { is_report }
@@ -100,6 +100,19 @@ fn Session.commit(edit self, is_forced: Bool) {
   (outcomes, verdict) = @database.apply_and_judge(commit)
   proof draft_takes_effect(old @database, draft, commit.change, @database)
   proof rule_edits_take_effect(old @database, draft, commit.change.rules, @database)
+  prove every name: Name { @current(name) == (old self).current(name) }
+  prove every name: Name {
+    @database.sites.find(name) == @database.sites.find_current(@current(name))
+  }
+
+  prove every from: Name, to: Name {
+    @has_link_by_any_names(from, to) == (old self).wants_link(from, to)
+  }
+
+  prove every kind: Kind, from: Name, to: Name {
+    @has_rule_by_any_names(kind, from, to) == (old self).wants_rule(kind, from, to)
+  }
+
   if not is_forced and not verdict.broken.is_empty() {
     prove verdict.broken.has(verdict.broken.key_at(0))
     @target.check_files()
@@ -128,6 +141,7 @@ fn Session.rename(edit self, old_name: Name, new_name: Name) {
   commit = plan.rename(@database, old_name, new_name) else return @commit_nothing()
   (outcomes, verdict) = @database.apply_and_judge(commit)
   proof nothing_else_changes(old @database, @database, outcomes, verdict)
+  proof both_names_agree(old @database.sites, @database.sites, old_name, new_name)
   @target.save_and_report(edit @database, commit, outcomes, verdict)
 }
 

@@ -12,10 +12,14 @@ import ./store { Rehearsal, Writer }
 
 pub type Target = files(Writer) | rehearsal(Rehearsal)
 
+pub spec fn Target.is_rehearsal(self) -> Bool { self is :rehearsal(_) }
+
 pub spec fn saves_nothing() -> Bool { Writer.save never called and Writer.checkpoint never called }
 
 // A rehearsal stays with the database that it started from, whatever happens to the files.
 pub fn Target.check_files(edit self) {
+  claim @is_rehearsal() == (old self).is_rehearsal()
+
   if edit self is :files(writer) { writer.check_files() }
 }
 
@@ -39,7 +43,8 @@ pub fn Target.save_and_report(
   outcomes: Map<Site, Outcome>,
   verdict: Verdict,
 ) {
-  claim (self is :rehearsal(_)) == (old self is :rehearsal(_))
+  claim @is_rehearsal() == (old self).is_rehearsal()
+  claim if (old self).is_rehearsal() { saves_nothing() }
 
   @save(commit)
 

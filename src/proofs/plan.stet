@@ -109,4 +109,14 @@ pub proof fn rule_edits_take_effect(
       after.sites.list()[rule.to],
     )) == before.rules.has(rule)
   }
+
+  // The sites that were there keep their numbers, and the new ones have no rules yet.
+  prove every name: Name {
+    before.sites.find_current(name)
+      == if after.sites.find_current(name) is some(site) and site < before.sites.count() {
+        site
+      } else {
+        none
+      }
+  }
 }

@@ -3,7 +3,7 @@ part of session
 
 // These say what a session holds. Unlike the database's and the draft's own lookups, they know a
 // site by any name that it has or has had.
-pub spec fn Session.is_rehearsal(self) -> Bool { @target is :rehearsal(_) }
+pub spec fn Session.is_rehearsal(self) -> Bool { @target.is_rehearsal() }
 
 spec fn Session.means_same(self, name: Name, other: Name) -> Bool {
   name == other
