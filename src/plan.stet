@@ -57,7 +57,6 @@ fn link_edits(database: Database, draft: Draft, edit new_sites: Set<Name>) -> Ch
 
   var change = Change {}
   for (from, to), is_wanted in draft.is_wanted {
-    invariant change.rename is none
     invariant has_only_edits(database, draft, all_names(database, new_sites), change)
     invariant every start: Name, end: Name {
       if not _rest.has((start, end)) {

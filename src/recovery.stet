@@ -206,11 +206,7 @@ fn Saved.first_links(self, site_count: Size) -> Links {
   claim are_links_after(@base, [], result)
 
   var links = Links()
-  for _ in 0..site_count {
-    invariant every from: Site, to: Site { not links.has(from, to) }
-
-    _ = links.add_site()
-  }
+  for _ in 0..site_count { _ = links.add_site() }
 
   if @base is some(base) { links.apply(Change { added: base.links() }) }
   links

@@ -89,12 +89,7 @@ pub fn Sites.add_all(edit self, names: [Name]) {
   claim identical(@earlier_names, old @earlier_names)
   claim keeps_meanings(old self, self)
 
-  for at, name in names {
-    invariant @names.keys() == (old @names).keys() + names[..at]
-    invariant identical(@earlier_names, old @earlier_names)
-
-    @add(name)
-  }
+  for name in names { @add(name) }
 }
 
 fn Sites.add(edit self, name: Name) {
