@@ -3,7 +3,7 @@
 //
 // The log has the changes since the snapshot. Before a new snapshot lets the log start again, they
 // are written as a batch to `history-a` or `history-b`. A batch counts once a snapshot lists it,
-// with its checksum. The two files take turns, so that old batches go without any being copied.
+// with its checksum. The two files alternate, so that old batches go without any being copied.
 import bytes { Bytes }
 import crc
 import io

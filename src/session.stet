@@ -1,7 +1,7 @@
 // Carries out statements: edits go into a draft, and commits and renames go to a target.
 //
 // The terms that the claims use are defined in specs/session.stet.
-part specs/session
+part specs/session, proofs/session
 
 import ./changes { Change, Commit }
 import ./database { Database, nothing_else_changes }
@@ -15,7 +15,7 @@ import ./plan {
 import ./questions
 import ./rules { Kind, Rule, is_broken, is_verdict }
 import ./script { Statement }
-import ./sites { Name, Sites, both_names_agree, keeps_meanings, with_name }
+import ./sites { Name, Sites, keeps_meanings, with_name }
 import ./store { Writer }
 import ./target { Target, saves_nothing }
 import ./view { is_report }
@@ -100,19 +100,7 @@ fn Session.commit(edit self, is_forced: Bool) {
   (outcomes, verdict) = @database.apply_and_judge(commit)
   proof draft_takes_effect(old @database, draft, commit.change, @database)
   proof rule_edits_take_effect(old @database, draft, commit.change.rules, @database)
-  prove every name: Name { @current(name) == (old self).current(name) }
-  prove every name: Name {
-    @database.sites.find(name) == @database.sites.find_current(@current(name))
-  }
-
-  prove every from: Name, to: Name {
-    @has_link_by_any_names(from, to) == (old self).wants_link(from, to)
-  }
-
-  prove every kind: Kind, from: Name, to: Name {
-    @has_rule_by_any_names(kind, from, to) == (old self).wants_rule(kind, from, to)
-  }
-
+  proof any_names_will_do(old self, self)
   if not is_forced and not verdict.broken.is_empty() {
     prove verdict.broken.has(verdict.broken.key_at(0))
     @target.check_files()

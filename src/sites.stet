@@ -140,16 +140,6 @@ pub fn Sites.rename(edit self, site: Site, name: Name) {
   @earlier_names[given_up] = site
 }
 
-// After a rename, the new name means what the old one did, and every other means what it did.
-pub proof fn both_names_agree(before: Sites, after: Sites, old_name: Name, new_name: Name) {
-  require before.find(old_name) is some(site)
-    and after.list() == with_name(before.list(), site, new_name)
-  require keeps_meanings(before, after)
-  claim every name: Name {
-    after.find(name) == before.find(if name == new_name { old_name } else { name })
-  }
-}
-
 // Returns a copy with the changes' renames taken back, given the latest first.
 pub fn Sites.before(self, changes: [Change]) -> Sites {
   claim are_names_before(result, changes, self)

@@ -139,7 +139,7 @@ pub type Writer {
   pub readonly folder: Path,
   head: Head,
   history: History,
-  turn: io.File,
+  turn: io.File,  // The writer has the database until this is dropped.
   stats: Stats,
 }
 
