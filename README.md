@@ -1,10 +1,19 @@
 # reach
 
-A storage engine that knows which sites can reach which, over one-way links. It keeps every
-reachable pair on disk with a supporting route, and each commit prints the pairs gained and lost.
-Rules guard the pairs that matter, and a change can be rehearsed first.
+`reach` is a command-line database for a team that records one-way links among its sites, such as
+branches, hubs and data centers, and needs to know who can still reach what. You commit changes to
+the links, and it prints each pair of sites that has gained or lost a route. It keeps every
+reachable pair on disk with a route that supports it. You can also set rules that guard the pairs
+that matter, and rehearse a change before you make it.
 
-Build it with `stet release --scripts -o out/reach`, and put `out` on your PATH.
+It's proved to find the right pairs and routes for the links that it has loaded. Keeping those safe
+on disk is mostly only tested. [The last section](#whats-proved-and-whats-tested) says more.
+
+## Getting started
+
+Build the program with `stet release -o out/reach`, and put the folder `out` on your PATH. Then try
+this in an empty folder. It makes a database named `net`, adds five links in one commit, and removes
+one of them in another.
 
 ```console
 $ reach init net
@@ -38,8 +47,10 @@ lost hub dc2
 commit 2: links +0 -1, pairs +0 -2
 ```
 
-The hub lost both data centers, though they still link to each other. The branch's route to dc1 was
-in doubt, and it found another.
+The hub lost both data centers, though they still link to each other. The branch lost nothing, since
+it has another route to dc1. What a commit prints is called its report. The last line counts the
+changes, and then the work: the pairs whose routes were in doubt and had to be looked for again, and
+the sources, or starting sites, whose pairs were all worked out afresh.
 
 ## Commands
 
@@ -61,10 +72,18 @@ in doubt, and it found another.
 | `checkpoint DB` | Saves a snapshot now. That also happens by itself |
 | `rebuild DB` | Derives every pair again from the links, which mends damaged pairs |
 
-A script has the edits from `add` to `release`, which wait for a `commit`, a `commit force` or a
-`rollback`, and also `rename` and the questions from `route` to `report`, all without DB. A line
-that starts with `#` is a comment. Within a commit, the last edit of a link or of a pair's rule
-decides, and questions see only what has been committed.
+The exit code is 1 if the `route` command finds no route or the `rules` command a broken rule, 2 for
+a mistake in the input, 3 if reading or writing failed, 4 if the database is damaged, and 5 if a
+commit was refused for its rules. A closed pipe, as with `| head`, can end it with 141. That stops a
+script too, though the commit that it was reporting stands.
+
+### Scripts
+
+A script has one statement on each line, written like a command but without DB. The edits from `add`
+to `release` wait for a `commit`, a `commit force` or a `rollback`. Within a commit, the last edit
+of a link or of a pair's rule decides. A script can also have `rename`, and the questions from
+`route` to `report`, which see only what has been committed. A line that starts with `#` is a
+comment.
 
 A script stops at its first mistake or refused commit, and its earlier commits stand. Edits that are
 left at the end of the input are dropped, and that's a mistake too.
@@ -73,28 +92,32 @@ Lines end in LF or CRLF. The last one needs no ending, unless it's a `rename`: w
 may have been cut off, and is a mistake. So is a line with more text anywhere after a CR, even if a
 space comes between them or the line is a comment.
 
+### Mistyped removals
+
 A `remove` that names an unknown site is a mistake, and nothing of that commit is saved. A site is
 known once a saved link or rule has named it, or an `add` that's waiting in the same commit has.
 Removing a missing link between two known sites only gets a warning, since that can't be told from
 a commit that's sent again. So a typo that spells another site's name still exits with 0, and the
 link that was meant stays.
 
+### Catching up on reports
+
 A crash, a full disk or a closed pipe can leave a commit saved with its report unfinished. To catch
 up, ask `report` for each commit after the last one whose `commit N:` line you saw, up to the number
 that `status` gives. The latest 1,000 commits can be reported. An older one is refused with exit
-code 2, and so is one that a build without `report` had already put into a snapshot.
+code 2.
+
+### Several commands at once
 
 Writers take their turns in the order that they came, though two that start under a second apart may
 go in either order. A `run` keeps its turn until it ends, and a writer that has waited for 10 s says
 why. One that's killed holds nobody up, and needs no cleaning up after. Questions and `try` don't
 wait in that line.
 
-The exit code is 1 if the `route` command finds no route or the `rules` command a broken rule, 2 for
-a mistake in the input, 3 if reading or writing failed, 4 if the database is damaged, and 5 if a
-commit was refused for its rules. A closed pipe, as with `| head`, can end it with 141. That stops a
-script too, though the commit that it was reporting stands.
-
 ## Rules and rehearsals
+
+A rule says that one site must reach another, or must not, and a commit that would break it is
+refused. `try` rehearses a script without saving anything. The examples go on with the same `net`.
 
 ```console
 $ reach require net branch dc1
@@ -129,6 +152,8 @@ doesn't wait for a `run`, and once it has opened the files, no writer waits for 
 
 ## Renaming a site
 
+A site can be given a new name, and its old one goes on working.
+
 ```console
 $ reach rename net hub access
 renamed hub access
@@ -150,6 +175,9 @@ but no other site can ever have it, even if it was a typo.
 
 ## How it works
 
+A statement goes through src/session.stet, which keeps the waiting edits in a draft, plans a commit
+from them, applies it in memory, and then has it saved and reported.
+
 Each site has a tree of the sites that it reaches, in which each hangs from the last link of its
 route. A commit visits only the sources that reach a changed link (src/view.stet). In each, it marks
 whatever hung from a removed link, deletes all of that, and then looks for other support. If over
@@ -164,17 +192,18 @@ Links, pairs and rules go by the sites' numbers, so a rename changes only the ta
 
 The folder has a `snapshot` of the names, pairs and rules, a `log` of the commits since, and a
 `head` that says how much of the log counts. Replacing `head` is what commits (src/log.stet).
-Writers take turns by locks on two empty files, `lock` and `queue` (src/writers.stet).
+Writers take turns by locks on two empty files, `lock` and `queue`. src/store.stet lists all of the
+locks.
 
 Opening a database loads the snapshot and replays the log. Once the replay would take about as long
 as the loading, a commit saves a new snapshot before it prints its report (src/effort.stet). So
 opening takes at most a few times what it does after a `rebuild`, or some tens of milliseconds more.
 
 Reports aren't stored. Each snapshot first adds the links, rules and names that its commits changed
-to `history-a` or `history-b`, which take turns and together hold about 2,000 commits at most
+to `history-a` or `history-b`, which alternate and together hold about 2,000 commits at most
 (src/history.stet). `report` undoes the later commits on today's links, rules and names, and
 traverses from the sources that commit N affected. `try` copies the kept commits into memory as it
-starts. Builds without `rename` can't read the commits and snapshots that this one writes.
+starts.
 
 Each file that's added to the folder gets the permissions of `head`, whatever the umask, and its
 group if the user may set that (src/new_files.stet). `init` follows the umask, and files that exist
@@ -219,101 +248,94 @@ These look just like a crash or a sound database, so even `verify` accepts them:
 - **Files that were replaced together.** A whole older backup, or a whole other database, is a sound
   one. So are a head and a snapshot of the same commit, beside a log that hasn't got as far. To
   notice these, keep the last commit's number somewhere else, and compare it with `status`.
-- **Files from the first build,** which had no stamps and no checksum of the history. They still
-  load, but these checks only cover the commits that are made from now on. That build can't read
-  what this one writes.
 
 Copy a database, or put one back, as a whole folder, while nothing is writing to it. Don't copy it
 by hard links, since the log and the history are changed in place. A `run` that finds other commits
 in its folder stops with exit code 3, but it can't guard against a copy that lands in the middle of
 a commit or a snapshot. The checksums are CRCs, which catch accidents and not forgery.
 
+## Databases from earlier builds
+
+A database from any earlier build still opens and can be changed, with these differences:
+- A commit can't be reported if a build without `report` had already put it into a snapshot. It's
+  refused as one that's too old is.
+- The first build wrote no stamps and no checksum of the commits. So the checks that a database's
+  files belong together only cover the commits that later builds have made.
+- You can't go back to a build without `rename`, since it can't read the commits and snapshots that
+  this one writes.
+
 ## What's proved, and what's tested
 
-Most of the proofs say what a command does if it succeeds. Three things that the rules below rely on
-are only tested:
-- That valid input is accepted, and that the program finishes and doesn't panic.
-- That scripts and the command line are read rightly, and that what they ask for is passed on to the
-  proved code. That includes whether a commit is forced.
-- That the right links, rules and names are written to the files, and read back from them.
+The short answer is that the reasoning is proved, and the reading, saving and waiting are mostly
+only tested. For any links that the program has loaded, it's proved that the pairs are exactly the
+reachable ones, and that routes, the pairs and rules in a report, and refusals are right. It's only
+tested that your input is understood, that the files give back what was committed whatever fails,
+that commands can run at once, and that it's all fast enough.
 
-Proved of the engine in memory, for any links and any change:
-- The stored pairs are exactly those that have a route over the links.
-- A loop that's cut off from a site never keeps itself reachable through its own links.
+`stet prove` checks the proofs, and `stet test --scripts` runs the tests. Those of the whole command
+are in src/scenarios/, by subject, and those of the built program's speed and size are in test/.
 
-Proved of edits, commits and renames:
-- The last edit of a link decides, whichever of its sites' names it uses. A rollback drops the
-  edits, and only a commit changes the links. After a commit, the links are just those that the
-  edits asked for, and just that change is sent to be saved. The same goes for rules, and an edit
-  leaves its pair with one rule at most.
-- A `remove` is refused exactly when it names an unknown site. So is an edit of a rule, which is
-  also refused if its two sites are the same. A refused edit changes nothing, and a saved site is
-  never forgotten. Telling whether a site is known is only tested.
-- A commit is refused for its rules only if it isn't forced and would leave one newly broken. Every
-  commit like that fails, and saves neither itself nor a snapshot. Its `would break` lines are just
-  those rules, sorted.
-- A commit's `broken` and `cleared` lines are exactly the change in which rules are broken, sorted.
-- A commit's `gained` and `lost` lines are exactly the difference in what can be reached, by name,
-  sorted, and with each pair once. So a pair that survives by another route is never printed as
-  lost.
-- A rename changes nothing about which sites reach which, or which rules there are or are broken. It
-  gives its site the new name and changes no other's, and takes a number unless the site had that
-  name. Just that rename is reported and sent to be saved, with no pair or rule.
-- A rename with valid names is a mistake exactly when edits are waiting, OLD is no site's name, or
-  another site has or has had NEW. It then changes nothing.
-- A name never means two sites, and no statement makes it stop meaning its site.
-- Except in `try`, a commit prints its report only after the log has been written and synced, and
-  the head saved. The log, too, is stamped only after that.
-- `try` saves no commit and no snapshot. It only reads, locks and syncs files. That locking them
-  changes nothing is only tested.
+### Proved
 
-Proved of `route`, `from`, `to` and `rules`, in a script and on the command line, by any of a site's
-names:
-- `route` prints a route between the sites that were named exactly when there is one, and it uses
-  only links that exist. `from` and `to` print exactly the right sites, sorted, and each once.
-- `rules` prints every rule, sorted, and marks just those that don't hold.
+Most of these say what a command does if it succeeds, given the right statement and the right data.
 
-Proved of `report N`, if it's given the right changes for commit N and those since. Keeping those
-changes intact and finding them again is only tested.
-- Its `gained` and `lost` lines are exactly the difference in what could be reached just before that
-  commit and just after it, sorted, and with each pair once. Its `broken` and `cleared` lines are
-  exactly the change in which rules were broken.
-- Each site is shown by the name that it had just after that commit.
-- A snapshot is saved only after any new changes have been written to the history and synced. It
-  lists at least 1,000 commits for `report`, or all that were kept if there are fewer.
+- **Pairs.** The stored pairs are exactly those that have a route over the links. So a loop that's
+  cut off from a site never keeps itself reachable.
+- **Questions.** `route` prints a route between the sites that were named exactly when there is one,
+  and uses only links that exist. `from` and `to` print exactly the right sites, and `rules` prints
+  every rule and marks just those that don't hold. Those lists are sorted, with no repeats.
+- **Edits.** The last edit of a link or of a pair's rule decides, whichever of the sites' names it
+  uses. A rollback drops the edits. Only a commit changes the links and rules, and just the change
+  that the edits asked for is made and sent to be saved.
+- **Mistaken edits.** A `remove` is refused exactly when it names an unknown site. So is an edit of
+  a rule, which is also refused if its two sites are the same. A refused edit changes nothing, and a
+  saved site is never forgotten. Telling whether a site is known is only tested.
+- **Refusals.** A commit is refused for its rules only if it isn't forced and would leave one newly
+  broken. Every commit like that fails and saves nothing. Its `would break` lines are just those
+  rules.
+- **Reports.** The `gained` and `lost` lines are exactly the difference in what can be reached, so a
+  pair that survives by another route is never printed as lost. The `broken` and `cleared` lines are
+  exactly the change in which rules are broken. Each kind is sorted, and has no repeats.
+- **Reports that are printed again.** The same holds for `report N`, with the names that the sites
+  had just after that commit, if it's given the right changes for that commit and those since.
+- **Renames.** A rename gives its site the new name, and changes nothing about other sites' names,
+  which sites reach which, or the rules. Just that rename is reported and sent to be saved, and it
+  takes a number unless the site had that name. With valid names, it's a mistake exactly when edits
+  are waiting, OLD is no site's name, or another site has or has had NEW. It then changes nothing.
+- **Names.** A name never means two sites, and no statement makes it stop meaning its site.
+- **The order of saving.** Except in `try`, a commit prints its report only after the log has been
+  written and synced, and the head saved. The log, too, is stamped only after that. A snapshot is
+  saved only after any new changes have been synced to the history, and it lists at least 1,000
+  commits for `report`, or all that were kept if there are fewer.
+- **Rehearsals.** `try` saves no commit and no snapshot. It only reads, locks and syncs files.
+- **Recovery.** Once the files have been decoded, every way of loading them gives the snapshot's
+  links, rules and names with each later commit applied in turn, as of the commit in the head.
 
-Proved of recovery, from the point where the files have been decoded:
-- It gives the snapshot's links, rules and names with each later commit applied in turn, as of the
-  commit number in the head. Each name means the site that has it or has had it. That holds
-  whether it loads every pair, one source's or none, and for `rebuild`.
+Every load checks the checksums of what it reads, that the files belong together, and that the pairs
+read from the snapshot match its links. It's proved that only exact pairs pass that last check, so
+the rules above hold after recovery too.
 
-Checked on every load: the checksums of what's read, that the files belong together, and that the
-pairs read from the snapshot match its links. It's proved that only exact pairs pass that last
-check, so the rules above hold after recovery too.
+### Only tested
 
-Also only tested:
-- That the files give back the commits that were made and the earlier names, through kills, power
-  cuts, a failing disk and commands that run at once, and that a flow of questions doesn't keep a
-  commit waiting.
-- That the latest 1,000 commits can be reported after all of those, that an unsaved one can't, and
-  that the folder doesn't grow with the reports' length.
-- That `try` prints what `run` would, doesn't wait for a `run`, keeps no writer waiting, and isn't
-  disturbed by later commits and snapshots.
-- That a saved commit can be sent again, and that a script saves nothing after a mistake or a
-  refusal.
-- That a valid script that's cut off at any byte saves only commits that the whole one would, and
-  that a bare CR never hides a statement.
-- That writers go in the order that they came, whichever of them are killed.
-- That new files get the head's permissions and group, wherever a writer is killed.
-- That damaged files are refused. The tests change each byte, and try every mixture of head, log and
-  snapshot from eight moments in each of two databases, with and without the log's last stamp.
-- That a running writer notices files that were changed under it. It goes by their sizes, times and
-  inodes, and reads them again if those differ.
-- Which names are valid, the messages, and the exit codes.
-- What `pairs`, `links` and `status` print, and the counts on a report's last line. These, every
-  report and every other answer are compared with a slow model (src/model.tests). The counts of
-  doubts and rebuilds only have examples.
-- That `verify`'s own traversal notices wrong pairs. It's a second opinion, since the check on
-  loading refuses them first.
-- When a tree is rebuilt, when a snapshot is taken, how long opening, a removal or a rename takes,
-  and that 10,000 rules don't slow commits and questions.
+- **Input.** Valid input is accepted, and the program finishes without a panic. Scripts and the
+  command line are read rightly and passed on to the proved code, including whether a commit is
+  forced. A script saves nothing after a mistake or a refusal, one that's cut off at any byte saves
+  only commits that the whole one would, and a bare CR never hides a statement. A saved commit can
+  be sent again.
+- **Other output.** The messages, the exit codes and which names are valid have examples, and so do
+  the counts of doubts and rebuilds. What `pairs`, `links` and `status` print, and the other counts
+  in a report, are compared with a slow model (src/model.tests), as is every other answer.
+- **The files.** They give back the links, rules and names that were committed, through kills, power
+  cuts, a failing disk and commands that run at once. After all of those, the latest 1,000 commits
+  can be reported, and an unsaved one can't. The folder doesn't grow with the reports' length, and
+  new files get the head's permissions and group.
+- **Damage.** Damaged files are refused. The tests change each byte, and try every mixture of head,
+  log and snapshot from eight moments in each of two databases, with and without the log's last
+  stamp. A running writer notices changed files by their sizes, times and inodes. `verify`'s own
+  traversal notices wrong pairs, though the check on loading refuses them first.
+- **Waiting.** Writers go in the order that they came, whichever of them are killed, and a flow of
+  questions doesn't keep a commit waiting.
+- **Rehearsals.** `try` prints what `run` would, and its locks change no file. It doesn't wait for a
+  `run`, keeps no writer waiting, and isn't disturbed by later commits and snapshots.
+- **Speed.** The tests cover when a tree is rebuilt, when a snapshot is taken, how long opening, a
+  removal or a rename takes, and that 10,000 rules don't slow commits and questions.
